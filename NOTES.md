@@ -1,0 +1,29 @@
+# Notes
+
+## Open questions about the spec
+- **Who is a resident?** Here it's one account, with a confirmed email address. Nothing checks where someone lives, or that two addresses aren't one person's. A commissioner who finds a duplicate can disable it, and its proposals stop counting. For a closed roll, turn off `anyone_may_join` and invite people.
+- **May commissioners submit?** Here they may draw drafts, to try a map, and may not submit.
+- **May residents see the results?** Here they may not, even after an exercise closes.
+- **Is the number of districts fixed?** The spec gives only population limits, so any number that fits them will do.
+
+## Who may see and do what
+- A **visitor** can join or sign in, and sees nothing else.
+- A **resident** sees the exercises that have been opened. In each she has one draft, and can submit, resubmit or withdraw one proposal.
+- A **commissioner** sets up, opens and closes exercises, sees the submitted proposals with their authors' names, and sees the tallies. They can invite and disable residents.
+- An **admin** is a commissioner who also gives out roles.
+
+## Rules that must always hold
+1. A submitted proposal puts every neighborhood in exactly one district.
+2. Each of its districts is in one piece, and within the population limits.
+3. Nobody but its author can see or change a draft, not even an admin.
+4. Each resident counts once in an exercise's tallies, however often she resubmits.
+5. Nobody can submit, change or withdraw someone else's proposal.
+6. Only commissioners see other people's proposals, or the tallies.
+7. Only commissioners can set up, open or close an exercise.
+8. Once an exercise has been opened, its map and limits never change, and it can't be deleted.
+9. No proposal is added, changed or withdrawn unless its exercise is open and its deadline is still to come.
+
+## Other rules
+- Both population limits are inclusive. A neighborhood may have no people, as a park does.
+- A border goes both ways, whichever side it was entered on.
+- A map has at most 200 neighborhoods, and no two have the same name.
