@@ -1,0 +1,79 @@
+// The first screen lists the exercises.
+import icons { Icon }
+import widgets/dialog
+import ../../src/account
+import ../../src/exercises { Listed }
+import ./layout { Field, Shell }
+
+view HomeScreen() at "/" in Shell {
+  live listed = await Server.exercises.list()
+  live is_commissioner = await Server.account.is_commissioner()
+  var is_creating = false
+
+  <main class="flow">
+    <header>
+      <hgroup>
+        <h1>"Districting exercises"</h1>
+        <p>"Group neighborhoods into districts, and show the commission what belongs together."</p>
+      </hgroup>
+      if @is_commissioner {
+        <button class="primary" on.click={@is_creating = true}>
+          <Icon name={icons.plus}/>
+          "New exercise"
+        </button>
+      }
+    </header>
+    if @listed.is_empty() {
+      <div class="empty">
+        <Icon name={icons.map}/>
+        <h2>"Nothing to draw yet"</h2>
+        <p>"A map appears here once the commission has set it up."</p>
+      </div>
+    }
+    <ul class="gallery">
+      for exercise in @listed { <ExerciseCard exercise={exercise}/> }
+    </ul>
+    if @is_creating { <NewExercise on.close={@is_creating = false}/> }
+  </main>
+}
+
+view ExerciseCard(exercise: Listed) {
+  <li class="card exercise"><h2>{exercise.title}</h2></li>
+}
+
+view NewExercise(on.close) {
+  <dialog.Dialog aria-label="Start an exercise" on.close={on.close()}>
+    <h2>"Start an exercise"</h2>
+    <form
+      on.submit={
+        _ = await Server.exercises.create(form)
+        await on.close()
+      }
+    >
+      <Field label="Title" name="title" placeholder="City council wards" required autofocus/>
+      <div class="pair">
+        <Field
+          label="Smallest district"
+          name="smallest"
+          inputmode="numeric"
+          placeholder="People"
+          required
+        />
+        <Field
+          label="Largest district"
+          name="largest"
+          inputmode="numeric"
+          placeholder="People"
+          required
+        />
+      </div>
+      <p class="muted">
+        "You'll enter the neighborhoods next. Residents see nothing until you open it."
+      </p>
+      <footer>
+        <button type="button" on.click={on.close()}>"Cancel"</button>
+        <button class="primary">"Create"</button>
+      </footer>
+    </form>
+  </dialog.Dialog>
+}
