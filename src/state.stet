@@ -3,7 +3,7 @@
 import server/members
 import server/saved_state
 import server/store
-import ../share/limits { Limits }
+import ../share/town { Town }
 import ./roles { Role }
 
 // A form shows the message that follows each `where`.
@@ -15,7 +15,7 @@ pub type Title = Text
 
 pub type Stage = setup | open | closed
 
-pub data Exercise { title: Title, limits: Limits, stage: Stage = :setup }
+pub data Exercise { title: Title, town: Town, stage: Stage = :setup }
 
 pub type State {
   // By user id. Show these to others, and not email addresses.

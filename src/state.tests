@@ -1,11 +1,10 @@
 // These tests break each rule on purpose. The mutations never do, so nothing else would notice if a
 // rule were weakened or removed.
+import ../share/town { six_blocks }
 
 const commissioner = Role.commissioner.rank()
 
-fn wards() -> Exercise {
-  Exercise { title: "Wards", limits: Limits { smallest: 50, largest: 70 } }
-}
+fn wards() -> Exercise { Exercise { title: "Wards", town: six_blocks() } }
 
 // Returns whether the rules let `user_id` make this edit.
 fn is_allowed(user_id: Str, role: Int = 0, make_edit: fn(edit State)) -> Bool {

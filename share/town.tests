@@ -1,0 +1,25 @@
+// Most tests use this town of 180 people, whose districts may have 50 to 70. Each neighborhood
+// borders those beside, above and below it.
+//
+//     0 Ash 10    1 Birch 20    2 Cedar 30
+//     3 Dale 45   4 Elm 40      5 Fern 35
+pub fn six_blocks(limits: Limits = Limits { smallest: 50, largest: 70 }) -> Town {
+  Town {
+    limits,
+    neighborhoods: [
+      Neighborhood { name: "Ash", population: 10, borders: [1, 3] },
+      Neighborhood { name: "Birch", population: 20, borders: [2, 4] },
+      Neighborhood { name: "Cedar", population: 30, borders: [5] },
+      Neighborhood { name: "Dale", population: 45, borders: [4] },
+      Neighborhood { name: "Elm", population: 40, borders: [5] },
+      Neighborhood { name: "Fern", population: 35 },
+    ],
+  }
+}
+
+test "a border goes both ways" {
+  expect six_blocks().neighbors(1) == [0, 2, 4]
+  expect six_blocks().neighbors(5) == [2, 4]
+}
+
+expect six_blocks().population([0, 4]) == 50 and six_blocks().total_population() == 180

@@ -1,0 +1,49 @@
+// What a commissioner does to an exercise's map before it's opened.
+import calls { Edit, Seen }
+import server/backend { Staff }
+import ../share/entries { Entry }
+import ../share/limits { Limits }
+import ../share/town { Place, Town }
+import ./access
+import ./state { State }
+import ./town_edits
+
+export mutation set_limits(staff: Staff, edit db: State, id: Text, limits: Edit<Limits>) -> Limits {
+  var exercise = access.exercise_to_set_up(db, staff, id)
+  exercise.town.limits = limits.over(exercise.town.limits)
+  db.exercises.put(id, exercise)
+  exercise.town.limits
+}
+
+export mutation add(staff: Staff, edit db: State, id: Text, entry: Entry) {
+  var exercise = access.exercise_to_set_up(db, staff, id)
+  town_edits.add(edit exercise.town, entry)
+  db.exercises.put(id, exercise)
+}
+
+export mutation update(
+  staff: Staff,
+  edit db: State,
+  id: Text,
+  old_name: Text,
+  entry: Edit<Entry>,
+) -> Entry {
+  var exercise = access.exercise_to_set_up(db, staff, id)
+  place = place_of(exercise.town, old_name)
+  edited = entry.over(Entry(exercise.town, place))
+  town_edits.update(edit exercise.town, place, edited)
+  db.exercises.put(id, exercise)
+  Entry(exercise.town, place)
+}
+
+export mutation remove(staff: Staff, edit db: State, id: Text, seen: Seen<Entry>) {
+  var exercise = access.exercise_to_set_up(db, staff, id)
+  place = place_of(exercise.town, seen.value.name)
+  seen.check_unchanged(Entry(exercise.town, place))
+  town_edits.remove(edit exercise.town, place)
+  db.exercises.put(id, exercise)
+}
+
+fn place_of(town: Town, name: Str) -> Place {
+  town_edits.find(town, name) else fail calls.invalid("Someone has renamed or removed {name}.")
+}

@@ -1,0 +1,54 @@
+import tasks
+import server/scenarios { TestClient }
+import ../share/town { six_blocks }
+import ./account { joined, signed_in }
+import ./exercises
+import ./main { play }
+import ./people { invited }
+
+// Enters a town as a new exercise, and returns its id.
+pub fn entered(commissioner: TestClient, town: Town = six_blocks()) -> Text {
+  id = commissioner.send(Server.exercises.create("Wards", town.limits))
+  for place in town.places() {
+    borders = town.neighbors(place).filter(it => it < place).map(it => town.name(it))
+    commissioner.send(Server.setup.add(id, Entry { ..Entry(town, place), borders }))
+  }
+
+  id
+}
+
+test "an exercise that's being set up is hidden from residents, who can't change it"
+    with scenarios {
+  play(() => {
+    (id, ann) = (entered(signed_in("admin")), joined("ann"))
+    expect ann.send(Server.exercises.town_of(id)) fails e and e.kind is :not_found
+    adding = Server.setup.add(id, Entry { name: "Oak", population: 5 })
+    expect ann.send(adding) fails e and e.kind is :forbidden
+  })
+}
+
+test "of two commissioners who add the same neighborhood at once, one succeeds" with scenarios {
+  play(() => {
+    both = [signed_in("admin"), invited("cy", :commissioner).0]
+    id = entered(both[0])
+    adding = Server.setup.add(id, Entry { name: "Oak", population: 5, borders: ["Ash"] })
+    replies = tasks.map_index(2, i => both[i].post_call(adding))
+    expect replies.count(reply => reply.contains("already a neighborhood called Oak")) == 1
+    expect both[1].send(Server.exercises.town_of(id)).size() == 7
+  })
+}
+
+test "a screen that's behind removes the neighborhood that it showed, or nothing" with scenarios {
+  play(() => {
+    admin = signed_in("admin")
+    id = entered(admin)
+    removals =
+      six_blocks().places().map(it => Server.setup.remove(id, Seen.of(Entry(six_blocks(), it))))
+    admin.send(removals[0])
+    expect admin.send(removals[0]) fails e and e.message == "Someone has renamed or removed Ash."
+    expect admin.send(removals[1]) fails e and e.code == "changed_elsewhere"
+    admin.send(removals[2])
+    left = admin.send(Server.exercises.town_of(id)).neighborhoods.map(it => "{it.name}")
+    expect left == ["Birch", "Dale", "Elm", "Fern"]
+  })
+}

@@ -1,0 +1,60 @@
+// Changes to a town that's being set up. A refused change may leave the town half edited, which is
+// harmless because its mutation then saves nothing.
+import calls
+import unicode
+import ../share/entries { Entry }
+import ../share/town { Name, Neighborhood, Place, Town, max_neighborhoods }
+
+pub fn find(town: Town, name: Str) -> Place? {
+  key = unicode.name_key(name)
+  town.neighborhoods.find_where(it => unicode.name_key(it.name) == key)
+}
+
+pub fn add(edit town: Town, entry: Entry) {
+  if town.size() >= max_neighborhoods {
+    fail calls.invalid("A map can have at most {max_neighborhoods} neighborhoods.")
+  }
+
+  town.neighborhoods.push(Neighborhood { name: entry.name, population: entry.population })
+  update(edit town, town.size() - 1, entry)
+}
+
+pub fn update(edit town: Town, place: Place, entry: Entry) {
+  name = Name.of(unicode.trim(entry.name)) else fail calls.invalid("Enter a name.", field: "name")
+  if find(town, name) is some(other) and other != place {
+    fail calls.invalid("There's already a neighborhood called {town.name(other)}.", field: "name")
+  }
+
+  borders = places_bordering(town, place, entry.borders)
+  for edit other in town.neighborhoods { other.borders.retain(it => it != place) }
+  edit saved = town.neighborhoods[place]
+  saved.name = name
+  saved.population = entry.population
+  saved.borders = borders
+}
+
+fn places_bordering(town: Town, place: Place, names: [Text]) -> List<Place> {
+  var places = List<Place>()
+  for name in names {
+    other = find(town, name)
+      else fail calls.invalid("{town.name(place)} can't border {name}, which isn't on the map.")
+    if other == place {
+      fail calls.invalid("{town.name(place)} can't border itself.")
+    }
+
+    if not places.has(other) { places.push(other) }
+  }
+
+  places
+}
+
+// The neighborhoods after it move up by one, and so do the borders that refer to them.
+pub fn remove(edit town: Town, place: Place) {
+  _ = town.neighborhoods.remove(place)
+  for edit other in town.neighborhoods {
+    other.borders.retain(it => it != place)
+    for edit border in other.borders {
+      if border > place { border -= 1 }
+    }
+  }
+}
