@@ -4,3 +4,35 @@ pub type Limit = Int where 1 <= it <= 1_000_000_000, "Enter a whole number from 
 
 pub data Limits { smallest: Limit, largest: Limit }
   where smallest <= largest, "The smallest district can't be larger than the largest."
+
+pub fn Limits.allows(self, people: Int) -> Bool { @smallest <= people <= @largest }
+
+// It takes at least this many districts to hold these people.
+pub fn Limits.fewest_districts(self, people: Int) -> Int { max(1, people.ceil_div(@largest)) }
+
+// These people are enough for at most this many districts.
+pub fn Limits.most_districts(self, people: Int) -> Int { people / @smallest }
+
+// Whether these people can fill a whole number of districts, with nobody left over.
+pub fn Limits.can_fill(self, people: Int) -> Bool {
+  claim result == any count: Int { @fills(people, count) }
+
+  most = @most_districts(people)
+  prove every count: Int {
+    if @fills(people, count) { count <= most and @fills(people, most) }
+  }
+
+  prove @fills(people, most) == (@fewest_districts(people) <= most)
+  @fewest_districts(people) <= most
+}
+
+spec fn Limits.fills(self, people: Int, districts: Int) -> Bool {
+  districts >= 1 and districts * @smallest <= people <= districts * @largest
+}
+
+// Says why they can't.
+pub fn Limits.misfit(self, people: Int) -> Text {
+  most = @most_districts(people)
+  if most == 0 { return "too few for a district" }
+  "too many for {most.with_noun("district", "districts")} and too few for {most + 1}"
+}
