@@ -36,3 +36,11 @@ pub fn Town.population(self, places: [Place]) -> Int {
 }
 
 pub fn Town.total_population(self) -> Int { @neighborhoods.sum(it => it.population) }
+
+// Names places in a sentence, as in "Ash, Birch and Cedar". A long list is cut short.
+pub fn Town.names(self, places: [Place]) -> Text {
+  var names = places.map(place => @name(place))
+  if names.size > 4 { return "{names[..3].join(", ")} and {names.size - 3} more" }
+  last = names.pop() else return ""
+  if names.is_empty() { last } else { "{names.join(", ")} and {last}" }
+}

@@ -23,3 +23,7 @@ test "a border goes both ways" {
 }
 
 expect six_blocks().population([0, 4]) == 50 and six_blocks().total_population() == 180
+
+expect six_blocks().names([4]) == "Elm"
+expect six_blocks().names([0, 1, 2, 3]) == "Ash, Birch, Cedar and Dale"
+expect six_blocks().names([0, 1, 2, 3, 4]) == "Ash, Birch, Cedar and 2 more"

@@ -2,6 +2,7 @@ import server/access_test { Customer }
 import server/scenarios { anonymous }
 import server/two_worlds
 import ./account { joined, signed_in }
+import ./exercises { opened }
 import ./main { play }
 import ./people { invited }
 
@@ -12,6 +13,8 @@ test "each route keeps users apart" with scenarios {
   access_test.run(play, set_up_users, [
     :shared("/_calls/account/join"),
     :shared("/_calls/reset/*"),
+    :shared("/_calls/exercises/list"),
+    :shared("/_calls/exercises/get"),
   ])
 }
 
@@ -43,10 +46,15 @@ fn set_up_users(name: Str) -> Customer {
   expect signed_out.post("/_calls/sign_out", "").status() == 204
   ((clerk, _), (leaver, leaver_id)) =
     (invited("clerk-{name}", :commissioner), invited("left-{name}", :commissioner))
+  _ = opened(admin)
   Customer {
     people: [user],
     staff: [copy admin, copy clerk],  // They may see every user's data.
-    staff_only: ["/_calls/people/*", "/_calls/exercises/create", "/_calls/setup/*"],
+    staff_only: [
+      "/_calls/people/*",
+      "/_calls/exercises/* except /_calls/exercises/list /_calls/exercises/get",
+      "/_calls/setup/*",
+    ],
     refused: [(signed_out, "/_calls/account/my_name"), (clerk, only_for_admins)],
     leavers: [(leaver, admin.new_call(Server.people.set_disabled(leaver_id, true)))],
   }

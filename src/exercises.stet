@@ -1,25 +1,32 @@
-// The exercises that a commission runs.
-import server/backend { Staff, Tx, User }
+// The exercises that a commission runs, from their creation until they're closed.
+import calls { Edit, Seen }
+import server/backend { Now, Staff, Tx, User }
 import ../share/limits { Limits }
+import ../share/readiness
 import ../share/town { Town }
 import ./access
-import ./state { Exercise, State }
+import ./state { State }
 
 pub type Title = state.Title
+pub type Details = state.Details
 pub type Stage = state.Stage
 
-pub data Listed { key id: Text, title: Text, stage: Stage, town: Town }
+// An exercise as the page shows it. Once its deadline has passed, its stage is `closed`.
+pub data Exercise { key id: Text, details: Details, stage: Stage, town: Town }
 
-export query list(user: User, db: State) -> List<Listed> {
-  access.exercises(db, user).map(((id, exercise)) => Listed {
-    id,
-    title: exercise.title,
-    stage: exercise.stage,
-    town: exercise.town,
-  })
+fn shown(id: Str, saved: state.Exercise, now: Moment) -> Exercise {
+  is_over = saved.stage == :open and not saved.takes_proposals(now)
+  stage: Stage = if is_over { :closed } else { saved.stage }
+  Exercise { id, details: saved.details, stage, town: saved.town }
 }
 
-export query town_of(user: User, db: State, id: Text) -> Town { access.exercise(db, user, id).town }
+export query list(user: User, db: State, now: Now) -> List<Exercise> {
+  access.exercises(db, user).map(((id, saved)) => shown(id, saved, now))
+}
+
+export query get(user: User, db: State, now: Now, id: Text) -> Exercise {
+  shown(id, access.exercise(db, user, id), now)
+}
 
 export mutation create(
   _: Staff,
@@ -29,6 +36,59 @@ export mutation create(
   limits: Limits,
 ) -> Text {
   id = tx.new_id()
-  db.exercises.insert(id, Exercise { title, town: Town { limits } })
+  db.exercises.insert(id, state.Exercise { details: Details { title }, town: Town { limits } })
   id
+}
+
+// The copy is in setup, so this is how a map that has been opened is corrected or used again.
+export mutation duplicate(staff: Staff, edit db: State, edit tx: Tx, id: Text) -> Text {
+  original = access.exercise_to_manage(db, staff, id)
+  title = Title.of("{original.details.title} (copy)") else original.details.title
+  details = Details { title, guidance: original.details.guidance }
+  copy_id = tx.new_id()
+  db.exercises.insert(copy_id, state.Exercise { details, town: original.town })
+  copy_id
+}
+
+export mutation describe(
+  staff: Staff,
+  edit db: State,
+  edit tx: Tx,
+  id: Text,
+  details: Edit<Details>,
+) -> Details {
+  var exercise = access.exercise_to_manage(db, staff, id)
+  edited = details.over(exercise.details)
+  if edited.deadline != exercise.details.deadline and edited.is_past_deadline(tx.now) {
+    fail calls.invalid("Choose a time that's still to come.", field: "deadline")
+  }
+
+  exercise.details = edited
+  db.exercises.put(id, exercise)
+  edited
+}
+
+// Opening fixes the map for good, so it has to be the one that the commissioner was looking at.
+export mutation open(staff: Staff, edit db: State, edit tx: Tx, id: Text, seen: Seen<Town>) {
+  var exercise = access.exercise_to_manage(db, staff, id)
+  seen.check_unchanged(exercise.town)
+  if readiness.obstacles(exercise.town).first() is some(obstacle) { fail calls.invalid(obstacle) }
+  if exercise.details.is_past_deadline(tx.now) {
+    fail calls.invalid("The deadline has passed. Change it or clear it first.")
+  }
+
+  exercise.stage = :open
+  db.exercises.put(id, exercise)
+}
+
+export mutation close(staff: Staff, edit db: State, id: Text) {
+  var exercise = access.exercise_to_manage(db, staff, id)
+  if exercise.stage == :setup { fail calls.invalid("This exercise hasn't been opened yet.") }
+  exercise.stage = :closed
+  db.exercises.put(id, exercise)
+}
+
+export mutation delete(staff: Staff, edit db: State, id: Text, seen: Seen<Town>) {
+  seen.check_unchanged(access.exercise_to_set_up(db, staff, id).town)
+  db.exercises.remove(id)
 }

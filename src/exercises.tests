@@ -1,7 +1,10 @@
 import test_tabs { css, open_tab }
-import server/scenarios
+import server/scenarios { TestClient, wait }
+import ../share/entries { Entry }
+import ../share/town { six_blocks }
 import ./account { join_by_form, joined, signed_in }
 import ./main { play }
+import ./setup { entered }
 
 test "a commissioner starts an exercise, which residents can't see yet" with scenarios, test_tabs {
   play(() => {
@@ -28,4 +31,68 @@ test "a resident can't start an exercise" with scenarios, test_tabs {
     creating = Server.exercises.create("Mine", Limits { smallest: 1, largest: 2 })
     expect signed_in("ann").send(creating) fails e and e.kind is :forbidden
   })
+}
+
+test "a map isn't opened if it can't be divided, or has changed unseen" with scenarios {
+  play(() => {
+    (admin, tight) = (signed_in("admin"), six_blocks(Limits { smallest: 61, largest: 89 }))
+    id = entered(admin, tight)
+    opening = Server.exercises.open(id, seen_town(admin, id))
+    expect admin.send(opening) fails e and e.message.contains("too few for 3")
+    _ = admin.send(Server.setup.set_limits(id, Edit.of(tight.limits, six_blocks().limits)))
+    expect admin.send(opening) fails e and e.code == "changed_elsewhere"
+    expect admin.send(Server.exercises.close(id)) fails e
+      and e.message.contains("hasn't been opened")
+  })
+}
+
+test "an opened map can't be changed or deleted, but its copy can" with scenarios {
+  play(() => {
+    (admin, oak) = (signed_in("admin"), Entry { name: "Oak", population: 5 })
+    id = opened(admin)
+    expect admin.send(Server.setup.add(id, oak)) fails e and e.message.contains("stay as it is")
+    expect admin.send(Server.exercises.delete(id, seen_town(admin, id))) fails e
+      and e.message.contains("stay as it is")
+
+    second = admin.send(Server.exercises.duplicate(id))
+    admin.send(Server.setup.add(second, oak))
+    expect admin.send(Server.exercises.list()).map(it => it.town.size()) == [7, 6]
+    expect joined("ann").send(Server.exercises.list()).map(it => it.id) == [id]
+    admin.send(Server.exercises.delete(second, seen_town(admin, second)))
+    expect admin.send(Server.exercises.list()).size == 1
+  })
+}
+
+test "an exercise closes at its deadline, until that's moved" with scenarios {
+  play(() => {
+    admin = signed_in("admin")
+    id = opened(admin)
+    expect set_deadline(admin, id, Clock.now() - 1m) fails e and e.message.contains("still to come")
+    set_deadline(admin, id, Clock.now() + 1h)
+    wait(1h)
+    expect admin.send(Server.exercises.get(id)).stage == :closed
+    expect admin.send(Server.exercises.open(id, seen_town(admin, id))) fails e
+      and e.message.contains("has passed")
+    set_deadline(admin, id, none)
+    expect admin.send(Server.exercises.get(id)).stage == :open
+  })
+}
+
+// Enters a town and opens it to residents, and returns the exercise's id.
+pub fn opened(commissioner: TestClient, town: Town = six_blocks()) -> Text {
+  id = entered(commissioner, town)
+  commissioner.send(Server.exercises.open(id, seen_town(commissioner, id)))
+  id
+}
+
+fn seen_town(commissioner: TestClient, id: Str) -> Seen<Town> {
+  Seen.of(commissioner.send(Server.exercises.get(id)).town)
+}
+
+pub fn set_deadline(commissioner: TestClient, id: Str, deadline: Moment?) {
+  details = commissioner.send(Server.exercises.get(id)).details
+  _ = commissioner.send(Server.exercises.describe(id, Edit.of(details, Details {
+    ..details,
+    deadline,
+  })))
 }

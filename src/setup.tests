@@ -21,7 +21,7 @@ test "an exercise that's being set up is hidden from residents, who can't change
     with scenarios {
   play(() => {
     (id, ann) = (entered(signed_in("admin")), joined("ann"))
-    expect ann.send(Server.exercises.town_of(id)) fails e and e.kind is :not_found
+    expect ann.send(Server.exercises.get(id)) fails e and e.kind is :not_found
     adding = Server.setup.add(id, Entry { name: "Oak", population: 5 })
     expect ann.send(adding) fails e and e.kind is :forbidden
   })
@@ -34,7 +34,7 @@ test "of two commissioners who add the same neighborhood at once, one succeeds" 
     adding = Server.setup.add(id, Entry { name: "Oak", population: 5, borders: ["Ash"] })
     replies = tasks.map_index(2, i => both[i].post_call(adding))
     expect replies.count(reply => reply.contains("already a neighborhood called Oak")) == 1
-    expect both[1].send(Server.exercises.town_of(id)).size() == 7
+    expect both[1].send(Server.exercises.get(id)).town.size() == 7
   })
 }
 
@@ -48,7 +48,7 @@ test "a screen that's behind removes the neighborhood that it showed, or nothing
     expect admin.send(removals[0]) fails e and e.message == "Someone has renamed or removed Ash."
     expect admin.send(removals[1]) fails e and e.code == "changed_elsewhere"
     admin.send(removals[2])
-    left = admin.send(Server.exercises.town_of(id)).neighborhoods.map(it => "{it.name}")
+    left = admin.send(Server.exercises.get(id)).town.neighborhoods.map(it => "{it.name}")
     expect left == ["Birch", "Dale", "Elm", "Fern"]
   })
 }

@@ -13,9 +13,23 @@ pub type UserName = Text
 pub type Title = Text
   where not it.is_blank() and it.char_count() <= 100, "Enter a title of up to 100 characters."
 
+pub type Guidance = Text where it.char_count() <= 1_000, "Keep it to 1,000 characters."
+
+// What residents are told about an exercise. Unlike its town, this can change at any time.
+pub data Details { title: Title, guidance: Guidance = "", deadline: Moment? = none }
+
+pub fn Details.is_past_deadline(self, now: Moment) -> Bool { @deadline is some(end) and end <= now }
+
 pub type Stage = setup | open | closed
 
-pub data Exercise { title: Title, town: Town, stage: Stage = :setup }
+pub data Exercise { details: Details, town: Town, stage: Stage = :setup }
+
+pub fn Exercise.takes_proposals(self, now: Moment) -> Bool {
+  // The rules and the mutations both call this, so only this claim would notice a mistake in it.
+  claim result == (@stage == :open and if @details.deadline is some(end) { now < end })
+
+  @stage == :open and not @details.is_past_deadline(now)
+}
 
 pub type State {
   // By user id. Show these to others, and not email addresses.
@@ -58,5 +72,14 @@ pub State is saved_state.Stored {
     kept_by_commissioner =
       tx.keeps_rule("only a commissioner can change an exercise", by_commissioner)
     proved require kept_by_commissioner
+
+    map_is_fixed = exercises.all_changes(before.exercises, (_, earlier, later) => {
+      was = earlier else return true
+      was.stage == :setup
+        or (later is some(saved) and saved.stage != :setup and saved.town == was.town)
+    })
+
+    kept_map_is_fixed = tx.keeps_rule("an opened map is never changed or deleted", map_is_fixed)
+    proved require kept_map_is_fixed
   }
 }

@@ -4,11 +4,16 @@ import ../share/town { six_blocks }
 
 const commissioner = Role.commissioner.rank()
 
-fn wards() -> Exercise { Exercise { title: "Wards", town: six_blocks() } }
+fn wards() -> Exercise {
+  Exercise { details: Details { title: "Wards" }, town: six_blocks() }
+}
 
 // Returns whether the rules let `user_id` make this edit.
 fn is_allowed(user_id: Str, role: Int = 0, make_edit: fn(edit State)) -> Bool {
-  before = State {}
+  var before = State {}
+  before.exercises.put("setup", wards())
+  before.exercises.put("open", Exercise { ..wards(), stage: :open })
+  before.exercises.put("closed", Exercise { ..wards(), stage: :closed })
   var after = copy before, tx = saved_state.fake_tx(user_id, Moment.epoch(), role)
   make_edit(edit after)
   saved_state.run_rules(before, after, edit tx)
@@ -24,4 +29,13 @@ test "only a commissioner can set someone else's name" {
 test "only a commissioner can change an exercise" {
   expect is_allowed("cy", commissioner, db => db.exercises.put("new", wards()))
   expect not is_allowed("ann", db => db.exercises.put("new", wards()))
+}
+
+test "an opened map is never changed or deleted" {
+  id = each("setup", "open", "closed")
+  expect (id == "setup") == is_allowed("cy", commissioner, db => db.exercises.remove(id))
+  expect (id == "setup") == is_allowed("cy", commissioner, db => db.exercises.put(id, wards()))
+  expect (id == "setup") == is_allowed("cy", commissioner, db => {
+    _ = db.exercises.update(id, it => { it.town.limits.largest = 80 })
+  })
 }

@@ -2,7 +2,7 @@
 import icons { Icon }
 import widgets/dialog
 import ../../src/account
-import ../../src/exercises { Listed }
+import ../../src/exercises { Exercise }
 import ./layout { Field, Shell }
 
 view HomeScreen() at "/" in Shell {
@@ -37,8 +37,8 @@ view HomeScreen() at "/" in Shell {
   </main>
 }
 
-view ExerciseCard(exercise: Listed) {
-  <li class="card exercise"><h2>{exercise.title}</h2></li>
+view ExerciseCard(exercise: Exercise) {
+  <li class="card exercise"><h2>{exercise.details.title}</h2></li>
 }
 
 view NewExercise(on.close) {
