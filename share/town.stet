@@ -1,4 +1,5 @@
 // What a commissioner enters: the neighborhoods, their borders and the limits on a district.
+import ./geometry { Spot }
 import ./limits { Limits }
 
 pub const max_neighborhoods = 200
@@ -13,7 +14,12 @@ pub type Population = Int
   where 0 <= it <= 1_000_000_000, "Enter a whole number from 0 to 1,000,000,000."
 
 // `borders` needn't list a neighbor that lists this one, so ask `Town.touches`.
-pub data Neighborhood { name: Name, population: Population, borders: List<Place> = [] }
+pub data Neighborhood {
+  name: Name,
+  population: Population,
+  borders: List<Place> = [],
+  spot: Spot = Spot {},
+}
 
 pub data Town { limits: Limits, neighborhoods: List<Neighborhood> = [] }
   where neighborhoods.size <= max_neighborhoods

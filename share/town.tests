@@ -17,6 +17,22 @@ pub fn six_blocks(limits: Limits = Limits { smallest: 50, largest: 70 }) -> Town
   }
 }
 
+// Blocks of 10 people each, numbered along the rows.
+pub fn grid_town(
+  columns: Size,
+  rows: Size,
+  limits: Limits = Limits { smallest: 10, largest: 100 },
+) -> Town {
+  neighborhoods = List.filled_by(columns * rows, place => {
+    var block = Neighborhood { name: "Block {place}", population: 10 }
+    if place % columns > 0 { block.borders.push(place - 1) }
+    if place >= columns { block.borders.push(place - columns) }
+    block
+  })
+
+  Town { limits, neighborhoods }
+}
+
 test "a border goes both ways" {
   expect six_blocks().neighbors(1) == [0, 2, 4]
   expect six_blocks().neighbors(5) == [2, 4]

@@ -46,7 +46,7 @@ export mutation duplicate(staff: Staff, edit db: State, edit tx: Tx, id: Text) -
   title = Title.of("{original.details.title} (copy)") else original.details.title
   details = Details { title, guidance: original.details.guidance }
   copy_id = tx.new_id()
-  db.exercises.insert(copy_id, state.Exercise { details, town: original.town })
+  db.exercises.insert(copy_id, state.Exercise { ..original, details, stage: :setup })
   copy_id
 }
 

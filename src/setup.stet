@@ -2,10 +2,12 @@
 import calls { Edit, Seen }
 import server/backend { Staff }
 import ../share/entries { Entry }
+import ../share/geometry { Spot }
 import ../share/limits { Limits }
 import ../share/town { Place, Town }
 import ./access
-import ./state { State }
+import ./arranging
+import ./state { Exercise, State }
 import ./town_edits
 
 export mutation set_limits(staff: Staff, edit db: State, id: Text, limits: Edit<Limits>) -> Limits {
@@ -18,6 +20,7 @@ export mutation set_limits(staff: Staff, edit db: State, id: Text, limits: Edit<
 export mutation add(staff: Staff, edit db: State, id: Text, entry: Entry) {
   var exercise = access.exercise_to_set_up(db, staff, id)
   town_edits.add(edit exercise.town, entry)
+  redraw(edit exercise, added: 1)
   db.exercises.put(id, exercise)
 }
 
@@ -32,6 +35,7 @@ export mutation update(
   place = place_of(exercise.town, old_name)
   edited = entry.over(Entry(exercise.town, place))
   town_edits.update(edit exercise.town, place, edited)
+  redraw(edit exercise)
   db.exercises.put(id, exercise)
   Entry(exercise.town, place)
 }
@@ -41,7 +45,30 @@ export mutation remove(staff: Staff, edit db: State, id: Text, seen: Seen<Entry>
   place = place_of(exercise.town, seen.value.name)
   seen.check_unchanged(Entry(exercise.town, place))
   town_edits.remove(edit exercise.town, place)
+  redraw(edit exercise)
   db.exercises.put(id, exercise)
+}
+
+export mutation move(staff: Staff, edit db: State, id: Text, name: Text, spot: Spot) {
+  var exercise = access.exercise_to_set_up(db, staff, id)
+  place = place_of(exercise.town, name)
+  exercise.town.neighborhoods[place].spot = spot
+  exercise.is_arranged_by_hand = true
+  db.exercises.put(id, exercise)
+}
+
+export mutation arrange(staff: Staff, edit db: State, id: Text) {
+  var exercise = access.exercise_to_set_up(db, staff, id)
+  exercise.is_arranged_by_hand = false
+  redraw(edit exercise)
+  db.exercises.put(id, exercise)
+}
+
+// `added` is how many neighborhoods at the end of the list are new.
+fn redraw(edit exercise: Exercise, added: Size = 0) {
+  edit town = exercise.town
+  if not exercise.is_arranged_by_hand { return arranging.arrange(edit town) }
+  for place in town.size() - added..town.size() { arranging.fit_in(edit town, place) }
 }
 
 fn place_of(town: Town, name: Str) -> Place {

@@ -52,3 +52,16 @@ test "a screen that's behind removes the neighborhood that it showed, or nothing
     expect left == ["Birch", "Dale", "Elm", "Fern"]
   })
 }
+
+test "a neighborhood that's moved by hand stays there, until the map is arranged again"
+    with scenarios {
+  play(() => {
+    (admin, corner) = (signed_in("admin"), Spot { x: 40, y: 40 })
+    id = entered(admin)
+    admin.send(Server.setup.move(id, "Ash", corner))
+    admin.send(Server.setup.add(id, Entry { name: "Oak", population: 5 }))
+    expect admin.send(Server.exercises.get(id)).town.neighborhoods[0].spot == corner
+    admin.send(Server.setup.arrange(id))
+    expect admin.send(Server.exercises.get(id)).town.neighborhoods[0].spot != corner
+  })
+}

@@ -22,7 +22,12 @@ pub fn Details.is_past_deadline(self, now: Moment) -> Bool { @deadline is some(e
 
 pub type Stage = setup | open | closed
 
-pub data Exercise { details: Details, town: Town, stage: Stage = :setup }
+pub data Exercise {
+  details: Details,
+  town: Town,
+  stage: Stage = :setup,
+  is_arranged_by_hand: Bool = false,  // Until it is, each change to the town redraws its whole map.
+}
 
 pub fn Exercise.takes_proposals(self, now: Moment) -> Bool {
   // The rules and the mutations both call this, so only this claim would notice a mistake in it.
