@@ -5,6 +5,7 @@ import ../share/limits { Limits }
 import ../share/readiness
 import ../share/town { Town }
 import ./access
+import ./sample_town
 import ./state { State }
 
 pub type Title = state.Title
@@ -37,6 +38,18 @@ export mutation create(
 ) -> Text {
   id = tx.new_id()
   db.exercises.insert(id, state.Exercise { details: Details { title }, town: Town { limits } })
+  id
+}
+
+export mutation add_sample(_: Staff, edit db: State, edit tx: Tx) -> Text {
+  details = Details { title: sample_town.title, guidance: sample_town.guidance }
+  id = tx.new_id()
+  db.exercises.insert(id, state.Exercise {
+    details,
+    town: sample_town.alder_bay(),
+    is_arranged_by_hand: true,
+  })
+
   id
 }
 

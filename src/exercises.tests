@@ -78,6 +78,15 @@ test "an exercise closes at its deadline, until that's moved" with scenarios {
   })
 }
 
+test "the sample is ready to open" with scenarios {
+  play(() => {
+    admin = signed_in("admin")
+    id = admin.send(Server.exercises.add_sample())
+    admin.send(Server.exercises.open(id, seen_town(admin, id)))
+    expect joined("ann").send(Server.exercises.get(id)).town.size() == 24
+  })
+}
+
 // Enters a town and opens it to residents, and returns the exercise's id.
 pub fn opened(commissioner: TestClient, town: Town = six_blocks()) -> Text {
   id = entered(commissioner, town)

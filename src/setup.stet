@@ -7,6 +7,7 @@ import ../share/limits { Limits }
 import ../share/town { Place, Town }
 import ./access
 import ./arranging
+import ./pasting
 import ./state { Exercise, State }
 import ./town_edits
 
@@ -18,9 +19,18 @@ export mutation set_limits(staff: Staff, edit db: State, id: Text, limits: Edit<
 }
 
 export mutation add(staff: Staff, edit db: State, id: Text, entry: Entry) {
+  add_all(staff, edit db, id, [entry])
+}
+
+// Adds every row, or none of them.
+export mutation paste(staff: Staff, edit db: State, id: Text, rows: Text) {
+  add_all(staff, edit db, id, pasting.read(rows))
+}
+
+fn add_all(staff: Staff, edit db: State, id: Str, entries: [Entry]) {
   var exercise = access.exercise_to_set_up(db, staff, id)
-  town_edits.add(edit exercise.town, entry)
-  redraw(edit exercise, added: 1)
+  town_edits.add(edit exercise.town, entries)
+  redraw(edit exercise, added: entries.size)
   db.exercises.put(id, exercise)
 }
 

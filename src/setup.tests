@@ -65,3 +65,15 @@ test "a neighborhood that's moved by hand stays there, until the map is arranged
     expect admin.send(Server.exercises.get(id)).town.neighborhoods[0].spot != corner
   })
 }
+
+test "pasted rows are added together, or not at all" with scenarios {
+  play(() => {
+    admin = signed_in("admin")
+    id = entered(admin)
+    expect admin.send(Server.setup.paste(id, "Oak, 5, Pine\nPine, 6, Yew")) fails e
+      and e.message == "Pine can't border Yew, which isn't on the map."
+    admin.send(Server.setup.paste(id, "Oak, 5, Pine\nPine, 6, Ash"))
+    town = admin.send(Server.exercises.get(id)).town
+    expect town.size() == 8 and Entry(town, 7).borders == ["Ash", "Oak"]
+  })
+}

@@ -10,27 +10,40 @@ pub fn find(town: Town, name: Str) -> Place? {
   town.neighborhoods.find_where(it => unicode.name_key(it.name) == key)
 }
 
-pub fn add(edit town: Town, entry: Entry) {
-  if town.size() >= max_neighborhoods {
+// The entries may border each other, in any order.
+pub fn add(edit town: Town, entries: [Entry]) {
+  first = town.size()
+  if first + entries.size > max_neighborhoods {
     fail calls.invalid("A map can have at most {max_neighborhoods} neighborhoods.")
   }
 
-  town.neighborhoods.push(Neighborhood { name: entry.name, population: entry.population })
-  update(edit town, town.size() - 1, entry)
+  for entry in entries {
+    name = free_name(town, town.size(), entry.name)
+    town.neighborhoods.push(Neighborhood { name, population: entry.population })
+  }
+
+  for i, entry in entries {
+    town.neighborhoods[first + i].borders = places_bordering(town, first + i, entry.borders)
+  }
 }
 
 pub fn update(edit town: Town, place: Place, entry: Entry) {
-  name = Name.of(unicode.trim(entry.name)) else fail calls.invalid("Enter a name.", field: "name")
-  if find(town, name) is some(other) and other != place {
-    fail calls.invalid("There's already a neighborhood called {town.name(other)}.", field: "name")
-  }
-
+  name = free_name(town, place, entry.name)
   borders = places_bordering(town, place, entry.borders)
   for edit other in town.neighborhoods { other.borders.retain(it => it != place) }
   edit saved = town.neighborhoods[place]
   saved.name = name
   saved.population = entry.population
   saved.borders = borders
+}
+
+fn free_name(town: Town, place: Place, typed: Str) -> Name {
+  name = Name.of(unicode.trim(typed)) else fail calls.invalid("Enter a name.")
+  if find(town, name) is some(other) and other != place {
+    fail calls.invalid("There's already a neighborhood called {town.name(other)}.")
+  }
+
+  name
 }
 
 fn places_bordering(town: Town, place: Place, names: [Text]) -> List<Place> {

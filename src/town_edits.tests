@@ -20,7 +20,7 @@ test "a border can be taken away from the side that didn't enter it" {
 
 fn refusal(name: Name, borders: List<Text>) -> Text {
   var town = six_blocks()
-  add(edit town, Entry { name, population: 1, borders }) catch e { return "{e.message}" }
+  add(edit town, [Entry { name, population: 1, borders }]) catch e { return "{e.message}" }
   "none"
 }
 
@@ -32,9 +32,9 @@ expect refusal("Oak", ["Pine"]) == "Oak can't border Pine, which isn't on the ma
 test "a full map takes no more" {
   var town = six_blocks()
   for number in 6..200 {
-    add(edit town, Entry { name: "Block {number}", population: 1 })
+    add(edit town, [Entry { name: "Block {number}", population: 1 }])
   }
 
-  expect add(edit town, Entry { name: "Oak", population: 1 }) fails e
+  expect add(edit town, [Entry { name: "Oak", population: 1 }]) fails e
     and e.message == "A map can have at most 200 neighborhoods."
 }

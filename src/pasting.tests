@@ -1,0 +1,32 @@
+test "typed rows and a spreadsheet's rows read alike" {
+  text = each(
+    "Old Town, 4200, Docks; Mill End\n\nDocks, 0",
+    "Name\tPopulation\tBorders\r\nOld Town\t4,200\tDocks\tMill End\r\nDocks\t0\t\t\r\n\t\t\r\n",
+  )
+
+  expect read(text) == [
+    Entry { name: "Old Town", population: 4200, borders: ["Docks", "Mill End"] },
+    Entry { name: "Docks", population: 0 },
+  ]
+}
+
+test "a population is never guessed" {
+  expect read(
+    each(
+      "Docks",
+      "Docks, many",
+      "Docks, -4",
+      "Docks\t4,5",
+      "Docks, 4.200",
+      "Docks, 99999999999999999999",
+    )
+  ) fails e and e.message == "Docks needs a population after its name, as a whole number."
+}
+
+expect read(" \n") fails e and e.message == "Enter at least one neighborhood."
+expect read(",5") fails e and e.message.contains("needs to begin with a name")
+expect read("\"Docks, 5") fails e and e.message.contains("quotation marks")
+
+test "any text is read or refused" (text: Text) {
+  _ = read(text) catch _ {}
+}
