@@ -40,7 +40,7 @@ pub const title = "Alder Bay council wards (sample)"
 pub const guidance = "Alder Bay needs five wards. Which neighborhoods should share a councilor?"
 
 pub fn alder_bay() -> Town {
-  var town = Town { limits: Limits { smallest: 17_000, largest: 20_000 } }
+  var town = Town { limits: Limits { smallest: 16_000, largest: 21_000 } }
   entries = rows.map(((name, population, _, _, borders)) => Entry {
     name,
     population,
