@@ -2,7 +2,7 @@
 
 @palette { color: #274c86; gray: warm }
 
-:root { --font-heading: "Iowan Old Style", Charter, Georgia, serif }
+:root { --font-heading: "Iowan Old Style", Charter, Georgia, serif; --water: light-dark(#d9e8ef, #172530) }
 
 /* Signing in */
 .sign-in { width: 100%; max-width: 24rem; margin-inline: auto }
@@ -16,3 +16,9 @@ fieldset[name=code] { display: contents }
 /* Layout */
 .pair { display: grid; grid-template-columns: 1fr 1fr; gap: 1rem }
 .gallery { display: grid; grid-template-columns: repeat(auto-fill, minmax(min(19rem, 100%), 1fr)); gap: 1.25rem; padding: 0; list-style: none }
+.gallery > .card { position: relative; padding: 0; overflow: hidden; transition: border-color 0.15s }
+.gallery > .card:hover { border-color: var(--ring) }
+.gallery > .card > div { display: grid; gap: 0.5rem; padding: 1rem }
+.gallery h2 { font-size: 1.15rem }
+.gallery h2 a { color: inherit; text-decoration: none }
+.gallery h2 a::after { content: ""; position: absolute; inset: 0 }

@@ -78,12 +78,15 @@ test "an exercise closes at its deadline, until that's moved" with scenarios {
   })
 }
 
-test "the sample is ready to open" with scenarios {
+test "the sample is ready to open, and residents then see its map" with scenarios, test_tabs {
   play(() => {
     admin = signed_in("admin")
     id = admin.send(Server.exercises.add_sample())
     admin.send(Server.exercises.open(id, seen_town(admin, id)))
-    expect joined("ann").send(Server.exercises.get(id)).town.size() == 24
+    tab = joined("ann").open_tab("/")
+    expect tab.texts(css(".exercise p"))
+      == ["24 neighborhoods · 92,670 people · 16,000 to 21,000 in a district"]
+    expect tab.count(css(".land")) == 24 and tab.texts(css(".badge")) == ["Open"]
   })
 }
 

@@ -3,7 +3,9 @@ import icons { Icon }
 import widgets/dialog
 import ../../src/account
 import ../../src/exercises { Exercise }
+import ./exercise_parts { StageBadge, summary }
 import ./layout { Field, Shell }
+import ./town_map { TownMap, bare_land }
 
 view HomeScreen() at "/" in Shell {
   live listed = await Server.exercises.list()
@@ -17,6 +19,7 @@ view HomeScreen() at "/" in Shell {
         <p>"Group neighborhoods into districts, and show the commission what belongs together."</p>
       </hgroup>
       if @is_commissioner {
+        <button on.click={_ = await Server.exercises.add_sample()}>"Add a sample town"</button>
         <button class="primary" on.click={@is_creating = true}>
           <Icon name={icons.plus}/>
           "New exercise"
@@ -38,7 +41,19 @@ view HomeScreen() at "/" in Shell {
 }
 
 view ExerciseCard(exercise: Exercise) {
-  <li class="card exercise"><h2>{exercise.details.title}</h2></li>
+  <li class="card exercise">
+    <TownMap
+      town={exercise.town}
+      paints={bare_land(exercise.town)}
+      has_labels={false}
+      aria-hidden="true"
+    />
+    <div>
+      <h2>{exercise.details.title}</h2>
+      <p class="muted">{summary(exercise.town)}</p>
+      <div class="row"><StageBadge exercise={exercise}/></div>
+    </div>
+  </li>
 }
 
 view NewExercise(on.close) {

@@ -1,0 +1,58 @@
+// The picture of a town that every screen uses. Whatever can be done by pointing at it can also be
+// done from a list beside it.
+import ../../share/geometry { Point, map_height, map_width }
+import ../../share/town { Place, Town }
+import ./shapes { Shapes }
+
+pub type Mark = ordinary | chosen | offered | stranded
+
+// How one neighborhood is drawn. With no hue it's bare land, and `strength` runs from 0 to 1.
+pub data Paint { note: Text = "", hue: Int? = none, strength: F64 = 0.6, mark: Mark = :ordinary }
+
+const hues: [Int] = [270, 150, 75, 340, 195, 115, 40, 305, 240, 10]
+
+// The color of a district, or of any other numbered group.
+pub fn hue(number: Int) -> Int { hues[number.floor_mod(hues.size)] }
+
+pub fn bare_land(town: Town) -> List<Paint> {
+  town.neighborhoods.map(it => Paint { note: it.population.with_commas() })
+}
+
+pub view TownMap(town: Town, paints: List<Paint>, has_labels: Bool = true, on.pick: Place, ...svg) {
+  live drawn = Shapes(town)
+
+  <svg class="map" viewBox="0 0 {map_width} {map_height}" role="img" ...>
+    for place, paint in paints key place {
+      outline = @drawn.outlines.get(place) else continue
+      <polygon
+        class="land {paint.mark.name}"
+        class.colored={paint.hue is not none}
+        style.--hue="{paint.hue else 0}"
+        style.--strength="{paint.strength}"
+        points={outline.map(it => "{it.x.to_fixed(1)},{it.y.to_fixed(1)}").join(" ")}
+        data-name={town.name(place)}
+        on.click={on.pick(place)}
+      />
+    }
+    for i, (a, b) in @drawn.bridges key i {
+      <Bridge from={@drawn.middles[a]} to={@drawn.middles[b]} spacing={@drawn.spacing}/>
+    }
+    if has_labels {
+      for place, paint in paints key place {
+        middle = @drawn.middles.get(place) else continue
+        <text class="{paint.mark.name}" y={middle.y} font-size={min(@drawn.spacing / 8.2, 24.0)}>
+          <tspan x={middle.x}>"{town.name(place)} "</tspan>
+          <tspan x={middle.x} dy="1.3em" class="note">{paint.note}</tspan>
+        </text>
+      }
+    }
+  </svg>
+}
+
+// It stops short of each end, to keep clear of the labels.
+view Bridge(from: Point, to: Point, spacing: F64) {
+  gap = min(0.4, spacing * 0.3 / max(from.distance(to), 1.0))
+  (start, end) = (from.toward(to, gap), to.toward(from, gap))
+
+  <line class="bridge" x1={start.x} y1={start.y} x2={end.x} y2={end.y}/>
+}
