@@ -22,3 +22,16 @@ fieldset[name=code] { display: contents }
 .gallery h2 { font-size: 1.15rem }
 .gallery h2 a { color: inherit; text-decoration: none }
 .gallery h2 a::after { content: ""; position: absolute; inset: 0 }
+.stack.tight { --gap: 0.4rem }
+footer > .apart { margin-inline-end: auto }
+textarea.tall { min-height: 10rem; max-height: 50vh }
+
+/* An exercise's screens have a map, with a panel beside it. */
+main.roomy { max-width: 88rem; padding-block-start: 1.25rem; --gap: 1rem }
+.workspace { display: grid; grid-template-columns: minmax(0, 1fr) 24rem; gap: 1.25rem; align-items: start }
+.workspace h2 { font-size: 1.15rem }
+.map-frame { overflow: hidden; border: 1px solid var(--border); border-radius: calc(var(--radius) * 1.5); background: var(--water) }
+
+@media (max-width: 56rem) {
+  .workspace { grid-template-columns: minmax(0, 1fr) }
+}

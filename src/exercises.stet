@@ -29,6 +29,10 @@ export query get(user: User, db: State, now: Now, id: Text) -> Exercise {
   shown(id, access.exercise(db, user, id), now)
 }
 
+export query get_to_manage(staff: Staff, db: State, now: Now, id: Text) -> Exercise {
+  shown(id, access.exercise_to_manage(db, staff, id), now)
+}
+
 export mutation create(
   _: Staff,
   edit db: State,

@@ -1,4 +1,5 @@
 import tasks
+import test_tabs { css, role }
 import server/scenarios { TestClient }
 import ../share/town { six_blocks }
 import ./account { joined, signed_in }
@@ -75,5 +76,55 @@ test "pasted rows are added together, or not at all" with scenarios {
     admin.send(Server.setup.paste(id, "Oak, 5, Pine\nPine, 6, Ash"))
     town = admin.send(Server.exercises.get(id)).town
     expect town.size() == 8 and Entry(town, 7).borders == ["Ash", "Oak"]
+  })
+}
+
+// ## Through the page
+
+test "a commissioner enters a town, and is told what stands in the way" with scenarios, test_tabs {
+  play(() => {
+    admin = signed_in("admin")
+    id = admin.send(Server.exercises.create("Wards", Limits { smallest: 1000, largest: 1500 }))
+    tab = admin.open_tab("/exercises/{id}/setup")
+    expect tab.texts(css(".readiness p")) == ["Add at least two neighborhoods."]
+    tab.click("Paste a list")
+    tab.type("Rows", "Ash, 1200, Birch\nBirch, 400")
+    tab.click("Add them")
+    expect tab.texts(css(".readiness p"))
+      == ["The map has 1,600 people, too many for 1 district and too few for 2."]
+
+    tab.click("Add a neighborhood")
+    tab.type("Name", "ash")
+    tab.type("Population", "700")
+    tab.type("Borders", "bir")
+    tab.click(role(:option, "Birch"))
+    tab.click("Add")
+    expect tab.is_visible("There's already a neighborhood called Ash.")
+    tab.type("Name", "Cedar")
+    tab.click("Add")
+    expect tab.is_visible("Added Cedar.") and tab.value("Name") == ""
+    tab.click("Done")
+    expect tab.texts(css("td.wrap")) == ["Birch", "Ash, Cedar", "Birch"]
+    expect tab.texts(css(".map text")) == ["Ash 1,200", "Birch 400", "Cedar 700"]
+    expect tab.is_visible("There are enough people for 2 districts.")
+    tab.type("Smallest", "700")
+    tab.click("Save limits")
+    expect tab.is_visible("There are enough people for 2 to 3 districts.")
+  })
+}
+
+test "a commissioner renames one neighborhood and removes another" with scenarios, test_tabs {
+  play(() => {
+    admin = signed_in("admin")
+    tab = admin.open_tab("/exercises/{entered(admin)}/setup")
+    tab.click("Edit Ash")
+    tab.type("Name", "Alder")
+    tab.type("Population", "12")
+    tab.click("Save")
+    tab.click("Edit Birch")
+    tab.click("Remove")
+    tab.click("Remove it")
+    expect tab.is_visible("5 neighborhoods · 162 people · 50 to 70 in a district")
+    expect tab.texts(css("td.wrap")) == ["Dale", "Fern", "Alder, Elm", "Dale, Fern", "Cedar, Elm"]
   })
 }

@@ -19,3 +19,15 @@ pub fn summary(town: Town) -> Text {
   range = "{town.limits.smallest.with_commas()} to {town.limits.largest.with_commas()}"
   "{neighborhoods(town.size())} · {people(town.total_population())} · {range} in a district"
 }
+
+// How many districts the town's total allows, as in "5 districts" or "4 to 6 districts".
+pub fn district_count(town: Town) -> Text {
+  total = town.total_population()
+  fewest = town.limits.fewest_districts(total)
+  most = min(town.limits.most_districts(total), town.size())
+  if fewest < most {
+    "{fewest} to {most} districts"
+  } else {
+    fewest.with_noun("district", "districts")
+  }
+}

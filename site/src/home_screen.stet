@@ -1,5 +1,6 @@
 // The first screen lists the exercises.
 import icons { Icon }
+import router
 import widgets/dialog
 import ../../src/account
 import ../../src/exercises { Exercise }
@@ -19,7 +20,14 @@ view HomeScreen() at "/" in Shell {
         <p>"Group neighborhoods into districts, and show the commission what belongs together."</p>
       </hgroup>
       if @is_commissioner {
-        <button on.click={_ = await Server.exercises.add_sample()}>"Add a sample town"</button>
+        <button
+          on.click={
+            id = await Server.exercises.add_sample()
+            router.push("/exercises/{id}/setup")
+          }
+        >
+          "Add a sample town"
+        </button>
         <button class="primary" on.click={@is_creating = true}>
           <Icon name={icons.plus}/>
           "New exercise"
@@ -49,7 +57,7 @@ view ExerciseCard(exercise: Exercise) {
       aria-hidden="true"
     />
     <div>
-      <h2>{exercise.details.title}</h2>
+      <h2><a href="/exercises/{exercise.id}/setup">{exercise.details.title}</a></h2>
       <p class="muted">{summary(exercise.town)}</p>
       <div class="row"><StageBadge exercise={exercise}/></div>
     </div>
@@ -61,8 +69,8 @@ view NewExercise(on.close) {
     <h2>"Start an exercise"</h2>
     <form
       on.submit={
-        _ = await Server.exercises.create(form)
-        await on.close()
+        id = await Server.exercises.create(form)
+        router.push("/exercises/{id}/setup")
       }
     >
       <Field label="Title" name="title" placeholder="City council wards" required autofocus/>

@@ -1,0 +1,59 @@
+// A town's limits, and whether it's ready for residents.
+import editing { Draft }
+import ../../share/readiness
+import ../../share/town { Town }
+import ../../src/exercises { Exercise }
+import ../../src/setup
+import ./exercise_parts { district_count }
+import ./layout { Field }
+
+pub view SetupPanel(exercise: Exercise) {
+  <aside class="stack">
+    if exercise.stage == :setup {
+      <LimitsForm exercise={exercise}/>
+      <Readiness town={exercise.town}/>
+    } else {
+      <div class="card stack">
+        <h2>"This map is fixed"</h2>
+        <p class="muted">
+          "Residents' drafts and proposals depend on it. To correct it, choose “Make a copy” under Manage, and open the copy."
+        </p>
+      </div>
+    }
+  </aside>
+}
+
+view LimitsForm(exercise: Exercise) {
+  var draft = Draft.of(exercise.town.limits)
+
+  <form
+    class="card"
+    edits={edit @draft}
+    key={exercise.id}
+    on.submit={await Server.setup.set_limits(exercise.id, form)}
+  >
+    <h2>"People in a district"</h2>
+    <div class="pair">
+      <Field label="Smallest" inputmode="numeric" value={edit @draft.smallest} required/>
+      <Field label="Largest" inputmode="numeric" value={edit @draft.largest} required/>
+    </div>
+    <button>"Save limits"</button>
+  </form>
+}
+
+view Readiness(town: Town) {
+  live obstacles = readiness.obstacles(town)
+
+  <div class="card stack readiness">
+    if @obstacles.is_empty() {
+      <h2>"The numbers add up"</h2>
+      <p>"There are enough people for {district_count(town)}."</p>
+    } else {
+      <h2>"Before it can open"</h2>
+      for obstacle in @obstacles[..min(@obstacles.size, 4)] {
+        <p class="alert warning">{obstacle}</p>
+      }
+      if @obstacles.size > 4 { <p class="muted">"And {@obstacles.size - 4} more."</p> }
+    }
+  </div>
+}
