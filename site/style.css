@@ -30,7 +30,9 @@ textarea.tall { min-height: 10rem; max-height: 50vh }
 main.roomy { max-width: 88rem; padding-block-start: 1.25rem; --gap: 1rem }
 .workspace { display: grid; grid-template-columns: minmax(0, 1fr) 24rem; gap: 1.25rem; align-items: start }
 .workspace h2 { font-size: 1.15rem }
-.map-frame { overflow: hidden; border: 1px solid var(--border); border-radius: calc(var(--radius) * 1.5); background: var(--water) }
+.map-frame { margin: 0; overflow: hidden; border: 1px solid var(--border); border-radius: calc(var(--radius) * 1.5); background: var(--water) }
+.map-frame > figcaption { display: flex; flex-wrap: wrap; align-items: center; gap: 0.25rem 1rem; margin: 0; padding: 0.5rem 0.875rem; background: var(--card); color: var(--muted-foreground) }
+.movable { cursor: grab; touch-action: none }
 
 @media (max-width: 56rem) {
   .workspace { grid-template-columns: minmax(0, 1fr) }

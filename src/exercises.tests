@@ -1,5 +1,5 @@
 import test_tabs { css, open_tab }
-import server/scenarios { TestClient, wait }
+import server/scenarios { TestClient, becomes_true, wait }
 import ../share/entries { Entry }
 import ../share/town { six_blocks }
 import ./account { join_by_form, joined, signed_in }
@@ -87,6 +87,50 @@ test "the sample is ready to open, and residents then see its map" with scenario
     expect tab.texts(css(".exercise p"))
       == ["24 neighborhoods · 92,670 people · 16,000 to 21,000 in a district"]
     expect tab.count(css(".land")) == 24 and tab.texts(css(".badge")) == ["Open"]
+  })
+}
+
+test "a resident's screen follows an exercise as it's opened, described and closed"
+    with scenarios, test_tabs {
+  play(() => {
+    admin = signed_in("admin")
+    (office, home) =
+      (admin.open_tab("/exercises/{entered(admin)}/setup"), joined("ann").open_tab("/"))
+    office.click("Open to residents")
+    office.click("Open it")
+    expect becomes_true(5s, () => home.texts(css(".badge")) == ["Open"])
+
+    office.click("Manage")
+    office.click("Edit title, guidance and deadline")
+    office.type("Deadline (optional)", "2027-02-01T17:00")
+    office.click("Save")
+    expect office.is_visible("Choose a time that's still to come.")
+    office.type("Deadline (optional)", "2027-04-01T17:00")
+    office.click("Save")
+    expect becomes_true(5s, () => home.has_text(css(".badge"), "Open until Apr 1, 2027"))
+
+    office.click("Manage")
+    office.click("Close submissions")
+    office.click("Close it")
+    expect becomes_true(5s, () => home.texts(css(".badge")) == ["Closed"])
+    office.click("Manage")
+    office.click("Reopen")
+    expect becomes_true(5s, () => home.has_text(css(".badge"), "Open until"))
+  })
+}
+
+test "a commissioner copies an exercise, and deletes the copy" with scenarios, test_tabs {
+  play(() => {
+    admin = signed_in("admin")
+    tab = admin.open_tab("/exercises/{opened(admin)}/setup")
+    expect not tab.is_visible("Edit Ash")
+    tab.click("Manage")
+    tab.click("Make a copy")
+    expect tab.texts(css("h1")) == ["Wards (copy)"] and tab.is_visible("Edit Ash")
+    tab.click("Manage")
+    tab.click("Delete")
+    tab.click("Delete it")
+    expect tab.texts(css(".exercise h2")) == ["Wards"]
   })
 }
 

@@ -128,3 +128,19 @@ test "a commissioner renames one neighborhood and removes another" with scenario
     expect tab.texts(css("td.wrap")) == ["Dale", "Fern", "Alder, Elm", "Dale, Fern", "Cedar, Elm"]
   })
 }
+
+test "dragging a neighborhood moves it, and clicking one edits it" with scenarios, test_tabs {
+  play(() => {
+    admin = signed_in("admin")
+    id = entered(admin)
+    before = admin.send(Server.exercises.get(id)).town.neighborhoods
+    tab = admin.open_tab("/exercises/{id}/setup")
+    tab.click(css("[data-name=Elm]"))
+    expect tab.value("Population") == "40"
+    tab.click("Cancel")
+
+    tab.drag(css("[data-name=Ash]"), css("h1"))
+    after = admin.send(Server.exercises.get(id)).town.neighborhoods
+    expect after[0].spot.y == 30 and after[1..] == before[1..]
+  })
+}

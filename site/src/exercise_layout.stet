@@ -1,10 +1,13 @@
 // Goes around the screens of one exercise.
+import ../../src/account
 import ../../src/exercises
 import ./exercise_parts { StageBadge, summary }
 import ./layout { Shell }
+import ./manage { ManageButtons }
 
 pub view ExerciseLayout(id: Text, children: view()) at "/exercises/{id}" in Shell {
   live exercise = await Server.exercises.get(id)
+  live is_commissioner = await Server.account.is_commissioner()
 
   <title>{@exercise.details.title}</title>
   <main class="flow roomy">
@@ -13,6 +16,7 @@ pub view ExerciseLayout(id: Text, children: view()) at "/exercises/{id}" in Shel
         <div class="row"><h1>{@exercise.details.title}</h1><StageBadge exercise={@exercise}/></div>
         <p>{summary(@exercise.town)}</p>
       </hgroup>
+      if @is_commissioner { <ManageButtons exercise={@exercise}/> }
     </header>
     children()
   </main>

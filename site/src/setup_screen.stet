@@ -6,6 +6,7 @@ import ../../share/entries { Entry }
 import ../../share/town { Town }
 import ../../src/exercises
 import ./exercise_layout { ExerciseLayout }
+import ./movable_map { MovableMap }
 import ./neighborhood_forms { AddNeighborhood, EditNeighborhood, PasteNeighborhoods }
 import ./setup_panel { SetupPanel }
 import ./town_map { TownMap, bare_land }
@@ -18,9 +19,13 @@ view SetupScreen(id: Text) at "/exercises/{id}/setup" in ExerciseLayout {
   var open_form: OpenForm? = none
 
   <div class="workspace">
-    <div class="map-frame">
-      <TownMap town={@town} paints={bare_land(@town)} aria-label="The map"/>
-    </div>
+    <figure class="map-frame">
+      if @exercise.stage == :setup {
+        <MovableMap id={id} town={@town} on.pick={@open_form = :editing(value)}/>
+      } else {
+        <TownMap town={@town} paints={bare_land(@town)} aria-label="The map"/>
+      }
+    </figure>
     <SetupPanel exercise={@exercise}/>
   </div>
   <NeighborhoodTable
