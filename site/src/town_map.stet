@@ -30,6 +30,7 @@ pub view TownMap(town: Town, paints: List<Paint>, has_labels: Bool = true, on.pi
         style.--hue="{paint.hue else 0}"
         style.--strength="{paint.strength}"
         points={outline.map(it => "{it.x.to_fixed(1)},{it.y.to_fixed(1)}").join(" ")}
+        role="presentation"
         data-name={town.name(place)}
         on.click={on.pick(place)}
       />
