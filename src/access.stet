@@ -2,10 +2,14 @@
 // test the user themselves. One that takes `Staff` is only for commissioners and admins.
 import calls
 import server/backend { Staff, User }
+import server/private_rows
+import ../share/plan { Plan }
 import ./roles { Role }
 import ./state { Exercise, State }
 
 pub fn is_commissioner(user: User) -> Bool { user.role >= Role.commissioner.rank() }
+
+// ## Exercises
 
 fn may_see(user: User, exercise: Exercise) -> Bool {
   exercise.stage != :setup or is_commissioner(user)
@@ -36,4 +40,21 @@ pub fn exercise_to_set_up(db: State, staff: Staff, id: Str) -> Exercise {
   }
 
   saved
+}
+
+pub fn exercise_to_draw(db: State, user: User, id: Str) -> Exercise {
+  saved = exercise(db, user, id)
+  if saved.stage == :setup { fail calls.invalid("This exercise hasn't been opened yet.") }
+  saved
+}
+
+// ## Drafts
+
+// This is the only way into a draft, as main.stet claims. One that hasn't been begun is empty.
+pub fn own_draft(db: State, user: User, id: Str) -> Plan {
+  claim before private_rows.read_as(owner) { owner == user.id }
+
+  stored = db.drafts.get((id, user.id)) else return Plan {}
+  stored.read(private_rows.read_as(user.id))?.plan
+    else panic("a draft is saved under its owner's id")
 }

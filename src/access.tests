@@ -1,10 +1,14 @@
+import calls { Seen }
 import server/access_test { Customer }
 import server/scenarios { anonymous }
 import server/two_worlds
+import ../share/plan { Plan, by_columns }
 import ./account { joined, signed_in }
+import ./drafts
 import ./exercises { opened }
 import ./main { play }
 import ./people { invited }
+import ./setup { entered }
 
 // This fails if a user can see or change what's another's, or use what's only for commissioners. It
 // finds each export by itself.
@@ -15,6 +19,7 @@ test "each route keeps users apart" with scenarios {
     :shared("/_calls/reset/*"),
     :shared("/_calls/exercises/list"),
     :shared("/_calls/exercises/get"),
+    :shared_input("/_calls/drafts/*", "id"),  // That's an exercise's id, which everyone uses.
   ])
 }
 
@@ -30,6 +35,24 @@ test "only commissioners can tell what a resident's email address is" with scena
       () => admin.post_call(Server.people.invite("Ann", "ann@example.com", :resident)),
       () => admin.post_call(Server.people.invite("Ann", "amy@example.com", :resident)),
     )
+
+    pasting = Server.setup.paste(entered(admin), "Oak, 5")
+    expect bo.send(pasting) fails e and e.kind is :forbidden
+  })
+}
+
+test "nobody can tell that Ann has a draft, not even an admin" with scenarios {
+  set_time_limit(5m)
+  two_worlds.run(play, worlds => {
+    (admin, ann, bo) = (signed_in("admin"), joined("ann"), joined("bo"))
+    id = opened(admin)
+    _ = worlds.secretly(
+      owner: ann,
+      outsiders: [admin, bo, anonymous()],
+      () => ann.post_call(Server.drafts.save(id, Seen.of(Plan {}), by_columns)),
+    )
+
+    admin.send(Server.setup.paste(entered(admin), "Oak, 5"))
   })
 }
 

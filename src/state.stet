@@ -1,8 +1,10 @@
 // What the server saves, and the rules that it follows. Rows are held in memory, and each change is
 // synced to a log on disk before the reply is sent.
 import server/members
+import server/private_rows { Private }
 import server/saved_state
 import server/store
+import ../share/plan { Plan }
 import ../share/town { Town }
 import ./roles { Role }
 
@@ -36,10 +38,15 @@ pub fn Exercise.takes_proposals(self, now: Moment) -> Bool {
   @stage == :open and not @details.is_past_deadline(now)
 }
 
+pub data Draft { plan: Plan }
+
 pub type State {
   // By user id. Show these to others, and not email addresses.
   pub names: store.Table<Text, UserName> = store.Table(),
   pub exercises: store.Table<Text, Exercise> = store.Table(),  // by id
+
+  // By the ids of the exercise and the author.
+  pub drafts: store.Table<(Text, Text), Private<Draft>> = store.Table(),
 }
 
 pub State is store.Tables
@@ -64,7 +71,7 @@ pub State is saved_state.Stored {
 
   // This runs after every change. If a rule is broken, nothing is saved.
   fn rules(before: State, after: State, edit tx: saved_state.Tx) {
-    State { names, exercises } = after
+    State { names, exercises, drafts } = after
     is_commissioner = tx.role >= Role.commissioner.rank()
 
     only_own_name = names.all_changes(before.names, (member_id, _, _) => member_id == tx.user_id)
@@ -86,5 +93,12 @@ pub State is saved_state.Stored {
 
     kept_map_is_fixed = tx.keeps_rule("an opened map is never changed or deleted", map_is_fixed)
     proved require kept_map_is_fixed
+
+    only_own_draft = drafts.all_changes(before.drafts, (key, _, draft) => {
+      key.1 == tx.user_id and (draft is none or draft?.owner == tx.user_id)
+    })
+
+    kept_only_own_draft = tx.keeps_rule("only its author can change a draft", only_own_draft)
+    proved require kept_only_own_draft
   }
 }

@@ -1,5 +1,6 @@
 // These tests break each rule on purpose. The mutations never do, so nothing else would notice if a
 // rule were weakened or removed.
+import ../share/plan { by_columns }
 import ../share/town { six_blocks }
 
 const commissioner = Role.commissioner.rank()
@@ -38,4 +39,12 @@ test "an opened map is never changed or deleted" {
   expect (id == "setup") == is_allowed("cy", commissioner, db => {
     _ = db.exercises.update(id, it => { it.town.limits.largest = 80 })
   })
+}
+
+test "only its author can change a draft" {
+  draft = Draft { plan: by_columns }
+  (anns, bos) = (Private("ann", draft), Private("bo", draft))
+  expect is_allowed("ann", db => db.drafts.put(("open", "ann"), anns))
+  expect not is_allowed("ann", db => db.drafts.put(("open", "ann"), bos))
+  expect not is_allowed("bo", commissioner, db => db.drafts.put(("open", "ann"), bos))
 }
