@@ -5,7 +5,7 @@ import server/backend { Staff, User }
 import server/private_rows
 import ../share/plan { Plan }
 import ./roles { Role }
-import ./state { Exercise, State }
+import ./state { Exercise, Proposal, State }
 
 pub fn is_commissioner(user: User) -> Bool { user.role >= Role.commissioner.rank() }
 
@@ -48,6 +48,15 @@ pub fn exercise_to_draw(db: State, user: User, id: Str) -> Exercise {
   saved
 }
 
+pub fn exercise_taking_proposals(db: State, user: User, id: Str, now: Moment) -> Exercise {
+  saved = exercise_to_draw(db, user, id)
+  if not saved.takes_proposals(now) {
+    fail calls.invalid("This exercise has closed, so proposals can't be submitted or withdrawn.")
+  }
+
+  saved
+}
+
 // ## Drafts
 
 // This is the only way into a draft, as main.stet claims. One that hasn't been begun is empty.
@@ -58,3 +67,13 @@ pub fn own_draft(db: State, user: User, id: Str) -> Plan {
   stored.read(private_rows.read_as(user.id))?.plan
     else panic("a draft is saved under its owner's id")
 }
+
+// ## Proposals
+
+pub fn check_may_submit(user: User) {
+  if is_commissioner(user) {
+    fail calls.forbidden("Commissioners can't submit proposals.")
+  }
+}
+
+pub fn own_proposal(db: State, user: User, id: Str) -> Proposal? { db.proposals.get((id, user.id)) }

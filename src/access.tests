@@ -1,13 +1,17 @@
-import calls { Seen }
+import calls { Edit, Seen }
 import server/access_test { Customer }
-import server/scenarios { anonymous }
+import server/scenarios { TestClient, anonymous }
 import server/two_worlds
+import ../share/entries { Entry }
 import ../share/plan { Plan, by_columns }
+import ../share/town { six_blocks }
 import ./account { joined, signed_in }
-import ./drafts
-import ./exercises { opened }
+import ./drafts { save_draft }
+import ./exercises { opened, seen_town }
 import ./main { play }
 import ./people { invited }
+import ./proposals
+import ./reset
 import ./setup { entered }
 
 // This fails if a user can see or change what's another's, or use what's only for commissioners. It
@@ -20,6 +24,7 @@ test "each route keeps users apart" with scenarios {
     :shared("/_calls/exercises/list"),
     :shared("/_calls/exercises/get"),
     :shared_input("/_calls/drafts/*", "id"),  // That's an exercise's id, which everyone uses.
+    :shared_input("/_calls/proposals/*", "id"),
   ])
 }
 
@@ -36,8 +41,7 @@ test "only commissioners can tell what a resident's email address is" with scena
       () => admin.post_call(Server.people.invite("Ann", "amy@example.com", :resident)),
     )
 
-    pasting = Server.setup.paste(entered(admin), "Oak, 5")
-    expect bo.send(pasting) fails e and e.kind is :forbidden
+    try_awkward_calls(bo, admin)
   })
 }
 
@@ -52,8 +56,18 @@ test "nobody can tell that Ann has a draft, not even an admin" with scenarios {
       () => ann.post_call(Server.drafts.save(id, Seen.of(Plan {}), by_columns)),
     )
 
-    admin.send(Server.setup.paste(entered(admin), "Oak, 5"))
+    try_awkward_calls(admin, admin)
   })
+}
+
+// Sends the calls whose arguments two_worlds can't make up, so that it compares their replies too.
+fn try_awkward_calls(outsider: TestClient, admin: TestClient) {
+  (id, ash) = (entered(admin), Entry(six_blocks(), 0))
+  _ = outsider.post_call(Server.setup.update(id, "Ash", Edit.of(ash, ash)))
+  _ = outsider.post_call(Server.setup.remove(id, Seen.of(ash)))
+  _ = outsider.post_call(Server.setup.paste(id, "Oak, 5, Elm"))
+  _ = outsider.post_call(Server.exercises.open(id, seen_town(admin, id)))
+  _ = outsider.post_call(Server.reset.set_password("a-guess", "a-password"))
 }
 
 // List what a lower role may use after `except`, so that a route that's added later is refused too.
@@ -69,7 +83,9 @@ fn set_up_users(name: Str) -> Customer {
   expect signed_out.post("/_calls/sign_out", "").status() == 204
   ((clerk, _), (leaver, leaver_id)) =
     (invited("clerk-{name}", :commissioner), invited("left-{name}", :commissioner))
-  _ = opened(admin)
+  id = opened(admin)
+  save_draft(user, id, by_columns)
+  user.send(Server.proposals.submit(id, by_columns))
   Customer {
     people: [user],
     staff: [copy admin, copy clerk],  // They may see every user's data.

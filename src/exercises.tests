@@ -141,7 +141,7 @@ pub fn opened(commissioner: TestClient, town: Town = six_blocks()) -> Text {
   id
 }
 
-fn seen_town(commissioner: TestClient, id: Str) -> Seen<Town> {
+pub fn seen_town(commissioner: TestClient, id: Str) -> Seen<Town> {
   Seen.of(commissioner.send(Server.exercises.get(id)).town)
 }
 

@@ -6,6 +6,7 @@ import ./account_mail
 import ./drafts
 import ./exercises
 import ./people
+import ./proposals
 import ./reset
 import ./setup
 import ./state { database }
@@ -23,6 +24,7 @@ pub fn add(edit router: backend.Router) {
   drafts.add_routes(edit router)
   exercises.add_routes(edit router)
   people.add_routes(edit router)
+  proposals.add_routes(edit router)
   reset.add_routes(edit router)
   setup.add_routes(edit router)
   backend.add_sign_out(edit router, database)

@@ -6,6 +6,7 @@ import server/saved_state
 import server/store
 import ../share/plan { Plan }
 import ../share/town { Town }
+import ../share/validity
 import ./roles { Role }
 
 // A form shows the message that follows each `where`.
@@ -39,14 +40,16 @@ pub fn Exercise.takes_proposals(self, now: Moment) -> Bool {
 }
 
 pub data Draft { plan: Plan }
+pub data Proposal { plan: Plan, submitted_at: Moment }
 
 pub type State {
   // By user id. Show these to others, and not email addresses.
   pub names: store.Table<Text, UserName> = store.Table(),
   pub exercises: store.Table<Text, Exercise> = store.Table(),  // by id
 
-  // By the ids of the exercise and the author.
+  // These go by the ids of the exercise and the author, so nobody has room for a second one.
   pub drafts: store.Table<(Text, Text), Private<Draft>> = store.Table(),
+  pub proposals: store.Table<(Text, Text), Proposal> = store.Table(),
 }
 
 pub State is store.Tables
@@ -71,7 +74,7 @@ pub State is saved_state.Stored {
 
   // This runs after every change. If a rule is broken, nothing is saved.
   fn rules(before: State, after: State, edit tx: saved_state.Tx) {
-    State { names, exercises, drafts } = after
+    State { names, exercises, drafts, proposals } = after
     is_commissioner = tx.role >= Role.commissioner.rank()
 
     only_own_name = names.all_changes(before.names, (member_id, _, _) => member_id == tx.user_id)
@@ -100,5 +103,27 @@ pub State is saved_state.Stored {
 
     kept_only_own_draft = tx.keeps_rule("only its author can change a draft", only_own_draft)
     proved require kept_only_own_draft
+
+    only_own_proposal = proposals.all_changes(before.proposals, (key, _, _) => key.1 == tx.user_id)
+    kept_only_own_proposal =
+      tx.keeps_rule("only its author can change a proposal", only_own_proposal)
+    proved require kept_only_own_proposal
+
+    is_in_time = proposals.all_changes(before.proposals, (key, _, _) => {
+      exercises.get(key.0) is some(exercise) and exercise.takes_proposals(tx.now)
+    })
+
+    kept_is_in_time =
+      tx.keeps_rule("proposals only change while their exercise is open", is_in_time)
+    proved require kept_is_in_time
+
+    // It then stays valid, since its map is fixed.
+    is_valid = proposals.all_changes(before.proposals, (key, _, proposal) => {
+      submitted = proposal else return true
+      exercises.get(key.0) is some(exercise) and validity.is_valid(exercise.town, submitted.plan)
+    })
+
+    kept_is_valid = tx.keeps_rule("a proposal is a valid plan of its town", is_valid)
+    proved require kept_is_valid
   }
 }

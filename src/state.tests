@@ -9,12 +9,19 @@ fn wards() -> Exercise {
   Exercise { details: Details { title: "Wards" }, town: six_blocks() }
 }
 
-// Returns whether the rules let `user_id` make this edit.
+fn proposal(plan: Plan) -> Proposal { Proposal { plan, submitted_at: Moment.epoch() } }
+
+// Returns whether the rules let `user_id` make this edit. Each exercise is named for its stage, and
+// Ann has a proposal in those that have been opened.
 fn is_allowed(user_id: Str, role: Int = 0, make_edit: fn(edit State)) -> Bool {
   var before = State {}
   before.exercises.put("setup", wards())
   before.exercises.put("open", Exercise { ..wards(), stage: :open })
   before.exercises.put("closed", Exercise { ..wards(), stage: :closed })
+  late = Details { title: "Wards", deadline: Moment.epoch() }
+  before.exercises.put("late", Exercise { ..wards(), stage: :open, details: late })
+  for id in ["open", "closed", "late"] { before.proposals.put((id, "ann"), proposal(by_columns)) }
+
   var after = copy before, tx = saved_state.fake_tx(user_id, Moment.epoch(), role)
   make_edit(edit after)
   saved_state.run_rules(before, after, edit tx)
@@ -47,4 +54,22 @@ test "only its author can change a draft" {
   expect is_allowed("ann", db => db.drafts.put(("open", "ann"), anns))
   expect not is_allowed("ann", db => db.drafts.put(("open", "ann"), bos))
   expect not is_allowed("bo", commissioner, db => db.drafts.put(("open", "ann"), bos))
+}
+
+test "only its author can change a proposal, and she has only one" {
+  expect is_allowed("ann", db => db.proposals.remove(("open", "ann")))
+  expect not is_allowed("cy", commissioner, db => db.proposals.remove(("open", "ann")))
+  expect not is_allowed("ann", db => db.proposals.put(("open", "ann-again"), proposal(by_columns)))
+}
+
+test "proposals only change while their exercise is open" {
+  id = each("open", "setup", "closed", "late", "missing")
+  expect (id == "open")
+    == is_allowed("bo", db => db.proposals.put((id, "bo"), proposal(by_columns)))
+  expect not is_allowed("ann", db => db.proposals.remove((each("closed", "late"), "ann")))
+}
+
+test "a proposal is a valid plan of its town" {
+  unfinished = Plan { districts: [[0, 3], [1, 4]] }
+  expect not is_allowed("ann", db => db.proposals.put(("open", "ann"), proposal(unfinished)))
 }

@@ -1,0 +1,33 @@
+// The one proposal that each resident may put before the commission.
+import calls { Seen }
+import server/backend { Tx, User }
+import ../share/plan { Plan }
+import ../share/validity
+import ./access
+import ./state { Proposal, State }
+
+pub data Submitted { plan: Plan, at: Moment }
+
+export query mine(user: User, db: State, id: Text) -> Submitted? {
+  _ = access.exercise(db, user, id)
+  access.own_proposal(db, user, id).map(it => Submitted { plan: it.plan, at: it.submitted_at })
+}
+
+// The page sends the plan that she's looking at, since her saved draft may have moved on. It takes
+// the place of any that she submitted before.
+export mutation submit(user: User, edit db: State, edit tx: Tx, id: Text, plan: Plan) {
+  exercise = access.exercise_taking_proposals(db, user, id, tx.now)
+  access.check_may_submit(user)
+  if not validity.is_valid(exercise.town, plan) {
+    fail calls.invalid(validity.problems(exercise.town, plan).join(" "))
+  }
+
+  db.proposals.put((id, tx.user_id), Proposal { plan, submitted_at: tx.now })
+}
+
+export mutation withdraw(user: User, edit db: State, edit tx: Tx, id: Text, seen: Seen<Plan>) {
+  _ = access.exercise_taking_proposals(db, user, id, tx.now)
+  proposal = access.own_proposal(db, user, id) else return
+  seen.check_unchanged(proposal.plan)
+  db.proposals.remove((id, tx.user_id))
+}

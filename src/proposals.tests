@@ -1,0 +1,68 @@
+import server/scenarios { wait }
+import ../share/plan { by_columns }
+import ./account { joined, signed_in }
+import ./drafts { save_draft }
+import ./exercises { opened, set_deadline }
+import ./main { play }
+import ./setup { entered }
+
+with scenarios
+
+test "the server refuses an invalid plan, and says why" {
+  play(() => {
+    (id, ann) = (opened(signed_in("admin")), joined("ann"))
+    cases: List<(List<List<Size>>, Text)> = [
+      ([], "No district has Ash, Birch, Cedar and 3 more yet."),
+      ([[0, 3], [1, 4]], "No district has Cedar and Fern yet."),
+      ([[0, 3], [0, 1, 4], [2, 5]], "That plan doesn't fit this map."),
+      ([[0, 3], [1, 5], [2, 4]], "District 2 isn't in one piece. District 3 isn't in one piece."),
+      ([[0, 1, 2], [3, 4, 5]], "District 2 has too many people."),
+    ]
+
+    for (districts, reason) in cases {
+      expect ann.send(Server.proposals.submit(id, Plan { districts })) fails e
+        and e.message == reason
+    }
+
+    expect ann.send(Server.proposals.mine(id)) is none
+  })
+}
+
+test "a proposal stays as it was submitted, until its author withdraws it" {
+  play(() => {
+    (id, ann, bo) = (opened(signed_in("admin")), joined("ann"), joined("bo"))
+    ann.send(Server.proposals.submit(id, by_columns))
+    save_draft(ann, id, Plan { districts: [[5]] })
+    expect bo.send(Server.proposals.mine(id)) is none
+    bo.send(Server.proposals.withdraw(id, Seen.of(by_columns)))
+    expect ann.send(Server.proposals.withdraw(id, Seen.of(Plan {}))) fails e
+      and e.code == "changed_elsewhere"
+    expect ann.send(Server.proposals.mine(id))?.plan == by_columns
+    ann.send(Server.proposals.withdraw(id, Seen.of(by_columns)))
+    expect ann.send(Server.proposals.mine(id)) is none
+  })
+}
+
+test "nothing is submitted or withdrawn after a close or a deadline" {
+  play(() => {
+    (admin, ann) = (signed_in("admin"), joined("ann"))
+    id = opened(admin)
+    set_deadline(admin, id, Clock.now() + 1h)
+    ann.send(Server.proposals.submit(id, by_columns))
+    if each(true, false) { wait(1h) } else { admin.send(Server.exercises.close(id)) }
+    expect ann.send(Server.proposals.submit(id, by_columns)) fails e
+      and e.message.contains("has closed")
+    expect ann.send(Server.proposals.withdraw(id, Seen.of(by_columns))) fails e
+      and e.message.contains("has closed")
+  })
+}
+
+test "a commissioner can't submit, and nobody can before an exercise opens" {
+  play(() => {
+    admin = signed_in("admin")
+    expect admin.send(Server.proposals.submit(opened(admin), by_columns)) fails e
+      and e.kind is :forbidden
+    expect joined("ann").send(Server.proposals.submit(entered(admin), by_columns)) fails e
+      and e.kind is :not_found
+  })
+}
