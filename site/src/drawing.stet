@@ -1,0 +1,78 @@
+// Where a resident has got to, and what she could do next.
+import extra/undo
+import ../../share/plan { Plan }
+import ../../share/town { Place, Town }
+import ./pockets
+
+// `current` is the district that she's working on, which may be one that she has yet to start.
+pub data Drawing { plan: Plan = Plan {}, current: Size = 0 }
+
+pub fn Drawing.new(plan: Plan) -> Drawing {
+  Drawing { plan, current: max(plan.districts.size - 1, 0) }
+}
+
+pub fn Drawing.members(self) -> List<Place> { @plan.places_in(@current) }
+
+pub fn Drawing.adding(self, places: [Place]) -> Drawing {
+  var next = copy self
+  for place in places {
+    next.plan.assign(place, next.current)
+
+    // The districts are renumbered if that emptied an earlier one.
+    next.current = next.plan.district_of(place) else panic("it has just been assigned")
+  }
+
+  next
+}
+
+pub fn Drawing.removing(self, place: Place) -> Drawing {
+  var next = copy self
+  next.plan.unassign(place)
+  if @members() == [place] { next.current = next.plan.districts.size }
+  next
+}
+
+// The steps that would have drawn a plan, so that Undo also works on one from an earlier visit.
+pub fn history_of(plan: Plan) -> undo.History<Drawing> {
+  var history = undo.History<Drawing>.new(), so_far = Plan {}
+  for district, places in plan.districts {
+    for place in places {
+      history.record(Drawing { plan: so_far, current: district })
+      so_far.assign(place, district)
+    }
+  }
+
+  history
+}
+
+// A district starts at any free place, and grows across its borders.
+pub fn Drawing.may_add(self, town: Town, place: Place) -> Bool {
+  members = @members()
+  if members.is_empty() { return @plan.district_of(place) is none }
+  not members.has(place) and town.borders_any(place, members)
+}
+
+pub data Choice {
+  key place: Place,
+  taken_from: Size?,  // The district that it's in now.
+  new_total: Int,
+  newly_stranded: List<Place>,
+}
+
+// What she could add, by name.
+pub fn Drawing.choices(self, town: Town) -> List<Choice> {
+  (members, stranded) = (@members(), pockets.stranded(town, @plan))
+  offered =
+    town.places().filter(place => @may_add(town, place)).sorted_by(place => town.name(place))
+  offered.map(place => Choice {
+    place,
+    taken_from: @plan.district_of(place),
+    new_total: town.population(members + [place]),
+    // A whole town is on offer for a first step, which is too many to look ahead from.
+    newly_stranded: if members.is_empty() {
+      []
+    } else {
+      pockets.stranded(town, @adding([place]).plan).filter(it => not stranded.has(it))
+    },
+  })
+}
