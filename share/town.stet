@@ -33,7 +33,9 @@ pub fn Town.touches(self, a: Place, b: Place) -> Bool { @lists(a, b) or @lists(b
 
 fn Town.lists(self, a: Place, b: Place) -> Bool { a < @size() and @neighborhoods[a].borders.has(b) }
 
-pub fn Town.borders_any(self, place: Place, others: [Place]) -> Bool { others.any(other => @touches(place, other)) }
+pub fn Town.borders_any(self, place: Place, others: [Place]) -> Bool {
+  others.any(other => @touches(place, other))
+}
 
 pub fn Town.neighbors(self, place: Place) -> List<Place> {
   @places().filter(other => @touches(place, other))

@@ -34,6 +34,33 @@ main.roomy { max-width: 88rem; padding-block-start: 1.25rem; --gap: 1rem }
 .map-frame > figcaption { display: flex; flex-wrap: wrap; align-items: center; gap: 0.25rem 1rem; margin: 0; padding: 0.5rem 0.875rem; background: var(--card); color: var(--muted-foreground) }
 .movable { cursor: grab; touch-action: none }
 
+/* Districts take their color from --hue. */
+.swatch { display: inline-block; width: 0.75em; height: 0.75em; margin-inline-end: 0.45em; border-radius: 30%; background: oklch(0.7 0.14 var(--hue)) }
+.district { --gap: 0.75rem; padding: 1rem }
+.district .total { font-size: 1.4rem; font-variant-numeric: tabular-nums }
+.district > .primary { width: 100% }
+.members { --gap: 0.35rem }
+
+.gauge { position: relative; height: 0.875rem; margin-block-end: 1.1rem; border-radius: 1rem; background: var(--secondary) }
+.gauge .filled { height: 100%; border-radius: inherit; background: oklch(0.7 0.14 var(--hue)); transition: width 0.2s }
+.gauge .band { position: absolute; inset-block: -3px; border-inline: 2px solid var(--success); background: color-mix(in oklch, var(--success) 16%, transparent) }
+.gauge small { position: absolute; top: 100%; color: var(--muted-foreground) }
+.gauge small:first-child { right: 100% }
+.gauge small:last-child { left: 100% }
+
+.strip { display: grid; grid-template-columns: repeat(auto-fill, minmax(8.5rem, 1fr)); gap: 0.5rem }
+.tile { display: grid; justify-items: start; justify-content: start; gap: 0.2rem; padding: 0.55rem 0.7rem; border: 1px solid var(--border); border-radius: var(--radius); background: var(--card) }
+.tile[aria-pressed=true] { border-color: oklch(0.65 0.14 var(--hue)); box-shadow: 0 0 0 1px oklch(0.65 0.14 var(--hue)) }
+.tile.unplaced { border-style: dashed; background: none }
+
+.choices { padding: 0; overflow: hidden }
+.choices > :is(h3, p) { margin: 0; padding: 0.7rem 1rem; font-size: 1em }
+.choices ul { max-height: 21rem; margin: 0; padding: 0; overflow-y: auto; list-style: none }
+.choices button { display: flex; align-items: center; gap: 0.6rem; width: 100%; padding: 0.5rem 1rem; border-top: 1px solid var(--border); border-radius: 0; outline-offset: -2px }
+.choices button:hover { background: var(--muted) }
+.choices .name { flex: 1; text-align: start }
+.choices small { display: block }
+
 @media (max-width: 56rem) {
   .workspace { grid-template-columns: minmax(0, 1fr) }
 }

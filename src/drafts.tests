@@ -1,4 +1,5 @@
-import server/scenarios { TestClient, kill, start }
+import test_tabs { BrowserTab, css }
+import server/scenarios { TestClient, becomes_true, kill, start, wait }
 import ../share/plan { by_columns }
 import ./account { joined, signed_in }
 import ./exercises { opened }
@@ -37,5 +38,111 @@ test "a draft is refused if it's behind, doesn't fit, or is of a map that may st
     expect save_draft(admin, entered(admin), by_columns) fails e
       and e.message.contains("hasn't been opened")
     expect ann.send(Server.drafts.mine(id)) == by_columns
+  })
+}
+
+// ## Through the page
+
+pub fn add_each(tab: BrowserTab, names: [Str]) {
+  for name in names { tab.click("Add {name}") }
+}
+
+fn members(tab: BrowserTab) -> List<Text> { tab.texts(css(".members button")) }
+
+fn anns_tab() -> BrowserTab {
+  joined("ann").open_tab("/exercises/{opened(signed_in("admin"))}")
+}
+
+test "a resident adds bordering neighborhoods, and sees the running populations"
+    with scenarios, test_tabs {
+  play(() => {
+    tab = anns_tab()
+    expect tab.count(css(".choices li")) == 6
+    tab.click("Add Dale")
+    expect tab.texts(css(".choices li")) == ["Ash +10 → 55", "Elm Goes over the limit +40 → 85"]
+    expect tab.texts(css(".district .badge")) == ["Needs 5 more"]
+    expect not tab.is_visible("Go on to District 2")
+    tab.click("Add Ash")
+    expect tab.texts(css(".total")) == ["55"]
+    tab.click("Go on to District 2")
+    add_each(tab, ["Elm", "Fern"])
+    expect tab.texts(css(".tile")) == [
+      "District 1 55 people Within limits",
+      "District 2 75 people 5 too many",
+      "Still to place 50 people 2 neighborhoods",
+    ]
+    expect tab.texts(css(".map .note"))
+      == ["D1 · 10", "+ 20", "+ 30", "D1 · 45", "D2 · 40", "D2 · 35"]
+  })
+}
+
+test "every kind of step can be undone, even after a reload" with scenarios, test_tabs {
+  play(() => {
+    tab = anns_tab()
+    expect tab.is_disabled("Undo")
+    add_each(tab, ["Ash", "Birch", "Cedar"])
+    tab.click("Remove Birch")
+    expect tab.texts(css(".district .badge")) == ["Not in one piece"]
+    tab.click("Start over")
+    tab.click("Undo")
+    expect members(tab) == ["Ash", "Cedar"]
+    tab.press("ctrl+z")
+    tab.reload()
+    expect members(tab) == ["Ash", "Birch", "Cedar"]
+    tab.click("Undo")
+    expect members(tab) == ["Ash", "Birch"]
+    tab.click("Redo")
+    expect members(tab) == ["Ash", "Birch", "Cedar"]
+  })
+}
+
+test "the map adds and removes too, but only across a border" with scenarios, test_tabs {
+  play(() => {
+    tab = anns_tab()
+    tab.click(css("[data-name=Ash]"))
+    tab.click(css("[data-name=Fern]"))
+    expect tab.is_visible("Fern doesn't border District 1.")
+    tab.click(css("[data-name=Dale]"))
+    tab.click(css("[data-name=Ash]"))
+    expect members(tab) == ["Dale"]
+  })
+}
+
+test "steps show at once on a bad network, and are all saved" with scenarios, test_tabs {
+  play(() => {
+    tab = anns_tab()
+    tab.set_network(each(:lost_request(1), :lost_reply(1), :late_request(3s)))
+    add_each(tab, ["Ash", "Birch", "Cedar"])
+    tab.click("Undo")
+    expect members(tab) == ["Ash", "Birch"]
+    tab.set_network(:ok)
+    wait(30s)
+    expect not tab.is_disabled("Redo")
+    tab.reload()
+    expect members(tab) == ["Ash", "Birch"]
+  })
+}
+
+test "a step that can't be saved is taken back, and she's told" with scenarios, test_tabs {
+  play(() => {
+    tab = anns_tab()
+    tab.click("Add Ash")
+    tab.set_network(:offline)
+    tab.click("Add Birch")
+    wait(1m)
+    expect members(tab) == ["Ash"] and tab.has_text(css("body"), "The server can't be reached")
+  })
+}
+
+test "of two windows that take a step at once, the slower follows the faster"
+    with scenarios, test_tabs {
+  play(() => {
+    laptop = anns_tab()
+    phone = signed_in("ann").open_tab(laptop.address(), browser: "phone")
+    phone.set_network(:late_request(1s))
+    phone.click("Add Fern")
+    laptop.click("Add Ash")
+    expect becomes_true(10s, () => members(phone) == ["Ash"])
+    expect phone.has_text(css("body"), "that step wasn't saved") and members(laptop) == ["Ash"]
   })
 }

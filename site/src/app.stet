@@ -3,6 +3,7 @@ import calls { CallError }
 import site
 import ./layout { Layout }
 import ./account_screen
+import ./draw_screen
 import ./home_screen
 import ./people_screen
 import ./reset_screens

@@ -67,7 +67,7 @@ pub fn Drawing.choices(self, town: Town) -> List<Choice> {
   offered.map(place => Choice {
     place,
     taken_from: @plan.district_of(place),
-    new_total: town.population(members + [place]),
+    new_total: town.population(members) + town.population([place]),
     // A whole town is on offer for a first step, which is too many to look ahead from.
     newly_stranded: if members.is_empty() {
       []

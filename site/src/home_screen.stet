@@ -57,11 +57,19 @@ view ExerciseCard(exercise: Exercise) {
       aria-hidden="true"
     />
     <div>
-      <h2><a href="/exercises/{exercise.id}/setup">{exercise.details.title}</a></h2>
+      <h2><a href={first_screen(exercise)}>{exercise.details.title}</a></h2>
       <p class="muted">{summary(exercise.town)}</p>
       <div class="row"><StageBadge exercise={exercise}/></div>
     </div>
   </li>
+}
+
+fn first_screen(exercise: Exercise) -> Href {
+  if exercise.stage == :setup {
+    "/exercises/{exercise.id}/setup"
+  } else {
+    "/exercises/{exercise.id}"
+  }
 }
 
 view NewExercise(on.close) {

@@ -1,6 +1,7 @@
 // The picture of a town that every screen uses. Whatever can be done by pointing at it can also be
 // done from a list beside it.
 import ../../share/geometry { Point, map_height, map_width }
+import ../../share/plan { Plan }
 import ../../share/town { Place, Town }
 import ./shapes { Shapes }
 
@@ -16,6 +17,18 @@ pub fn hue(number: Int) -> Int { hues[number.floor_mod(hues.size)] }
 
 pub fn bare_land(town: Town) -> List<Paint> {
   town.neighborhoods.map(it => Paint { note: it.population.with_commas() })
+}
+
+// The notes give each district's number, since not everyone can tell the colors apart.
+pub fn district_paints(town: Town, plan: Plan) -> List<Paint> {
+  var paints = bare_land(town)
+  for district, places in plan.districts {
+    for place in places {
+      paints[place] = Paint { note: "D{district + 1} · {paints[place].note}", hue: hue(district) }
+    }
+  }
+
+  paints
 }
 
 pub view TownMap(town: Town, paints: List<Paint>, has_labels: Bool = true, on.pick: Place, ...svg) {

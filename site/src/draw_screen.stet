@@ -1,0 +1,90 @@
+// Where a resident builds her districts. Each step shows at once, and is saved behind it.
+import calls { Seen }
+import icons { Icon }
+import widgets/shortcuts
+import ../../share/plan { Plan }
+import ../../src/drafts
+import ../../src/exercises { Exercise }
+import ./choice_list { ChoiceList }
+import ./district_parts { DistrictCard, DistrictStrip }
+import ./drawing { Drawing, history_of }
+import ./drawing_map { DrawingMap }
+import ./exercise_layout { ExerciseLayout }
+
+view DrawScreen(id: Text) at "/exercises/{id}" in ExerciseLayout {
+  live exercise = await Server.exercises.get(id)
+  live saved = await Server.drafts.mine(id)
+
+  if @exercise.stage == :setup {
+    <p class="empty">"Districts can be drawn once this exercise has been opened."</p>
+  } else {
+    <Workbench exercise={@exercise} draft={Server.drafts.save.pending_for(id)?.plan else @saved}/>
+  }
+}
+
+type Travel = back | forward
+
+const commands = [
+  shortcuts.Command { id: Travel.back, label: "Undo", keys: "mod+z" },
+  shortcuts.Command { id: Travel.forward, label: "Redo", keys: "mod+shift+z" },
+]
+
+view Workbench(exercise: Exercise, draft: Plan) {
+  live town = exercise.town
+  var work = Drawing(draft)
+  var history = history_of(draft)
+  var keys = shortcuts.Listener()
+
+  // The draft only differs from her work if a save has failed, or another window has changed it.
+  // Her old steps are then dropped, so that Undo can't wipe out what was done there.
+  task follow_draft {
+    restart on draft
+
+    if draft != @work.plan { (@work, @history) = (Drawing(draft), history_of(draft)) }
+  }
+
+  fn show(next: Drawing) {
+    if next.plan != @work.plan {
+      // allow(unchecked-edit): a step builds on whatever is drawn, and can be undone.
+      Server.drafts.save(exercise.id, Seen.of(@work.plan), next.plan)
+    }
+
+    @work = next
+  }
+
+  fn step_to(next: Drawing) {
+    if next.plan != @work.plan { @history.record(@work) }
+    show(next)
+  }
+
+  fn travel(direction: Travel) {
+    var next = copy @work
+    if direction == :back { @history.undo(edit next) } else { @history.redo(edit next) }
+    show(next)
+  }
+
+  <div
+    class="workspace"
+    on.keydown={if @keys.press(event, commands) is some(direction) { travel(direction) }}
+  >
+    <div class="stack">
+      <DrawingMap town={@town} work={@work} on.change={step_to(value)}/>
+      <DistrictStrip town={@town} work={@work} on.change={step_to(value)}/>
+    </div>
+    <aside class="stack">
+      <div class="row">
+        <button disabled={not @history.can_undo()} on.click={travel(:back)}>
+          <Icon name={icons.undo_2}/>"Undo"
+        </button>
+        <button disabled={not @history.can_redo()} on.click={travel(:forward)}>
+          <Icon name={icons.redo_2}/>"Redo"
+        </button>
+        <button class="ghost end" disabled={@work.plan == Plan {}} on.click={step_to(Drawing {})}>
+          "Start over"
+        </button>
+      </div>
+      <DistrictCard town={@town} work={@work} on.change={step_to(value)}/>
+      <ChoiceList town={@town} work={@work} on.change={step_to(value)}/>
+    </aside>
+  </div>
+}

@@ -1,0 +1,52 @@
+// The map on which a resident sees her districts, and can click to change them.
+import extra/zoomable { Zoomable }
+import widgets/toasts
+import ../../share/plan { district_name }
+import ../../share/town { Place, Town }
+import ./drawing { Drawing }
+import ./town_map { Paint, TownMap, district_paints }
+
+pub view DrawingMap(town: Town, work: Drawing, on.change: Drawing) {
+  fn pick(place: Place) {
+    match work.plan.district_of(place) {
+      some(district) if district == work.current => on.change(work.removing(place))
+      some(district) => on.change(Drawing { ..work, current: district })
+      none if work.may_add(town, place) => on.change(work.adding([place]))
+      none => toasts.show("{town.name(place)} doesn't border {district_name(work.current)}.")
+    }
+  }
+
+  <figure class="map-frame">
+    <Zoomable label="Map">
+      <TownMap
+        town={town}
+        paints={paints(town, work)}
+        aria-label="Your districts"
+        on.pick={pick(value)}
+      />
+    </Zoomable>
+  </figure>
+}
+
+fn paints(town: Town, work: Drawing) -> List<Paint> {
+  var all = district_paints(town, work.plan)
+  for place in work.members() {
+    all[place].strength = 1.0
+    all[place].mark = :chosen
+  }
+
+  for place in work.plan.unassigned(town) {
+    if not work.may_add(town, place) { continue }
+    all[place].mark = :offered
+    if not work.members().is_empty() {
+      all[place] = Paint {
+        note: "+ {all[place].note}",
+        hue: town_map.hue(work.current),
+        strength: 0.15,
+        mark: :offered,
+      }
+    }
+  }
+
+  all
+}
