@@ -53,6 +53,10 @@ main.roomy { max-width: 88rem; padding-block-start: 1.25rem; --gap: 1rem }
 .tile[aria-pressed=true] { border-color: oklch(0.65 0.14 var(--hue)); box-shadow: 0 0 0 1px oklch(0.65 0.14 var(--hue)) }
 .tile.unplaced { border-style: dashed; background: none }
 
+.pocket > div { display: grid; justify-items: start; gap: 0.25rem }
+.pocket p { margin: 0 }
+.pocket button { background: var(--card) }
+
 .choices { padding: 0; overflow: hidden }
 .choices > :is(h3, p) { margin: 0; padding: 0.7rem 1rem; font-size: 1em }
 .choices ul { max-height: 21rem; margin: 0; padding: 0; overflow-y: auto; list-style: none }

@@ -1,6 +1,8 @@
 import test_tabs { BrowserTab, css }
 import server/scenarios { TestClient, becomes_true, kill, start, wait }
+import ../share/limits { Limits }
 import ../share/plan { by_columns }
+import ../share/town { grid_town }
 import ./account { joined, signed_in }
 import ./exercises { opened }
 import ./main { play }
@@ -144,5 +146,39 @@ test "of two windows that take a step at once, the slower follows the faster"
     laptop.click("Add Ash")
     expect becomes_true(10s, () => members(phone) == ["Ash"])
     expect phone.has_text(css("body"), "that step wasn't saved") and members(laptop) == ["Ash"]
+  })
+}
+
+test "she's warned before and after stranding a pocket, until she undoes it"
+    with scenarios, test_tabs {
+  play(() => {
+    tab = anns_tab()
+    add_each(tab, ["Ash", "Birch"])
+    expect tab.texts(css(".choices li"))
+      == ["Cedar +30 → 60", "Dale Goes over the limit +45 → 75", "Elm Cuts off Dale +40 → 70"]
+    tab.click("Add Elm")
+    expect tab.texts(css(".pocket p")) == ["Dale: 45 people, too few for a district."]
+    expect tab.is_visible("Stranded pocket")
+      and tab.is_visible("Undo, or change a district beside it.")
+    expect tab.attribute(css(".land.stranded"), "data-name") == "Dale"
+    tab.click("Undo")
+    expect tab.count(css(".pocket, .stranded")) == 0
+  })
+}
+
+test "a district that has room can take in a pocket, even one that she has left"
+    with scenarios, test_tabs {
+  play(() => {
+    street = grid_town(12, 1, Limits { smallest: 30, largest: 40 })
+    tab = joined("ann").open_tab("/exercises/{opened(signed_in("admin"), street)}")
+    add_each(tab, ["Block 1", "Block 2", "Block 3"])
+    tab.click("Go on to District 2")
+    add_each(tab, ["Block 4", "Block 5", "Block 6"])
+    expect tab.texts(css(".pocket strong")) == ["Stranded pocket", "What's left won't divide"]
+    tab.click("Take it into District 1")
+    expect members(tab) == ["Block 1", "Block 2", "Block 3", "Block 0"]
+    expect tab.texts(css(".pocket p")) == [
+      "Block 7, Block 8, Block 9 and 2 more: 50 people, too many for 1 district and too few for 2.",
+    ]
   })
 }

@@ -10,6 +10,7 @@ import ./district_parts { DistrictCard, DistrictStrip }
 import ./drawing { Drawing, history_of }
 import ./drawing_map { DrawingMap }
 import ./exercise_layout { ExerciseLayout }
+import ./pocket_warnings { PocketWarnings }
 
 view DrawScreen(id: Text) at "/exercises/{id}" in ExerciseLayout {
   live exercise = await Server.exercises.get(id)
@@ -84,6 +85,7 @@ view Workbench(exercise: Exercise, draft: Plan) {
         </button>
       </div>
       <DistrictCard town={@town} work={@work} on.change={step_to(value)}/>
+      <PocketWarnings town={@town} work={@work} on.change={step_to(value)}/>
       <ChoiceList town={@town} work={@work} on.change={step_to(value)}/>
     </aside>
   </div>

@@ -4,6 +4,7 @@ import widgets/toasts
 import ../../share/plan { district_name }
 import ../../share/town { Place, Town }
 import ./drawing { Drawing }
+import ./pockets
 import ./town_map { Paint, TownMap, district_paints }
 
 pub view DrawingMap(town: Town, work: Drawing, on.change: Drawing) {
@@ -47,6 +48,8 @@ fn paints(town: Town, work: Drawing) -> List<Paint> {
       }
     }
   }
+
+  for place in pockets.stranded(town, work.plan) { all[place].mark = :stranded }
 
   all
 }

@@ -43,7 +43,8 @@ pub fn is_the_rest(town: Town, plan: Plan, pocket: [Place]) -> Bool {
   town.population(pocket) > town.limits.largest and pocket.size * 2 > plan.unassigned(town).size
 }
 
-// The places in corners that have been left behind.
+// The free places in corners that have been left behind.
 pub fn stranded(town: Town, plan: Plan) -> List<Place> {
-  find(town, plan).filter(pocket => not is_the_rest(town, plan, pocket)).flat_map(it => it)
+  corners = find(town, plan).filter(pocket => not is_the_rest(town, plan, pocket))
+  corners.flat_map(it => it).filter(place => plan.district_of(place) is none)
 }
