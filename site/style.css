@@ -53,6 +53,12 @@ main.roomy { max-width: 88rem; padding-block-start: 1.25rem; --gap: 1rem }
 .tile[aria-pressed=true] { border-color: oklch(0.65 0.14 var(--hue)); box-shadow: 0 0 0 1px oklch(0.65 0.14 var(--hue)) }
 .tile.unplaced { border-style: dashed; background: none }
 
+.guidance { padding-inline-start: 0.75rem; border-inline-start: 3px solid var(--ring); white-space: pre-line }
+.notice { --gap: 0.5rem; padding: 1rem }
+.finish { border-color: var(--ring); background: var(--selected) }
+.receipt { grid-column: 1 / -1; display: flex; flex-wrap: wrap; align-items: center; gap: 0.25rem 0.75rem }
+.receipt p { flex: 1 1 14rem; margin: 0 }
+
 .pocket > div { display: grid; justify-items: start; gap: 0.25rem }
 .pocket p { margin: 0 }
 .pocket button { background: var(--card) }

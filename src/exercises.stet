@@ -21,8 +21,21 @@ fn shown(id: Str, saved: state.Exercise, now: Moment) -> Exercise {
   Exercise { id, details: saved.details, stage, town: saved.town }
 }
 
-export query list(user: User, db: State, now: Now) -> List<Exercise> {
-  access.exercises(db, user).map(((id, saved)) => shown(id, saved, now))
+// How far the user has got with an exercise.
+pub type Progress = not_begun | drafting | submitted
+
+pub data Listed { exercise: Exercise, progress: Progress }
+
+export query list(user: User, db: State, now: Now) -> List<Listed> {
+  access.exercises(db, user).map(((id, saved)) => Listed {
+    exercise: shown(id, saved, now),
+    progress: progress(db, user, id),
+  })
+}
+
+fn progress(db: State, user: User, id: Str) -> Progress {
+  if access.own_proposal(db, user, id) is not none { return :submitted }
+  if access.own_draft(db, user, id).districts.is_empty() { :not_begun } else { :drafting }
 }
 
 export query get(user: User, db: State, now: Now, id: Text) -> Exercise {

@@ -56,8 +56,8 @@ test "an opened map can't be changed or deleted, but its copy can" with scenario
 
     second = admin.send(Server.exercises.duplicate(id))
     admin.send(Server.setup.add(second, oak))
-    expect admin.send(Server.exercises.list()).map(it => it.town.size()) == [7, 6]
-    expect joined("ann").send(Server.exercises.list()).map(it => it.id) == [id]
+    expect admin.send(Server.exercises.list()).map(it => it.exercise.town.size()) == [7, 6]
+    expect joined("ann").send(Server.exercises.list()).map(it => it.exercise.id) == [id]
     admin.send(Server.exercises.delete(second, seen_town(admin, second)))
     expect admin.send(Server.exercises.list()).size == 1
   })

@@ -1,7 +1,8 @@
-import server/scenarios { wait }
+import test_tabs { BrowserTab, css }
+import server/scenarios { TestClient, wait }
 import ../share/plan { by_columns }
 import ./account { joined, signed_in }
-import ./drafts { save_draft }
+import ./drafts { add_each, save_draft }
 import ./exercises { opened, set_deadline }
 import ./main { play }
 import ./setup { entered }
@@ -64,5 +65,59 @@ test "a commissioner can't submit, and nobody can before an exercise opens" {
       and e.kind is :forbidden
     expect joined("ann").send(Server.proposals.submit(entered(admin), by_columns)) fails e
       and e.kind is :not_found
+  })
+}
+
+// ## Through the page
+
+fn tab_with_draft(author: TestClient, id: Str, plan: Plan) -> BrowserTab {
+  save_draft(author, id, plan)
+  author.open_tab("/exercises/{id}")
+}
+
+test "a resident finishes a map, submits it, tinkers, goes back and withdraws" with test_tabs {
+  play(() => {
+    (id, ann) = (opened(signed_in("admin")), joined("ann"))
+    tab = tab_with_draft(ann, id, Plan { districts: [[0, 3], [1, 4]] })
+    expect not tab.is_visible("Submit proposal")
+    tab.click("Go on to District 3")
+    add_each(tab, ["Cedar", "Fern"])
+    tab.click("Submit proposal")
+    expect ann.send(Server.proposals.mine(id))?.plan == by_columns
+    expect ann.open_tab("/").texts(css(".badge")) == ["Open", "Submitted"]
+
+    tab.click("Add Birch")
+    expect tab.has_text(css(".receipt"), "This draft differs from it.")
+    expect tab.texts(css(".finish p"))
+      == ["District 2 has too few people.", "District 3 has too many people."]
+    tab.click("Go back to what I submitted")
+    expect tab.count(css(".finish")) == 0 and ann.send(Server.drafts.mine(id)) == by_columns
+
+    tab.click("Withdraw")
+    tab.click("Withdraw it")
+    expect tab.is_visible("Submit proposal")
+    expect ann.open_tab("/").texts(css(".badge")) == ["Open", "Draft, not submitted"]
+  })
+}
+
+test "a resident whose proposal arrives just after the close is told so" with test_tabs {
+  play(() => {
+    admin = signed_in("admin")
+    id = opened(admin)
+    tab = tab_with_draft(joined("ann"), id, by_columns)
+    tab.set_network(:late_request(1s))
+    tab.click("Submit proposal")
+    admin.send(Server.exercises.close(id))
+    wait(10s)
+    expect tab.has_text(css("body"), "proposals can't be submitted or withdrawn")
+    expect tab.count(css(".receipt")) == 0 and not tab.is_visible("Submit proposal")
+  })
+}
+
+test "a commissioner can finish a map, but isn't offered Submit" with test_tabs {
+  play(() => {
+    admin = signed_in("admin")
+    tab = tab_with_draft(admin, opened(admin), by_columns)
+    expect tab.is_visible("Your map is complete") and not tab.is_visible("Submit proposal")
   })
 }

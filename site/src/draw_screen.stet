@@ -3,23 +3,36 @@ import calls { Seen }
 import icons { Icon }
 import widgets/shortcuts
 import ../../share/plan { Plan }
+import ../../src/account
 import ../../src/drafts
 import ../../src/exercises { Exercise }
+import ../../src/proposals { Submitted }
 import ./choice_list { ChoiceList }
 import ./district_parts { DistrictCard, DistrictStrip }
 import ./drawing { Drawing, history_of }
 import ./drawing_map { DrawingMap }
 import ./exercise_layout { ExerciseLayout }
 import ./pocket_warnings { PocketWarnings }
+import ./submit_card { Receipt, SubmitCard }
 
 view DrawScreen(id: Text) at "/exercises/{id}" in ExerciseLayout {
   live exercise = await Server.exercises.get(id)
   live saved = await Server.drafts.mine(id)
+  live submitted = await Server.proposals.mine(id)
+  live is_commissioner = await Server.account.is_commissioner()
 
   if @exercise.stage == :setup {
     <p class="empty">"Districts can be drawn once this exercise has been opened."</p>
   } else {
-    <Workbench exercise={@exercise} draft={Server.drafts.save.pending_for(id)?.plan else @saved}/>
+    if not @exercise.details.guidance.is_blank() {
+      <p class="guidance">{@exercise.details.guidance}</p>
+    }
+    <Workbench
+      exercise={@exercise}
+      draft={Server.drafts.save.pending_for(id)?.plan else @saved}
+      submitted={@submitted}
+      is_commissioner={@is_commissioner}
+    />
   }
 }
 
@@ -30,11 +43,12 @@ const commands = [
   shortcuts.Command { id: Travel.forward, label: "Redo", keys: "mod+shift+z" },
 ]
 
-view Workbench(exercise: Exercise, draft: Plan) {
+view Workbench(exercise: Exercise, draft: Plan, submitted: Submitted?, is_commissioner: Bool) {
   live town = exercise.town
   var work = Drawing(draft)
   var history = history_of(draft)
   var keys = shortcuts.Listener()
+  live is_submitted = submitted is some(proposal) and proposal.plan.groups_like(@work.plan)
 
   // The draft only differs from her work if a save has failed, or another window has changed it.
   // Her old steps are then dropped, so that Undo can't wipe out what was done there.
@@ -68,6 +82,14 @@ view Workbench(exercise: Exercise, draft: Plan) {
     class="workspace"
     on.keydown={if @keys.press(event, commands) is some(direction) { travel(direction) }}
   >
+    if submitted is some(proposal) {
+      <Receipt
+        exercise={exercise}
+        submitted={proposal}
+        draft={@work.plan}
+        on.restore={step_to(Drawing(value))}
+      />
+    }
     <div class="stack">
       <DrawingMap town={@town} work={@work} on.change={step_to(value)}/>
       <DistrictStrip town={@town} work={@work} on.change={step_to(value)}/>
@@ -84,9 +106,20 @@ view Workbench(exercise: Exercise, draft: Plan) {
           "Start over"
         </button>
       </div>
+      if @work.plan.unassigned(@town).is_empty() and not @is_submitted {
+        <SubmitCard
+          exercise={exercise}
+          plan={@work.plan}
+          submitted={submitted}
+          is_commissioner={is_commissioner}
+        />
+      }
       <DistrictCard town={@town} work={@work} on.change={step_to(value)}/>
       <PocketWarnings town={@town} work={@work} on.change={step_to(value)}/>
       <ChoiceList town={@town} work={@work} on.change={step_to(value)}/>
+      <small class="muted">
+        <Icon name={icons.lock}/>" Your draft saves as you go, and only you can see it."
+      </small>
     </aside>
   </div>
 }

@@ -3,7 +3,7 @@ import icons { Icon }
 import router
 import widgets/dialog
 import ../../src/account
-import ../../src/exercises { Exercise }
+import ../../src/exercises { Exercise, Listed }
 import ./exercise_parts { StageBadge, summary }
 import ./layout { Field, Shell }
 import ./town_map { TownMap, bare_land }
@@ -42,13 +42,15 @@ view HomeScreen() at "/" in Shell {
       </div>
     }
     <ul class="gallery">
-      for exercise in @listed { <ExerciseCard exercise={exercise}/> }
+      for item in @listed key item.exercise.id { <ExerciseCard listed={item}/> }
     </ul>
     if @is_creating { <NewExercise on.close={@is_creating = false}/> }
   </main>
 }
 
-view ExerciseCard(exercise: Exercise) {
+view ExerciseCard(listed: Listed) {
+  exercise = listed.exercise
+
   <li class="card exercise">
     <TownMap
       town={exercise.town}
@@ -59,7 +61,14 @@ view ExerciseCard(exercise: Exercise) {
     <div>
       <h2><a href={first_screen(exercise)}>{exercise.details.title}</a></h2>
       <p class="muted">{summary(exercise.town)}</p>
-      <div class="row"><StageBadge exercise={exercise}/></div>
+      <div class="row">
+        <StageBadge exercise={exercise}/>
+        match listed.progress {
+          :not_begun => {}
+          :drafting => <span class="badge">"Draft, not submitted"</span>
+          :submitted => <span class="badge primary">"Submitted"</span>
+        }
+      </div>
     </div>
   </li>
 }
