@@ -77,3 +77,12 @@ pub fn check_may_submit(user: User) {
 }
 
 pub fn own_proposal(db: State, user: User, id: Str) -> Proposal? { db.proposals.get((id, user.id)) }
+
+// An exercise's proposals, with their authors' ids.
+pub fn proposals(db: State, _: Staff, id: Str) -> List<(Text, Proposal)> {
+  db.proposals.all().under(id).map(row => (row.key().1, row.value()))
+}
+
+pub fn proposal_by(db: State, _: Staff, id: Str, author_id: Str) -> Proposal? {
+  db.proposals.get((id, author_id))
+}

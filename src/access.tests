@@ -11,7 +11,6 @@ import ./exercises { opened, seen_town }
 import ./main { play }
 import ./people { invited }
 import ./proposals
-import ./reset
 import ./setup { entered }
 
 // This fails if a user can see or change what's another's, or use what's only for commissioners. It
@@ -48,7 +47,7 @@ test "only commissioners can tell what a resident's email address is" with scena
 test "nobody can tell that Ann has a draft, not even an admin" with scenarios {
   set_time_limit(5m)
   two_worlds.run(play, worlds => {
-    (admin, ann, bo) = (signed_in("admin"), joined("ann"), joined("bo"))
+    (admin, ann, bo) = (signed_in("admin"), invited("ann").0, joined("bo"))
     id = opened(admin)
     _ = worlds.secretly(
       owner: ann,
@@ -60,6 +59,22 @@ test "nobody can tell that Ann has a draft, not even an admin" with scenarios {
   })
 }
 
+test "no other resident can tell that Ann has submitted" with scenarios {
+  set_time_limit(5m)
+  two_worlds.run(play, worlds => {
+    (admin, ann, bo) = (signed_in("admin"), invited("ann").0, joined("bo"))
+    id = opened(admin)
+    _ = worlds.secretly(
+      owner: ann,
+      outsiders: [bo, anonymous()],
+      () => ann.post_call(Server.proposals.submit(id, by_columns)),
+    )
+
+    bo.send(Server.proposals.submit(id, by_columns))
+    try_awkward_calls(bo, admin)
+  })
+}
+
 // Sends the calls whose arguments two_worlds can't make up, so that it compares their replies too.
 fn try_awkward_calls(outsider: TestClient, admin: TestClient) {
   (id, ash) = (entered(admin), Entry(six_blocks(), 0))
@@ -67,7 +82,6 @@ fn try_awkward_calls(outsider: TestClient, admin: TestClient) {
   _ = outsider.post_call(Server.setup.remove(id, Seen.of(ash)))
   _ = outsider.post_call(Server.setup.paste(id, "Oak, 5, Elm"))
   _ = outsider.post_call(Server.exercises.open(id, seen_town(admin, id)))
-  _ = outsider.post_call(Server.reset.set_password("a-guess", "a-password"))
 }
 
 // List what a lower role may use after `except`, so that a route that's added later is refused too.
@@ -92,6 +106,7 @@ fn set_up_users(name: Str) -> Customer {
     staff_only: [
       "/_calls/people/*",
       "/_calls/exercises/* except /_calls/exercises/list /_calls/exercises/get",
+      "/_calls/results/*",
       "/_calls/setup/*",
     ],
     refused: [(signed_out, "/_calls/account/my_name"), (clerk, only_for_admins)],

@@ -8,6 +8,7 @@ import ./exercises
 import ./people
 import ./proposals
 import ./reset
+import ./results
 import ./setup
 import ./state { database }
 
@@ -26,6 +27,7 @@ pub fn add(edit router: backend.Router) {
   people.add_routes(edit router)
   proposals.add_routes(edit router)
   reset.add_routes(edit router)
+  results.add_routes(edit router)
   setup.add_routes(edit router)
   backend.add_sign_out(edit router, database)
   router.background(() => account_mail.send_codes(database))

@@ -45,6 +45,10 @@ pub data Proposal { plan: Plan, submitted_at: Moment }
 pub type State {
   // By user id. Show these to others, and not email addresses.
   pub names: store.Table<Text, UserName> = store.Table(),
+
+  // By user id. This repeats what the accounts say, so that a query can read it with the proposals.
+  pub disabled_at: store.Table<Text, Moment> = store.Table(),
+
   pub exercises: store.Table<Text, Exercise> = store.Table(),  // by id
 
   // These go by the ids of the exercise and the author, so nobody has room for a second one.
@@ -74,7 +78,7 @@ pub State is saved_state.Stored {
 
   // This runs after every change. If a rule is broken, nothing is saved.
   fn rules(before: State, after: State, edit tx: saved_state.Tx) {
-    State { names, exercises, drafts, proposals } = after
+    State { names, disabled_at, exercises, drafts, proposals } = after
     is_commissioner = tx.role >= Role.commissioner.rank()
 
     only_own_name = names.all_changes(before.names, (member_id, _, _) => member_id == tx.user_id)
@@ -84,8 +88,9 @@ pub State is saved_state.Stored {
     )
 
     by_commissioner = exercises.all_changes(before.exercises, (_, _, _) => is_commissioner)
+      and disabled_at.all_changes(before.disabled_at, (_, _, _) => is_commissioner)
     kept_by_commissioner =
-      tx.keeps_rule("only a commissioner can change an exercise", by_commissioner)
+      tx.keeps_rule("only a commissioner can change an exercise, or who counts", by_commissioner)
     proved require kept_by_commissioner
 
     map_is_fixed = exercises.all_changes(before.exercises, (_, earlier, later) => {

@@ -34,7 +34,8 @@ test "only a commissioner can set someone else's name" {
   expect is_allowed("bo", commissioner, db => db.names.put("ann", "Ann"))
 }
 
-test "only a commissioner can change an exercise" {
+test "only a commissioner can change an exercise, or who counts" {
+  expect not is_allowed("ann", db => db.disabled_at.put("bo", Moment.epoch()))
   expect is_allowed("cy", commissioner, db => db.exercises.put("new", wards()))
   expect not is_allowed("ann", db => db.exercises.put("new", wards()))
 }

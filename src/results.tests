@@ -1,0 +1,90 @@
+import calls { Seen }
+import tasks
+import server/scenarios { TestClient, anonymous, wait }
+import ../share/limits { Limits }
+import ../share/plan { by_columns }
+import ../share/town { six_blocks }
+import ./account { joined, signed_in }
+import ./drafts { save_draft }
+import ./exercises { opened }
+import ./main { play }
+import ./people { invited }
+import ./proposals
+
+with scenarios
+
+const by_rows = Plan { districts: [[0, 1, 2], [3, 4, 5]] }
+const lopsided = Plan { districts: [[0, 1, 3], [2, 4, 5]] }
+
+// Opens a town whose limits allow all three of those plans.
+fn roomy_exercise(admin: TestClient) -> Text {
+  opened(admin, six_blocks(Limits { smallest: 50, largest: 120 }))
+}
+
+test "only a resident's latest proposal counts, and no draft or other exercise does" {
+  play(() => {
+    (admin, ann, bo) = (signed_in("admin"), joined("ann"), joined("bo"))
+    (id, other_id) = (roomy_exercise(admin), roomy_exercise(admin))
+    for plan in [by_columns, lopsided, by_rows] { ann.send(Server.proposals.submit(id, plan)) }
+    save_draft(bo, id, by_columns)
+    bo.send(Server.proposals.submit(other_id, by_columns))
+    counted = admin.send(Server.results.tallies(id))
+    expect counted.residents == 1 and counted.together[0] == [1, 1, 1, 0, 0, 0]
+    expect admin.send(Server.results.summaries(id)).map(it => it.populations) == [[60, 120]]
+
+    ann.send(Server.proposals.withdraw(id, Seen.of(by_rows)))
+    expect admin.send(Server.results.tallies(id)).residents == 0
+  })
+}
+
+test "residents who each submit several times at once count once each" {
+  play(() => {
+    (admin, residents) = (signed_in("admin"), ["ann", "bo"].map(name => joined(name)))
+    (id, plans) = (roomy_exercise(admin), [by_columns, lopsided, by_rows])
+    simulate(only: [], () => {
+      _ = tasks.map_index(
+        6,
+        i => residents[i % 2].post_call(Server.proposals.submit(id, plans[i % 3])),
+      )
+    })
+
+    counted = admin.send(Server.results.tallies(id))
+    expect counted.residents == 2 and counted.together[0][0] == 2
+  })
+}
+
+test "a resubmission counts once, even if the server crashes or its disk fails" {
+  play(() => {
+    (admin, ann) = (signed_in("admin"), joined("ann"))
+    id = roomy_exercise(admin)
+    ann.send(Server.proposals.submit(id, by_columns))
+    same_call = ann.with_header("idempotency-key", "resubmission")
+    _ = simulate(() => same_call.post_call(Server.proposals.submit(id, by_rows)))
+    same_call.send(Server.proposals.submit(id, by_rows))
+    expect admin.send(Server.results.tallies(id)).together[0] == [1, 1, 1, 0, 0, 0]
+  })
+}
+
+test "a proposal is listed but not counted while its account is disabled" {
+  play(() => {
+    (admin, (ann, ann_id)) = (signed_in("admin"), invited("ann"))
+    id = roomy_exercise(admin)
+    ann.send(Server.proposals.submit(id, by_rows))
+    admin.send(Server.people.set_disabled(ann_id, true))
+    expect admin.send(Server.results.tallies(id)).residents == 0
+    expect admin.send(Server.results.summaries(id)).map(it => it.is_counted) == [false]
+    admin.send(Server.people.set_disabled(ann_id, false))
+    expect admin.send(Server.results.tallies(id)).residents == 1
+  })
+}
+
+test "residents and visitors can't see the results" {
+  play(() => {
+    (id, (ann, ann_id), bo) = (roomy_exercise(signed_in("admin")), invited("ann"), joined("bo"))
+    ann.send(Server.proposals.submit(id, by_rows))
+    expect bo.send(Server.results.tallies(id)) fails e and e.kind is :forbidden
+    expect bo.send(Server.results.summaries(id)) fails e and e.kind is :forbidden
+    expect bo.send(Server.results.plan_by(id, ann_id)) fails e and e.kind is :forbidden
+    expect anonymous().send(Server.results.tallies(id)) fails e and e.kind is :signed_out
+  })
+}
