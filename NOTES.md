@@ -32,3 +32,4 @@
 - A warning never stops a step. A draft may have districts that are too large or in pieces, and only submitting is refused.
 - Changing a draft doesn't change the proposal that was submitted from it. A draft can still be changed after its exercise closes.
 - A disabled account's proposals are listed, but aren't counted until it's enabled again. A resident who becomes a commissioner keeps the proposal that she had, and can still withdraw it.
+- Shares are rounded down, so 100% means everyone.

@@ -71,6 +71,11 @@ main.roomy { max-width: 88rem; padding-block-start: 1.25rem; --gap: 1rem }
 .choices .name { flex: 1; text-align: start }
 .choices small { display: block }
 
+/* Results */
+.findings .list { max-height: 20rem; overflow-y: auto }
+.findings select { width: 100% }
+.share { display: inline-grid; grid-template-columns: 6rem 2.6rem; align-items: center; gap: 0.4rem; text-align: end; font-variant-numeric: tabular-nums }
+
 @media (max-width: 56rem) {
   .workspace { grid-template-columns: minmax(0, 1fr) }
 }

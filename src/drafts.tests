@@ -52,7 +52,7 @@ pub fn add_each(tab: BrowserTab, names: [Str]) {
 fn members(tab: BrowserTab) -> List<Text> { tab.texts(css(".members button")) }
 
 fn anns_tab() -> BrowserTab {
-  joined("ann").open_tab("/exercises/{opened(signed_in("admin"))}")
+  joined("ann").open_tab("/exercises/{opened(signed_in("admin"))}/draw")
 }
 
 test "a resident adds bordering neighborhoods, and sees the running populations"
@@ -170,7 +170,7 @@ test "a district that has room can take in a pocket, even one that she has left"
     with scenarios, test_tabs {
   play(() => {
     street = grid_town(12, 1, Limits { smallest: 30, largest: 40 })
-    tab = joined("ann").open_tab("/exercises/{opened(signed_in("admin"), street)}")
+    tab = joined("ann").open_tab("/exercises/{opened(signed_in("admin"), street)}/draw")
     add_each(tab, ["Block 1", "Block 2", "Block 3"])
     tab.click("Go on to District 2")
     add_each(tab, ["Block 4", "Block 5", "Block 6"])

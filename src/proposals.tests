@@ -72,7 +72,7 @@ test "a commissioner can't submit, and nobody can before an exercise opens" {
 
 fn tab_with_draft(author: TestClient, id: Str, plan: Plan) -> BrowserTab {
   save_draft(author, id, plan)
-  author.open_tab("/exercises/{id}")
+  author.open_tab("/exercises/{id}/draw")
 }
 
 test "a resident finishes a map, submits it, tinkers, goes back and withdraws" with test_tabs {

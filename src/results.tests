@@ -1,6 +1,7 @@
 import calls { Seen }
 import tasks
-import server/scenarios { TestClient, anonymous, wait }
+import test_tabs { css }
+import server/scenarios { TestClient, anonymous, becomes_true, wait }
 import ../share/limits { Limits }
 import ../share/plan { by_columns }
 import ../share/town { six_blocks }
@@ -86,5 +87,55 @@ test "residents and visitors can't see the results" {
     expect bo.send(Server.results.summaries(id)) fails e and e.kind is :forbidden
     expect bo.send(Server.results.plan_by(id, ann_id)) fails e and e.kind is :forbidden
     expect anonymous().send(Server.results.tallies(id)) fails e and e.kind is :signed_out
+  })
+}
+
+// ## Through the page
+
+// Ann draws columns, Bo draws rows, and Cy, who is last, draws the lopsided plan.
+fn exercise_with_three_proposals(admin: TestClient) -> Text {
+  id = roomy_exercise(admin)
+  for (name, plan) in [("Ann", by_columns), ("Bo", by_rows), ("Cy", lopsided)] {
+    joined(name).send(Server.proposals.submit(id, plan))
+    wait(1m)
+  }
+
+  id
+}
+
+test "a commissioner sees the pairs, the groups, and one neighborhood's partners" with test_tabs {
+  play(() => {
+    admin = signed_in("admin")
+    _ = exercise_with_three_proposals(admin)
+    tab = admin.open_tab("/")
+    tab.click("Wards")
+    expect tab.is_visible("3 residents counted") and tab.count(css("tbody tr")) == 11
+    expect tab.texts(css("tbody tr:first-child > *")) == ["Ash", "Birch", "Yes", "2 of 3", "66%"]
+    expect tab.texts(css("tbody tr:last-child > *")) == ["Dale", "Fern", "No", "1 of 3", "33%"]
+    tab.click("Download")
+    expect tab.downloads()[0].body.contains("Ash,Birch,Yes,2,66")
+
+    expect tab.is_visible("No two neighborhoods are kept together that often.")
+    tab.type("Least share", "65")
+    expect tab.texts(css(".findings li")) == ["Group 1 Ash, Birch", "Group 2 Cedar, Fern"]
+    expect tab.texts(css(".map text"))
+      == ["Ash Group 1", "Birch Group 1", "Cedar Group 2", "Dale", "Elm", "Fern Group 2"]
+
+    tab.type("Look at", "Ash")
+    expect tab.texts(css(".findings li")) == ["Birch 66%", "Dale 66%", "Cedar 33%"]
+    expect tab.texts(css(".map text"))
+      == ["Ash", "Birch 66%", "Cedar 33%", "Dale 66%", "Elm", "Fern"]
+  })
+}
+
+test "the results follow proposals as they come in, and a resident can't open them" with test_tabs {
+  play(() => {
+    (admin, ann) = (signed_in("admin"), joined("ann"))
+    id = roomy_exercise(admin)
+    tab = admin.open_tab("/exercises/{id}/results")
+    expect tab.is_visible("Nothing to count yet")
+    ann.send(Server.proposals.submit(id, by_rows))
+    expect becomes_true(5s, () => tab.is_visible("1 resident counted"))
+    expect ann.open_tab(tab.address()).is_visible("See the exercises")
   })
 }

@@ -7,6 +7,7 @@ import ./draw_screen
 import ./home_screen
 import ./people_screen
 import ./reset_screens
+import ./results_screen
 import ./setup_screen
 import ./sign_in { SignInForm }
 

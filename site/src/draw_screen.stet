@@ -15,7 +15,7 @@ import ./exercise_layout { ExerciseLayout }
 import ./pocket_warnings { PocketWarnings }
 import ./submit_card { Receipt, SubmitCard }
 
-view DrawScreen(id: Text) at "/exercises/{id}" in ExerciseLayout {
+view DrawScreen(id: Text) at "/exercises/{id}/draw" in ExerciseLayout {
   live exercise = await Server.exercises.get(id)
   live saved = await Server.drafts.mine(id)
   live submitted = await Server.proposals.mine(id)

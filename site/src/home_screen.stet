@@ -3,7 +3,7 @@ import icons { Icon }
 import router
 import widgets/dialog
 import ../../src/account
-import ../../src/exercises { Exercise, Listed }
+import ../../src/exercises { Listed, Stage }
 import ./exercise_parts { StageBadge, summary }
 import ./layout { Field, Shell }
 import ./town_map { TownMap, bare_land }
@@ -42,13 +42,15 @@ view HomeScreen() at "/" in Shell {
       </div>
     }
     <ul class="gallery">
-      for item in @listed key item.exercise.id { <ExerciseCard listed={item}/> }
+      for item in @listed key item.exercise.id {
+        <ExerciseCard listed={item} is_commissioner={@is_commissioner}/>
+      }
     </ul>
     if @is_creating { <NewExercise on.close={@is_creating = false}/> }
   </main>
 }
 
-view ExerciseCard(listed: Listed) {
+view ExerciseCard(listed: Listed, is_commissioner: Bool) {
   exercise = listed.exercise
 
   <li class="card exercise">
@@ -59,7 +61,11 @@ view ExerciseCard(listed: Listed) {
       aria-hidden="true"
     />
     <div>
-      <h2><a href={first_screen(exercise)}>{exercise.details.title}</a></h2>
+      <h2>
+        <a href="/exercises/{exercise.id}/{first_section(exercise.stage, is_commissioner)}">
+          {exercise.details.title}
+        </a>
+      </h2>
       <p class="muted">{summary(exercise.town)}</p>
       <div class="row">
         <StageBadge exercise={exercise}/>
@@ -73,12 +79,10 @@ view ExerciseCard(listed: Listed) {
   </li>
 }
 
-fn first_screen(exercise: Exercise) -> Href {
-  if exercise.stage == :setup {
-    "/exercises/{exercise.id}/setup"
-  } else {
-    "/exercises/{exercise.id}"
-  }
+table first_section(stage: Stage, is_commissioner: Bool) -> Str {
+  :setup | _     => "setup"
+  _      | true  => "results"
+  _      | false => "draw"
 }
 
 view NewExercise(on.close) {

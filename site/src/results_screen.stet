@@ -1,0 +1,142 @@
+// Shows commissioners which neighborhoods residents keep together.
+import icons { Icon }
+import extra/zoomable { Zoomable }
+import ../../share/town { Place, Town }
+import ../../src/exercises
+import ../../src/results { Tallies }
+import ./exercise_layout { ExerciseLayout }
+import ./pair_table { PairTable, ShareBar }
+import ./togetherness { percent }
+import ./town_map { Paint, TownMap, hue }
+
+view ResultsScreen(id: Text) at "/exercises/{id}/results" in ExerciseLayout {
+  live exercise = await Server.exercises.get(id)
+  live tallies = await Server.results.tallies(id)
+
+  if @tallies.residents == 0 {
+    <div class="empty">
+      <Icon name={icons.inbox}/>
+      <h2>"Nothing to count yet"</h2>
+      <p>"As residents submit, you'll see here which neighborhoods they keep together."</p>
+    </div>
+  } else {
+    <Overview town={@exercise.town} tallies={@tallies}/>
+    <PairTable town={@exercise.town} tallies={@tallies}/>
+  }
+}
+
+view Overview(town: Town, tallies: Tallies) {
+  var least_percent = 70
+  var focus: Place? = none
+  live groups =
+    togetherness.communities(tallies.together, (@least_percent * tallies.residents).ceil_div(100))
+  live paints = if @focus is some(place) {
+    partner_paints(tallies, place)
+  } else {
+    group_paints(town, @groups)
+  }
+
+  <div class="workspace">
+    <figure class="map-frame">
+      <Zoomable label="Map">
+        <TownMap
+          town={town}
+          paints={@paints}
+          aria-label="What residents keep together"
+          on.pick={@focus = if @focus == value { none } else { value }}
+        />
+      </Zoomable>
+    </figure>
+    <aside class="card stack findings">
+      <hgroup>
+        <h2>"{tallies.residents.with_noun("resident", "residents")} counted"</h2>
+        <p>"Each counts once, by their latest proposal."</p>
+      </hgroup>
+      <select aria-label="Look at" value={edit @focus}>
+        <option value="">"The whole map"</option>
+        for place in town.places().sorted_by(it => town.name(it)) {
+          <option value={place}>{town.name(place)}</option>
+        }
+      </select>
+      if @focus is some(place) {
+        <Partners town={town} tallies={tallies} place={place}/>
+      } else {
+        <label>
+          "Groups in which every pair is kept together by at least {@least_percent}%"
+          <input
+            type="range"
+            aria-label="Least share"
+            min="50"
+            max="100"
+            step="5"
+            value={edit @least_percent}
+          />
+        </label>
+        <Groups town={town} groups={@groups}/>
+      }
+    </aside>
+  </div>
+}
+
+view Groups(town: Town, groups: List<List<Place>>) {
+  if groups.is_empty() {
+    <p class="muted">"No two neighborhoods are kept together that often."</p>
+  }
+  <ul class="list">
+    for number, group in groups key number {
+      <li style.--hue="{hue(number)}">
+        <div>
+          <strong><span class="swatch"></span>"Group {number + 1} "</strong>
+          <small>{group.map(place => town.name(place)).join(", ")}</small>
+        </div>
+      </li>
+    }
+  </ul>
+}
+
+view Partners(town: Town, tallies: Tallies, place: Place) {
+  live counts = tallies.together[place]
+  live partners =
+    town.places().filter(it => it != place and @counts[it] > 0).sorted_by(it => -@counts[it])
+
+  <p class="muted">
+    if @partners.is_empty() {
+      "Everyone gives {town.name(place)} a district of its own."
+    } else {
+      "How often each shares a district with {town.name(place)}"
+    }
+  </p>
+  <ul class="list">
+    for partner in @partners {
+      <li>
+        <div>"{town.name(partner)} "</div>
+        <ShareBar share={percent(@counts[partner], tallies.residents)}/>
+      </li>
+    }
+  </ul>
+}
+
+fn group_paints(town: Town, groups: [List<Place>]) -> List<Paint> {
+  var paints = List.filled(town.size(), Paint {})
+  for number, group in groups {
+    for place in group {
+      paints[place] = Paint { note: "Group {number + 1}", hue: hue(number) }
+    }
+  }
+
+  paints
+}
+
+fn partner_paints(tallies: Tallies, focus: Place) -> List<Paint> {
+  var paints = tallies.together[focus].map(count => {
+    share = percent(count, tallies.residents)
+    if count == 0 {
+      Paint {}
+    } else {
+      Paint { note: "{share}%", hue: hue(0), strength: F64(share) / 100.0 }
+    }
+  })
+
+  paints[focus] = Paint { hue: hue(2), strength: 0.9, mark: :chosen }
+  paints
+}
