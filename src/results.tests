@@ -139,3 +139,27 @@ test "the results follow proposals as they come in, and a resident can't open th
     expect ann.open_tab(tab.address()).is_visible("See the exercises")
   })
 }
+
+test "a commissioner goes through the proposals, starting with the newest" with test_tabs {
+  play(() => {
+    admin = signed_in("admin")
+    expect admin.open_tab("/exercises/{roomy_exercise(admin)}/proposals")
+      .is_visible("No proposals yet")
+    id = exercise_with_three_proposals(admin)
+    admin.send(
+      Server.people.set_disabled(admin.send(Server.results.summaries(id))[1].author_id, true)
+    )
+    tab = admin.open_tab("/exercises/{id}/results")
+    tab.click("Proposals")
+    expect tab.texts(css("tbody tr > *"))
+      == ["Cy", "2", "30", "Bo (not counted)", "2", "60", "Ann", "3", "10"]
+    expect tab.is_visible("Cy's proposal")
+    expect tab.texts(css(".proposal li"))
+      == ["District 1 Ash, Birch, Dale 75 people", "District 2 Cedar, Elm, Fern 105 people"]
+
+    tab.click("Ann")
+    expect tab.is_visible("Ann's proposal")
+    expect tab.texts(css(".map .note"))
+      == ["D1 · 10", "D2 · 20", "D3 · 30", "D1 · 45", "D2 · 40", "D3 · 35"]
+  })
+}

@@ -6,6 +6,7 @@ import ./account_screen
 import ./draw_screen
 import ./home_screen
 import ./people_screen
+import ./proposals_screen
 import ./reset_screens
 import ./results_screen
 import ./setup_screen

@@ -10,6 +10,7 @@ import ./manage { ManageButtons }
 // A case's name is the end of its address. Residents only have `draw`, and so get no tabs.
 table Section | label: Str {
   results     | "Kept together"
+  proposals   | "Proposals"
   setup       | "Neighborhoods"
   draw        | "Try it yourself"
 }
