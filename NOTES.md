@@ -27,7 +27,7 @@
 - Both population limits are inclusive. A neighborhood may have no people, as a park does.
 - A border goes both ways, whichever side it was entered on.
 - A map has at most 200 neighborhoods, and no two have the same name.
-- A map can't be opened while a neighborhood is over the largest limit, or while it or one of its islands can't fill a whole number of districts.
+- A map can't be opened while a neighborhood is over the largest limit, or while it or one of its islands can't fill a whole number of districts. If a quick search finds no valid plan, the commissioner is warned, and may still open it.
 - A pocket is a connected group of neighborhoods that are in no district. While a district is still too small, the largest pocket that it can grow into is judged together with it.
 - A warning never stops a step. A draft may have districts that are too large or in pieces, and only submitting is refused.
 - Changing a draft doesn't change the proposal that was submitted from it. A draft can still be changed after its exercise closes.

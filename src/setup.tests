@@ -1,6 +1,6 @@
 import tasks
 import test_tabs { css, role }
-import server/scenarios { TestClient }
+import server/scenarios { TestClient, wait }
 import ../share/town { six_blocks }
 import ./account { joined, signed_in }
 import ./exercises
@@ -107,6 +107,11 @@ test "a commissioner enters a town, and is told what stands in the way" with sce
     expect tab.texts(css("td.wrap")) == ["Birch", "Ash, Cedar", "Birch"]
     expect tab.texts(css(".map text")) == ["Ash 1,200", "Birch 400", "Cedar 700"]
     expect tab.is_visible("There are enough people for 2 districts.")
+    expect tab.is_visible("There's at least one valid way to divide this map.")
+    tab.type("Smallest", "1150")
+    tab.click("Save limits")
+    expect tab.has_text(css(".readiness"), "found no valid way")
+    wait(1s)
     tab.type("Smallest", "700")
     tab.click("Save limits")
     expect tab.is_visible("There are enough people for 2 to 3 districts.")

@@ -6,6 +6,7 @@ import ../../src/exercises { Exercise }
 import ../../src/setup
 import ./exercise_parts { district_count }
 import ./layout { Field }
+import ./search
 
 pub view SetupPanel(exercise: Exercise) {
   <aside class="stack">
@@ -43,11 +44,19 @@ view LimitsForm(exercise: Exercise) {
 
 view Readiness(town: Town) {
   live obstacles = readiness.obstacles(town)
+  live is_solvable = @obstacles.is_empty() and search.find_plan(town) is not none
 
   <div class="card stack readiness">
     if @obstacles.is_empty() {
       <h2>"The numbers add up"</h2>
       <p>"There are enough people for {district_count(town)}."</p>
+      if @is_solvable {
+        <p class="alert success">"There's at least one valid way to divide this map."</p>
+      } else {
+        <p class="alert warning">
+          "A quick search found no valid way to divide this map. There may be none, so consider widening the limits before you open it."
+        </p>
+      }
     } else {
       <h2>"Before it can open"</h2>
       for obstacle in @obstacles[..min(@obstacles.size, 4)] {
