@@ -5,6 +5,10 @@
 :root { --font-heading: "Iowan Old Style", Charter, Georgia, serif; --water: light-dark(#d9e8ef, #172530) }
 
 /* Signing in */
+.welcome { display: grid; grid-template-columns: minmax(0, 36rem) minmax(0, 24rem); place-content: center; align-items: center; gap: 1.5rem 4rem; min-height: 100dvh; padding: 1.5rem }
+.welcome h1 { font-size: clamp(2rem, 5vw, 3rem) }
+.welcome h1 + p { font-size: 1.1rem; color: var(--muted-foreground) }
+.sign-in button { width: 100% }
 .sign-in { width: 100%; max-width: 24rem; margin-inline: auto }
 .signed-out { visibility: hidden }
 .sign-in-again { width: 26rem; border: 0; background: none; box-shadow: none }
@@ -77,5 +81,6 @@ main.roomy { max-width: 88rem; padding-block-start: 1.25rem; --gap: 1rem }
 .share { display: inline-grid; grid-template-columns: 6rem 2.6rem; align-items: center; gap: 0.4rem; text-align: end; font-variant-numeric: tabular-nums }
 
 @media (max-width: 56rem) {
+  .welcome { grid-template-columns: minmax(0, 24rem) }
   .workspace { grid-template-columns: minmax(0, 1fr) }
 }
