@@ -17,6 +17,11 @@ pub fn Point.times(self, factor: F64) -> Point { Point { x: @x * factor, y: @y *
 pub fn Point.dot(self, other: Point) -> F64 { @x * other.x + @y * other.y }
 pub fn Point.distance(self, other: Point) -> F64 { @minus(other).dot(@minus(other)).sqrt() }
 
+pub fn Point.turned(self, degrees: F64) -> Point {
+  (sin, cos) = (degrees.to_radians().sin(), degrees.to_radians().cos())
+  Point { x: @x * cos - @y * sin, y: @x * sin + @y * cos }
+}
+
 // The point that's this fraction of the way to `other`.
 pub fn Point.toward(self, other: Point, fraction: F64) -> Point {
   @plus(other.minus(self).times(fraction))

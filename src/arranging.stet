@@ -4,6 +4,7 @@ import ../share/geometry { Point, Spot, map_height, map_width }
 import ../share/town { Place, Town }
 
 const rounds = 80
+const margins = 1.7         // Room for the coast on both sides, counted in steps across a border.
 const longest_step = 240.0  // This keeps a town of two from filling the whole map.
 
 pub fn arrange(edit town: Town) {
@@ -80,13 +81,25 @@ fn better_point(points: [Point], place: Place, hops: [Int]) -> Point {
   if total_weight > 0.0 { sum.times(1.0 / total_weight) } else { sum }
 }
 
+// Turns the town whichever way lets it be drawn largest, and puts it in the middle of the map.
 fn fitted_to_map(points: [Point]) -> List<Point> {
+  turns = List.filled_by(18, step => points.map(it => it.turned(F64(step * 10))))
+  best =
+    turns.max_by(turn => (largest_scale(turn) * 100.0).to_int_clamped()) else panic("there are 18")
+  (low, high) = bounds(best)
+  scale = min(longest_step, largest_scale(best))
+  best.map(point => point.minus(low.toward(high, 0.5)).times(scale).plus(Spot {}.point()))
+}
+
+fn largest_scale(points: [Point]) -> F64 {
+  (low, high) = bounds(points)
+  min(F64(map_width) / (high.x - low.x + margins), F64(map_height) / (high.y - low.y + margins))
+}
+
+fn bounds(points: [Point]) -> (Point, Point) {
   (xs, ys) = (points.map(it => it.x), points.map(it => it.y))
   low = Point { x: xs.min() else 0.0, y: ys.min() else 0.0 }
-  high = Point { x: xs.max() else 0.0, y: ys.max() else 0.0 }
-  extent = high.minus(low).plus(Point { x: 1.7, y: 1.7 })
-  scale = min(longest_step, min(F64(map_width) / extent.x, F64(map_height) / extent.y))
-  points.map(point => point.minus(low.toward(high, 0.5)).times(scale).plus(Spot {}.point()))
+  (low, Point { x: xs.max() else 0.0, y: ys.max() else 0.0 })
 }
 
 // For a map that was arranged by hand: finds a free spot near a place's neighbors, and moves

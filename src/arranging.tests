@@ -31,3 +31,10 @@ test "a newcomer is fitted in beside its neighbor, and the rest stay put" {
   expect town.neighborhoods[..6] == before
   expect nearest(town, 6) == 5 and distance(town, 6, 5) > 80.0
 }
+
+test "a long town lies along the map's width" {
+  var town = grid_town(3, 9)
+  arrange(edit town)
+  (low, high) = bounds(town.neighborhoods.map(it => it.spot.point()))
+  expect high.x - low.x > 750.0
+}

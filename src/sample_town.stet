@@ -32,7 +32,7 @@ const rows: List<(Text, Int, Int, Int, Text)> = [
   ("Garden Row", 4_470, 523, 512, "Little Lisbon"),
   ("Little Lisbon", 5_090, 643, 530, "Salt Marsh"),
   ("Salt Marsh", 1_820, 767, 516, "The Spit"),
-  ("The Spit", 1_260, 868, 575, ""),
+  ("The Spit", 1_260, 882, 478, ""),
 ]
 
 pub const title = "Alder Bay council wards (sample)"

@@ -15,9 +15,9 @@
 }
 .land.offered { cursor: pointer }
 .land.offered:hover { filter: brightness(0.94) saturate(1.6) }
-.land.stranded { fill: light-dark(#ffd9d2, #6b2420); stroke: var(--destructive); stroke-width: 3; stroke-dasharray: 8 5 }
+.land.stranded { fill: light-dark(#ffd9d2, #6b2420); stroke: var(--destructive); stroke-width: 2.5 }
 
-.bridge { stroke: light-dark(#6b6252, #cfc6b2); stroke-width: 4; stroke-linecap: round; stroke-dasharray: 1 9; pointer-events: none }
+.bridge { stroke: light-dark(#6b6252, #cfc6b2); stroke-linecap: round; pointer-events: none }
 
 text { fill: light-dark(#26231d, #f6f3ea); font-weight: 600; text-anchor: middle; pointer-events: none }
 text.chosen { font-weight: 750 }

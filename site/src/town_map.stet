@@ -54,19 +54,53 @@ pub view TownMap(town: Town, paints: List<Paint>, has_labels: Bool = true, on.pi
     if has_labels {
       for place, paint in paints key place {
         middle = @drawn.middles.get(place) else continue
-        <text class="{paint.mark.name}" y={middle.y} font-size={min(@drawn.spacing / 8.2, 24.0)}>
-          <tspan x={middle.x}>"{town.name(place)} "</tspan>
-          <tspan x={middle.x} dy="1.3em" class="note">{paint.note}</tspan>
-        </text>
+        <Label name={town.name(place)} paint={paint} at={middle} spacing={@drawn.spacing}/>
       }
     }
   </svg>
 }
+
+view Label(name: Text, paint: Paint, at: Point, spacing: F64) {
+  lines = label_lines(name)
+  size = min(spacing / 8.2, 24.0)
+
+  <text class="{paint.mark.name}" y={at.y - size * F64(lines.size + 1) * 0.55} font-size={size}>
+    for i, line in lines key i { <tspan x={at.x} dy="1.1em">"{line} "</tspan> }
+    <tspan x={at.x} dy="1.3em" class="note">{paint.note}</tspan>
+  </text>
+}
+
+// About this many characters fit across a neighborhood.
+const line_length = 14
+
+fn label_lines(name: Str) -> List<Text> {
+  var lines = List<Text>()
+  for word in name.words() {
+    if lines.last() is some(line) and line.char_count() + word.char_count() < line_length {
+      lines[lines.size - 1].add(" {word}")
+    } else {
+      lines.push(word)
+    }
+  }
+
+  lines
+}
+
+expect label_lines("Union Station") == ["Union Station"]
+expect label_lines("Upper East Meadow Park") == ["Upper East", "Meadow Park"]
 
 // It stops short of each end, to keep clear of the labels.
 view Bridge(from: Point, to: Point, spacing: F64) {
   gap = min(0.4, spacing * 0.3 / max(from.distance(to), 1.0))
   (start, end) = (from.toward(to, gap), to.toward(from, gap))
 
-  <line class="bridge" x1={start.x} y1={start.y} x2={end.x} y2={end.y}/>
+  <line
+    class="bridge"
+    x1={start.x}
+    y1={start.y}
+    x2={end.x}
+    y2={end.y}
+    stroke-width={spacing / 32.0}
+    stroke-dasharray="0.1 {spacing / 14.0}"
+  />
 }
