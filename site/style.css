@@ -31,16 +31,19 @@ footer > .apart { margin-inline-end: auto }
 textarea.tall { min-height: 10rem; max-height: 50vh }
 
 /* An exercise's screens have a map, with a panel beside it. */
-main.roomy { max-width: 88rem; padding-block-start: 1.25rem; --gap: 1rem }
-.workspace { display: grid; grid-template-columns: minmax(0, 1fr) 24rem; gap: 1.25rem; align-items: start }
-.workspace h2 { font-size: 1.15rem }
+main.compact { padding-block-start: 1.25rem; --gap: 1rem }
+main.compact > header { margin-block-end: 0 }
+.workspace { display: grid; grid-template-columns: minmax(0, 1fr) 23rem; gap: 1rem; align-items: start }
+.workspace .stack { --gap: 0.75rem }
+.workspace h2 { margin: 0; color: var(--foreground); font-size: 1.15rem }
 .map-frame { margin: 0; overflow: hidden; border: 1px solid var(--border); border-radius: calc(var(--radius) * 1.5); background: var(--water) }
 .map-frame > figcaption { display: flex; flex-wrap: wrap; align-items: center; gap: 0.25rem 1rem; margin: 0; padding: 0.5rem 0.875rem; background: var(--card); color: var(--muted-foreground) }
+.map-frame > .empty { aspect-ratio: 10 / 7; align-content: center; border: 0 }
 .movable { cursor: grab; touch-action: none }
 
 /* Districts take their color from --hue. */
 .swatch { display: inline-block; width: 0.75em; height: 0.75em; margin-inline-end: 0.45em; border-radius: 30%; background: oklch(0.7 0.14 var(--hue)) }
-.district { --gap: 0.75rem; padding: 1rem }
+.district { padding: 1rem }
 .district .total { font-size: 1.4rem; font-variant-numeric: tabular-nums }
 .district > .primary { width: 100% }
 .members { --gap: 0.35rem }
@@ -52,16 +55,15 @@ main.roomy { max-width: 88rem; padding-block-start: 1.25rem; --gap: 1rem }
 .gauge small:first-child { right: 100% }
 .gauge small:last-child { left: 100% }
 
-.strip { display: grid; grid-template-columns: repeat(auto-fill, minmax(8.5rem, 1fr)); gap: 0.5rem }
+.strip { display: grid; grid-template-columns: repeat(auto-fill, minmax(8.75rem, 1fr)); gap: 0.5rem }
 .tile { display: grid; justify-items: start; justify-content: start; gap: 0.2rem; padding: 0.55rem 0.7rem; border: 1px solid var(--border); border-radius: var(--radius); background: var(--card) }
 .tile[aria-pressed=true] { border-color: oklch(0.65 0.14 var(--hue)); box-shadow: 0 0 0 1px oklch(0.65 0.14 var(--hue)) }
 .tile.unplaced { border-style: dashed; background: none }
 
 .guidance { padding-inline-start: 0.75rem; border-inline-start: 3px solid var(--ring); white-space: pre-line }
-.notice { --gap: 0.5rem; padding: 1rem }
-.finish { border-color: var(--ring); background: var(--selected) }
+.finish { padding: 1rem; border-color: var(--ring); background: var(--selected) }
 .receipt { grid-column: 1 / -1; display: flex; flex-wrap: wrap; align-items: center; gap: 0.25rem 0.75rem }
-.receipt p { flex: 1 1 14rem; margin: 0 }
+.receipt p { flex: 1 1 14rem; max-width: none; margin: 0 }
 
 .pocket > div { display: grid; justify-items: start; gap: 0.25rem }
 .pocket p { margin: 0 }
@@ -76,11 +78,13 @@ main.roomy { max-width: 88rem; padding-block-start: 1.25rem; --gap: 1rem }
 .choices small { display: block }
 
 /* Results */
-.findings .list { max-height: 20rem; overflow-y: auto }
+.findings .list { max-height: 19.5rem; overflow-y: auto }
 .findings select { width: 100% }
 .share { display: inline-grid; grid-template-columns: 6rem 2.6rem; align-items: center; gap: 0.4rem; text-align: end; font-variant-numeric: tabular-nums }
 
+/* Phones */
 @media (max-width: 56rem) {
+  .strip { grid-template-columns: none; grid-auto-flow: column; grid-auto-columns: 9.5rem; padding: 1px; overflow-x: auto }
   .welcome { grid-template-columns: minmax(0, 24rem) }
   .workspace { grid-template-columns: minmax(0, 1fr) }
 }

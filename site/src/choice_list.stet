@@ -1,8 +1,9 @@
 // The neighborhoods that could join the district in hand.
 import icons { Icon }
 import ../../share/plan { district_name }
-import ../../share/town { Town }
+import ../../share/town { Place, Town }
 import ./drawing { Choice, Drawing }
+import ./exercise_parts { neighborhoods }
 
 pub view ChoiceList(town: Town, work: Drawing, on.change: Drawing) {
   live choices = work.choices(town).sorted_by(choice => choice.taken_from is not none)
@@ -49,7 +50,7 @@ view ChoiceButton(town: Town, choice: Choice, on.pick) {
         if choice.new_total > town.limits.largest {
           <small class="danger">"Goes over the limit "</small>
         } else if not choice.newly_stranded.is_empty() {
-          <small class="warning">"Cuts off {town.names(choice.newly_stranded)} "</small>
+          <small class="warning">"Cuts off {in_brief(town, choice.newly_stranded)} "</small>
         }
       </span>
     </span>
@@ -59,4 +60,8 @@ view ChoiceButton(town: Town, choice: Choice, on.pick) {
       {choice.new_total.with_commas()}
     </span>
   </button>
+}
+
+fn in_brief(town: Town, places: [Place]) -> Text {
+  if places.size <= 2 { town.names(places) } else { neighborhoods(places.size) }
 }

@@ -27,6 +27,11 @@ view DrawScreen(id: Text) at "/exercises/{id}/draw" in ExerciseLayout {
     if not @exercise.details.guidance.is_blank() {
       <p class="guidance">{@exercise.details.guidance}</p>
     }
+    if @exercise.stage == :closed {
+      <p class="alert">
+        "Submissions have closed. You can still draw, but nothing more reaches the commission."
+      </p>
+    }
     <Workbench
       exercise={@exercise}
       draft={Server.drafts.save.pending_for(id)?.plan else @saved}

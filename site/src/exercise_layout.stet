@@ -21,7 +21,7 @@ pub view ExerciseLayout(id: Text, children: view()) at "/exercises/{id}" in Shel
   live section = Section.from_name(router.segments().get(2) else "") else :draw
 
   <title>{@exercise.details.title}</title>
-  <main class="flow roomy">
+  <main class="flow compact">
     <header>
       <hgroup>
         <div class="row"><h1>{@exercise.details.title}</h1><StageBadge exercise={@exercise}/></div>

@@ -1,4 +1,5 @@
 // The map of a town that's being set up, on which neighborhoods can be dragged.
+import widgets/dialog
 import ../../share/geometry { Point, Spot, map_width }
 import ../../share/town { Town }
 import ../../src/setup
@@ -42,6 +43,17 @@ pub view MovableMap(id: Text, town: Town, on.pick: Text) {
     }
   }
 
+  fn arrange() {
+    detail = "Any neighborhood that was moved by hand will lose its position."
+    if await dialog.confirm(
+      "Arrange the map from its borders?",
+      detail: detail,
+      accept: "Arrange it",
+    ) {
+      await Server.setup.arrange(id)
+    }
+  }
+
   <TownMap
     town={@shown}
     paints={bare_land(town)}
@@ -56,9 +68,7 @@ pub view MovableMap(id: Text, town: Town, on.pick: Text) {
     <span>
       "The map is drawn from the borders. Drag a neighborhood to where it really lies, or click to edit it."
     </span>
-    <button class="ghost small end" on.click={await Server.setup.arrange(id)}>
-      "Arrange for me"
-    </button>
+    <button class="ghost small end" on.click={await arrange()}>"Arrange for me"</button>
   </figcaption>
 }
 

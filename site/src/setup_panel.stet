@@ -8,9 +8,11 @@ import ./exercise_parts { district_count }
 import ./layout { Field }
 import ./search
 
-pub view SetupPanel(exercise: Exercise) {
+// The children are the buttons that add neighborhoods.
+pub view SetupPanel(exercise: Exercise, children: view()) {
   <aside class="stack">
     if exercise.stage == :setup {
+      <div class="card stack"><h2>"Neighborhoods"</h2><div class="row">children()</div></div>
       <LimitsForm exercise={exercise}/>
       <Readiness town={exercise.town}/>
     } else {

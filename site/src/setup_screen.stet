@@ -20,13 +20,23 @@ view SetupScreen(id: Text) at "/exercises/{id}/setup" in ExerciseLayout {
 
   <div class="workspace">
     <figure class="map-frame">
-      if @exercise.stage == :setup {
+      if @town.size() == 0 {
+        <div class="empty">
+          <Icon name={icons.map}/>
+          <p>"The map takes shape here as you add neighborhoods and their borders."</p>
+        </div>
+      } else if @exercise.stage == :setup {
         <MovableMap id={id} town={@town} on.pick={@open_form = :editing(value)}/>
       } else {
         <TownMap town={@town} paints={bare_land(@town)} aria-label="The map"/>
       }
     </figure>
-    <SetupPanel exercise={@exercise}/>
+    <SetupPanel exercise={@exercise}>
+      <button on.click={@open_form = :adding}><Icon name={icons.plus}/>"Add a neighborhood"</button>
+      <button on.click={@open_form = :pasting}>
+        <Icon name={icons.clipboard_paste}/>"Paste a list"
+      </button>
+    </SetupPanel>
   </div>
   <NeighborhoodTable
     town={@town}
@@ -72,14 +82,6 @@ view NeighborhoodTable(town: Town, may_edit: Bool, on.open: OpenForm) {
     label="Neighborhoods"
     empty="Add neighborhoods one at a time, or paste them all from a spreadsheet."
   >
-    view buttons() {
-      if may_edit {
-        <button on.click={on.open(:pasting)}>
-          <Icon name={icons.clipboard_paste}/>"Paste a list"
-        </button>
-        <button on.click={on.open(:adding)}><Icon name={icons.plus}/>"Add a neighborhood"</button>
-      }
-    }
     view cell(row, field) {
       match field {
         "population" => "{row.population.with_commas()}"

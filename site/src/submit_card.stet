@@ -17,7 +17,7 @@ pub view SubmitCard(exercise: Exercise, plan: Plan, submitted: Submitted?, is_co
     toasts.show("Thank you. The commission has your proposal.", kind: :success)
   }
 
-  <div class="card stack notice finish">
+  <div class="card stack finish">
     if not @problems.is_empty() {
       <h2>"Nearly there"</h2>
       for problem in @problems { <p>{problem}</p> }
