@@ -23,6 +23,7 @@ test "an admin invites a commissioner, demotes them, and disables them" with sce
   play(() => {
     (office, since) = (signed_in("admin").open_tab("/account"), checkpoint())
     office.click("People")
+    office.click("Invite someone")
     office.type("Their name", "ann")
     office.type("Their email", "ann@example.com")
     office.type("Their role", "commissioner")
@@ -31,9 +32,12 @@ test "an admin invites a commissioner, demotes them, and disables them" with sce
 
     ann = signed_in("ann")
     expect ann.send(Server.people.list()).size == 2
-    office.click("Make ann@example.com resident")
+    office.click("Change ann@example.com")
+    office.click("Make resident")
     expect ann.send(Server.people.list()) fails e and e.kind is :forbidden
-    office.click("Disable ann@example.com")
+    office.click("Change ann@example.com")
+    office.click("Disable")
+    expect office.is_visible("Disabled")
     expect ann.send(Server.people.list()) fails e and e.kind is :signed_out
   })
 }
