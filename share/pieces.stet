@@ -70,13 +70,23 @@ pub fn is_connected(town: Town, places: [Place]) -> Bool {
   places.all(place => found.has(place))
 }
 
-// Sorts places into groups, each of which is connected and cut off from the rest.
+// Sorts places into groups, each of which is connected and cut off from the rest. The page does
+// this for every choice that it offers, so it visits each border once, where `reachable` tries
+// every pair.
 pub fn split(town: Town, places: [Place]) -> List<List<Place>> {
-  var groups = List<List<Place>>()
-  for place in places {
-    if not groups.any(group => group.has(place)) {
-      groups.push(reachable(town, place, places).sorted())
+  neighbors = town.neighbor_lists()
+  var is_waiting = List.filled(town.size(), false), groups = List<List<Place>>()
+  for place in places { is_waiting[place] = true }
+
+  for start in places {
+    var group = List<Place>(), frontier: List<Place> = [start]
+    while frontier.pop() is some(place) {
+      if not replace(edit is_waiting[place], false) { continue }
+      group.push(place)
+      frontier.extend(neighbors[place])
     }
+
+    if not group.is_empty() { groups.push(group.sorted()) }
   }
 
   groups

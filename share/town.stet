@@ -41,6 +41,16 @@ pub fn Town.neighbors(self, place: Place) -> List<Place> {
   @places().filter(other => @touches(place, other))
 }
 
+// Every place's neighbors at once, in no particular order.
+pub fn Town.neighbor_lists(self) -> List<List<Place>> {
+  var lists = @neighborhoods.map(it => it.borders)
+  for place, neighborhood in @neighborhoods {
+    for other in neighborhood.borders { lists[other].push(place) }
+  }
+
+  lists
+}
+
 pub fn Town.population(self, places: [Place]) -> Int {
   places.sum(place => @neighborhoods[place].population)
 }

@@ -21,7 +21,7 @@ pub fn arrange(edit town: Town) {
 // How many borders lie between each two places. Those with no way between them count as just
 // further apart than any others.
 fn hop_table(town: Town) -> List<List<Int>> {
-  neighbors = town.places().map(place => town.neighbors(place))
+  neighbors = town.neighbor_lists()
   rows = town.places().map(place => hops_from(place, neighbors))
   furthest = rows.flat_map(row => row.filter_map(hops => hops)).max() else 0
   rows.map(row => row.map(hops => hops else (furthest + 1)))

@@ -15,10 +15,7 @@ type Search { neighbors: List<List<Place>>, dice: random.Rng, effort_left: Int =
 pub fn find_plan(town: Town) -> Plan? {
   claim if result is some(found) { validity.meets_the_rule(town, found) }
 
-  var search = Search {
-    neighbors: town.places().map(it => town.neighbors(it)),
-    dice: random.new(1),
-  }
+  var search = Search { neighbors: town.neighbor_lists(), dice: random.new(1) }
 
   islands = pieces.split(town, town.places())
   while search.effort_left > 0 {
