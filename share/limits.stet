@@ -30,7 +30,19 @@ spec fn Limits.fills(self, people: Int, districts: Int) -> Bool {
   districts >= 1 and districts * @smallest <= people <= districts * @largest
 }
 
-// Says why they can't.
+// Nobody is told to give up on a pocket that could have been divided into districts.
+pub proof fn never_rules_out_real_districts(limits: Limits, populations: [Int], people: Int) {
+  require populations.size > 0 and people == populations.sum()
+  require every population in populations { limits.smallest <= population <= limits.largest }
+  claim limits.fills(people, populations.size)
+  claim if people <= Int.max_value() { limits.can_fill(people) }
+
+  if populations.size > 1 {
+    never_rules_out_real_districts(limits, populations[1..], people - populations[0])
+  }
+}
+
+// Says why these people can't fill a whole number of districts.
 pub fn Limits.misfit(self, people: Int) -> Text {
   most = @most_districts(people)
   if most == 0 { return "too few for a district" }
