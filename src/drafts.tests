@@ -1,3 +1,4 @@
+import random
 import test_tabs { BrowserTab, css }
 import server/scenarios { TestClient, becomes_true, kill, start, wait }
 import ../share/limits { Limits }
@@ -180,5 +181,31 @@ test "a district that has room can take in a pocket, even one that she has left"
     expect tab.texts(css(".pocket p")) == [
       "Block 7, Block 8, Block 9 and 2 more: 50 people, too many for 1 district and too few for 2.",
     ]
+  })
+}
+
+test "no run of clicks breaks the page, or makes a draft that the server refuses"
+    with scenarios, test_tabs {
+  set_time_limit(2m)
+  play(() => {
+    var dice = random.new(each(1, 2, 3))
+    tab = anns_tab()
+    for _ in 0..60 {
+      nth = dice.below(3) + 1
+      target = css(match dice.below(8) {
+        0 => ".members button:nth-child({nth})"
+        1 => ".tile:nth-child({nth})"
+        2 => ".tile.unplaced"
+        3 => "aside > .row > button:enabled:nth-child({nth})"
+        else => ".choices li:nth-last-child({nth}) button"
+      })
+
+      if tab.count(target) == 1 { tab.click(target) }
+      expect not tab.has_text(css("body"), validity.malformed)
+    }
+
+    tiles = tab.texts(css(".tile"))
+    tab.reload()
+    expect tab.texts(css(".tile")) == tiles
   })
 }
