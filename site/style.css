@@ -32,7 +32,7 @@ textarea.tall { min-height: 10rem; max-height: 50vh }
 
 /* An exercise's screens have a map, with a panel beside it. */
 main.compact { padding-block-start: 1.25rem; --gap: 1rem }
-main.compact > header { margin-block-end: 0 }
+main.compact > header { margin-block-end: 0.875rem }
 .workspace { display: grid; grid-template-columns: minmax(0, 1fr) 23rem; gap: 1rem; align-items: start }
 .workspace .stack { --gap: 0.75rem }
 .workspace h2 { margin: 0; color: var(--foreground); font-size: 1.15rem }
@@ -78,7 +78,6 @@ main.compact > header { margin-block-end: 0 }
 .choices small { display: block }
 
 /* Results */
-.findings .list { max-height: 19.5rem; overflow-y: auto }
 .findings select { width: 100% }
 .share { display: inline-grid; grid-template-columns: 6rem 2.6rem; align-items: center; gap: 0.4rem; text-align: end; font-variant-numeric: tabular-nums }
 

@@ -12,7 +12,7 @@ table Section | label: Str {
   results     | "Kept together"
   proposals   | "Proposals"
   setup       | "Neighborhoods"
-  draw        | "Try it yourself"
+  draw        | "Try it"
 }
 
 pub view ExerciseLayout(id: Text, children: view()) at "/exercises/{id}" in Shell {

@@ -66,7 +66,7 @@ pub view MovableMap(id: Text, town: Town, on.pick: Text) {
   />
   <figcaption>
     <span>
-      "The map is drawn from the borders. Drag a neighborhood to where it really lies, or click to edit it."
+      "Drag a neighborhood to where it really lies, or click to edit it."
     </span>
     <button class="ghost small end" on.click={await arrange()}>"Arrange for me"</button>
   </figcaption>
