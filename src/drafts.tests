@@ -79,6 +79,26 @@ test "a resident adds bordering neighborhoods, and sees the running populations"
   })
 }
 
+test "she goes back to a district, and moves a neighborhood into it" with scenarios, test_tabs {
+  play(() => {
+    tab = anns_tab()
+    add_each(tab, ["Ash", "Dale"])
+    tab.click("Go on to District 2")
+    add_each(tab, ["Birch", "Cedar"])
+    tab.click(css(".tile:first-child"))
+    expect tab.texts(css(".choices li"))
+      == ["Elm Goes over the limit +40 → 95", "Birch From District 2 Goes over the limit +20 → 75"]
+
+    // The gauge runs to a fifth past the largest limit, which is 84.
+    expect tab.count(css(".filled[style*='65%'] + .band[style*='60%'][style*='17%']")) == 1
+    tab.click("Add Birch")
+    expect tab.texts(css(".tile .badge")) == ["5 too many", "Needs 20 more"]
+    colors =
+      ["Ash", "Birch", "Cedar"].map(name => tab.attribute(css("[data-name={name}]"), "style"))
+    expect colors[0] == colors[1] and colors[1] != colors[2]
+  })
+}
+
 test "every kind of step can be undone, even after a reload" with scenarios, test_tabs {
   play(() => {
     tab = anns_tab()

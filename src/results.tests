@@ -125,6 +125,8 @@ test "a commissioner sees the pairs, the groups, and one neighborhood's partners
     expect tab.texts(css(".findings li")) == ["Birch 66%", "Dale 66%", "Cedar 33%"]
     expect tab.texts(css(".map text"))
       == ["Ash", "Birch 66%", "Cedar 33%", "Dale 66%", "Elm", "Fern"]
+    tab.click(css("[data-name=Fern]"))
+    expect tab.texts(css(".findings li")) == ["Cedar 66%", "Elm 66%", "Dale 33%"]
   })
 }
 

@@ -105,6 +105,7 @@ test "a commissioner enters a town, and is told what stands in the way" with sce
     expect tab.is_visible("Added Cedar.") and tab.value("Name") == ""
     tab.click("Done")
     expect tab.texts(css("td.wrap")) == ["Birch", "Ash, Cedar", "Birch"]
+    expect tab.texts(css("tbody tr > :nth-child(2)")) == ["1,200", "400", "700"]
     expect tab.texts(css(".map text")) == ["Ash 1,200", "Birch 400", "Cedar 700"]
     expect tab.is_visible("There are enough people for 2 districts.")
     expect tab.is_visible("There's at least one valid way to divide this map.")
