@@ -65,9 +65,7 @@ pub view MovableMap(id: Text, town: Town, on.pick: Text) {
     on.pointercancel={@drag = none}
   />
   <figcaption>
-    <span>
-      "Drag a neighborhood to where it really lies, or click to edit it."
-    </span>
+    <span>"Drag a neighborhood to where it really lies, or click to edit it."</span>
     <button class="ghost small end" on.click={await arrange()}>"Arrange for me"</button>
   </figcaption>
 }
