@@ -7,6 +7,7 @@ import ../share/town { grid_town }
 import ./account { joined, signed_in }
 import ./exercises { opened }
 import ./main { play }
+import ./sample_town
 import ./setup { entered }
 
 pub fn save_draft(author: TestClient, id: Str, plan: Plan) {
@@ -200,6 +201,36 @@ test "a district that has room can take in a pocket, even one that she has left"
     expect members(tab) == ["Block 1", "Block 2", "Block 3", "Block 0"]
     expect tab.texts(css(".pocket p")) == [
       "Block 7, Block 8, Block 9 and 2 more: 50 people, too many for 1 district and too few for 2.",
+    ]
+  })
+}
+
+test "she's warned of a pocket that's no use by itself, or with the district in hand"
+    with scenarios, test_tabs {
+  play(() => {
+    id = opened(signed_in("admin"), sample_town.alder_bay())
+    tab = joined("ann").open_tab("/exercises/{id}/draw")
+    add_each(tab, ["College Park", "Northgate", "Orchards", "Highfield"])
+    tab.click("Go on to District 2")
+    add_each(tab, ["Quarry Hill", "Westwood", "Mill End", "Old Town"])
+    tab.click("Go on to District 3")
+    add_each(tab, ["Union Station", "Southbank"])
+    expect tab.texts(css(".pocket p")) == [
+      "Tannery, Foundry, Southbank and 9 more: 42,440 people, too many for 2 districts and too few for 3.",
+    ]
+  })
+}
+
+test "a pocket inside land that won't divide has a warning of its own" with scenarios, test_tabs {
+  play(() => {
+    street = grid_town(12, 1, Limits { smallest: 30, largest: 40 })
+    tab = joined("ann").open_tab("/exercises/{opened(signed_in("admin"), street)}/draw")
+    add_each(tab, ["Block 5", "Block 6", "Block 7"])
+    tab.click("Go on to District 2")
+    tab.click("Add Block 1")
+    expect tab.texts(css(".pocket p")) == [
+      "Block 0: 10 people, too few for a district.",
+      "Block 0, Block 1, Block 2 and 2 more: 50 people, too many for 1 district and too few for 2.",
     ]
   })
 }

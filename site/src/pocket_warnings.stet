@@ -9,7 +9,8 @@ import ./pockets
 pub view PocketWarnings(town: Town, work: Drawing, on.change: Drawing) {
   live found = pockets.find(town, work.plan)
 
-  for pocket in @found key pocket[0] {
+  // Warnings can overlap, so it takes all of their places to tell them apart.
+  for pocket in @found key pocket {
     <Warning town={town} work={work} pocket={pocket} on.change={on.change(value)}/>
   }
 }

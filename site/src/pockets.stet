@@ -4,25 +4,56 @@ import ../../share/pieces
 import ../../share/plan { Plan }
 import ../../share/town { Place, Town }
 
-// A district that's still too small has yet to take its share of the land beside it. So the largest
-// piece of that land is judged together with the district, and not by itself, or almost every first
-// step would get a warning.
+// A district that's still too small, and the largest pocket that it can grow into.
+data Unfinished { places: List<Place>, grows_into: List<Place>? }
+
+// The places that each warning is about.
 pub fn find(town: Town, plan: Plan) -> List<List<Place>> {
   claim every pocket in result { not town.limits.can_fill(town.population(pocket)) }
 
   free = plan.unassigned(town)
-  unfinished = plan.districts.filter(it => town.population(it) < town.limits.smallest)
-  var suspects = List<List<Place>>()
-  for area in pieces.split(town, free + unfinished.flat_map(it => it)) {
-    var parts = pieces.split(town, area.filter(it => free.has(it)))
-    parts.sort_by(part => town.population(part))
-    largest = parts.pop() else continue
-    is_being_drawn_on = unfinished.any(it => largest.any(place => has_room(town, it, [place])))
-    suspects.append(parts)
-    suspects.push(if is_being_drawn_on { area } else { largest })
+  too_small = plan.districts.filter(it => town.population(it) < town.limits.smallest)
+  (pockets, areas) = (pieces.split(town, free), pieces.split(town, free + too_small.flatten()))
+  unfinished = too_small.map(places => Unfinished {
+    places,
+    grows_into: largest_to_grow_into(town, places, pockets),
+  })
+
+  var found = List<List<Place>>()
+  for pocket in pockets {
+    places = warning_for(town, pocket, unfinished, areas) else continue
+    if not found.has(places) { found.push(places) }
   }
 
-  suspects.filter(places => not town.limits.can_fill(town.population(places)))
+  found
+}
+
+// An unfinished district has yet to take its share of the pocket that it grows into. So those are
+// judged together, or almost every first step would get a warning. An area is all the pockets that
+// such districts join, with the districts themselves.
+fn warning_for(
+  town: Town,
+  pocket: List<Place>,
+  unfinished: [Unfinished],
+  areas: [List<Place>],
+) -> List<Place>? {
+  growing = unfinished.filter(it => it.grows_into == pocket).flat_map(it => it.places)
+  if not growing.is_empty()
+      and areas.first_where(it => it.has(pocket[0])) is some(area)
+      and not is_usable(town, area) {
+    return area
+  }
+
+  // A pocket that's usable by itself isn't stranded, since the districts may grow another way.
+  together = (pocket + growing).sorted()
+  if is_usable(town, pocket) or is_usable(town, together) { none } else { together }
+}
+
+fn is_usable(town: Town, places: [Place]) -> Bool { town.limits.can_fill(town.population(places)) }
+
+fn largest_to_grow_into(town: Town, district: [Place], pockets: [List<Place>]) -> List<Place>? {
+  within_reach = pockets.filter(pocket => pocket.any(place => has_room(town, district, [place])))
+  within_reach.max_by(pocket => town.population(pocket))
 }
 
 // Whether a district borders these places, and could take them all.

@@ -1,3 +1,4 @@
+import random
 import ../../share/limits { Limits }
 import ../../share/plan { by_columns }
 import ../../share/town { grid_town, six_blocks }
@@ -30,6 +31,24 @@ test "land that an unfinished district will draw on is judged together with it" 
 
 test "land that an unfinished district has no room for is judged by itself" {
   expect pockets_of(six_blocks(), [[0, 1, 2], [3]]) == [[4, 5]]
+}
+
+test "a pocket isn't excused by another one, on the far side of the district" {
+  // The town's 150 people are usable, and so are the 60 on the left, but neither 70 nor 90 is.
+  town = grid_town(15, 1, Limits { smallest: 50, largest: 60 })
+  expect pockets_of(town, [[6, 7]]) == [[6, 7, 8, 9, 10, 11, 12, 13, 14]]
+}
+
+test "a pocket that's usable by itself gets no warning while the district can grow another way" {
+  expect pockets_of(grid_town(9, 1, street().limits), [[4]]).is_empty()
+}
+
+test "each unfinished district is judged with a pocket of its own" {
+  expect pockets_of(street(), [[0], [3]]).is_empty()
+}
+
+test "of two pockets that are as large as each other, a district only excuses one" {
+  expect pockets_of(grid_town(11, 1, street().limits), [[5]]) == [[6, 7, 8, 9, 10]]
 }
 
 test "a rescuer has to border the pocket, and have room for all of it" {
@@ -66,5 +85,94 @@ test "between districts, every unusable pocket is found, and a plan that will wo
     for done in 0..plan.districts.size {
       expect pockets_of(town, plan.districts[..done]).is_empty()
     }
+  }
+}
+
+// ## A plain model
+// It follows NOTES.md, and shares no code with `find`.
+
+fn people_in(town: Town, places: [Place]) -> Int {
+  places.sum(place => town.neighborhoods[place].population)
+}
+
+fn fills_districts(town: Town, places: [Place]) -> Bool {
+  for count in 1..100 {
+    if count * town.limits.smallest <= people_in(town, places) <= count * town.limits.largest {
+      return true
+    }
+  }
+
+  false
+}
+
+fn plain_pieces(town: Town, places: [Place]) -> List<List<Place>> {
+  var groups = List<List<Place>>()
+  for place in places {
+    beside = groups.filter(group => group.any(other => town.touches(place, other)))
+    groups.retain(group => not beside.has(group))
+    groups.push((beside.flatten() + [place]).sorted())
+  }
+
+  groups.sorted()
+}
+
+fn plain_warnings(town: Town, plan: Plan) -> Set<List<Place>> {
+  free = town.places().filter(place => not plan.districts.flatten().has(place))
+  too_small = plan.districts.filter(it => people_in(town, it) < town.limits.smallest)
+  areas = plain_pieces(town, free + too_small.flatten())
+  var warnings = Set<List<Place>>(), waiting = copy too_small
+  for pocket in plain_pieces(town, free).sorted_by(it => -people_in(town, it)) {
+    growing = waiting.filter(district => pocket.any(place => {
+      district.any(it => town.touches(it, place))
+        and people_in(town, district + [place]) <= town.limits.largest
+    }))
+
+    waiting.retain(district => not growing.has(district))
+    together = (pocket + growing.flatten()).sorted()
+    area = areas.filter(it => it.has(pocket[0])).flatten()
+    if not growing.is_empty() and not fills_districts(town, area) {
+      _ = warnings.add(area)
+    } else if not fills_districts(town, pocket) and not fills_districts(town, together) {
+      _ = warnings.add(together)
+    }
+  }
+
+  warnings
+}
+
+fn expect_plain_warnings(town: Town, plan: Plan) {
+  found = find(town, plan)
+  expect Set.of(found) == plain_warnings(town, plan)
+  expect Set.of(found).size == found.size  // The page uses each as a key.
+}
+
+test "every draft of six places gets the model's warnings, even in the middle of a district" {
+  limits = Limits { smallest: each(30, 45, 50), largest: each(60, 70, 100) }
+  var street_of_six = six_blocks(limits)
+  for place in 0..6 {
+    street_of_six.neighborhoods[place].borders = grid_town(6, 1).neighbors(place)
+  }
+
+  for plan in all_plans() {
+    expect_plain_warnings(six_blocks(limits), plan)
+    expect_plain_warnings(street_of_six, plan)
+  }
+}
+
+test "so does each step of a random draft, in a town with many dead ends" (seed: u32) {
+  var dice = random.new(seed), plan = Plan {}
+  var town = grid_town(5, 4, Limits { smallest: 20, largest: 20 + dice.below(8) })
+  for edit block in town.neighborhoods {
+    block.population = dice.below(13)
+    block.borders.retain(_ => dice.below(4) > 0)
+  }
+
+  for _ in 0..40 {
+    district = dice.below(plan.districts.size + 1)
+    members = plan.places_in(district)
+    offered = town.places().filter(it => members.is_empty() or town.borders_any(it, members))
+    if offered.is_empty() { continue }
+    plan.assign(offered[dice.below(offered.size)], district)
+    expect_plain_warnings(town, plan)
   }
 }
