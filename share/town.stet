@@ -28,8 +28,19 @@ pub fn Town.size(self) -> Size { @neighborhoods.size }
 pub fn Town.places(self) -> List<Place> { List.filled_by(@size(), place => place) }
 pub fn Town.name(self, place: Place) -> Text { @neighborhoods[place].name }
 
-// Whether two neighborhoods share a border.
-pub fn Town.touches(self, a: Place, b: Place) -> Bool { @lists(a, b) or @lists(b, a) }
+// Two neighborhoods share a border if one was entered between them, on either side.
+spec fn Town.has_border(self, a: Place, b: Place) -> Bool {
+  any place, neighborhood in @neighborhoods {
+    any other in neighborhood.borders { (place == a and other == b) or (place == b and other == a) }
+  }
+}
+
+pub fn Town.touches(self, a: Place, b: Place) -> Bool {
+  // The code and the claims about pieces both call this, so only this would notice a mistake in it.
+  claim result == @has_border(a, b)
+
+  @lists(a, b) or @lists(b, a)
+}
 
 fn Town.lists(self, a: Place, b: Place) -> Bool { a < @size() and @neighborhoods[a].borders.has(b) }
 
@@ -43,9 +54,29 @@ pub fn Town.neighbors(self, place: Place) -> List<Place> {
 
 // Every place's neighbors at once, in no particular order.
 pub fn Town.neighbor_lists(self) -> List<List<Place>> {
+  claim result.size == @size() and every a in 0..@size() {
+    every b: Place { result[a].has(b) == @touches(a, b) }
+  }
+
   var lists = @neighborhoods.map(it => it.borders)
   for place, neighborhood in @neighborhoods {
-    for other in neighborhood.borders { lists[other].push(place) }
+    invariant lists.size == @size() and every a in 0..@size() {
+      every b: Place {
+        lists[a].has(b) == (@lists(a, b) or (b < place and @lists(b, a)))
+      }
+    }
+
+    spec earlier = lists
+    for done, other in neighborhood.borders {
+      invariant lists.size == @size() and every a in 0..@size() {
+        every b: Place {
+          lists[a].has(b)
+            == (earlier[a].has(b) or (b == place and neighborhood.borders[..done].has(a)))
+        }
+      }
+
+      lists[other].push(place)
+    }
   }
 
   lists

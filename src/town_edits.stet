@@ -28,13 +28,35 @@ pub fn add(edit town: Town, entries: [Entry]) {
 }
 
 pub fn update(edit town: Town, place: Place, entry: Entry) {
+  // It then borders just those that the entry names, and no other border has changed.
+  claim if succeeds {
+    every other in 0..town.size() {
+      town.touches(place, other) == is_named(old town, entry.borders, other)
+    }
+  }
+
+  claim every a in 0..town.size() {
+    every b in 0..town.size() {
+      a == place or b == place or town.touches(a, b) == (old town).touches(a, b)
+    }
+  }
+
   name = free_name(town, place, entry.name)
   borders = places_bordering(town, place, entry.borders)
-  for edit other in town.neighborhoods { other.borders.retain(it => it != place) }
+  forget_borders_with(edit town, place)
   edit saved = town.neighborhoods[place]
   saved.name = name
   saved.population = entry.population
   saved.borders = borders
+}
+
+// Takes a place out of every neighborhood's list.
+fn forget_borders_with(edit town: Town, place: Place) {
+  claim town.size() == (old town).size() and every a in 0..town.size() {
+    town.neighborhoods[a].borders == (old town).neighborhoods[a].borders.filter(it => it != place)
+  }
+
+  for edit other in town.neighborhoods { other.borders.retain(it => it != place) }
 }
 
 fn free_name(town: Town, place: Place, typed: Str) -> Name {
@@ -46,9 +68,21 @@ fn free_name(town: Town, place: Place, typed: Str) -> Name {
   name
 }
 
+spec fn is_named(town: Town, names: [Text], place: Place) -> Bool {
+  any name in names { find(town, name) == place }
+}
+
 fn places_bordering(town: Town, place: Place, names: [Text]) -> List<Place> {
+  claim if succeeds {
+    not result.has(place)
+      and every other: Place { result.has(other) == is_named(town, names, other) }
+  }
+
   var places = List<Place>()
-  for name in names {
+  for done, name in names {
+    invariant not places.has(place)
+    invariant every it: Place { places.has(it) == is_named(town, names[..done], it) }
+
     other = find(town, name)
       else fail calls.invalid("{town.name(place)} can't border {name}, which isn't on the map.")
     if other == place {
@@ -63,11 +97,29 @@ fn places_bordering(town: Town, place: Place, names: [Text]) -> List<Place> {
 
 // The neighborhoods after it move up by one, and so do the borders that refer to them.
 pub fn remove(edit town: Town, place: Place) {
-  _ = town.neighborhoods.remove(place)
-  for edit other in town.neighborhoods {
-    other.borders.retain(it => it != place)
-    for edit border in other.borders {
-      if border > place { border -= 1 }
+  claim town.size() == (old town).size() - 1
+  claim every a in 0..town.size() {
+    every b in 0..town.size() {
+      town.touches(a, b)
+        == (old town).touches(if a < place { a } else { a + 1 }, if b < place { b } else { b + 1 })
     }
   }
+
+  _ = town.neighborhoods.remove(place)
+  spec others = town.neighborhoods
+  for edit other in town.neighborhoods { other.borders = renumbered(other.borders, place) }
+  prove every a in 0..town.size() {
+    every b in 0..town.size() {
+      town.neighborhoods[a].borders.has(b)
+        == others[a].borders.has(if b < place { b } else { b + 1 })
+    }
+  }
+}
+
+fn renumbered(borders: [Place], removed: Place) -> List<Place> {
+  claim every place in 0..max_neighborhoods {
+    result.has(place) == borders.has(if place < removed { place } else { place + 1 })
+  }
+
+  borders.filter(it => it != removed).map(it => if it > removed { it - 1 } else { it })
 }

@@ -38,3 +38,50 @@ test "a full map takes no more" {
   expect add(edit town, [Entry { name: "Oak", population: 1 }]) fails e
     and e.message == "A map can have at most 200 neighborhoods."
 }
+
+type Tree = ash | birch | cedar | elm | oak
+
+// `enter` adds a neighborhood, or corrects it if it's there already.
+type Step = enter(Tree, people: u8, borders: List<Tree>) | delete(Tree)
+
+test "after any edits, a town has just the people and borders that were entered" (
+  steps: List<Step>,
+) {
+  var town = Town { limits: six_blocks().limits }
+  var people_in = Map<Tree, Int>(), pairs = List<(Tree, Tree)>()
+  for step in steps {
+    match step {
+      :enter(tree, people, wanted) => {
+        borders = wanted.filter(it => it != tree and people_in.has(it))
+        entry = Entry {
+          name: tree.name,
+          population: people,
+          borders: borders.map(it => "{it.name}"),
+        }
+
+        if find(town, tree.name) is some(place) {
+          update(edit town, place, entry)
+        } else {
+          add(edit town, [entry])
+        }
+
+        people_in[tree] = people
+        pairs = pairs.filter(((a, b)) => a != tree and b != tree) + borders.map(it => (tree, it))
+      }
+      :delete(tree) => if find(town, tree.name) is some(place) {
+        remove(edit town, place)
+        _ = people_in.swap_remove(tree)
+        pairs.retain(((a, b)) => a != tree and b != tree)
+      }
+    }
+
+    trees = town.neighborhoods.filter_map(it => Tree.from_name(it.name))
+    expect trees.size == people_in.size
+    for a, tree in trees {
+      expect town.population([a]) == people_in[tree]
+      for b, other in trees {
+        expect town.touches(a, b) == (pairs.has((tree, other)) or pairs.has((other, tree)))
+      }
+    }
+  }
+}
