@@ -70,24 +70,136 @@ pub fn is_connected(town: Town, places: [Place]) -> Bool {
   places.all(place => found.has(place))
 }
 
-// Sorts places into groups, each of which is connected and cut off from the rest. The page does
-// this for every choice that it offers, so it visits each border once, where `reachable` tries
-// every pair.
+// A piece of some places is connected, and no border joins it to the rest of them.
+pub spec fn is_piece_of(town: Town, places: [Place], piece: [Place]) -> Bool {
+  piece.size > 0
+    and piece.all_distinct(place => place)
+    and piece.all(place => places.has(place))
+    and is_one_piece(town, piece)
+    and no_border_leaves(town, places, piece)
+}
+
+// Sorts places into their pieces. The page does this for every choice that it offers, so it visits
+// each border once, where `reachable` tries every pair.
 pub fn split(town: Town, places: [Place]) -> List<List<Place>> {
+  claim every piece in result { is_piece_of(town, places, piece) }
+  claim every place in places { result.count(piece => piece.has(place)) == 1 }
+  claim every place in places { place < town.size() }
+
   neighbors = town.neighbor_lists()
-  var is_waiting = List.filled(town.size(), false), groups = List<List<Place>>()
-  for place in places { is_waiting[place] = true }
+  var is_waiting = List.filled(town.size(), false), pieces = List<List<Place>>()
+  for done, place in places {
+    invariant is_waiting.size == town.size()
+    invariant every it in 0..town.size() { is_waiting[it] == places[..done].has(it) }
+    invariant every it in places[..done] { it < town.size() }
 
-  for start in places {
-    var group = List<Place>(), frontier: List<Place> = [start]
-    while frontier.pop() is some(place) {
-      if not replace(edit is_waiting[place], false) { continue }
-      group.push(place)
-      frontier.extend(neighbors[place])
-    }
-
-    if not group.is_empty() { groups.push(group.sorted()) }
+    is_waiting[place] = true
   }
 
-  groups
+  for done, start in places {
+    invariant is_waiting.size == town.size()
+    invariant every it in 0..town.size() {
+      if is_waiting[it] { places.has(it) }
+    }
+
+    invariant every it in places[..done] { not is_waiting[it] }
+    invariant every a in places {
+      every b in places {
+        if town.touches(a, b) { is_waiting[a] == is_waiting[b] }
+      }
+    }
+
+    invariant every piece in pieces { is_piece_of(town, places, piece) }
+    invariant every place in places {
+      pieces.count(piece => piece.has(place)) == if is_waiting[place] { 0 } else { 1 }
+    }
+
+    if not is_waiting[start] { continue }
+    piece = take_piece(town, neighbors, edit is_waiting, start)
+    prove no_border_leaves(town, places, piece)
+    prove is_piece_of(town, places, piece)
+    pieces.push(piece)
+  }
+
+  pieces
+}
+
+// The waiting places that someone could walk to from `start`, which are then no longer waiting.
+fn take_piece(
+  town: Town,
+  neighbors: [List<Place>],
+  edit is_waiting: List<Bool>,
+  start: Place,
+) -> List<Place> {
+  proved require neighbors.size == town.size() and every a in 0..town.size() {
+    every b: Place { neighbors[a].has(b) == town.touches(a, b) }
+  }
+
+  proved require start < is_waiting.size == town.size() and is_waiting[start]
+  claim are_taken(result, old is_waiting, is_waiting)
+  claim result.has(start) and is_one_piece(town, result)
+  claim every a in result {
+    every b in 0..is_waiting.size {
+      if town.touches(a, b) { not is_waiting[b] }
+    }
+  }
+
+  var piece = List<Place>(), frontier: List<Place> = [start]
+  while frontier.pop() is some(place) {
+    invariant are_taken(piece, old is_waiting, is_waiting) and is_one_piece(town, piece)
+    invariant if piece.is_empty() {
+      frontier == [start]
+    } else {
+      piece.has(start) and every next in frontier {
+        any it in piece { town.touches(it, next) }
+      }
+    }
+
+    invariant every a in piece {
+      every b in 0..is_waiting.size {
+        if town.touches(a, b) and is_waiting[b] { frontier.has(b) }
+      }
+    }
+
+    if not replace(edit is_waiting[place], false) { continue }
+    proof stays_one_piece(town, piece, place)
+    piece.push(place)
+    frontier.extend(neighbors[place])
+  }
+
+  spec unsorted = piece
+  piece.sort()
+  proof order_is_ignored(town, unsorted, piece)
+  piece
+}
+
+// The places that have stopped waiting are just these, once each.
+spec fn are_taken(places: [Place], was_waiting: [Bool], is_waiting: [Bool]) -> Bool {
+  is_waiting.size == was_waiting.size
+    and places.all_distinct(place => place)
+    and places.all(place => place < was_waiting.size and was_waiting[place])
+    and every it in 0..is_waiting.size {
+      is_waiting[it] == (was_waiting[it] and not places.has(it))
+    }
+}
+
+proof fn stays_one_piece(town: Town, piece: [Place], added: Place) {
+  require is_one_piece(town, piece)
+  require piece.size == 0 or any it in piece { town.touches(it, added) }
+  claim is_one_piece(town, piece + [added])
+
+  prove every side: List<Place> {
+    if no_border_leaves(town, piece + [added], side) { no_border_leaves(town, piece, side) }
+  }
+}
+
+proof fn order_is_ignored(town: Town, piece: [Place], reordered: [Place]) {
+  require is_one_piece(town, piece) and is_permutation(reordered, piece)
+  claim is_one_piece(town, reordered)
+
+  prove every it in piece { reordered.has(it) }
+  prove every it in reordered { piece.has(it) }
+  prove every side: List<Place> {
+    if no_border_leaves(town, reordered, side) { no_border_leaves(town, piece, side) }
+  }
 }
