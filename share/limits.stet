@@ -26,7 +26,7 @@ pub fn Limits.can_fill(self, people: Int) -> Bool {
   @fewest_districts(people) <= most
 }
 
-spec fn Limits.fills(self, people: Int, districts: Int) -> Bool {
+pub spec fn Limits.fills(self, people: Int, districts: Int) -> Bool {
   districts >= 1 and districts * @smallest <= people <= districts * @largest
 }
 

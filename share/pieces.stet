@@ -203,3 +203,17 @@ proof fn order_is_ignored(town: Town, piece: [Place], reordered: [Place]) {
     if no_border_leaves(town, reordered, side) { no_border_leaves(town, piece, side) }
   }
 }
+
+// A connected group can't be partly in a piece, unless it's partly outside the places too.
+pub proof fn is_inside_or_outside(town: Town, places: [Place], piece: [Place], group: [Place]) {
+  require is_piece_of(town, places, piece) and is_one_piece(town, group)
+  require every a in group {
+    every b in group { places.has(a) == places.has(b) }
+  }
+
+  claim every a in group {
+    every b in group { piece.has(a) == piece.has(b) }
+  }
+
+  prove no_border_leaves(town, group, piece)
+}

@@ -25,8 +25,14 @@ pub data Town { limits: Limits, neighborhoods: List<Neighborhood> = [] }
   where neighborhoods.size <= max_neighborhoods
 
 pub fn Town.size(self) -> Size { @neighborhoods.size }
-pub fn Town.places(self) -> List<Place> { List.filled_by(@size(), place => place) }
 pub fn Town.name(self, place: Place) -> Text { @neighborhoods[place].name }
+
+pub fn Town.places(self) -> List<Place> {
+  claim result.size == @size() and every place in 0..@size() { result[place] == place }
+  claim every place: Place { result.has(place) == (place < @size()) }
+
+  List.filled_by(@size(), place => place)
+}
 
 // Two neighborhoods share a border if one was entered between them, on either side.
 spec fn Town.has_border(self, a: Place, b: Place) -> Bool {
@@ -82,8 +88,27 @@ pub fn Town.neighbor_lists(self) -> List<List<Place>> {
   lists
 }
 
+pub spec fn Town.people_at(self, place: Place) -> Int {
+  @neighborhoods.get(place)?.population else 0
+}
+
+pub spec fn Town.people_in(self, places: [Place]) -> Int { places.sum(place => @people_at(place)) }
+
 pub fn Town.population(self, places: [Place]) -> Int {
+  claim result == @people_in(places)
+
   places.sum(place => @neighborhoods[place].population)
+}
+
+pub spec fn Town.fills_districts(self, places: [Place]) -> Bool {
+  any count: Int { @limits.fills(@people_in(places), count) }
+}
+
+// Whether the people in these places can fill a whole number of districts.
+pub fn Town.is_usable(self, places: [Place]) -> Bool {
+  claim result == @fills_districts(places)
+
+  @limits.can_fill(@population(places))
 }
 
 pub fn Town.total_population(self) -> Int { @neighborhoods.sum(it => it.population) }

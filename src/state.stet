@@ -5,6 +5,7 @@ import server/private_rows { Private }
 import server/saved_state
 import server/store
 import ../share/plan { Plan }
+import ../share/readiness
 import ../share/town { Town }
 import ../share/validity
 import ./roles { Role }
@@ -101,6 +102,15 @@ pub State is saved_state.Stored {
 
     kept_map_is_fixed = tx.keeps_rule("an opened map is never changed or deleted", map_is_fixed)
     proved require kept_map_is_fixed
+
+    is_ready = exercises.all_changes(before.exercises, (_, earlier, later) => {
+      saved = later else return true
+      is_opening = saved.stage != :setup and (earlier?.stage else :setup) == :setup
+      not is_opening or readiness.obstacles(saved.town).is_empty()
+    })
+
+    kept_is_ready = tx.keeps_rule("a map is only opened if nothing is in the way", is_ready)
+    proved require kept_is_ready
 
     only_own_draft = drafts.all_changes(before.drafts, (key, _, draft) => {
       key.1 == tx.user_id and (draft is none or draft?.owner == tx.user_id)

@@ -49,6 +49,14 @@ test "an opened map is never changed or deleted" {
   })
 }
 
+test "a map is only opened if nothing is in the way" {
+  id = each("setup", "new")
+  var opening = Exercise { ..wards(), stage: each(:open, :closed) }
+  expect is_allowed("cy", commissioner, db => db.exercises.put(id, opening))
+  opening.town.limits.largest = 55
+  expect not is_allowed("cy", commissioner, db => db.exercises.put(id, opening))
+}
+
 test "only its author can change a draft" {
   draft = Draft { plan: by_columns }
   (anns, bos) = (Private("ann", draft), Private("bo", draft))

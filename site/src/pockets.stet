@@ -9,7 +9,7 @@ data Unfinished { places: List<Place>, grows_into: List<Place>? }
 
 // The places that each warning is about.
 pub fn find(town: Town, plan: Plan) -> List<List<Place>> {
-  claim every pocket in result { not town.limits.can_fill(town.population(pocket)) }
+  claim every pocket in result { not town.fills_districts(pocket) }
 
   free = plan.unassigned(town)
   too_small = plan.districts.filter(it => town.population(it) < town.limits.smallest)
@@ -40,16 +40,14 @@ fn warning_for(
   growing = unfinished.filter(it => it.grows_into == pocket).flat_map(it => it.places)
   if not growing.is_empty()
       and areas.first_where(it => it.has(pocket[0])) is some(area)
-      and not is_usable(town, area) {
+      and not town.is_usable(area) {
     return area
   }
 
   // A pocket that's usable by itself isn't stranded, since the districts may grow another way.
   together = (pocket + growing).sorted()
-  if is_usable(town, pocket) or is_usable(town, together) { none } else { together }
+  if town.is_usable(pocket) or town.is_usable(together) { none } else { together }
 }
-
-fn is_usable(town: Town, places: [Place]) -> Bool { town.limits.can_fill(town.population(places)) }
 
 fn largest_to_grow_into(town: Town, district: [Place], pockets: [List<Place>]) -> List<Place>? {
   within_reach = pockets.filter(pocket => pocket.any(place => has_room(town, district, [place])))

@@ -1,0 +1,105 @@
+// Why population alone can rule out an island or a pocket: in a valid plan, each is made of whole
+// districts. These proofs never run.
+import ./limits { never_rules_out_real_districts }
+import ./pieces { is_piece_of }
+import ./plan { Plan }
+import ./town { Place, Town }
+import ./validity { meets_the_rule }
+
+// Whether each district is wholly among these places, or wholly outside them.
+pub spec fn cuts_no_district(plan: Plan, places: [Place]) -> Bool {
+  every district in plan.districts {
+    every a in district {
+      every b in district { places.has(a) == places.has(b) }
+    }
+  }
+}
+
+// Any piece of the land that some of a valid plan's districts cover can fill whole districts.
+pub proof fn piece_is_usable(town: Town, plan: Plan, places: [Place], piece: [Place]) {
+  require meets_the_rule(town, plan) and cuts_no_district(plan, places)
+  require is_piece_of(town, places, piece) and piece.all(place => place < town.size())
+  claim town.fills_districts(piece)
+
+  prove every district in plan.districts {
+    every a in district {
+      every b in district { piece.has(a) == piece.has(b) }
+    }
+  } by {
+    pieces.is_inside_or_outside(town, places, piece, district)
+  }
+
+  inside = plan.districts.filter(district => district.any(it => piece.has(it)))
+  is_made_of_districts(town, plan, piece)
+  permutation_sum(inside.flat_map(it => it), piece, place => town.people_at(place))
+  sum_of_all(inside, place => town.people_at(place))
+  prove every district in plan.districts {
+    town.limits.smallest <= town.people_in(district) <= town.limits.largest
+  } by {
+    is_the_population(town, district)
+  }
+
+  is_the_population(town, piece)
+  pigeonhole_in_range(piece, place => place, 0, town.size())
+  prove inside.size > 0
+  never_rules_out_real_districts(
+    town.limits,
+    inside.map(district => town.people_in(district)),
+    town.people_in(piece),
+  )
+}
+
+proof fn is_the_population(town: Town, places: [Place]) {
+  require places.all(place => place < town.neighborhoods.size)
+  claim town.people_in(places) == places.sum(place => town.neighborhoods[place].population)
+}
+
+proof fn is_made_of_districts(town: Town, plan: Plan, piece: [Place]) {
+  require cuts_no_district(plan, piece) and piece.all_distinct(place => place)
+  require meets_the_rule(town, plan) and piece.all(place => place < town.size())
+
+  spec inside = plan.districts.filter(district => district.any(it => piece.has(it)))
+  claim is_permutation(inside.flat_map(it => it), piece)
+
+  prove every place: Place {
+    inside.flat_map(it => it).count_of(place) == piece.count_of(place)
+  } by {
+    count_inside(plan.districts, piece, place)
+    prove piece.count_of(place) == if piece.has(place) { 1 } else { 0 }
+  }
+}
+
+proof fn count_inside(districts: [List<Place>], piece: [Place], place: Place) {
+  require every district in districts {
+    every a in district {
+      every b in district { piece.has(a) == piece.has(b) }
+    }
+  }
+
+  claim districts
+      .filter(district => district.any(it => piece.has(it)))
+      .flat_map(it => it)
+      .count_of(place)
+    == if piece.has(place) { districts.sum(places => places.count(it => it == place)) } else { 0 }
+
+  if districts.size > 0 { count_inside(districts[..districts.size - 1], piece, place) }
+}
+
+proof fn sum_of_all(districts: [List<Place>], amount: fn(Place) -> Int) {
+  claim districts.flat_map(it => it).sum(amount) == districts.sum(places => places.sum(amount))
+
+  if districts.size > 0 { sum_of_all(districts[..districts.size - 1], amount) }
+}
+
+// In a valid plan, no neighborhood has more people than its district may.
+pub proof fn fits_a_district(town: Town, plan: Plan, place: Place) {
+  require meets_the_rule(town, plan) and place < town.size()
+  claim town.neighborhoods[place].population <= town.limits.largest
+
+  if plan.districts.first_where(it => it.has(place)) is some(district) {
+    is_the_population(town, district)
+    prove town.people_at(place) <= town.people_in(district)
+  } else {
+    sum_same(plan.districts, places => places.count(it => it == place), _ => 0)
+  }
+}
