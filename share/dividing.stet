@@ -4,7 +4,7 @@ import ./limits { never_rules_out_real_districts }
 import ./pieces { is_piece_of }
 import ./plan { Plan }
 import ./town { Place, Town }
-import ./validity { meets_the_rule }
+import ./validity { meets_the_rule, times_placed }
 
 // Whether each district is wholly among these places, or wholly outside them.
 pub spec fn cuts_no_district(plan: Plan, places: [Place]) -> Bool {
@@ -80,7 +80,7 @@ proof fn count_inside(districts: [List<Place>], piece: [Place], place: Place) {
       .filter(district => district.any(it => piece.has(it)))
       .flat_map(it => it)
       .count_of(place)
-    == if piece.has(place) { districts.sum(places => places.count(it => it == place)) } else { 0 }
+    == if piece.has(place) { times_placed(districts, place) } else { 0 }
 
   if districts.size > 0 { count_inside(districts[..districts.size - 1], piece, place) }
 }
@@ -102,4 +102,60 @@ pub proof fn fits_a_district(town: Town, plan: Plan, place: Place) {
   } else {
     sum_same(plan.districts, places => places.count(it => it == place), _ => 0)
   }
+}
+
+// Some of a valid plan's districts are each large enough, and leave the others whole.
+pub proof fn leaves_whole_districts(town: Town, draft: Plan, plan: Plan, free: [Place]) {
+  require meets_the_rule(town, plan) and draft.districts.all(it => plan.districts.has(it))
+  require every place: Place {
+    free.has(place) == (place < town.size() and not draft.districts.any(it => it.has(place)))
+  }
+
+  claim every district in draft.districts { town.people_in(district) >= town.limits.smallest } by {
+    is_the_population(town, district)
+  }
+
+  claim cuts_no_district(plan, free)
+
+  prove every district in plan.districts {
+    every drawn in draft.districts {
+      every place in district {
+        if drawn.has(place) { drawn == district }
+      }
+    }
+  } by {
+    do_not_overlap(town, plan, district, drawn, place)
+  }
+}
+
+proof fn counts_both(
+  districts: [List<Place>],
+  first: List<Place>,
+  second: List<Place>,
+  place: Place,
+) {
+  require first != second and first.has(place) and second.has(place)
+  claim times_placed(districts, place) >= districts.count_of(first) + districts.count_of(second)
+
+  if districts.size > 0 {
+    counts_both(districts[..districts.size - 1], first, second, place)
+  }
+}
+
+proof fn do_not_overlap(
+  town: Town,
+  plan: Plan,
+  first: List<Place>,
+  second: List<Place>,
+  place: Place,
+) {
+  require meets_the_rule(town, plan) and plan.districts.has(first) and plan.districts.has(second)
+  require first.has(place) and second.has(place)
+  claim first == second
+
+  prove place < town.size()
+  prove times_placed(plan.districts, place) == 1
+  prove plan.districts.count_of(first) >= 1 and plan.districts.count_of(second) >= 1
+
+  if first != second { counts_both(plan.districts, first, second, place) }
 }

@@ -13,6 +13,10 @@ pub fn Plan.places_in(self, district: Int) -> List<Place> { @districts.get(distr
 pub fn Plan.district_of(self, place: Place) -> Size? { @districts.find_where(it => it.has(place)) }
 
 pub fn Plan.unassigned(self, town: Town) -> List<Place> {
+  claim every place: Place {
+    result.has(place) == (place < town.size() and not @districts.any(it => it.has(place)))
+  }
+
   town.places().filter(place => @district_of(place) is none)
 }
 

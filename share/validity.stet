@@ -7,10 +7,14 @@ import ./town { Place, Town }
 // one piece and within the limits.
 pub spec fn meets_the_rule(town: Town, plan: Plan) -> Bool {
   is_each_placed_once = every place in 0..town.neighborhoods.size {
-    plan.districts.sum(places => places.count(it => it == place)) == 1
+    times_placed(plan.districts, place) == 1
   }
 
   is_each_placed_once and every places in plan.districts { is_lawful_district(town, places) }
+}
+
+pub spec fn times_placed(districts: [List<Place>], place: Int) -> Int {
+  districts.sum(places => places.count(it => it == place))
 }
 
 spec fn is_lawful_district(town: Town, places: [Place]) -> Bool {

@@ -1,57 +1,176 @@
 // Finds the parts of a town that a draft has cut off, and that can't fill a whole number of
 // districts.
+import ../../share/dividing
 import ../../share/pieces
 import ../../share/plan { Plan }
 import ../../share/town { Place, Town }
-
-// A district that's still too small, and the largest pocket that it can grow into.
-data Unfinished { places: List<Place>, grows_into: List<Place>? }
+import ../../share/validity
 
 // The places that each warning is about.
 pub fn find(town: Town, plan: Plan) -> List<List<Place>> {
-  claim every pocket in result { not town.fills_districts(pocket) }
+  spec cut_off = pieces.split(town, plan.unassigned(town))
+
+  // Each warning is about a whole pocket, and its people really can't fill whole districts.
+  claim every warning in result {
+    not town.fills_districts(warning) and any pocket in cut_off { includes(warning, pocket) }
+  }
+
+  // No pocket is missed that's no use by itself, or with the districts that grow into it.
+  claim every at, pocket in cut_off {
+    town.fills_districts(pocket)
+      or town.fills_districts(pocket + growing_into(town, plan.districts, cut_off, at))
+      or is_warned_of(result, pocket)
+  }
+
+  // Whatever "grow into" means, a pocket that no unfinished district borders has no excuse.
+  claim every pocket in cut_off {
+    town.fills_districts(pocket)
+      or plan.districts.any(it => is_too_small(town, it) and are_beside(town, it, pocket))
+      or is_warned_of(result, pocket)
+  }
+
+  // Nor is an area that can't be divided missed, while a district is growing in it.
+  claim every at, pocket in cut_off {
+    growing_into(town, plan.districts, cut_off, at).is_empty()
+      or not is_in_unusable_area(town, areas_of(town, plan, plan.unassigned(town)), pocket)
+      or is_warned_of(result, pocket)
+  }
+
+  // Someone who has drawn some of a valid plan's districts is never warned off it.
+  claim every finished: Plan {
+    if validity.meets_the_rule(town, finished)
+        and plan.districts.all(it => finished.districts.has(it)) {
+      result.is_empty()
+    }
+  }
 
   free = plan.unassigned(town)
-  too_small = plan.districts.filter(it => town.population(it) < town.limits.smallest)
-  (pockets, areas) = (pieces.split(town, free), pieces.split(town, free + too_small.flatten()))
-  unfinished = too_small.map(places => Unfinished {
-    places,
-    grows_into: largest_to_grow_into(town, places, pockets),
-  })
-
+  (pockets, areas) = (pieces.split(town, free), areas_of(town, plan, free))
+  growing = growth(town, plan, pockets)
   var found = List<List<Place>>()
-  for pocket in pockets {
-    places = warning_for(town, pocket, unfinished, areas) else continue
-    if not found.has(places) { found.push(places) }
+  for at, pocket in pockets {
+    invariant every warning in found {
+      not town.fills_districts(warning) and any it in pockets { includes(warning, it) }
+    }
+
+    invariant every i in 0..at {
+      town.fills_districts(pockets[i])
+        or town.fills_districts(pockets[i] + growing[i])
+        or is_warned_of(found, pockets[i])
+    }
+
+    invariant every i in 0..at {
+      growing[i].is_empty()
+        or not is_in_unusable_area(town, areas, pockets[i])
+        or is_warned_of(found, pockets[i])
+    }
+
+    invariant found.is_empty() or any i in 0..at {
+      not growing[i].is_empty() or not town.fills_districts(pockets[i])
+    }
+
+    warning = warning_for(town, pocket, growing[at], areas) else continue
+    if not found.has(warning) { found.push(warning) }
+  }
+
+  prove every at, pocket in pockets {
+    growing[at].is_empty()
+      or plan.districts.any(it => is_too_small(town, it) and are_beside(town, it, pocket))
+  } by {
+    only_neighbors_grow(town, plan.districts, pockets, at)
+  }
+
+  prove every finished: Plan {
+    if validity.meets_the_rule(town, finished)
+        and plan.districts.all(it => finished.districts.has(it)) {
+      found.is_empty()
+    }
+  } by {
+    dividing.leaves_whole_districts(town, plan, finished, free)
+    prove every pocket in pockets { town.fills_districts(pocket) } by {
+      dividing.piece_is_usable(town, finished, free, pocket)
+    }
   }
 
   found
 }
 
+// An area is all the pockets that unfinished districts join, with those districts.
+fn areas_of(town: Town, plan: Plan, free: [Place]) -> List<List<Place>> {
+  unfinished = plan.districts.filter(it => town.population(it) < town.limits.smallest)
+  pieces.split(town, unfinished.flatten() + free)
+}
+
 // An unfinished district has yet to take its share of the pocket that it grows into. So those are
-// judged together, or almost every first step would get a warning. An area is all the pockets that
-// such districts join, with the districts themselves.
+// judged together, or almost every first step would get a warning.
 fn warning_for(
   town: Town,
-  pocket: List<Place>,
-  unfinished: [Unfinished],
+  pocket: [Place],
+  growing: [Place],
   areas: [List<Place>],
 ) -> List<Place>? {
-  growing = unfinished.filter(it => it.grows_into == pocket).flat_map(it => it.places)
+  claim if result is some(warning) {
+    not town.fills_districts(warning) and includes(warning, pocket)
+  } else {
+    town.fills_districts(pocket) or town.fills_districts(pocket + growing)
+  }
+
+  claim if growing.is_empty() and town.fills_districts(pocket) { result is none }
+  claim if not growing.is_empty() and is_in_unusable_area(town, areas, pocket) {
+    result is not none
+  }
+
   if not growing.is_empty()
-      and areas.first_where(it => it.has(pocket[0])) is some(area)
-      and not town.is_usable(area) {
+      and areas.first_where(it => not town.is_usable(it) and pocket.all(place => it.has(place)))
+        is some(area) {
     return area
   }
 
   // A pocket that's usable by itself isn't stranded, since the districts may grow another way.
   together = (pocket + growing).sorted()
+  prove town.people_in(together) == town.people_in(pocket + growing)
   if town.is_usable(pocket) or town.is_usable(together) { none } else { together }
 }
 
-fn largest_to_grow_into(town: Town, district: [Place], pockets: [List<Place>]) -> List<Place>? {
-  within_reach = pockets.filter(pocket => pocket.any(place => has_room(town, district, [place])))
-  within_reach.max_by(pocket => town.population(pocket))
+// For each pocket, the places of the districts that grow into it.
+fn growth(town: Town, plan: Plan, pockets: [List<Place>]) -> List<List<Place>> {
+  claim result.size == pockets.size and every at in 0..pockets.size {
+    result[at] == growing_into(town, plan.districts, pockets, at)
+  }
+
+  var growing = List.filled(pockets.size, List<Place>())
+  for done, district in plan.districts {
+    invariant growing.size == pockets.size and every at in 0..pockets.size {
+      growing[at] == growing_into(town, plan.districts[..done], pockets, at)
+    }
+
+    if pocket_to_grow_into(town, district, pockets) is some(at) { growing[at].extend(district) }
+  }
+
+  growing
+}
+
+fn pocket_to_grow_into(town: Town, district: [Place], pockets: [List<Place>]) -> Size? {
+  claim every at in 0..pockets.size { (result == at) == grows_into(town, district, pockets, at) }
+
+  if town.population(district) >= town.limits.smallest { return none }
+  var largest: Size? = none
+  for at, pocket in pockets {
+    invariant if largest is some(best) {
+      best < at and grows_into(town, district, pockets[..at], best)
+    } else {
+      every i in 0..at { not is_within_reach(town, district, pockets[i]) }
+    }
+
+    if not pocket.any(place => has_room(town, district, [place])) { continue }
+    if largest is some(best) and town.population(pockets[best]) >= town.population(pocket) {
+      continue
+    }
+
+    largest = at
+  }
+
+  largest
 }
 
 // Whether a district borders these places, and could take them all.
@@ -76,4 +195,68 @@ pub fn is_the_rest(town: Town, plan: Plan, pocket: [Place]) -> Bool {
 pub fn stranded(town: Town, plan: Plan) -> List<Place> {
   corners = find(town, plan).filter(pocket => not is_the_rest(town, plan, pocket))
   corners.flat_map(it => it).filter(place => plan.district_of(place) is none)
+}
+
+// ## What the claims mean
+
+spec fn includes(warning: [Place], pocket: [Place]) -> Bool {
+  pocket.all(place => warning.has(place))
+}
+
+spec fn is_warned_of(warnings: [List<Place>], pocket: [Place]) -> Bool {
+  any warning in warnings { includes(warning, pocket) }
+}
+
+spec fn is_in_unusable_area(town: Town, areas: [List<Place>], pocket: [Place]) -> Bool {
+  any area in areas { includes(area, pocket) and not town.fills_districts(area) }
+}
+
+spec fn is_too_small(town: Town, district: [Place]) -> Bool {
+  town.people_in(district) < town.limits.smallest
+}
+
+spec fn are_beside(town: Town, district: [Place], pocket: [Place]) -> Bool {
+  any place in pocket {
+    any member in district { town.touches(place, member) }
+  }
+}
+
+spec fn is_within_reach(town: Town, district: [Place], pocket: [Place]) -> Bool {
+  any place in pocket {
+    town.people_in(district) + town.people_at(place) <= town.limits.largest
+      and any member in district { town.touches(place, member) }
+  }
+}
+
+// A district that's too small grows into the largest pocket in its reach, or the first of equals.
+spec fn grows_into(town: Town, district: [Place], pockets: [List<Place>], at: Int) -> Bool {
+  chosen = pockets.get(at) else return false
+  is_too_small(town, district)
+    and is_within_reach(town, district, chosen)
+    and every i, other in pockets {
+      if is_within_reach(town, district, other) {
+        town.people_in(other) < town.people_in(chosen)
+          or (town.people_in(other) == town.people_in(chosen) and at <= i)
+      }
+    }
+}
+
+spec fn growing_into(
+  town: Town,
+  districts: [List<Place>],
+  pockets: [List<Place>],
+  at: Int,
+) -> [Place] {
+  districts.filter(it => grows_into(town, it, pockets, at)).flat_map(it => it)
+}
+
+proof fn only_neighbors_grow(
+  town: Town,
+  districts: [List<Place>],
+  pockets: [List<Place>],
+  at: Int,
+) {
+  require 0 <= at < pockets.size
+  claim growing_into(town, districts, pockets, at).size == 0
+    or districts.any(it => is_too_small(town, it) and are_beside(town, it, pockets[at]))
 }
