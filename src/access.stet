@@ -80,7 +80,20 @@ pub fn own_proposal(db: State, user: User, id: Str) -> Proposal? { db.proposals.
 
 // An exercise's proposals, with their authors' ids.
 pub fn proposals(db: State, _: Staff, id: Str) -> List<(Text, Proposal)> {
-  db.proposals.all().under(id).map(row => (row.key().1, row.value()))
+  claim result.all_distinct(row => row.0)
+  claim every (author_id, proposal) in result { db.proposals.row((id, author_id)) == proposal }
+  claim every author_id: Text {
+    db.proposals.row((id, author_id)) is none or result.any(row => row.0 == author_id)
+  }
+
+  rows = db.proposals.all().under(id).to_list()
+  prove rows.all(row => row.0.0 == id)
+  prove rows.all_distinct(row => row.0)
+  prove every author_id: Text {
+    db.proposals.row((id, author_id)) is none or rows.any(row => row.0 == (id, author_id))
+  }
+
+  rows.map(((key, proposal)) => (key.1, proposal))
 }
 
 pub fn proposal_by(db: State, _: Staff, id: Str, author_id: Str) -> Proposal? {

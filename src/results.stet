@@ -3,20 +3,43 @@ import server/backend { Staff }
 import ../share/plan { Plan }
 import ./access
 import ./account
-import ./state { State }
+import ./state { Proposal, State }
 import ./tally
 
 // `together[a][b]` is how many of the residents put places a and b in one district.
 pub data Tallies { residents: Int, together: List<List<Int>> }
 
 export query tallies(staff: Staff, db: State, id: Text) -> Tallies {
-  exercise = access.exercise_to_manage(db, staff, id)
-  var plans = List<Plan>()
-  for (author_id, proposal) in take access.proposals(db, staff, id) {
-    if is_counted(db, author_id) { plans.push(proposal.plan) }
+  spec counted = counted_proposals(db, staff, id)
+  claim succeeds == (db.exercises.row(id) is not none)
+  claim if succeeds and db.exercises.row(id) is some(saved) {
+    result.residents == counted.size
+      and result.together.size == saved.town.size()
+      and every a, counts in result.together {
+        counts.size == saved.town.size() and every b, count in counts {
+          count == counted.count(((_, proposal)) => tally.keeps_together(proposal.plan, a, b))
+        }
+      }
   }
 
+  exercise = access.exercise_to_manage(db, staff, id)
+  plans = counted_proposals(db, staff, id).map(((_, proposal)) => proposal.plan)
   Tallies { residents: plans.size, together: tally.times_together(exercise.town.size(), plans) }
+}
+
+// The proposals that the tallies count, with their authors' ids.
+fn counted_proposals(db: State, staff: Staff, id: Str) -> List<(Text, Proposal)> {
+  // Each resident who has a proposal counts once, unless she's disabled, and nobody else does.
+  claim every resident: Text {
+    is_due = db.proposals.row((id, resident)) is not none and db.disabled_at.row(resident) is none
+    result.count(((author_id, _)) => author_id == resident) == if is_due { 1 } else { 0 }
+  }
+
+  claim every (author_id, proposal) in result { db.proposals.row((id, author_id)) == proposal }
+
+  var counted = access.proposals(db, staff, id)
+  counted.retain(((author_id, _)) => is_counted(db, author_id))
+  counted
 }
 
 // Disabling an account is how the commission deals with someone who has joined twice.

@@ -2,7 +2,7 @@
 import ../share/plan { Plan }
 import ../share/town { Place }
 
-spec fn keeps_together(plan: Plan, a: Place, b: Place) -> Bool {
+pub spec fn keeps_together(plan: Plan, a: Place, b: Place) -> Bool {
   any district in plan.districts { district.has(a) and district.has(b) }
 }
 
