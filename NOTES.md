@@ -22,6 +22,7 @@
 7. Only commissioners can set up, open or close an exercise.
 8. Once an exercise has been opened, its map and limits never change, and it can't be deleted.
 9. No proposal is added, changed or withdrawn unless its exercise is open and its deadline is still to come.
+10. The tallies leave out a proposal if its account is disabled, and for no other reason.
 
 ## Other rules
 - Both population limits are inclusive. A neighborhood may have no people, as a park does.

@@ -10,6 +10,7 @@ import server/compression
 import server/config
 import server/earlier_pages
 import server/http
+import server/members
 import server/private_rows
 import server/saved_state
 import ./access
@@ -19,6 +20,14 @@ import ./state { database }
 
 // Nothing can look inside a draft but the function that gives users their own.
 claim never uses private_rows.read_as except [access.own_draft]
+
+// Who is disabled is in both the accounts and `State.disabled_at`. So an account is only disabled,
+// enabled or removed by a function which claims to change that table too.
+claim never uses members.disable except [people.set_disabled]
+claim never uses members.enable except [people.set_disabled]
+claim never uses members.withdraw_invitation except [people.withdraw]
+claim never uses members.remove_account
+claim never uses members.delete_account
 
 fn main() {
   system.private_file_modes()  // so that this machine's other users can't read what it saves

@@ -73,6 +73,9 @@ Invitation is backend.Change {
 
 // Removes someone who hasn't accepted, which ends their link and frees their address.
 export mutation withdraw(staff: Staff, edit db: State, edit tx: Tx, id: Text) {
+  claim before members.withdraw_invitation(id: removed) { removed == id }
+  claim if succeeds { db.disabled_at.row(id) is none }
+
   members.withdraw_invitation(edit tx, id, members.as_staff(staff), database)
   db.names.remove(id)
   db.disabled_at.remove(id)
@@ -91,6 +94,10 @@ export mutation set_disabled(
   id: Text,
   is_disabled: Bool,
 ) {
+  claim before members.disable(id: changed) { changed == id and is_disabled }
+  claim before members.enable(id: changed) { changed == id and not is_disabled }
+  claim if succeeds { (db.disabled_at.row(id) is not none) == is_disabled }
+
   if is_disabled {
     members.disable(edit tx, id, members.as_staff(staff), database)
     db.disabled_at.put(id, tx.now)

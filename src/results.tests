@@ -1,15 +1,15 @@
 import calls { Seen }
 import tasks
 import test_tabs { css }
-import server/scenarios { TestClient, anonymous, becomes_true, wait }
+import server/scenarios { TestClient, anonymous, becomes_true, kill, start, wait }
 import ../share/limits { Limits }
 import ../share/plan { by_columns }
 import ../share/town { six_blocks }
 import ./account { joined, signed_in }
 import ./drafts { save_draft }
-import ./exercises { opened }
+import ./exercises { opened, seen_town }
 import ./main { play }
-import ./people { invited }
+import ./people { id_of, invited }
 import ./proposals
 
 with scenarios
@@ -79,6 +79,25 @@ test "a proposal is listed but not counted while its account is disabled" {
   })
 }
 
+test "someone who was disabled before she accepted counts once she's let in" {
+  play(() => {
+    admin = signed_in("admin")
+    admin.send(Server.people.invite("ann", "ann@example.com", :resident))
+    ann_id = id_of(admin, "ann")
+    admin.send(Server.people.set_disabled(ann_id, true))
+    expect admin.send(Server.people.invite("ann", "ann@example.com", :resident)) fails
+    if each(true, false) {
+      admin.send(Server.people.withdraw(ann_id))
+    } else {
+      admin.send(Server.people.set_disabled(ann_id, false))
+    }
+
+    id = roomy_exercise(admin)
+    invited("ann").0.send(Server.proposals.submit(id, by_rows))
+    expect admin.send(Server.results.tallies(id)).residents == 1
+  })
+}
+
 test "residents and visitors can't see the results" {
   play(() => {
     (id, (ann, ann_id), bo) = (roomy_exercise(signed_in("admin")), invited("ann"), joined("bo"))
@@ -87,6 +106,91 @@ test "residents and visitors can't see the results" {
     expect bo.send(Server.results.summaries(id)) fails e and e.kind is :forbidden
     expect bo.send(Server.results.plan_by(id, ann_id)) fails e and e.kind is :forbidden
     expect anonymous().send(Server.results.tallies(id)) fails e and e.kind is :signed_out
+  })
+}
+
+// ## Against a plain model
+
+type Resident = ann | bo
+type Layout = columns | rows | uneven
+
+table Layout.plan(self) -> Plan {
+  :columns => by_columns
+  :rows    => by_rows
+  :uneven  => lopsided
+}
+
+type Action =
+  | submit(Resident, Layout)
+  | draw(Resident, Layout)
+  | withdraw(Resident)
+  | set_disabled(Resident, Bool)
+  | set_open(Bool)
+  | crash
+
+type Actions = List<Action> where it.size <= 16
+
+test "the tallies agree with a plain list of who last submitted what" (actions: Actions) {
+  set_time_limit(2m)
+  play(() => {
+    (admin, ids) = (signed_in("admin"), Resident.all.map(who => invited(who.name).1))
+    id = roomy_exercise(admin)
+    var clients = Resident.all.map(who => signed_in(who.name))
+    var latest = Map<Resident, Plan>(), disabled = Set<Resident>(), is_open = true
+    for action in actions {
+      match action {
+        :submit(who, layout) => {
+          reply = clients[Int(who)].post_call(Server.proposals.submit(id, layout.plan()))
+          expect (reply.status() == 200) == (is_open and not disabled.has(who))
+          if reply.status() == 200 { latest[who] = layout.plan() }
+        }
+        :draw(who, layout) => if not disabled.has(who) {
+          save_draft(clients[Int(who)], id, layout.plan())
+        }
+        :withdraw(who) => if latest.get(who) is some(plan) {
+          reply = clients[Int(who)].post_call(Server.proposals.withdraw(id, Seen.of(plan)))
+          expect (reply.status() == 200) == (is_open and not disabled.has(who))
+          if reply.status() == 200 { _ = latest.swap_remove(who) }
+        }
+        :set_disabled(who, is_disabled) => {
+          admin.send(Server.people.set_disabled(ids[Int(who)], is_disabled))
+          if is_disabled {
+            _ = disabled.add(who)
+          } else {
+            _ = disabled.swap_remove(who)
+            clients[Int(who)] = signed_in(who.name)
+          }
+        }
+        :set_open(is_opening) => {
+          admin.send(
+            if is_opening {
+              Server.exercises.open(id, seen_town(admin, id))
+            } else {
+              Server.exercises.close(id)
+            }
+          )
+          is_open = is_opening
+        }
+        :crash => {
+          kill()
+          start([])
+        }
+      }
+
+      plans =
+        Resident.all.filter(who => not disabled.has(who)).filter_map(who => copy latest.get(who))
+      together = List.filled_by(6, a => List.filled_by(6, b => {
+        Int(plans.count(plan => plan.district_of(a) == plan.district_of(b)))
+      }))
+
+      expect admin.send(Server.results.tallies(id)) == Tallies { residents: plans.size, together }
+      (people, listed) =
+        (admin.send(Server.people.list()), admin.send(Server.results.summaries(id)))
+      expect listed.size == latest.size
+      for row in listed {
+        expect people.any(it => it.id == row.author_id and it.is_disabled != row.is_counted)
+      }
+    }
   })
 }
 

@@ -94,6 +94,13 @@ pub State is saved_state.Stored {
       tx.keeps_rule("only a commissioner can change an exercise, or who counts", by_commissioner)
     proved require kept_by_commissioner
 
+    // This can't see an account that changes without its row, so main.stet rules that out.
+    matches_accounts = disabled_at.all_changes(before.disabled_at, (member_id, _, since) => {
+      (since is not none) == (tx.members.get(member_id)?.disabled == true)
+    })
+
+    tx.guard_rule("who counts agrees with the accounts", matches_accounts)
+
     map_is_fixed = exercises.all_changes(before.exercises, (_, earlier, later) => {
       was = earlier else return true
       was.stage == :setup

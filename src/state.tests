@@ -11,9 +11,9 @@ fn wards() -> Exercise {
 
 fn proposal(plan: Plan) -> Proposal { Proposal { plan, submitted_at: Moment.epoch() } }
 
-// Returns whether the rules let `user_id` make this edit. Each exercise is named for its stage, and
-// Ann has a proposal in those that have been opened.
-fn is_allowed(user_id: Str, role: Int = 0, make_edit: fn(edit State)) -> Bool {
+// Returns the rule that stops `user_id` from making this edit. Each exercise is named for its
+// stage, and Ann has a proposal in those that have been opened.
+fn broken_rule(user_id: Str, role: Int = 0, make_edit: fn(edit State)) -> Text? {
   var before = State {}
   before.exercises.put("setup", wards())
   before.exercises.put("open", Exercise { ..wards(), stage: :open })
@@ -25,7 +25,11 @@ fn is_allowed(user_id: Str, role: Int = 0, make_edit: fn(edit State)) -> Bool {
   var after = copy before, tx = saved_state.fake_tx(user_id, Moment.epoch(), role)
   make_edit(edit after)
   saved_state.run_rules(before, after, edit tx)
-  tx.broken_rule is none
+  tx.broken_rule.map(rule => "{rule.text()}")
+}
+
+fn is_allowed(user_id: Str, role: Int = 0, make_edit: fn(edit State)) -> Bool {
+  broken_rule(user_id, role, make_edit) is none
 }
 
 test "only a commissioner can set someone else's name" {
@@ -35,9 +39,24 @@ test "only a commissioner can set someone else's name" {
 }
 
 test "only a commissioner can change an exercise, or who counts" {
-  expect not is_allowed("ann", db => db.disabled_at.put("bo", Moment.epoch()))
+  expect broken_rule("ann", db => db.disabled_at.put("bo", Moment.epoch()))
+    == "only a commissioner can change an exercise, or who counts"
   expect is_allowed("cy", commissioner, db => db.exercises.put("new", wards()))
   expect not is_allowed("ann", db => db.exercises.put("new", wards()))
+}
+
+test "who counts agrees with the accounts" {
+  (is_disabled, is_listed) = (each(true, false), each(true, false))
+  var tx = saved_state.fake_tx("cy", Moment.epoch(), commissioner), listed = State {}
+  ann = members.add_account(edit tx, "ann", members.no_password(), database)
+  if is_disabled {
+    members.disable(edit tx, ann.id, members.allowed_by_app(), database)
+  }
+
+  listed.disabled_at.put(ann.id, Moment.epoch())
+  (before, after) = if is_listed { (State {}, listed) } else { (listed, State {}) }
+  saved_state.run_rules(before, after, edit tx)
+  expect (tx.broken_rule is none) == (is_listed == is_disabled)
 }
 
 test "an opened map is never changed or deleted" {
