@@ -14,6 +14,14 @@ export query mine(user: User, db: State, id: Text) -> Plan {
 
 // `seen` is the draft that the change was made to, so one device can't wipe out another's work.
 export mutation save(user: User, edit db: State, id: Text, seen: Seen<Plan>, plan: Plan) {
+  // It goes in her own row, and no trace of it is left anywhere that others could read.
+  claim if succeeds {
+    db.drafts.row((id, user.id)) == Private(user.id, Draft { plan })
+  }
+
+  claim db.drafts.differs_only_at(old db.drafts, (id, user.id))
+  claim identical(db, State { ..old db, drafts: db.drafts })
+
   exercise = access.exercise_to_draw(db, user, id)
   if not validity.is_well_formed(exercise.town, plan) { fail calls.invalid(validity.malformed) }
   seen.check_unchanged(

@@ -14,12 +14,18 @@ import server/members
 import server/private_rows
 import server/saved_state
 import ./access
+import ./drafts
+import ./exercises
 import ./people
+import ./privacy
 import ./routes
 import ./state { database }
 
 // Nothing can look inside a draft but the function that gives users their own.
 claim never uses private_rows.read_as except [access.own_draft]
+
+// privacy.stet proves that each of these only reads the caller's, so add any other there too.
+claim never uses access.own_draft except [drafts.mine, drafts.save, exercises.list]
 
 // Who is disabled is in both the accounts and `State.disabled_at`. So an account is only disabled,
 // enabled or removed by a function which claims to change that table too.
