@@ -59,13 +59,17 @@ pub fn exercise_taking_proposals(db: State, user: User, id: Str, now: Moment) ->
 
 // ## Drafts
 
+// The name is that of the saved row's owner, by which the access test can trace a stray draft.
+pub data AuthoredDraft { author: Text? = none, plan: Plan = Plan {} }
+
 // This is the only way into a draft, as main.stet claims. One that hasn't been begun is empty.
-pub fn own_draft(db: State, user: User, id: Str) -> Plan {
+pub fn own_draft(db: State, user: User, id: Str) -> AuthoredDraft {
   claim before private_rows.read_as(owner) { owner == user.id }
 
-  stored = db.drafts.get((id, user.id)) else return Plan {}
-  stored.read(private_rows.read_as(user.id))?.plan
-    else panic("a draft is saved under its owner's id")
+  stored = db.drafts.get((id, user.id)) else return AuthoredDraft {}
+  draft =
+    stored.read(private_rows.read_as(user.id)) else panic("a draft is saved under its owner's id")
+  AuthoredDraft { author: db.names.get(stored.owner), plan: draft.plan }
 }
 
 // ## Proposals

@@ -17,7 +17,7 @@ import ./setup { entered }
 // finds each export by itself.
 test "each route keeps users apart" with scenarios {
   set_time_limit(5m)
-  access_test.run(play, set_up_users, [
+  access_test.run(play_with_an_exercise, set_up_users, [
     :shared("/_calls/account/join"),
     :shared("/_calls/reset/*"),
     :shared("/_calls/exercises/list"),
@@ -90,6 +90,14 @@ const only_for_admins = """
   /_calls/people/set_disabled
   """
 
+// Users have to work on the same exercise, or there would be nobody for a draft to leak to.
+fn play_with_an_exercise(scene: fn()) {
+  play(() => {
+    _ = opened(signed_in("admin"))
+    scene()
+  })
+}
+
 // This is called for each of two users, on one server. If the test can't make an export work, it
 // prints a line to add here, and a release waits for that.
 fn set_up_users(name: Str) -> Customer {
@@ -97,9 +105,13 @@ fn set_up_users(name: Str) -> Customer {
   expect signed_out.post("/_calls/sign_out", "").status() == 204
   ((clerk, _), (leaver, leaver_id)) =
     (invited("clerk-{name}", :commissioner), invited("left-{name}", :commissioner))
+  shared_id = user.send(Server.exercises.list()).reversed()[0].exercise.id  // That's the oldest.
+  user.send(Server.drafts.save(shared_id, Seen.of(Plan {}), by_columns))
+  _ = user.send(Server.drafts.mine(shared_id))
   id = opened(admin)
   save_draft(user, id, by_columns)
   user.send(Server.proposals.submit(id, by_columns))
+  _ = user.send(Server.proposals.mine(id))
   Customer {
     people: [user],
     staff: [copy admin, copy clerk],  // They may see every user's data.

@@ -7,7 +7,9 @@ import ../share/validity
 import ./access
 import ./state { Draft, State }
 
-export query mine(user: User, db: State, id: Text) -> Plan {
+pub type AuthoredDraft = access.AuthoredDraft
+
+export query mine(user: User, db: State, id: Text) -> AuthoredDraft {
   _ = access.exercise(db, user, id)
   access.own_draft(db, user, id)
 }
@@ -25,7 +27,7 @@ export mutation save(user: User, edit db: State, id: Text, seen: Seen<Plan>, pla
   exercise = access.exercise_to_draw(db, user, id)
   if not validity.is_well_formed(exercise.town, plan) { fail calls.invalid(validity.malformed) }
   seen.check_unchanged(
-    access.own_draft(db, user, id),
+    access.own_draft(db, user, id).plan,
     message: "Your draft had changed, perhaps in another window, so that step wasn't saved.",
   )
 

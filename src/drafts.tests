@@ -11,7 +11,7 @@ import ./sample_town
 import ./setup { entered }
 
 pub fn save_draft(author: TestClient, id: Str, plan: Plan) {
-  author.send(Server.drafts.save(id, Seen.of(author.send(Server.drafts.mine(id))), plan))
+  author.send(Server.drafts.save(id, Seen.of(author.send(Server.drafts.mine(id)).plan), plan))
 }
 
 test "each person has their own draft of each exercise, which outlasts a restart" with scenarios {
@@ -22,10 +22,10 @@ test "each person has their own draft of each exercise, which outlasts a restart
     save_draft(bo, id, Plan { districts: [[5]] })
     kill()
     start([])
-    expect ann.send(Server.drafts.mine(id)) == by_columns
-    expect bo.send(Server.drafts.mine(id)) == Plan { districts: [[5]] }
-    expect ann.send(Server.drafts.mine(other_id)) == Plan {}
-    expect admin.send(Server.drafts.mine(id)) == Plan {}
+    expect ann.send(Server.drafts.mine(id)).plan == by_columns
+    expect bo.send(Server.drafts.mine(id)).plan == Plan { districts: [[5]] }
+    expect ann.send(Server.drafts.mine(other_id)).plan == Plan {}
+    expect admin.send(Server.drafts.mine(id)).plan == Plan {}
   })
 }
 
@@ -41,7 +41,7 @@ test "a draft is refused if it's behind, doesn't fit, or is of a map that may st
       and e.message == validity.malformed
     expect save_draft(admin, entered(admin), by_columns) fails e
       and e.message.contains("hasn't been opened")
-    expect ann.send(Server.drafts.mine(id)) == by_columns
+    expect ann.send(Server.drafts.mine(id)).plan == by_columns
   })
 }
 

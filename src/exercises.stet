@@ -35,7 +35,7 @@ export query list(user: User, db: State, now: Now) -> List<Listed> {
 
 fn progress(db: State, user: User, id: Str) -> Progress {
   if access.own_proposal(db, user, id) is not none { return :submitted }
-  if access.own_draft(db, user, id).districts.is_empty() { :not_begun } else { :drafting }
+  if access.own_draft(db, user, id).plan.districts.is_empty() { :not_begun } else { :drafting }
 }
 
 export query get(user: User, db: State, now: Now, id: Text) -> Exercise {

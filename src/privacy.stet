@@ -4,7 +4,7 @@ import calls { CallError, Seen }
 import server/backend { Staff, Tx, User }
 import server/private_rows { Private }
 import ../share/plan { Plan }
-import ./drafts
+import ./drafts { AuthoredDraft }
 import ./exercises { Listed }
 import ./proposals { Submitted }
 import ./results { Summary, Tallies }
@@ -26,7 +26,7 @@ pub type Call =
   | submit(Plan)
   | withdraw(Seen<Plan>)
 
-type Reply = exercises(List<Listed>) | draft(Plan) | proposal(Submitted?) | done
+type Reply = exercises(List<Listed>) | draft(AuthoredDraft) | proposal(Submitted?) | done
 
 fn reply_to(edit db: State, edit tx: Tx, user: User, id: Text, call: Call) -> Reply {
   match call {

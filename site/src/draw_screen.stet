@@ -34,7 +34,7 @@ view DrawScreen(id: Text) at "/exercises/{id}/draw" in ExerciseLayout {
     }
     <Workbench
       exercise={@exercise}
-      draft={Server.drafts.save.pending_for(id)?.plan else @saved}
+      draft={Server.drafts.save.pending_for(id)?.plan else @saved.plan}
       submitted={@submitted}
       is_commissioner={@is_commissioner}
     />
