@@ -4,6 +4,7 @@ import server/backend { Tx, User }
 import ../share/plan { Plan }
 import ../share/validity
 import ./access
+import ./roles { Role }
 import ./state { Proposal, State }
 
 pub data Submitted { plan: Plan, at: Moment }
@@ -16,6 +17,14 @@ export query mine(user: User, db: State, id: Text) -> Submitted? {
 // The page sends the plan that she's looking at, since her saved draft may have moved on. It takes
 // the place of any that she submitted before.
 export mutation submit(user: User, edit db: State, edit tx: Tx, id: Text, plan: Plan) {
+  // The store's rules would be kept by refusing everything, or by saving some other valid plan.
+  claim succeeds
+    == (db.exercises.row(id) is some(saved)
+      and saved.takes_proposals(tx.now)
+      and validity.meets_the_rule(saved.town, plan)
+      and user.role < Role.commissioner.rank())
+  claim if succeeds { db.proposals.row((id, tx.user_id))?.plan == plan }
+
   exercise = access.exercise_taking_proposals(db, user, id, tx.now)
   access.check_may_submit(user)
   if not validity.is_valid(exercise.town, plan) {
@@ -26,6 +35,8 @@ export mutation submit(user: User, edit db: State, edit tx: Tx, id: Text, plan: 
 }
 
 export mutation withdraw(user: User, edit db: State, edit tx: Tx, id: Text, seen: Seen<Plan>) {
+  claim if succeeds and user.id == tx.user_id { db.proposals.row((id, user.id)) is none }
+
   _ = access.exercise_taking_proposals(db, user, id, tx.now)
   proposal = access.own_proposal(db, user, id) else return
   seen.check_unchanged(proposal.plan)

@@ -59,6 +59,18 @@ pub type State {
 
 pub State is store.Tables
 
+spec fn State.has_valid_proposals(self) -> Bool {
+  every key: (Text, Text) {
+    if @proposals.row(key) is some(proposal) {
+      @exercises.row(key.0) is some(exercise)
+        and exercise.stage != :setup
+        and validity.meets_the_rule(exercise.town, proposal.plan)
+    }
+  }
+}
+
+pub proof fn new_state_has_valid_proposals() { claim State {}.has_valid_proposals() }
+
 pub const database = saved_state.Database<State>.new()
 
 // Users sign in with an email address that they've shown is theirs. Their session is in a cookie.
@@ -139,7 +151,6 @@ pub State is saved_state.Stored {
       tx.keeps_rule("proposals only change while their exercise is open", is_in_time)
     proved require kept_is_in_time
 
-    // It then stays valid, since its map is fixed.
     is_valid = proposals.all_changes(before.proposals, (key, _, proposal) => {
       submitted = proposal else return true
       exercises.get(key.0) is some(exercise) and validity.is_valid(exercise.town, submitted.plan)
@@ -147,5 +158,10 @@ pub State is saved_state.Stored {
 
     kept_is_valid = tx.keeps_rule("a proposal is a valid plan of its town", is_valid)
     proved require kept_is_valid
+
+    // A proposal also stays valid, whatever is done to its exercise.
+    if not tx.skips_proof {
+      proved require if before.has_valid_proposals() { after.has_valid_proposals() }
+    }
   }
 }
