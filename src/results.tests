@@ -79,6 +79,26 @@ test "a proposal is listed but not counted while its account is disabled" {
   })
 }
 
+test "the tallies and the accounts agree after commissioners disable and enable at once" {
+  play(() => {
+    (admin, (ann, ann_id)) = (signed_in("admin"), invited("ann"))
+    id = roomy_exercise(admin)
+    ann.send(Server.proposals.submit(id, by_columns))
+    statuses = simulate(only: [], () => {
+      tasks.map_index(3, i => match i {
+        0 => ann.post_call(Server.proposals.submit(id, by_rows)).status()
+        else => admin.post_call(Server.people.set_disabled(ann_id, i == 1)).status()
+      })
+    })
+
+    expect statuses[0] is 200 | 401 and statuses[1] == 200 and statuses[2] == 200
+    saved = if statuses[0] == 200 { by_rows } else { by_columns }
+    expect admin.send(Server.results.plan_by(id, ann_id)) == saved
+    is_disabled = admin.send(Server.people.list()).any(it => it.is_disabled)
+    expect admin.send(Server.results.tallies(id)).residents == if is_disabled { 0 } else { 1 }
+  })
+}
+
 test "someone who was disabled before she accepted counts once she's let in" {
   play(() => {
     admin = signed_in("admin")
