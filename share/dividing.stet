@@ -29,9 +29,9 @@ pub proof fn piece_is_usable(town: Town, plan: Plan, places: [Place], piece: [Pl
     pieces.is_inside_or_outside(town, places, piece, district)
   }
 
+  // So the piece has just the places of the districts inside it, and just their people.
   inside = plan.districts.filter(district => district.any(it => piece.has(it)))
   is_made_of_districts(town, plan, piece)
-  permutation_sum(inside.flat_map(it => it), piece, place => town.people_at(place))
   sum_of_all(inside, place => town.people_at(place))
   prove every district in plan.districts {
     town.limits.smallest <= town.people_in(district) <= town.limits.largest
@@ -39,9 +39,6 @@ pub proof fn piece_is_usable(town: Town, plan: Plan, places: [Place], piece: [Pl
     is_the_population(town, district)
   }
 
-  is_the_population(town, piece)
-  pigeonhole_in_range(piece, place => place, 0, town.size())
-  prove inside.size > 0
   never_rules_out_real_districts(
     town.limits,
     inside.map(district => town.people_in(district)),
@@ -65,7 +62,6 @@ proof fn is_made_of_districts(town: Town, plan: Plan, piece: [Place]) {
     inside.flat_map(it => it).count_of(place) == piece.count_of(place)
   } by {
     count_inside(plan.districts, piece, place)
-    prove piece.count_of(place) == if piece.has(place) { 1 } else { 0 }
   }
 }
 
@@ -91,19 +87,6 @@ proof fn sum_of_all(districts: [List<Place>], amount: fn(Place) -> Int) {
   if districts.size > 0 { sum_of_all(districts[..districts.size - 1], amount) }
 }
 
-// In a valid plan, no neighborhood has more people than its district may.
-pub proof fn fits_a_district(town: Town, plan: Plan, place: Place) {
-  require meets_the_rule(town, plan) and place < town.size()
-  claim town.neighborhoods[place].population <= town.limits.largest
-
-  if plan.districts.first_where(it => it.has(place)) is some(district) {
-    is_the_population(town, district)
-    prove town.people_at(place) <= town.people_in(district)
-  } else {
-    sum_same(plan.districts, places => places.count(it => it == place), _ => 0)
-  }
-}
-
 // Some of a valid plan's districts are each large enough, and leave the others whole.
 pub proof fn leaves_whole_districts(town: Town, draft: Plan, plan: Plan, free: [Place]) {
   require meets_the_rule(town, plan) and draft.districts.all(it => plan.districts.has(it))
@@ -111,9 +94,7 @@ pub proof fn leaves_whole_districts(town: Town, draft: Plan, plan: Plan, free: [
     free.has(place) == (place < town.size() and not draft.districts.any(it => it.has(place)))
   }
 
-  claim every district in draft.districts { town.people_in(district) >= town.limits.smallest } by {
-    is_the_population(town, district)
-  }
+  claim every district in draft.districts { town.people_in(district) >= town.limits.smallest }
 
   claim cuts_no_district(plan, free)
 
@@ -152,10 +133,6 @@ proof fn do_not_overlap(
   require meets_the_rule(town, plan) and plan.districts.has(first) and plan.districts.has(second)
   require first.has(place) and second.has(place)
   claim first == second
-
-  prove place < town.size()
-  prove times_placed(plan.districts, place) == 1
-  prove plan.districts.count_of(first) >= 1 and plan.districts.count_of(second) >= 1
 
   if first != second { counts_both(plan.districts, first, second, place) }
 }

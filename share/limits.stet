@@ -18,6 +18,8 @@ pub fn Limits.can_fill(self, people: Int) -> Bool {
   claim result == any count: Int { @fills(people, count) }
 
   most = @most_districts(people)
+
+  // If any number of districts will do, then so will the most that there are people for.
   prove every count: Int {
     if @fills(people, count) { count <= most and @fills(people, most) }
   }

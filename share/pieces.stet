@@ -29,12 +29,12 @@ fn reachable(town: Town, start: Place, among: [Place]) -> List<Place> {
 
   var found: List<Place> = [start], explored = 0
   while explored < found.size {
+    // All that's been found is joined to the start, and has the neighbors of what's been explored.
     invariant 0 <= explored <= found.size and is_joined_to(town, start, among, found)
     invariant every i in 0..explored { has_neighbors_of(town, found[i], among, found) }
 
     here = found[explored]
     for tried, other in among {
-      invariant explored < found.size and found[explored] == here
       invariant is_joined_to(town, start, among, found)
       invariant every i in 0..explored { has_neighbors_of(town, found[i], among, found) }
       invariant has_neighbors_of(town, here, among[..tried], found)
@@ -89,7 +89,6 @@ pub fn split(town: Town, places: [Place]) -> List<List<Place>> {
   neighbors = town.neighbor_lists()
   var is_waiting = List.filled(town.size(), false), pieces = List<List<Place>>()
   for done, place in places {
-    invariant is_waiting.size == town.size()
     invariant every it in 0..town.size() { is_waiting[it] == places[..done].has(it) }
     invariant every it in places[..done] { it < town.size() }
 
@@ -97,19 +96,19 @@ pub fn split(town: Town, places: [Place]) -> List<List<Place>> {
   }
 
   for done, start in places {
-    invariant is_waiting.size == town.size()
     invariant every it in 0..town.size() {
       if is_waiting[it] { places.has(it) }
     }
 
     invariant every it in places[..done] { not is_waiting[it] }
+
+    // Whole pieces are taken, so no border joins a waiting place to one that has gone.
     invariant every a in places {
       every b in places {
         if town.touches(a, b) { is_waiting[a] == is_waiting[b] }
       }
     }
 
-    invariant every piece in pieces { is_piece_of(town, places, piece) }
     invariant every place in places {
       pieces.count(piece => piece.has(place)) == if is_waiting[place] { 0 } else { 1 }
     }
@@ -117,7 +116,6 @@ pub fn split(town: Town, places: [Place]) -> List<List<Place>> {
     if not is_waiting[start] { continue }
     piece = take_piece(town, neighbors, edit is_waiting, start)
     prove no_border_leaves(town, places, piece)
-    prove is_piece_of(town, places, piece)
     pieces.push(piece)
   }
 
@@ -147,6 +145,8 @@ fn take_piece(
   var piece = List<Place>(), frontier: List<Place> = [start]
   while frontier.pop() is some(place) {
     invariant are_taken(piece, old is_waiting, is_waiting) and is_one_piece(town, piece)
+
+    // The frontier borders the piece, and has each of its neighbors that's still waiting.
     invariant if piece.is_empty() {
       frontier == [start]
     } else {
@@ -162,7 +162,6 @@ fn take_piece(
     }
 
     if not replace(edit is_waiting[place], false) { continue }
-    proof stays_one_piece(town, piece, place)
     piece.push(place)
     frontier.extend(neighbors[place])
   }
@@ -183,25 +182,9 @@ spec fn are_taken(places: [Place], was_waiting: [Bool], is_waiting: [Bool]) -> B
     }
 }
 
-proof fn stays_one_piece(town: Town, piece: [Place], added: Place) {
-  require is_one_piece(town, piece)
-  require piece.size == 0 or any it in piece { town.touches(it, added) }
-  claim is_one_piece(town, piece + [added])
-
-  prove every side: List<Place> {
-    if no_border_leaves(town, piece + [added], side) { no_border_leaves(town, piece, side) }
-  }
-}
-
 proof fn order_is_ignored(town: Town, piece: [Place], reordered: [Place]) {
   require is_one_piece(town, piece) and is_permutation(reordered, piece)
   claim is_one_piece(town, reordered)
-
-  prove every it in piece { reordered.has(it) }
-  prove every it in reordered { piece.has(it) }
-  prove every side: List<Place> {
-    if no_border_leaves(town, reordered, side) { no_border_leaves(town, piece, side) }
-  }
 }
 
 // A connected group can't be partly in a piece, unless it's partly outside the places too.
@@ -214,6 +197,4 @@ pub proof fn is_inside_or_outside(town: Town, places: [Place], piece: [Place], g
   claim every a in group {
     every b in group { piece.has(a) == piece.has(b) }
   }
-
-  prove no_border_leaves(town, group, piece)
 }

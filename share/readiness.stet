@@ -17,13 +17,6 @@ pub proof fn divisible_town_is_ready(town: Town, plan: Plan) {
   require town.size() >= 2 and validity.meets_the_rule(town, plan)
   claim is_ready(town)
 
-  prove dividing.cuts_no_district(plan, town.places())
-  prove every place in 0..town.size() {
-    town.neighborhoods[place].population <= town.limits.largest
-  } by {
-    dividing.fits_a_district(town, plan, place)
-  }
-
   prove every island in pieces.split(town, town.places()) { town.fills_districts(island) } by {
     dividing.piece_is_usable(town, plan, town.places(), island)
   }

@@ -92,10 +92,6 @@ pub fn proposals(db: State, _: Staff, id: Str) -> List<(Text, Proposal)> {
 
   rows = db.proposals.all().under(id).to_list()
   prove rows.all(row => row.0.0 == id)
-  prove rows.all_distinct(row => row.0)
-  prove every author_id: Text {
-    db.proposals.row((id, author_id)) is none or rows.any(row => row.0 == (id, author_id))
-  }
 
   rows.map(((key, proposal)) => (key.1, proposal))
 }

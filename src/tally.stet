@@ -23,11 +23,7 @@ fn times_with(size: Size, plans: [Plan], place: Place) -> List<Int> {
   }
 
   var counts = List.filled(size, 0)
-  for done, plan in plans {
-    invariant counts.size == size and every other in 0..size {
-      counts[other] == plans[..done].count(it => keeps_together(it, place, other))
-    }
-
+  for plan in plans {
     is_mate = district_mates(size, plan, place)
     counts = List.filled_by(size, other => counts[other] + if is_mate[other] { 1 } else { 0 })
   }
@@ -40,13 +36,7 @@ fn district_mates(size: Size, plan: Plan, place: Place) -> List<Bool> {
     and every other in 0..size { result[other] == keeps_together(plan, place, other) }
 
   var is_mate = List.filled(size, false)
-  for done, district in plan.districts {
-    invariant is_mate.size == size and every other in 0..size {
-      is_mate[other] == any i in 0..done {
-        plan.districts[i].has(place) and plan.districts[i].has(other)
-      }
-    }
-
+  for district in plan.districts {
     if not district.has(place) { continue }
     spec earlier = is_mate
     for marked, mate in district {

@@ -79,10 +79,7 @@ fn places_bordering(town: Town, place: Place, names: [Text]) -> List<Place> {
   }
 
   var places = List<Place>()
-  for done, name in names {
-    invariant not places.has(place)
-    invariant every it: Place { places.has(it) == is_named(town, names[..done], it) }
-
+  for name in names {
     other = find(town, name)
       else fail calls.invalid("{town.name(place)} can't border {name}, which isn't on the map.")
     if other == place {

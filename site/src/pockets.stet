@@ -49,10 +49,6 @@ pub fn find(town: Town, plan: Plan) -> List<List<Place>> {
   growing = growth(town, plan, pockets)
   var found = List<List<Place>>()
   for at, pocket in pockets {
-    invariant every warning in found {
-      not town.fills_districts(warning) and any it in pockets { includes(warning, it) }
-    }
-
     invariant every i in 0..at {
       town.fills_districts(pockets[i])
         or town.fills_districts(pockets[i] + growing[i])
@@ -128,7 +124,6 @@ fn warning_for(
 
   // A pocket that's usable by itself isn't stranded, since the districts may grow another way.
   together = (pocket + growing).sorted()
-  prove town.people_in(together) == town.people_in(pocket + growing)
   if town.is_usable(pocket) or town.is_usable(together) { none } else { together }
 }
 
