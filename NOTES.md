@@ -5,6 +5,7 @@
 - **May commissioners submit?** Here they may draw drafts, to try a map, and may not submit.
 - **May residents see the results?** Here they may not, even after an exercise closes.
 - **Is the number of districts fixed?** The spec gives only population limits, so any number that fits them will do.
+- **When is a pocket stranded, in the middle of a district?** The spec doesn't say, and judging each by itself would warn of almost every first step. Here one pocket is let off for each unfinished district, as Other rules says. So a warning can still come on the way to a district that will work.
 
 ## Who may see and do what
 - A **visitor** can join or sign in, and sees nothing else.
