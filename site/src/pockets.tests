@@ -33,6 +33,13 @@ test "land that an unfinished district has no room for is judged by itself" {
   expect pockets_of(six_blocks(), [[0, 1, 2], [3]]) == [[4, 5]]
 }
 
+test "land that won't divide keeps its warning when a district that's begun there can't grow" {
+  var town = grid_town(4, 1, Limits { smallest: 50, largest: 70 })
+  for place, people in [50, 20, 30, 60] { town.neighborhoods[place].population = people }
+  expect pockets_of(town, [[0, 1]]) == [[2, 3]]
+  expect pockets_of(town, [[0, 1], [2]]) == [[2, 3]]
+}
+
 test "a pocket isn't excused by another one, on the far side of the district" {
   // The town's 150 people are usable, and so are the 60 on the left, but neither 70 nor 90 is.
   town = grid_town(15, 1, Limits { smallest: 50, largest: 60 })
