@@ -29,11 +29,9 @@ pub fn find(town: Town, plan: Plan) -> List<List<Place>> {
       or is_warned_of(result, pocket)
   }
 
-  // Nor is an area that can't be divided missed, while a district is growing in it.
-  claim every at, pocket in cut_off {
-    growing_into(town, plan.districts, cut_off, at).is_empty()
-      or not is_in_unusable_area(town, areas_of(town, plan, plan.unassigned(town)), pocket)
-      or is_warned_of(result, pocket)
+  // Starting a district in land that can't be divided doesn't hide that, while any of it is free.
+  claim every area in areas_of(town, plan, plan.unassigned(town)) {
+    town.fills_districts(area) or not cut_off.any(it => includes(area, it)) or result.has(area)
   }
 
   // Someone who has drawn some of a valid plan's districts is never warned off it.

@@ -137,9 +137,12 @@ fn plain_warnings(town: Town, plan: Plan) -> Set<List<Place>> {
     waiting.retain(district => not growing.has(district))
     together = (pocket + growing.flatten()).sorted()
     area = areas.filter(it => it.has(pocket[0])).flatten()
-    if not growing.is_empty() and not fills_districts(town, area) {
+    if not fills_districts(town, area) {
       _ = warnings.add(area)
-    } else if not fills_districts(town, pocket) and not fills_districts(town, together) {
+      if not growing.is_empty() { continue }
+    }
+
+    if not fills_districts(town, pocket) and not fills_districts(town, together) {
       _ = warnings.add(together)
     }
   }
