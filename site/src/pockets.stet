@@ -30,32 +30,23 @@ pub fn find(town: Town, plan: Plan) -> List<List<Place>> {
   }
 
   // Starting a district in land that can't be divided doesn't hide that, while any of it is free.
-  claim every area in areas_of(town, plan, plan.unassigned(town)) {
+  claim every area in pieces.split(town, unsettled(town, plan)) {
     town.fills_districts(area) or not cut_off.any(it => includes(area, it)) or result.has(area)
   }
 
   // Someone who has drawn some of a valid plan's districts is never warned off it.
   claim every finished: Plan {
-    if validity.meets_the_rule(town, finished)
-        and plan.districts.all(it => finished.districts.has(it)) {
-      result.is_empty()
-    }
+    if leads_to(town, plan, finished) { result.is_empty() }
   }
 
   free = plan.unassigned(town)
-  (pockets, areas) = (pieces.split(town, free), areas_of(town, plan, free))
-  growing = growth(town, plan, pockets)
+  pockets = pieces.split(town, free)
+  (growing, areas) = (growth(town, plan, pockets), unusable_areas(town, plan, pockets))
   var found = List<List<Place>>()
   for at, pocket in pockets {
     invariant every i in 0..at {
       town.fills_districts(pockets[i])
         or town.fills_districts(pockets[i] + growing[i])
-        or is_warned_of(found, pockets[i])
-    }
-
-    invariant every i in 0..at {
-      growing[i].is_empty()
-        or not is_in_unusable_area(town, areas, pockets[i])
         or is_warned_of(found, pockets[i])
     }
 
@@ -75,10 +66,7 @@ pub fn find(town: Town, plan: Plan) -> List<List<Place>> {
   }
 
   prove every finished: Plan {
-    if validity.meets_the_rule(town, finished)
-        and plan.districts.all(it => finished.districts.has(it)) {
-      found.is_empty()
-    }
+    if leads_to(town, plan, finished) { found.is_empty() }
   } by {
     dividing.leaves_whole_districts(town, plan, finished, free)
     prove every pocket in pockets { town.fills_districts(pocket) } by {
@@ -86,13 +74,56 @@ pub fn find(town: Town, plan: Plan) -> List<List<Place>> {
     }
   }
 
-  found
+  found + areas.filter(area => not found.has(area))
 }
 
 // An area is all the pockets that unfinished districts join, with those districts.
-fn areas_of(town: Town, plan: Plan, free: [Place]) -> List<List<Place>> {
+fn unusable_areas(town: Town, plan: Plan, pockets: [List<Place>]) -> List<List<Place>> {
+  claim every area in result {
+    not town.fills_districts(area) and any pocket in pockets { includes(area, pocket) }
+  }
+
+  claim every area in pieces.split(town, unsettled(town, plan)) {
+    town.fills_districts(area) or not pockets.any(it => includes(area, it)) or result.has(area)
+  }
+
+  claim every finished: Plan {
+    if leads_to(town, plan, finished) { result.is_empty() }
+  }
+
+  land = unsettled(town, plan)
+  areas = pieces.split(town, land)
+  prove every finished: Plan {
+    if leads_to(town, plan, finished) {
+      every area in areas { town.fills_districts(area) }
+    }
+  } by {
+    dividing.leaves_whole_districts(town, plan, finished, plan.unassigned(town))
+    dividing.leaves_whole_districts(town, plan, finished, land)
+    prove every area in areas { town.fills_districts(area) } by {
+      dividing.piece_is_usable(town, finished, land, area)
+    }
+  }
+
+  areas.filter(area => not town.is_usable(area) and pockets.any(it => includes(area, it)))
+}
+
+// The places that are free, or in a district that's still too small.
+fn unsettled(town: Town, plan: Plan) -> List<Place> {
+  claim every place: Place {
+    result.has(place)
+      == (plan.unassigned(town).has(place)
+        or plan.districts.any(it => it.has(place) and is_too_small(town, it)))
+  }
+
   unfinished = plan.districts.filter(it => town.population(it) < town.limits.smallest)
-  pieces.split(town, unfinished.flatten() + free)
+  unfinished.flatten() + plan.unassigned(town)
+}
+
+fn includes(land: [Place], pocket: [Place]) -> Bool {
+  claim result == every place in pocket { land.has(place) }
+
+  pocket.all(place => land.has(place))
 }
 
 // An unfinished district has yet to take its share of the pocket that it grows into. So those are
@@ -103,6 +134,7 @@ fn warning_for(
   growing: [Place],
   areas: [List<Place>],
 ) -> List<Place>? {
+  proved require every area in areas { not town.fills_districts(area) }
   claim if result is some(warning) {
     not town.fills_districts(warning) and includes(warning, pocket)
   } else {
@@ -110,13 +142,8 @@ fn warning_for(
   }
 
   claim if growing.is_empty() and town.fills_districts(pocket) { result is none }
-  claim if not growing.is_empty() and is_in_unusable_area(town, areas, pocket) {
-    result is not none
-  }
 
-  if not growing.is_empty()
-      and areas.first_where(it => not town.is_usable(it) and pocket.all(place => it.has(place)))
-        is some(area) {
+  if not growing.is_empty() and areas.first_where(it => includes(it, pocket)) is some(area) {
     return area
   }
 
@@ -192,16 +219,12 @@ pub fn stranded(town: Town, plan: Plan) -> List<Place> {
 
 // ## What the claims mean
 
-spec fn includes(warning: [Place], pocket: [Place]) -> Bool {
-  pocket.all(place => warning.has(place))
+spec fn leads_to(town: Town, draft: Plan, finished: Plan) -> Bool {
+  validity.meets_the_rule(town, finished) and draft.districts.all(it => finished.districts.has(it))
 }
 
 spec fn is_warned_of(warnings: [List<Place>], pocket: [Place]) -> Bool {
   any warning in warnings { includes(warning, pocket) }
-}
-
-spec fn is_in_unusable_area(town: Town, areas: [List<Place>], pocket: [Place]) -> Bool {
-  any area in areas { includes(area, pocket) and not town.fills_districts(area) }
 }
 
 spec fn is_too_small(town: Town, district: [Place]) -> Bool {
