@@ -235,6 +235,18 @@ test "a pocket inside land that won't divide has a warning of its own" with scen
   })
 }
 
+test "a corner that was left behind stays marked as she draws in it" with scenarios, test_tabs {
+  play(() => {
+    street = grid_town(14, 1, Limits { smallest: 30, largest: 40 })
+    tab = joined("ann").open_tab("/exercises/{opened(signed_in("admin"), street)}/draw")
+    add_each(tab, ["Block 5", "Block 6", "Block 7"])
+    tab.click("Go on to District 2")
+    add_each(tab, ["Block 0", "Block 1"])
+    expect tab.texts(css(".pocket strong")) == ["Stranded pocket"]
+    expect tab.count(css(".land.stranded")) == 3
+  })
+}
+
 test "no run of clicks breaks the page, or makes a draft that the server refuses"
     with scenarios, test_tabs {
   set_time_limit(2m)
