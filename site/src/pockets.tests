@@ -154,6 +154,15 @@ fn expect_plain_warnings(town: Town, plan: Plan) {
   found = find(town, plan)
   expect Set.of(found) == plain_warnings(town, plan)
   expect Set.of(found).size == found.size  // The page uses each as a key.
+
+  // A warning's free places are all marked on the map, unless they're most of those that are left.
+  (free, marked) = (plan.unassigned(town), stranded(town, plan))
+  for warning in found {
+    inside = free.filter(place => warning.has(place))
+    expect inside.size > free.size - inside.size or inside.all(place => marked.has(place))
+  }
+
+  expect marked.all(place => free.has(place) and found.any(it => it.has(place)))
 }
 
 test "every draft of six places gets the model's warnings, even in the middle of a district" {
