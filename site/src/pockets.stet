@@ -208,7 +208,8 @@ pub fn rescuer(town: Town, plan: Plan, pocket: [Place], preferred: Size) -> Size
 
 // Whether a pocket is the bulk of what's left to draw, and not a corner that has been left behind.
 pub fn is_the_rest(town: Town, plan: Plan, pocket: [Place]) -> Bool {
-  town.population(pocket) > town.limits.largest and pocket.size * 2 > plan.unassigned(town).size
+  free = plan.unassigned(town)
+  town.population(pocket) > town.limits.largest and free.count(it => pocket.has(it)) * 2 > free.size
 }
 
 // The free places in corners that have been left behind.
