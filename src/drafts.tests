@@ -158,6 +158,28 @@ test "a step that can't be saved is taken back, and she's told" with scenarios, 
   })
 }
 
+test "she can still undo starting over, after an outage has failed her first try"
+    with scenarios, test_tabs {
+  play(() => {
+    tab = anns_tab()
+    add_each(tab, ["Ash", "Birch", "Cedar"])
+    tab.click("Start over")
+    click_in_an_outage(tab, ["Undo"])
+    expect members(tab).is_empty()
+    tab.click("Undo")
+    tab.reload()
+    expect members(tab) == ["Ash", "Birch", "Cedar"]
+  })
+}
+
+fn click_in_an_outage(tab: BrowserTab, labels: [Str]) {
+  tab.set_network(:offline)
+  for label in labels { tab.click(label) }
+  wait(1m)
+  tab.set_network(:ok)
+  wait(10s)
+}
+
 test "of two windows that take a step at once, the slower follows the faster"
     with scenarios, test_tabs {
   play(() => {
