@@ -172,6 +172,48 @@ test "she can still undo starting over, after an outage has failed her first try
   })
 }
 
+test "whichever steps can't be saved, Undo and Redo are left as they were"
+    with scenarios, test_tabs {
+  play(() => {
+    tab = anns_tab()
+    for label in ["Add Fern", "Start over", "Add Ash", "Add Birch", "Add Cedar", "Undo"] {
+      tab.click(label)
+    }
+
+    before = undo_trail(tab)
+    expect before == (4, ["", "Fern", "", "Ash", "Ash Birch", "Ash Birch Cedar"])
+    steps: List<Str> = each(
+      ["Add Dale"],
+      ["Remove Ash"],
+      ["Start over", "Add Elm"],
+      ["Redo"],
+      ["Undo", "Undo", "Undo"],
+      ["Add Dale", "Undo", "Add Elm"],
+    )
+
+    click_in_an_outage(tab, steps)
+    expect undo_trail(tab) == before
+  })
+}
+
+// How many steps can be undone, and each district that Undo and Redo lead through.
+fn undo_trail(tab: BrowserTab) -> (Int, List<Text>) {
+  var undone = 0
+  while not tab.is_disabled("Undo") {
+    tab.click("Undo")
+    undone += 1
+  }
+
+  var trail: List<Text> = [members(tab).join(" ")]
+  while not tab.is_disabled("Redo") {
+    tab.click("Redo")
+    trail.push(members(tab).join(" "))
+  }
+
+  for _ in undone + 1..trail.size { tab.click("Undo") }
+  (undone, trail)
+}
+
 fn click_in_an_outage(tab: BrowserTab, labels: [Str]) {
   tab.set_network(:offline)
   for label in labels { tab.click(label) }
@@ -190,6 +232,16 @@ test "of two windows that take a step at once, the slower follows the faster"
     laptop.click("Add Ash")
     expect becomes_true(10s, () => members(phone) == ["Ash"])
     expect phone.has_text(css("body"), "that step wasn't saved") and members(laptop) == ["Ash"]
+  })
+}
+
+test "Undo forgets her steps once another window has changed the draft" with scenarios, test_tabs {
+  play(() => {
+    laptop = anns_tab()
+    for label in ["Add Fern", "Start over", "Add Ash", "Add Birch"] { laptop.click(label) }
+    signed_in("ann").open_tab(laptop.address(), browser: "phone").click("Remove Birch")
+    wait(3s)
+    expect undo_trail(laptop) == (1, ["", "Ash"])
   })
 }
 
