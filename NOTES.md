@@ -38,3 +38,4 @@
 - A disabled account's proposals are listed, but aren't counted until it's enabled again. A resident who becomes a commissioner keeps the proposal that she had, and can still withdraw it.
 - Shares are rounded down, so 100% means everyone.
 - Undo goes back through this visit's steps. After a reload, or a change from another window, it takes neighborhoods off the end of the last district.
+- A step that can't be saved is taken back, along with any after it, and leaves Undo and Redo as they were.

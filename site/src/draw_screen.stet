@@ -1,6 +1,7 @@
 // Where a resident builds her districts. Each step shows at once, and is saved behind it.
 import calls { Seen }
 import icons { Icon }
+import extra/undo
 import widgets/shortcuts
 import ../../share/plan { Plan }
 import ../../src/account
@@ -34,7 +35,7 @@ view DrawScreen(id: Text) at "/exercises/{id}/draw" in ExerciseLayout {
     }
     <Workbench
       exercise={@exercise}
-      draft={Server.drafts.save.pending_for(id)?.plan else @saved.plan}
+      saved={@saved.plan}
       submitted={@submitted}
       is_commissioner={@is_commissioner}
     />
@@ -48,39 +49,55 @@ const commands = [
   shortcuts.Command { id: Travel.forward, label: "Redo", keys: "mod+shift+z" },
 ]
 
-view Workbench(exercise: Exercise, draft: Plan, submitted: Submitted?, is_commissioner: Bool) {
+// How things stood before a step that hasn't been saved yet.
+data Fallback { work: Drawing, history: undo.History<Drawing> }
+
+view Workbench(exercise: Exercise, saved: Plan, submitted: Submitted?, is_commissioner: Bool) {
   live town = exercise.town
-  var work = Drawing(draft)
-  var history = history_of(draft)
+  live is_saving = Server.drafts.save.pending_for(exercise.id) is not none
+  var work = Drawing(saved)
+  var history = history_of(saved)
+  var fallbacks: List<Fallback> = []
   var keys = shortcuts.Listener()
   live is_submitted = submitted is some(proposal) and proposal.plan.groups_like(@work.plan)
 
-  // The draft only differs from her work if a save has failed, or another window has changed it.
-  // Her old steps are then dropped, so that Undo can't wipe out what was done there.
   task follow_draft {
-    restart on draft
+    restart on saved, @is_saving
 
-    if draft != @work.plan { (@work, @history) = (Drawing(draft), history_of(draft)) }
+    if @is_saving { return }
+    if saved != @work.plan {
+      if @fallbacks.first_where(it => it.work.plan == saved) is some(before_failure) {
+        (@work, @history) = (before_failure.work, before_failure.history)
+      } else {
+        // Another window has changed it. Her steps are dropped, so that Undo can't wipe that out.
+        (@work, @history) = (Drawing(saved), history_of(saved))
+      }
+    }
+
+    @fallbacks.clear()
   }
 
-  fn show(next: Drawing) {
+  fn show(next: Drawing, next_history: undo.History<Drawing>) {
     if next.plan != @work.plan {
+      @fallbacks.push(Fallback { work: @work, history: @history })
+
       // allow(unchecked-edit): a step builds on whatever is drawn, and can be undone.
       Server.drafts.save(exercise.id, Seen.of(@work.plan), next.plan)
     }
 
-    @work = next
+    (@work, @history) = (next, next_history)
   }
 
   fn step_to(next: Drawing) {
-    if next.plan != @work.plan { @history.record(@work) }
-    show(next)
+    var steps = copy @history
+    if next.plan != @work.plan { steps.record(@work) }
+    show(next, steps)
   }
 
   fn travel(direction: Travel) {
-    var next = copy @work
-    if direction == :back { @history.undo(edit next) } else { @history.redo(edit next) }
-    show(next)
+    var next = copy @work, steps = copy @history
+    if direction == :back { steps.undo(edit next) } else { steps.redo(edit next) }
+    show(next, steps)
   }
 
   <div
