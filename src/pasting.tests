@@ -23,6 +23,21 @@ test "a population is never guessed" {
   ) fails e and e.message == "Docks needs a population after its name, as a whole number."
 }
 
+test "the thousands in a population aren't taken for a numbered neighbor" {
+  expect read("101, 6,120, 102\n102, 950\n120, 900") fails e
+    and e.message.contains("101 has 6,120 people")
+}
+
+test "a comma in a population has to be between thousands" {
+  expect read("Docks\t{each("0,500", ",500", "1234,500")}") fails e
+    and e.message.contains("as a whole number")
+}
+
+test "a quoted cell may follow a space" {
+  expect read(`Ash, "6,120", "Birch, North"`)
+    == [Entry { name: "Ash", population: 6120, borders: ["Birch, North"] }]
+}
+
 expect read(" \n") fails e and e.message == "Enter at least one neighborhood."
 expect read(",5") fails e and e.message.contains("needs to begin with a name")
 expect read("\"Docks, 5") fails e and e.message.contains("quotation marks")
