@@ -45,3 +45,38 @@ expect read("\"Docks, 5") fails e and e.message.contains("quotation marks")
 test "any text is read or refused" (text: Text) {
   _ = read(text) catch _ {}
 }
+
+// These names look just like a group of thousands.
+type Precinct = Int where 100 <= it <= 999
+type Notation = digits | thousands | quoted_thousands
+data TypedRow { name: Precinct, people: Population, notation: Notation, borders: List<Precinct> }
+
+test "rows are read as they were meant, or refused if they could mean two things" (
+  first: TypedRow,
+  others: List<TypedRow>,
+) {
+  (rows, separator) = ([first] + others, each("\t", ", ", ","))
+  text = rows.map(row => typed(row, separator)).join("\n")
+  if separator == ", " and rows.any(row => row.notation == :thousands and row.people >= 1000) {
+    expect read(text) fails e and e.message.contains("isn't clear")
+    return
+  }
+
+  expect read(text) == rows.map(row => Entry {
+    name: "{row.name}",
+    population: row.people,
+    borders: row.borders.map(it => "{it}"),
+  })
+}
+
+fn typed(row: TypedRow, separator: Str) -> Text {
+  people: Text = match row.notation {
+    :digits => "{row.people}"
+    // Bare commas come from a CSV file, which always quotes a cell that has one.
+    :thousands if separator != "," => row.people.with_commas()
+    else => "\"{row.people.with_commas()}\""
+  }
+
+  cells: List<Text> = ["{row.name}", people]
+  (cells + row.borders.map(it => "{it}")).join(separator)
+}
