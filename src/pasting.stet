@@ -7,14 +7,31 @@ import ../share/entries { Entry }
 import ../share/town { Name, Population }
 
 pub fn read(text: Str) -> List<Entry> {
-  var rows = csv.rows(text, if text.has('\t') { '\t' } else { ',' }) catch e {
+  separator: csv.Separator = if text.has('\t') { '\t' } else { ',' }
+  tidied = csv.repair(text, separator, csv.Leniency { trim_around_quotes: true })
+  var rows = csv.rows(tidied, separator) catch e {
     fail calls.invalid("Line {e.line} can't be read. Check its quotation marks.")
   }
 
   rows.retain(row => row.any(cell => not cell.is_blank()))
   if rows.first() is some(first) and is_heading(first) { _ = rows.remove(0) }
   if rows.is_empty() { fail calls.invalid("Enter at least one neighborhood.") }
+  if separator == ',' {
+    for row in rows { check_population_is_clear(row) }
+  }
+
   rows.map(row => read_row(row))
+}
+
+// In "Ash, 6,120, Birch", the comma that has no space after it may be part of the population.
+fn check_population_is_clear(row: [Text]) {
+  [name, thousands, rest, ..] = row else return
+  whole = "{thousands.trim()},{rest}"
+  if row[1..].any(cell => cell.starts_with(" ")) and read_population(whole) is not none {
+    fail calls.invalid(
+      "It isn't clear whether {name.trim()} has {whole.trim()} people. Take out that comma, or put a space after it."
+    )
+  }
 }
 
 fn is_heading(row: [Text]) -> Bool {
@@ -33,9 +50,9 @@ fn read_row(row: [Text]) -> Entry {
 
 // Commas have to be between thousands, so that a decimal such as 4,5 isn't taken for 45.
 fn read_population(cell: Str) -> Population? {
-  groups = unicode.trim(cell).split(',').list()
-  if groups[1..].any(group => group.size != 3) { return none }
-  Population.of(try groups.join("").parse_digits(10))
+  written = unicode.trim(cell)
+  people = try Population.of(try written.replace(",", "").parse_digits(10))
+  if written.has(',') and written != people.with_commas() { none } else { people }
 }
 
 pub fn names_in(cell: Str) -> List<Text> {
