@@ -29,6 +29,13 @@ expect refusal("ASH ", []) == "There's already a neighborhood called Ash."
 expect refusal("Oak", ["Oak"]) == "Oak can't border itself."
 expect refusal("Oak", ["Pine"]) == "Oak can't border Pine, which isn't on the map."
 
+test "a name with a no-break space, as pasted from a web page, is the same name" {
+  var town = six_blocks()
+  add(edit town, [Entry { name: "Old Town", population: 1 }])
+  expect add(edit town, [Entry { name: "Old\u{a0}Town", population: 1 }]) fails e
+    and e.message == "There's already a neighborhood called Old Town."
+}
+
 test "a full map takes no more" {
   var town = six_blocks()
   for number in 6..200 {
