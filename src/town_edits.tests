@@ -36,6 +36,38 @@ test "a name with a no-break space, as pasted from a web page, is the same name"
     and e.message == "There's already a neighborhood called Old Town."
 }
 
+test "names that look alike mean one neighborhood, to add, rename or border" {
+  spellings: List<Name> = [
+    "Old Café",
+    " OLD CAFÉ ",
+    "Old  Café",
+    "Old\u{a0}Café",
+    "Old\nCafe\u{301}",
+    "old \u{2009}café",
+  ]
+  (first, second) = (spellings[each(0..6)], spellings[each(0..6)])
+  var town = six_blocks()
+  if each(true, false) {
+    add(edit town, [Entry { name: first, population: 1 }])
+  } else {
+    update(edit town, 5, Entry { name: first, population: 1 })
+  }
+
+  update(edit town, 0, Entry { name: "Ash", population: 1, borders: [second] })
+  expect town.neighbors(0) == [town.size() - 1]
+  twin = Entry { name: second, population: 1 }
+  expect add(edit town, [twin]) fails e and e.message.contains("already")
+  expect update(edit town, 0, twin) fails e and e.message.contains("already")
+  add(edit town, [Entry { name: "OldCafé", population: 1 }])
+}
+
+test "a name that was saved with odd spaces can still be found" {
+  var town = six_blocks()
+  town.neighborhoods[1].name = "Old Town"
+  town.neighborhoods[2].name = "Old  Town"
+  expect town.places().all(place => find(town, town.name(place)) == place)
+}
+
 test "a full map takes no more" {
   var town = six_blocks()
   for number in 6..200 {
