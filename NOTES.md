@@ -28,7 +28,7 @@
 ## Other rules
 - Both population limits are inclusive. A neighborhood may have no people, as a park does.
 - A border goes both ways, whichever side it was entered on.
-- A map has at most 200 neighborhoods, and no two have the same name.
+- A map has at most 200 neighborhoods, and no two have the same name, whatever its case or the kind and number of spaces between its words.
 - A pasted population may have commas between its thousands if it's quoted, or in a spreadsheet's cell. A row such as `101, 6,120, 102` is refused as unclear. With no spaces it's read as CSV, so 120 is a neighbor. A semicolon always separates neighbors, and a first row whose second cell says "population" is a heading.
 - A map can't be opened while a neighborhood is over the largest limit, or while it or one of its islands can't fill a whole number of districts. If a quick search finds no valid plan, the commissioner is warned, and may still open it.
 - A pocket is a connected group of neighborhoods that are in no district. It gets a warning if it can't fill a whole number of districts. While a district is still too small, the largest pocket that it can grow into is let off if the two can do so together. Of equal pockets, that's the one with the earliest neighborhood.
