@@ -1,7 +1,7 @@
 import tasks
 import test_tabs { css, role }
 import server/scenarios { TestClient, wait }
-import ../share/town { six_blocks }
+import ../share/town { grid_town, six_blocks }
 import ./account { joined, signed_in }
 import ./exercises
 import ./main { play }
@@ -76,6 +76,18 @@ test "pasted rows are added together, or not at all" with scenarios {
     admin.send(Server.setup.paste(id, "Oak, 5, Pine\nPine, 6, Ash"))
     town = admin.send(Server.exercises.get(id)).town
     expect town.size() == 8 and Entry(town, 7).borders == ["Ash", "Oak"]
+  })
+}
+
+test "rows that are pasted onto a map that was arranged by hand each get a spot" with scenarios {
+  set_time_limit(2m)
+  play(() => {
+    (admin, grid) = (signed_in("admin"), grid_town(22, 8))
+    id = admin.send(Server.exercises.add_sample())
+    rows = grid.places().map(it => "{grid.name(it)}, 10, {Entry(grid, it).borders.join(", ")}")
+    admin.send(Server.setup.paste(id, rows.join("\n")))
+    town = admin.send(Server.exercises.get(id)).town
+    expect Set.of(town.neighborhoods.map(it => it.spot)).size == 200
   })
 }
 
