@@ -32,6 +32,14 @@ test "a newcomer is fitted in beside its neighbor, and the rest stay put" {
   expect nearest(town, 6) == 5 and distance(town, 6, 5) > 80.0
 }
 
+test "no newcomer hides another neighborhood, however full the map is" {
+  set_time_limit(2m)
+  (columns, rows) = each((20, 10), (4, 25), (100, 1))
+  var town = grid_town(columns, rows)
+  for place in town.places() { fit_in(edit town, place) }
+  expect town.places().all(place => distance(town, place, nearest(town, place)) >= 20.0)
+}
+
 test "a long town lies along the map's width" {
   var town = grid_town(3, 9)
   arrange(edit town)
