@@ -102,16 +102,21 @@ fn bounds(points: [Point]) -> (Point, Point) {
   (low, Point { x: xs.max() else 0.0, y: ys.max() else 0.0 })
 }
 
+// This gives over 1,000 spots to try. A neighborhood is too near at most four, so one is always
+// free.
+const grid_step = 20
+
 // For a map that was arranged by hand: finds a free spot near a place's neighbors, and moves
 // nothing else.
 pub fn fit_in(edit town: Town, place: Place) {
   points = town.neighborhoods.map(it => it.spot.point())
   (neighbors, others) = (town.neighbors(place), town.places().filter(it => it != place))
   var lowest_cost = F64.infinity()
-  for x in 80..=map_width - 80 by 20 {
-    for y in 80..=map_height - 80 by 20 {
+  for x in 80..=map_width - 80 by grid_step {
+    for y in 80..=map_height - 80 by grid_step {
       here = Spot { x, y }.point()
-      room = others.map(it => here.distance(points[it])).min() else 0.0
+      room = others.map(it => here.distance(points[it])).min() else F64.infinity()
+      if room < F64(grid_step) { continue }
       reach = neighbors.map(it => here.distance(points[it])).max() else 0.0
       cost = reach - 2.0 * min(room, 120.0)
       if cost < lowest_cost {
