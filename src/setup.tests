@@ -162,3 +162,22 @@ test "dragging a neighborhood moves it, and clicking one edits it" with scenario
     expect after[0].spot.y == 30 and after[1..] == before[1..]
   })
 }
+
+test "a neighborhood can be moved with the keyboard too" with scenarios, test_tabs {
+  play(() => {
+    admin = signed_in("admin")
+    id = entered(admin)
+    var expected = copy admin.send(Server.exercises.get(id)).town
+    (direction, across, down) =
+      each(("left", -40, 0), ("right", 40, 0), ("up", 0, -40), ("down", 0, 40))
+    was = expected.neighborhoods[4].spot
+    expected.neighborhoods[4].spot = Spot { x: was.x + across, y: was.y + down }
+
+    tab = admin.open_tab("/exercises/{id}/setup")
+    tab.type("Neighborhood to move", "Elm")
+    tab.set_network(:late_request(1s))
+    for _ in 0..2 { tab.press_in("Move {direction}", "enter") }
+    wait(5s)
+    expect admin.send(Server.exercises.get(id)).town == expected
+  })
+}
