@@ -38,6 +38,7 @@ main.compact > header { margin-block-end: 0.875rem }
 .workspace h2 { margin: 0; color: var(--foreground); font-size: 1.15rem }
 .map-frame { margin: 0; overflow: hidden; border: 1px solid var(--border); border-radius: calc(var(--radius) * 1.5); background: var(--water) }
 .map-frame > figcaption { display: flex; flex-wrap: wrap; align-items: center; gap: 0.25rem 1rem; margin: 0; padding: 0.5rem 0.875rem; background: var(--card); color: var(--muted-foreground) }
+.nudger select { width: auto; max-width: 14rem }
 .map-frame > .empty { aspect-ratio: 10 / 7; align-content: center; border: 0 }
 .movable { cursor: grab; touch-action: none }
 

@@ -1,4 +1,5 @@
-// The map of a town that's being set up, on which neighborhoods can be dragged.
+// The map of a town that's being set up, on which neighborhoods can be dragged or nudged.
+import icons { Icon }
 import widgets/dialog
 import ../../share/geometry { Point, Spot, map_width }
 import ../../share/town { Town }
@@ -66,8 +67,51 @@ pub view MovableMap(id: Text, town: Town, on.pick: Text) {
   />
   <figcaption>
     <span>"Drag a neighborhood to where it really lies, or click to edit it."</span>
+    <Nudger town={@shown} on.move={Server.setup.move(id, value.name, value.to.spot())}/>
     <button class="ghost small end" on.click={await arrange()}>"Arrange for me"</button>
   </figcaption>
+}
+
+table Direction | step: Point {
+  left | Point { x: -20.0, y: 0.0 }
+  up | Point { x: 0.0, y: -20.0 }
+  down | Point { x: 0.0, y: 20.0 }
+  right | Point { x: 20.0, y: 0.0 }
+}
+
+// Moves a neighborhood a step at a time, for someone who can't drag.
+view Nudger(town: Town, on.move: Drag) {
+  var name = ""
+  live chosen = town.neighborhoods.first_where(it => it.name == @name)?.spot
+
+  fn nudge(direction: Direction) {
+    from = (@chosen else return).point()
+    on.move(Drag { name: @name, from, to: from.plus(direction.step) })
+  }
+
+  <div class="row nudger">
+    <select aria-label="Neighborhood to move" value={edit @name}>
+      <option value="">"Or choose one to move"</option>
+      for other in town.neighborhoods.map(it => it.name).sorted() {
+        <option value={other}>{other}</option>
+      }
+    </select>
+    for direction in Direction.all {
+      <button
+        class="ghost icon small"
+        aria-label="Move {direction.name}"
+        disabled={@chosen is none}
+        on.click={nudge(direction)}
+      >
+        match direction {
+          :left => <Icon name={icons.arrow_left}/>
+          :up => <Icon name={icons.arrow_up}/>
+          :down => <Icon name={icons.arrow_down}/>
+          :right => <Icon name={icons.arrow_right}/>
+        }
+      </button>
+    }
+  </div>
 }
 
 // Converts from pixels on a picture that's `width` wide.
