@@ -29,6 +29,14 @@ test "the server refuses an invalid plan, and says why" {
   })
 }
 
+test "a plan that's far larger than any town is refused before it reaches the store" {
+  play(() => {
+    (id, ann) = (opened(signed_in("admin")), joined("ann"))
+    padded = Plan { districts: by_columns.districts + List.filled(50_000, [5]) }
+    expect ann.post_call(Server.proposals.submit(id, padded)).status() == 413
+  })
+}
+
 test "a proposal stays as it was submitted, until its author withdraws it" {
   play(() => {
     (id, ann, bo) = (opened(signed_in("admin")), joined("ann"), joined("bo"))
