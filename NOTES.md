@@ -40,3 +40,4 @@
 - Shares are rounded down, so 100% means everyone.
 - Undo goes back through this visit's steps. After a reload, or a change from another window, it takes neighborhoods off the end of the last district.
 - A step that can't be saved is taken back, along with any after it, and leaves Undo and Redo as they were.
+- A request may have up to 64 KiB, or 2 MB to set up or manage an exercise.

@@ -16,6 +16,7 @@ import ./state { database }
 pub fn config() -> http.Config {
   http.Config {
     logged_params: ["id"],  // The log shows each mutation's id, so it mustn't be a secret.
+    max_body: 64 << 10,  // Other saves wait while a plan is checked, and a real one is under 2 KB.
   }
 }
 
@@ -23,12 +24,17 @@ pub fn config() -> http.Config {
 pub fn add(edit router: backend.Router) {
   account.add_routes(edit router)
   drafts.add_routes(edit router)
-  exercises.add_routes(edit router)
   people.add_routes(edit router)
   proposals.add_routes(edit router)
   reset.add_routes(edit router)
   results.add_routes(edit router)
-  setup.add_routes(edit router)
+
+  // Commissioners send whole towns.
+  router.with(http.Options { max_body: 2_000_000 }, group => {
+    exercises.add_routes(edit group)
+    setup.add_routes(edit group)
+  })
+
   backend.add_sign_out(edit router, database)
   router.background(() => account_mail.send_codes(database))
   router.background(() => account_mail.send_links(database))
