@@ -24,6 +24,7 @@ export mutation submit(user: User, edit db: State, edit tx: Tx, id: Text, plan: 
       and validity.meets_the_rule(saved.town, plan)
       and user.role < Role.commissioner.rank())
   claim if succeeds { db.proposals.row((id, tx.user_id))?.plan == plan }
+  claim changes_one_proposal(old db, db, (id, tx.user_id))
 
   exercise = access.exercise_taking_proposals(db, user, id, tx.now)
   access.check_may_submit(user)
@@ -36,9 +37,16 @@ export mutation submit(user: User, edit db: State, edit tx: Tx, id: Text, plan: 
 
 export mutation withdraw(user: User, edit db: State, edit tx: Tx, id: Text, seen: Seen<Plan>) {
   claim if succeeds and user.id == tx.user_id { db.proposals.row((id, user.id)) is none }
+  claim changes_one_proposal(old db, db, (id, tx.user_id))
 
   _ = access.exercise_taking_proposals(db, user, id, tx.now)
   proposal = access.own_proposal(db, user, id) else return
   seen.check_unchanged(proposal.plan)
   db.proposals.remove((id, tx.user_id))
+}
+
+// The store's rules would let her own drafts and other proposals be lost.
+spec fn changes_one_proposal(before: State, after: State, key: (Text, Text)) -> Bool {
+  after.proposals.differs_only_at(before.proposals, key)
+    and identical(after, State { ..before, proposals: after.proposals })
 }

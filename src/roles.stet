@@ -11,6 +11,9 @@ pub table Role.rank(self) -> Int {
   :admin        => 5
 }
 
+// Accounts start at rank 0, and the rules tell commissioners from residents by these ranks.
+claim 0 == Role.resident.rank() < Role.commissioner.rank() < Role.admin.rank()
+
 pub fn with_rank(rank: Int) -> Role {
   Role.all.filter(role => role.rank() <= rank).max_by(role => role.rank()) else :resident
 }
