@@ -7,7 +7,19 @@ const rounds = 80
 const margins = 1.7         // Room for the coast on both sides, counted in steps across a border.
 const longest_step = 240.0  // This keeps a town of two from filling the whole map.
 
+// A town is redrawn after each edit, which mustn't change what was entered.
+pub spec fn only_spots_differ(before: Town, after: Town) -> Bool {
+  after.limits == before.limits
+    and after.size() == before.size()
+    and every place in 0..after.size() {
+      (was, now) = (before.neighborhoods[place], after.neighborhoods[place])
+      now.name == was.name and now.population == was.population and now.borders == was.borders
+    }
+}
+
 pub fn arrange(edit town: Town) {
+  claim only_spots_differ(old town, town)
+
   if town.size() == 0 { return }
   hops = hop_table(town)
   var points = first_guess(hops)
@@ -109,6 +121,8 @@ const grid_step = 20
 // For a map that was arranged by hand: finds a free spot near a place's neighbors, and moves
 // nothing else.
 pub fn fit_in(edit town: Town, place: Place) {
+  claim only_spots_differ(old town, town)
+
   points = town.neighborhoods.map(it => it.spot.point())
   (neighbors, others) = (town.neighbors(place), town.places().filter(it => it != place))
   var lowest_cost = F64.infinity()

@@ -76,6 +76,8 @@ export mutation arrange(staff: Staff, edit db: State, id: Text) {
 
 // `added` is how many neighborhoods at the end of the list are new.
 fn redraw(edit exercise: Exercise, added: Size = 0) {
+  claim arranging.only_spots_differ(old exercise.town, exercise.town)
+
   edit town = exercise.town
   if not exercise.is_arranged_by_hand { return arranging.arrange(edit town) }
   for place in town.size() - added..town.size() { arranging.fit_in(edit town, place) }

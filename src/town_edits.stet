@@ -16,6 +16,15 @@ fn name_key(name: Str) -> Text { unicode.name_key(unicode.words(name).join(" "))
 
 // The entries may border each other, in any order.
 pub fn add(edit town: Town, entries: [Entry]) {
+  // Those that were there stay as they were, and each newcomer has the people that were entered.
+  claim if succeeds {
+    town.size() == (old town).size() + entries.size
+      and (every place, earlier in (old town).neighborhoods {
+        town.neighborhoods[place] == earlier
+      })
+      and every i, entry in entries { town.people_at((old town).size() + i) == entry.population }
+  }
+
   first = town.size()
   if first + entries.size > max_neighborhoods {
     fail calls.invalid("A map can have at most {max_neighborhoods} neighborhoods.")
@@ -42,6 +51,13 @@ pub fn update(edit town: Town, place: Place, entry: Entry) {
   claim every a in 0..town.size() {
     every b in 0..town.size() {
       a == place or b == place or town.touches(a, b) == (old town).touches(a, b)
+    }
+  }
+
+  claim if succeeds {
+    town.size() == (old town).size() and every other in 0..town.size() {
+      town.people_at(other)
+        == if other == place { entry.population } else { (old town).people_at(other) }
     }
   }
 
@@ -104,6 +120,10 @@ pub fn remove(edit town: Town, place: Place) {
       town.touches(a, b)
         == (old town).touches(if a < place { a } else { a + 1 }, if b < place { b } else { b + 1 })
     }
+  }
+
+  claim every a in 0..town.size() {
+    town.people_at(a) == (old town).people_at(if a < place { a } else { a + 1 })
   }
 
   _ = town.neighborhoods.remove(place)
