@@ -124,3 +124,23 @@ test "after any edits, a town has just the people and borders that were entered"
     }
   }
 }
+
+test "neighborhoods that are added together get just the borders that they name" (
+  pairs: List<(u8, u8)>,
+) {
+  names = entries(six_blocks()).map(it => "{it.name}") + List.filled_by(4, i => "Block {i}")
+  wanted = pairs.map(((a, b)) => (6 + Int(a) % 4, Int(b) % 10)).filter(((a, b)) => a != b)
+  var town = six_blocks()
+  add(edit town, List.filled_by(4, i => Entry {
+    name: names[6 + i],
+    population: 1,
+    borders: wanted.filter(it => it.0 == 6 + i).map(it => names[it.1].upper_ascii()),
+  }))
+
+  for a in 0..10 {
+    for b in 0..10 {
+      expect town.touches(a, b)
+        == (six_blocks().touches(a, b) or wanted.has((a, b)) or wanted.has((b, a)))
+    }
+  }
+}
