@@ -73,10 +73,10 @@ pub view MovableMap(id: Text, town: Town, on.pick: Text) {
 }
 
 table Direction | step: Point {
-  left | Point { x: -20.0, y: 0.0 }
-  up | Point { x: 0.0, y: -20.0 }
-  down | Point { x: 0.0, y: 20.0 }
-  right | Point { x: 20.0, y: 0.0 }
+  left          | Point { x: -20.0, y: 0.0 }
+  up            | Point { x: 0.0, y: -20.0 }
+  down          | Point { x: 0.0, y: 20.0 }
+  right         | Point { x: 20.0, y: 0.0 }
 }
 
 // Moves a neighborhood a step at a time, for someone who can't drag.
