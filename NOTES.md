@@ -2,12 +2,6 @@
 
 ## Open questions about the spec
 - **Who is a resident?** Here it's one account, with a confirmed email address. Nothing checks where someone lives, or that two addresses aren't one person's, so ann@ and ann+2@ count twice, even if they share a mailbox. A commissioner who finds a duplicate can disable it, and its proposals stop counting. For a closed roll, turn off `anyone_may_join` and invite people.
-- **Are the tallies final when an exercise closes?** Here they aren't. Any commissioner can still disable a resident, after seeing her proposal, and it stops counting.
-- **May commissioners submit?** Here they may draw drafts, to try a map, and may not submit.
-- **May residents see the results?** Here they may not, even after an exercise closes.
-- **Is the number of districts fixed?** The spec gives only population limits, so any number that fits them will do.
-- **When is a pocket stranded, in the middle of a district?** The spec doesn't say, and judging each by itself would warn of almost every first step. Here one pocket is let off for each unfinished district, as Other rules says. So a warning can still come on the way to a district that will work.
-- **Does a pocket's shape matter?** Here only its population does. In the sample town, a district of Market Cross, College Park and Union Station leaves land that can't be divided, and gets no warning. A search could catch that in small pockets, but not in all.
 - **Is a cut-off district a pocket?** Here it isn't. If she makes a new district of a whole pocket that's too small, the warning goes, and the district only says how many more people it needs.
 - **Should Start over ask first?** Here it doesn't, since Undo takes it back. But once she leaves the screen, the old draft is gone.
 
@@ -31,17 +25,21 @@
 
 ## Other rules
 - Both population limits are inclusive. A neighborhood may have no people, as a park does.
+- The number of districts isn't fixed. Any number that fits the limits will do.
+- Commissioners may draw drafts, to try a map, but don't submit. Residents don't see the results, even after an exercise closes.
 - A border goes both ways, whichever side it was entered on.
 - A map has at most 200 neighborhoods, and no two have the same name, whatever its case or the kind and number of spaces between its words.
 - A pasted population may have commas between its thousands if it's quoted, or in a spreadsheet's cell. A row such as `101, 6,120, 102` is refused as unclear. With no spaces it's read as CSV, so 120 is a neighbor. A semicolon always separates neighbors, and a first row whose second cell says "population" is a heading.
 - A map can't be opened while a neighborhood is over the largest limit, or while it or one of its islands can't fill a whole number of districts. If a quick search finds no valid plan, the commissioner is warned, and may still open it.
-- A pocket is a connected group of neighborhoods that are in no district. It gets a warning if it can't fill a whole number of districts. While a district is still too small, the largest pocket that it can grow into is let off if the two can do so together. Of equal pockets, that's the one with the earliest neighborhood.
+- Warnings go by population, and not by shape.
+- A pocket is a connected group of neighborhoods that are in no district. It gets a warning if it can't fill a whole number of districts. While a district is still too small, the largest pocket that it can grow into is let off if the two can do so together. Of equal pockets, that's the one with the earliest neighborhood. So a warning can still come on the way to a district that will work.
 - There's also a warning if a district that's still too small and the one or more pockets that it joins can't fill a whole number of districts between them. That takes the place of any for the pocket that it grows into.
 - A warning's free neighborhoods are marked on the map, and a choice that would cut them off says so, unless it's a district's first. Land gets only the warning if it has most of the free neighborhoods and is too large for one district.
 - A warning never stops a step. A draft may have districts that are too large or in pieces, and only submitting is refused.
 - Changing a draft doesn't change the proposal that was submitted from it. A draft can still be changed after its exercise closes.
 - Moving or clearing a deadline that has passed opens its exercise again, unless it was closed by hand.
 - A disabled account's proposals are listed, but aren't counted until it's enabled again. A resident who becomes a commissioner keeps the proposal that she had, and can still withdraw it.
+- Disabling an account changes a closed exercise's tallies too, since duplicates are mostly found after the close.
 - Shares are rounded down, so 100% means everyone.
 - Undo goes back through this visit's steps. After a reload, or a change from another window, it takes neighborhoods off the end of the last district.
 - A step that can't be saved is taken back, along with any after it, and leaves Undo and Redo as they were.
