@@ -5,7 +5,7 @@ import ../share/limits { Limits }
 import ../share/plan { by_columns }
 import ../share/town { grid_town }
 import ./account { joined, signed_in }
-import ./exercises { opened }
+import ./exercises { opened, opened_sample }
 import ./main { play }
 import ./sample_town
 import ./setup { entered }
@@ -318,6 +318,49 @@ test "a corner that was left behind stays marked as she draws in it" with scenar
     add_each(tab, ["Block 0", "Block 1"])
     expect tab.texts(css(".pocket strong")) == ["Stranded pocket"]
     expect tab.count(css(".land.stranded")) == 3
+  })
+}
+
+// District 1 cuts off The Spit and ends with `last`, and District 2 is begun on The Spit.
+fn tab_on_the_spit(last: Str) -> BrowserTab {
+  tab = joined("ann").open_tab("/exercises/{opened_sample(signed_in("admin"))}/draw")
+  add_each(tab, ["Salt Marsh", "Dockyards", "Little Lisbon", "Union Station", last])
+  tab.click("Go on to District 2")
+  tab.click("Add The Spit")
+  tab
+}
+
+fn expect_the_spit_is_stranded(tab: BrowserTab) {
+  expect tab.texts(css(".pocket strong")) == ["Stranded pocket"]
+  expect tab.texts(css(".pocket p")) == ["The Spit: 1,260 people, too few for a district."]
+  expect tab.attribute(css(".land.stranded"), "data-name") == "The Spit"
+  expect tab.texts(css(".stranded .note")) == ["D2 · 1,260"]
+}
+
+test "a pocket stays stranded when she starts a district on it" with scenarios, test_tabs {
+  play(() => {
+    tab = tab_on_the_spit("Southbank")
+    expect_the_spit_is_stranded(tab)
+    expect tab.count(css(".pocket button")) == 0  // District 1 would have 21,950.
+    tab.reload()
+    expect_the_spit_is_stranded(tab)
+    tab.click(css(".tile.unplaced"))
+    tab.click("Add Quarry Hill")
+    expect tab.texts(css(".district h2")) == ["District 3"]
+    expect_the_spit_is_stranded(tab)
+  })
+}
+
+test "a district that has room can take in a stranded district, in one step"
+    with scenarios, test_tabs {
+  play(() => {
+    tab = tab_on_the_spit("Garden Row")
+    tab.click("Take it into District 1")
+    expect tab.texts(css(".tile:not(.unplaced)")) == ["District 1 20,810 people Within limits"]
+    expect tab.count(css(".pocket, .stranded")) == 0
+    tab.click("Undo")
+    expect tab.texts(css(".district h2")) == ["District 2"]
+    expect_the_spit_is_stranded(tab)
   })
 }
 

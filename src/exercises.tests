@@ -141,6 +141,12 @@ pub fn opened(commissioner: TestClient, town: Town = six_blocks()) -> Text {
   id
 }
 
+pub fn opened_sample(commissioner: TestClient) -> Text {
+  id = commissioner.send(Server.exercises.add_sample())
+  commissioner.send(Server.exercises.open(id, seen_town(commissioner, id)))
+  id
+}
+
 pub fn seen_town(commissioner: TestClient, id: Str) -> Seen<Town> {
   Seen.of(commissioner.send(Server.exercises.get(id)).town)
 }

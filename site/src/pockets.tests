@@ -40,6 +40,14 @@ test "land that won't divide keeps its warning when a district that's begun ther
   expect pockets_of(town, [[0, 1], [2]]) == [[2, 3]]
 }
 
+test "districts that are too small are judged together, even with no free land beside them" {
+  var town = grid_town(4, 1, Limits { smallest: 50, largest: 70 })
+  for place, people in [20, 20, 10, 50] { town.neighborhoods[place].population = people }
+  expect pockets_of(town, [[2, 3], [0], [1]]) == [[0, 1]]
+  town.neighborhoods[1].population = 30
+  expect pockets_of(town, [[2, 3], [0], [1]]).is_empty()
+}
+
 test "a pocket isn't excused by another one, on the far side of the district" {
   // The town's 150 people are usable, and so are the 60 on the left, but neither 70 nor 90 is.
   town = grid_town(15, 1, Limits { smallest: 50, largest: 60 })
