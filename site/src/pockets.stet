@@ -29,9 +29,14 @@ pub fn find(town: Town, plan: Plan) -> List<List<Place>> {
       or is_warned_of(result, pocket)
   }
 
-  // Starting a district in land that can't be divided doesn't hide that, while any of it is free.
+  // Starting a district in land that can't be divided doesn't hide that.
   claim every area in pieces.split(town, unsettled(town, plan)) {
-    town.fills_districts(area) or not cut_off.any(it => includes(area, it)) or result.has(area)
+    town.fills_districts(area) or result.has(area)
+  }
+
+  // Whatever she has drawn on land that finished districts cut off, she's told if it's no use.
+  claim every land: List<Place> {
+    if is_cut_off(town, plan, land) { town.fills_districts(land) or is_warned_of(result, land) }
   }
 
   // Someone who has drawn some of a valid plan's districts is never warned off it.
@@ -230,6 +235,26 @@ spec fn is_warned_of(warnings: [List<Place>], pocket: [Place]) -> Bool {
 
 spec fn is_too_small(town: Town, district: [Place]) -> Bool {
   town.people_in(district) < town.limits.smallest
+}
+
+spec fn is_in_a_finished_district(town: Town, plan: Plan, place: Place) -> Bool {
+  plan.districts.any(it => it.has(place))
+    and not plan.districts.any(it => it.has(place) and is_too_small(town, it))
+}
+
+// Connected land that's in no finished district, but has only those around it.
+spec fn is_cut_off(town: Town, plan: Plan, land: [Place]) -> Bool {
+  land.size > 0
+    and land.all_distinct(place => place)
+    and pieces.is_one_piece(town, land)
+    and land.all(place => place < town.size() and not is_in_a_finished_district(town, plan, place))
+    and every place in land {
+      every other in 0..town.size() {
+        if town.touches(place, other) {
+          land.has(other) or is_in_a_finished_district(town, plan, other)
+        }
+      }
+    }
 }
 
 spec fn are_beside(town: Town, district: [Place], pocket: [Place]) -> Bool {

@@ -135,7 +135,7 @@ fn plain_warnings(town: Town, plan: Plan) -> Set<List<Place>> {
   free = town.places().filter(place => not plan.districts.flatten().has(place))
   too_small = plan.districts.filter(it => people_in(town, it) < town.limits.smallest)
   areas = plain_pieces(town, free + too_small.flatten())
-  var warnings = Set<List<Place>>(), waiting = copy too_small
+  var warnings = Set.of(areas.filter(it => not fills_districts(town, it))), waiting = copy too_small
   for pocket in plain_pieces(town, free).sorted_by(it => -people_in(town, it)) {
     growing = waiting.filter(district => pocket.any(place => {
       district.any(it => town.touches(it, place))
@@ -145,11 +145,7 @@ fn plain_warnings(town: Town, plan: Plan) -> Set<List<Place>> {
     waiting.retain(district => not growing.has(district))
     together = (pocket + growing.flatten()).sorted()
     area = areas.filter(it => it.has(pocket[0])).flatten()
-    if not fills_districts(town, area) {
-      _ = warnings.add(area)
-      if not growing.is_empty() { continue }
-    }
-
+    if not fills_districts(town, area) and not growing.is_empty() { continue }
     if not fills_districts(town, pocket) and not fills_districts(town, together) {
       _ = warnings.add(together)
     }
