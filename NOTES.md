@@ -2,7 +2,7 @@
 
 ## Open questions about the spec
 - **Who is a resident?** Here it's one account, with a confirmed email address. Nothing checks where someone lives, or that two addresses aren't one person's, so ann@ and ann+2@ count twice, even if they share a mailbox. A commissioner who finds a duplicate can disable it, and its proposals stop counting. For a closed roll, turn off `anyone_may_join` and invite people.
-- **Is a cut-off district a pocket?** Here it isn't. If she makes a new district of a whole pocket that's too small, the warning goes, and the district only says how many more people it needs.
+- **Should partly drawn land be offered to a district?** Here "Take it into District N" is for land that's all free, or all in districts that are too small. A warning about some of each is taken as one of the "other warnings" that stay as they are, so it has no button, and only its free neighborhoods are marked.
 - **Should Start over ask first?** Here it doesn't, since Undo takes it back. But once she leaves the screen, the old draft is gone.
 
 ## Who may see and do what
@@ -22,6 +22,8 @@
 8. Once an exercise has been opened, its map and limits never change, and it can't be deleted.
 9. No proposal is added, changed or withdrawn unless its exercise is open and its deadline is still to come.
 10. The tallies leave out a proposal if its account is disabled, and for no other reason.
+11. Land that finished districts cut off, and that can't fill whole districts, is always warned of, whether it's free or in districts that are too small.
+12. A draft made of some of a valid plan's districts never gets a warning.
 
 ## Other rules
 - Both population limits are inclusive. A neighborhood may have no people, as a park does.
@@ -33,7 +35,8 @@
 - A map can't be opened while a neighborhood is over the largest limit, or while it or one of its islands can't fill a whole number of districts. If a quick search finds no valid plan, the commissioner is warned, and may still open it.
 - Warnings go by population, and not by shape.
 - A pocket is a connected group of neighborhoods that are in no district. It gets a warning if it can't fill a whole number of districts. While a district is still too small, the largest pocket that it can grow into is let off if the two can do so together. Of equal pockets, that's the one with the earliest neighborhood. So a warning can still come on the way to a district that will work.
-- There's also a warning if a district that's still too small and the one or more pockets that it joins can't fill a whole number of districts between them. That takes the place of any for the pocket that it grows into.
+- Any connected land that's free or in too-small districts, taken as far as it reaches, also gets a warning if it can't fill a whole number of districts. That takes the place of any for a pocket that those districts grow into.
+- If none of that land is free, all its neighborhoods are marked as stranded, and still show their district's number. "Take it into District N" is then offered if a bordering district that has no part of the land has room for it all. No choice's note speaks of such land.
 - A warning's free neighborhoods are marked on the map, and a choice that would cut them off says so, unless it's a district's first. Land gets only the warning if it has most of the free neighborhoods and is too large for one district.
 - A warning never stops a step. A draft may have districts that are too large or in pieces, and only submitting is refused.
 - Changing a draft doesn't change the proposal that was submitted from it. A draft can still be changed after its exercise closes.

@@ -198,3 +198,15 @@ pub proof fn is_inside_or_outside(town: Town, places: [Place], piece: [Place], g
     every b in group { piece.has(a) == piece.has(b) }
   }
 }
+
+// Two pieces that share a place differ only in their order.
+pub proof fn are_the_same(town: Town, places: [Place], piece: [Place], other: [Place]) {
+  require is_piece_of(town, places, piece) and is_piece_of(town, places, other)
+  require other.any(place => piece.has(place))
+  claim is_permutation(piece, other)
+
+  is_inside_or_outside(town, places, piece, other)
+  is_inside_or_outside(town, places, other, piece)
+  prove every place: Place { piece.has(place) == other.has(place) }
+  prove every place: Place { piece.count_of(place) == other.count_of(place) }
+}

@@ -20,6 +20,13 @@ test "a district is offered its neighbors, with what each would lead to" {
   expect from_ash_and_birch.map(it => (it.place, it.newly_stranded)) == [(2, []), (3, []), (4, [3])]
 }
 
+test "a choice's note speaks only of free land, though the step would strand a district" {
+  drawing = Drawing(Plan { districts: [[3], [0, 1]] })
+  expect pockets.marked(six_blocks(), drawing.adding([4]).plan) == [3]
+  expect drawing.choices(six_blocks()).map(it => (it.place, it.newly_stranded))
+    == [(2, []), (3, []), (4, [])]
+}
+
 test "she stays in her district when taking a place renumbers it" {
   drawing = Drawing(Plan { districts: [[0], [1]] }).adding([0, 3])
   expect drawing == Drawing { plan: Plan { districts: [[1, 0, 3]] }, current: 0 }

@@ -49,7 +49,7 @@ fn paints(town: Town, work: Drawing) -> List<Paint> {
     }
   }
 
-  for place in pockets.stranded(town, work.plan) { all[place].mark = :stranded }
+  for place in pockets.marked(town, work.plan) { all[place].mark = :stranded }
 
   all
 }

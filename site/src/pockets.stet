@@ -10,9 +10,11 @@ import ../../share/validity
 pub fn find(town: Town, plan: Plan) -> List<List<Place>> {
   spec cut_off = pieces.split(town, plan.unassigned(town))
 
-  // Each warning is about a whole pocket, and its people really can't fill whole districts.
+  // A warning's people really can't fill whole districts, and it's about a whole pocket or area.
+  claim every warning in result { not town.fills_districts(warning) }
   claim every warning in result {
-    not town.fills_districts(warning) and any pocket in cut_off { includes(warning, pocket) }
+    pieces.split(town, unsettled(town, plan)).has(warning)
+      or any pocket in cut_off { includes(warning, pocket) }
   }
 
   // No pocket is missed that's no use by itself, or with the districts that grow into it.
@@ -46,7 +48,7 @@ pub fn find(town: Town, plan: Plan) -> List<List<Place>> {
 
   free = plan.unassigned(town)
   pockets = pieces.split(town, free)
-  (growing, areas) = (growth(town, plan, pockets), unusable_areas(town, plan, pockets))
+  (growing, areas) = (growth(town, plan, pockets), unusable_areas(town, plan))
   var found = List<List<Place>>()
   for at, pocket in pockets {
     invariant every i in 0..at {
@@ -82,14 +84,13 @@ pub fn find(town: Town, plan: Plan) -> List<List<Place>> {
   found + areas.filter(area => not found.has(area))
 }
 
-// An area is all the pockets that unfinished districts join, with those districts.
-fn unusable_areas(town: Town, plan: Plan, pockets: [List<Place>]) -> List<List<Place>> {
-  claim every area in result {
-    not town.fills_districts(area) and any pocket in pockets { includes(area, pocket) }
-  }
-
-  claim every area in pieces.split(town, unsettled(town, plan)) {
-    town.fills_districts(area) or not pockets.any(it => includes(area, it)) or result.has(area)
+// An area is connected land that's free or in unfinished districts, as far as it reaches.
+fn unusable_areas(town: Town, plan: Plan) -> List<List<Place>> {
+  spec all_areas = pieces.split(town, unsettled(town, plan))
+  claim every area in result { not town.fills_districts(area) and all_areas.has(area) }
+  claim every area in all_areas { town.fills_districts(area) or result.has(area) }
+  claim every piece: List<Place> {
+    if is_cut_off(town, plan, piece) { town.fills_districts(piece) or is_warned_of(result, piece) }
   }
 
   claim every finished: Plan {
@@ -110,7 +111,21 @@ fn unusable_areas(town: Town, plan: Plan, pockets: [List<Place>]) -> List<List<P
     }
   }
 
-  areas.filter(area => not town.is_usable(area) and pockets.any(it => includes(area, it)))
+  prove every piece: List<Place> {
+    if is_cut_off(town, plan, piece) {
+      any area in areas { is_permutation(area, piece) }
+    }
+  } by {
+    prove pieces.is_piece_of(town, land, piece)
+    prove areas.count(area => area.has(piece[0])) == 1
+    prove every area in areas {
+      if area.has(piece[0]) { is_permutation(area, piece) }
+    } by {
+      pieces.are_the_same(town, land, area, piece)
+    }
+  }
+
+  areas.filter(area => not town.is_usable(area))
 }
 
 // The places that are free, or in a district that's still too small.
@@ -204,11 +219,20 @@ pub fn has_room(town: Town, district: [Place], places: [Place]) -> Bool {
     and places.any(place => town.borders_any(place, district))
 }
 
-// A district that could take in a whole pocket, which is `preferred` if that one can.
-pub fn rescuer(town: Town, plan: Plan, pocket: [Place], preferred: Size) -> Size? {
-  if pocket.any(place => plan.district_of(place) is not none) { return none }
-  if has_room(town, plan.places_in(preferred), pocket) { return preferred }
-  plan.districts.find_where(district => has_room(town, district, pocket))
+// A district that could take in all of a warning's land, which is `preferred` if that one can.
+// Land that's partly free and partly drawn has none.
+pub fn rescuer(town: Town, plan: Plan, land: [Place], preferred: Size) -> Size? {
+  if 0 < free_part(plan, land).size < land.size { return none }
+  if can_take_in(town, plan.places_in(preferred), land) { return preferred }
+  plan.districts.find_where(district => can_take_in(town, district, land))
+}
+
+fn can_take_in(town: Town, district: [Place], land: [Place]) -> Bool {
+  not district.any(place => land.has(place)) and has_room(town, district, land)
+}
+
+fn free_part(plan: Plan, land: [Place]) -> List<Place> {
+  land.filter(place => plan.district_of(place) is none)
 }
 
 // Whether a pocket is the bulk of what's left to draw, and not a corner that has been left behind.
@@ -220,7 +244,12 @@ pub fn is_the_rest(town: Town, plan: Plan, pocket: [Place]) -> Bool {
 // The free places in corners that have been left behind.
 pub fn stranded(town: Town, plan: Plan) -> List<Place> {
   corners = find(town, plan).filter(pocket => not is_the_rest(town, plan, pocket))
-  corners.flat_map(it => it).filter(place => plan.district_of(place) is none)
+  corners.flat_map(corner => free_part(plan, corner))
+}
+
+// What the map shows as stranded: those, and all the land of a warning that has none free.
+pub fn marked(town: Town, plan: Plan) -> List<Place> {
+  stranded(town, plan) + find(town, plan).filter(it => free_part(plan, it).is_empty()).flatten()
 }
 
 // ## What the claims mean

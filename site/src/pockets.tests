@@ -72,6 +72,12 @@ test "a rescuer has to border the pocket, and have room for all of it" {
   expect rescuer(street(), plan, [10, 11], preferred: 0) is none
 }
 
+test "drawn land is only taken in from outside, and only if none of it is free" {
+  town = grid_town(10, 1, Limits { smallest: 30, largest: 50 })
+  expect rescuer(town, Plan { districts: [[0], [1], [2, 3, 4]] }, [0, 1], preferred: 1) == 2
+  expect rescuer(town, Plan { districts: [[0], [2, 3, 4]] }, [0, 1], preferred: 1) is none
+}
+
 // Every way to put some of six places in up to three districts.
 fn all_plans() -> List<Plan> {
   List.filled_by(4096, choices => {
@@ -160,13 +166,31 @@ fn expect_plain_warnings(town: Town, plan: Plan) {
   expect Set.of(found).size == found.size  // The page uses each as a key.
 
   // A warning's free places are all marked on the map, unless they're most of those that are left.
-  (free, marked) = (plan.unassigned(town), stranded(town, plan))
+  (free, left_behind) = (plan.unassigned(town), stranded(town, plan))
+  var red = Set.of(left_behind)
   for warning in found {
     inside = free.filter(place => warning.has(place))
-    expect inside.size > free.size - inside.size or inside.all(place => marked.has(place))
+    expect inside.size > free.size - inside.size or inside.all(place => left_behind.has(place))
+    if not inside.is_empty() { continue }
+    for place in warning { _ = red.add(place) }
+    expect_plain_rescuer(town, plan, warning)
   }
 
-  expect marked.all(place => free.has(place) and found.any(it => it.has(place)))
+  expect left_behind.all(place => free.has(place) and found.any(it => it.has(place)))
+  expect Set.of(marked(town, plan)) == red
+}
+
+fn expect_plain_rescuer(town: Town, plan: Plan, land: [Place]) {
+  could = plan.districts.map(district => {
+    Set.of(district + land).size == district.size + land.size
+      and district.any(member => land.any(place => town.touches(member, place)))
+      and people_in(town, district + land) <= town.limits.largest
+  })
+
+  for preferred in 0..=plan.districts.size {
+    expected = if could.get(preferred) == true { some(preferred) } else { could.find(true) }
+    expect rescuer(town, plan, land, preferred) == expected
+  }
 }
 
 test "every draft of six places gets the model's warnings, even in the middle of a district" {
