@@ -7,6 +7,7 @@ import ../share/town { grid_town }
 import ./account { joined, signed_in }
 import ./exercises { opened, opened_sample }
 import ./main { play }
+import ./proposals
 import ./sample_town
 import ./setup { entered }
 
@@ -387,5 +388,74 @@ test "no run of clicks breaks the page, or makes a draft that the server refuses
     tiles = tab.texts(css(".tile"))
     tab.reload()
     expect tab.texts(css(".tile")) == tiles
+  })
+}
+
+// ## Replacing a whole draft
+
+const question = "dialog.confirm"
+
+fn saved_districts(tab: BrowserTab) -> List<List<Size>> {
+  id = tab.address().split('/').list()[2]
+  signed_in("ann").send(Server.drafts.mine(id)).plan.districts
+}
+
+// Ann has submitted `by_columns`, and then drawn this.
+fn tab_after_submitting(districts: List<List<Size>>) -> BrowserTab {
+  (id, ann) = (opened(signed_in("admin")), joined("ann"))
+  ann.send(Server.proposals.submit(id, by_columns))
+  save_draft(ann, id, Plan { districts })
+  ann.open_tab("/exercises/{id}/draw")
+}
+
+test "Start over asks first, and is one step if she agrees" with scenarios, test_tabs {
+  play(() => {
+    tab = tab_on_the_spit("Southbank")
+    drawn = saved_districts(tab)
+    tab.click("Start over")
+    expect saved_districts(tab) == drawn
+    expect tab.has_text(css(question), "has 6 neighborhoods placed")
+    tab.click("Keep my draft")
+    tab.reload()
+    expect saved_districts(tab) == drawn and tab.count(css(".land.colored")) == 6
+    tab.click("Start over")
+    tab.click("Discard my draft")
+    expect saved_districts(tab).is_empty()
+    tab.click("Undo")
+    expect saved_districts(tab) == drawn and tab.count(css(".land.colored")) == 6
+  })
+}
+
+test "going back to her proposal asks first, unless her draft is empty" with scenarios, test_tabs {
+  play(() => {
+    tab = tab_after_submitting([[0, 1, 2], [3, 4]])
+    tab.click("Go back to what I submitted")
+    expect saved_districts(tab) == [[0, 1, 2], [3, 4]]
+    expect tab.has_text(css(question), "has 5 neighborhoods placed")
+    tab.click("Discard my draft")
+    expect saved_districts(tab) == by_columns.districts
+    tab.click("Undo")
+    expect saved_districts(tab) == [[0, 1, 2], [3, 4]]
+
+    for label in ["Start over", "Discard my draft", "Go back to what I submitted"] {
+      tab.click(label)
+    }
+
+    expect tab.count(css(question)) == 0 and saved_districts(tab) == by_columns.districts
+  })
+}
+
+test "what another window adds while Start over asks is kept" with scenarios, test_tabs {
+  play(() => {
+    laptop = anns_tab()
+    laptop.click("Add Ash")
+    phone = signed_in("ann").open_tab(laptop.address(), browser: "phone")
+    laptop.click("Start over")
+    phone.click("Add Birch")
+    wait(3s)
+    expect saved_districts(laptop) == [[0, 1]]
+    laptop.click("Discard my draft")
+    expect saved_districts(laptop) == [[0, 1]] and members(laptop) == ["Ash", "Birch"]
+    expect laptop.has_text(css("body"), "changed, perhaps in another window")
   })
 }
