@@ -395,9 +395,10 @@ test "no run of clicks breaks the page, or makes a draft that the server refuses
 
 const question = "dialog.confirm"
 
+fn exercise_id(tab: BrowserTab) -> Text { Text(tab.address().split('/').list()[2]) }
+
 fn saved_districts(tab: BrowserTab) -> List<List<Size>> {
-  id = tab.address().split('/').list()[2]
-  signed_in("ann").send(Server.drafts.mine(id)).plan.districts
+  signed_in("ann").send(Server.drafts.mine(exercise_id(tab))).plan.districts
 }
 
 // Ann has submitted `by_columns`, and then drawn this.
@@ -457,5 +458,33 @@ test "what another window adds while Start over asks is kept" with scenarios, te
     laptop.click("Discard my draft")
     expect saved_districts(laptop) == [[0, 1]] and members(laptop) == ["Ash", "Birch"]
     expect laptop.has_text(css("body"), "changed, perhaps in another window")
+  })
+}
+
+// Whether each district's neighborhoods are still placed together, apart from one at most.
+fn keeps_her_work(before: [List<Size>], after: [List<Size>]) -> Bool {
+  before.flatten().any(moved => before.all(district => {
+    rest = district.filter(place => place != moved)
+    rest.is_empty() or after.any(places => rest.all(place => places.has(place)))
+  }))
+}
+
+// This finds the buttons by itself, so it covers one that's added later.
+test "no button takes apart a draft unless she agrees" with scenarios, test_tabs {
+  set_time_limit(2m)
+  play(() => {
+    drawn: List<List<Size>> = each([[0, 1, 2]], [[1, 4], [0], [3]], [[0, 1, 2], [3, 4, 5]])
+    tab = tab_after_submitting(drawn)
+    for label in tab.texts(css("main button:enabled")).filter(it => not it.is_empty()) {
+      tab.click(css("main button", text: label))
+      if tab.count(css(question)) == 1 {
+        tab.press("escape")
+        expect (label, saved_districts(tab)) == (label, drawn)
+      }
+
+      expect (label, keeps_her_work(drawn, saved_districts(tab))) == (label, true)
+      save_draft(signed_in("ann"), exercise_id(tab), Plan { districts: drawn })
+      tab.reload()
+    }
   })
 }
