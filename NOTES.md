@@ -3,7 +3,6 @@
 ## Open questions about the spec
 - **Who is a resident?** Here it's one account, with a confirmed email address. Nothing checks where someone lives, or that two addresses aren't one person's, so ann@ and ann+2@ count twice, even if they share a mailbox. A commissioner who finds a duplicate can disable it, and its proposals stop counting. For a closed roll, turn off `anyone_may_join` and invite people.
 - **Should partly drawn land be offered to a district?** Here "Take it into District N" is for land that's all free, or all in districts that are too small. A warning about some of each is taken as one of the "other warnings" that stay as they are, so it has no button, and only its free neighborhoods are marked.
-- **Should Start over ask first?** Here it doesn't, since Undo takes it back. But once she leaves the screen, the old draft is gone.
 
 ## Who may see and do what
 - A **visitor** can join or sign in, and sees nothing else.
@@ -24,6 +23,7 @@
 10. The tallies leave out a proposal if its account is disabled, and for no other reason.
 11. Land that finished districts cut off, and that can't fill whole districts, is always warned of, whether it's free or in districts that are too small.
 12. A draft made of some of a valid plan's districts never gets a warning.
+13. Neither "Start over" nor "Go back to what I submitted" replaces work that its author hasn't agreed to lose.
 
 ## Other rules
 - Both population limits are inclusive. A neighborhood may have no people, as a park does.
@@ -45,5 +45,6 @@
 - Disabling an account changes a closed exercise's tallies too, since duplicates are mostly found after the close.
 - Shares are rounded down, so 100% means everyone.
 - Undo goes back through this visit's steps. After a reload, or a change from another window, it takes neighborhoods off the end of the last district.
+- "Start over" and "Go back to what I submitted" ask first, unless the draft is empty, and say how many neighborhoods it has placed. Declining changes nothing, and accepting is one step for Undo. If the draft has changed by the time she accepts, it's kept, and she's told why.
 - A step that can't be saved is taken back, along with any after it, and leaves Undo and Redo as they were.
 - A request may have up to 64 KiB, or 2 MB to set up or manage an exercise.

@@ -109,6 +109,7 @@ test "every kind of step can be undone, even after a reload" with scenarios, tes
     tab.click("Remove Birch")
     expect tab.texts(css(".district .badge")) == ["Not in one piece"]
     tab.click("Start over")
+    tab.click("Discard my draft")
     tab.click("Undo")
     expect members(tab) == ["Ash", "Cedar"]
     tab.press("ctrl+z")
@@ -165,6 +166,7 @@ test "she can still undo starting over, after an outage has failed her first try
     tab = anns_tab()
     add_each(tab, ["Ash", "Birch", "Cedar"])
     tab.click("Start over")
+    tab.click("Discard my draft")
     click_in_an_outage(tab, ["Undo"])
     expect members(tab).is_empty()
     tab.click("Undo")
@@ -177,7 +179,9 @@ test "whichever steps can't be saved, Undo and Redo are left as they were"
     with scenarios, test_tabs {
   play(() => {
     tab = anns_tab()
-    for label in ["Add Fern", "Start over", "Add Ash", "Add Birch", "Add Cedar", "Undo"] {
+    for label in [
+      "Add Fern", "Start over", "Discard my draft", "Add Ash", "Add Birch", "Add Cedar", "Undo",
+    ] {
       tab.click(label)
     }
 
@@ -186,7 +190,7 @@ test "whichever steps can't be saved, Undo and Redo are left as they were"
     steps: List<Str> = each(
       ["Add Dale"],
       ["Remove Ash"],
-      ["Start over", "Add Elm"],
+      ["Start over", "Discard my draft", "Add Elm"],
       ["Redo"],
       ["Undo", "Undo", "Undo"],
       ["Add Dale", "Undo", "Add Elm"],
@@ -239,7 +243,10 @@ test "of two windows that take a step at once, the slower follows the faster"
 test "Undo forgets her steps once another window has changed the draft" with scenarios, test_tabs {
   play(() => {
     laptop = anns_tab()
-    for label in ["Add Fern", "Start over", "Add Ash", "Add Birch"] { laptop.click(label) }
+    for label in ["Add Fern", "Start over", "Discard my draft", "Add Ash", "Add Birch"] {
+      laptop.click(label)
+    }
+
     signed_in("ann").open_tab(laptop.address(), browser: "phone").click("Remove Birch")
     wait(3s)
     expect undo_trail(laptop) == (1, ["", "Ash"])
@@ -382,6 +389,7 @@ test "no run of clicks breaks the page, or makes a draft that the server refuses
       })
 
       if tab.count(target) == 1 { tab.click(target) }
+      if tab.count(css(question)) == 1 { tab.click("Discard my draft") }
       expect not tab.has_text(css("body"), validity.malformed)
     }
 
@@ -446,18 +454,54 @@ test "going back to her proposal asks first, unless her draft is empty" with sce
   })
 }
 
-test "what another window adds while Start over asks is kept" with scenarios, test_tabs {
+test "declining leaves the draft, Undo and Redo as they were" with scenarios, test_tabs {
   play(() => {
-    laptop = anns_tab()
-    laptop.click("Add Ash")
+    tab = tab_after_submitting([[0, 1, 2]])
+    tab.click("Undo")
+    for label in ["Start over", "Go back to what I submitted"] {
+      tab.click(label)
+      tab.click("Keep my draft")
+      tab.click(label)
+      tab.press("ctrl+z")
+      tab.press("escape")
+    }
+
+    expect undo_trail(tab) == (2, ["", "Ash", "Ash Birch", "Ash Birch Cedar"])
+  })
+}
+
+test "what another window does while she's asked is kept, whether or not this one has heard"
+    with scenarios, test_tabs {
+  play(() => {
+    laptop = tab_after_submitting([[0, 3]])
     phone = signed_in("ann").open_tab(laptop.address(), browser: "phone")
-    laptop.click("Start over")
+    laptop.click(each("Start over", "Go back to what I submitted"))
+    laptop.set_network(each(:ok, :offline))
+
+    // A swap leaves the number in the question true.
+    is_a_swap = each(false, true)
     phone.click("Add Birch")
+    if is_a_swap { phone.click("Remove Dale") }
     wait(3s)
-    expect saved_districts(laptop) == [[0, 1]]
     laptop.click("Discard my draft")
-    expect saved_districts(laptop) == [[0, 1]] and members(laptop) == ["Ash", "Birch"]
+    laptop.set_network(:ok)
+    wait(10s)
+    expect saved_districts(laptop) == if is_a_swap { [[0, 1]] } else { [[0, 3, 1]] }
+    expect members(laptop) == members(phone)
     expect laptop.has_text(css("body"), "changed, perhaps in another window")
+  })
+}
+
+test "a window that takes the draft to be empty can't replace one that isn't"
+    with scenarios, test_tabs {
+  play(() => {
+    tab = tab_after_submitting([])
+    tab.set_network(:offline)
+    save_draft(signed_in("ann"), exercise_id(tab), Plan { districts: [[0, 1]] })
+    tab.click("Go back to what I submitted")
+    tab.set_network(:ok)
+    wait(10s)
+    expect saved_districts(tab) == [[0, 1]] and tab.has_text(css("body"), "that step wasn't saved")
   })
 }
 

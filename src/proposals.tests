@@ -99,6 +99,7 @@ test "a resident finishes a map, submits it, tinkers, goes back and withdraws" w
     expect tab.texts(css(".finish p"))
       == ["District 2 has too few people.", "District 3 has too many people."]
     tab.click("Go back to what I submitted")
+    tab.click("Discard my draft")
     expect tab.count(css(".finish")) == 0 and ann.send(Server.drafts.mine(id)).plan == by_columns
 
     tab.click("Withdraw")

@@ -2,7 +2,9 @@
 import calls { Seen }
 import icons { Icon }
 import extra/undo
+import widgets/dialog
 import widgets/shortcuts
+import widgets/toasts
 import ../../share/plan { Plan }
 import ../../src/account
 import ../../src/drafts
@@ -13,6 +15,7 @@ import ./district_parts { DistrictCard, DistrictStrip }
 import ./drawing { Drawing, history_of }
 import ./drawing_map { DrawingMap }
 import ./exercise_layout { ExerciseLayout }
+import ./exercise_parts { neighborhoods }
 import ./pocket_warnings { PocketWarnings }
 import ./submit_card { Receipt, SubmitCard }
 
@@ -94,6 +97,33 @@ view Workbench(exercise: Exercise, saved: Plan, submitted: Submitted?, is_commis
     show(next, steps)
   }
 
+  // She agrees to lose just the draft that she's asked about. If it changes before she answers and
+  // this window hasn't heard yet, the server refuses the step.
+  action replace_draft(next: Plan, question: Text) {
+    skip if running
+
+    at_stake = @work.plan
+    placed = at_stake.districts.flatten().size
+    if placed > 0 {
+      agrees = await dialog.confirm(
+        question,
+        detail: "You'll lose your draft, which has {neighborhoods(placed)} placed.",
+        accept: "Discard my draft",
+        decline: "Keep my draft",
+        is_destructive: true,
+      )
+
+      if not agrees { return }
+    }
+
+    if @work.plan == at_stake {
+      step_to(Drawing(next))
+    } else {
+      reason = "Your draft had changed, perhaps in another window, so it wasn't discarded."
+      toasts.show(reason, kind: :warning, duration: 15s)
+    }
+  }
+
   fn travel(direction: Travel) {
     var next = copy @work, steps = copy @history
     if direction == :back { steps.undo(edit next) } else { steps.redo(edit next) }
@@ -109,7 +139,7 @@ view Workbench(exercise: Exercise, saved: Plan, submitted: Submitted?, is_commis
         exercise={exercise}
         submitted={proposal}
         draft={@work.plan}
-        on.restore={step_to(Drawing(value))}
+        on.restore={replace_draft(value, "Go back to what you submitted?")}
       />
     }
     <div class="stack">
@@ -124,7 +154,11 @@ view Workbench(exercise: Exercise, saved: Plan, submitted: Submitted?, is_commis
         <button disabled={not @history.can_redo()} on.click={travel(:forward)}>
           <Icon name={icons.redo_2}/>"Redo"
         </button>
-        <button class="ghost end" disabled={@work.plan == Plan {}} on.click={step_to(Drawing {})}>
+        <button
+          class="ghost end"
+          disabled={@work.plan == Plan {}}
+          on.click={replace_draft(Plan {}, "Start over?")}
+        >
           "Start over"
         </button>
       </div>
