@@ -1,16 +1,17 @@
 import calls { Seen }
 import tasks
 import test_tabs { css }
-import server/scenarios { TestClient, anonymous, becomes_true, kill, start, wait }
+import server/scenarios { TestClient, anonymous, becomes_true, checkpoint, kill, start, wait }
 import ../share/limits { Limits }
 import ../share/plan { by_columns }
 import ../share/town { six_blocks }
-import ./account { joined, signed_in }
+import ./account { joined, mailed_code, signed_in }
 import ./drafts { save_draft }
 import ./exercises { opened, seen_town }
 import ./main { play }
 import ./people { id_of, invited }
 import ./proposals
+import ./reset
 
 with scenarios
 
@@ -35,6 +36,17 @@ test "only a resident's latest proposal counts, and no draft or other exercise d
 
     ann.send(Server.proposals.withdraw(id, Seen.of(by_rows)))
     expect admin.send(Server.results.tallies(id)).residents == 0
+  })
+}
+
+test "someone who is invited at an address with a plus sign submits, and is counted" {
+  play(() => {
+    (cy, _) = invited("cy", :commissioner)
+    (id, since) = (opened(cy), checkpoint())
+    cy.send(Server.people.invite("Bo", "bo+ward@example.com", :resident))
+    anonymous().send(Server.reset.set_password(mailed_code("bo+ward", since), "a-password"))
+    signed_in("bo+ward").send(Server.proposals.submit(id, by_columns))
+    expect cy.send(Server.results.tallies(id)).residents == 1
   })
 }
 
