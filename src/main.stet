@@ -4,11 +4,13 @@
 import cores
 import settings
 import system
+import server/account as logins
 import server/backend
 import server/built_page
 import server/compression
 import server/config
 import server/earlier_pages
+import server/email_codes
 import server/http
 import server/members
 import server/private_rows
@@ -34,6 +36,18 @@ claim never uses members.enable except [people.set_disabled]
 claim never uses members.withdraw_invitation except [people.withdraw]
 claim never uses members.remove_account
 claim never uses members.delete_account
+
+// Nobody joins by themselves, or is mailed a code to, at an address with a plus sign before its @.
+claim before backend.sign_up_with_code(email: address) {
+  every at, byte in address.bytes {
+    if byte == '@' { not address.bytes[..at].has('+') }
+  }
+}
+
+// Every way of signing up goes through one of these, so there's no way around that.
+claim never uses logins.sign_up_with_rules except [backend.sign_up_with_code]
+claim never uses email_codes.request except [backend.sign_up_with_code]
+claim never uses members.add_account
 
 fn main() {
   system.private_file_modes()  // so that this machine's other users can't read what it saves
