@@ -30,6 +30,15 @@ export mutation join(
   safe to repeat
 
   if not anyone_may_join { fail calls.forbidden("You need an invitation to join.") }
+
+  // Mail to ann+2@ usually reaches ann@, who could then be counted twice.
+  if email.cut_last('@') is (mailbox, some(_)) and mailbox.has('+') {
+    fail calls.invalid(
+      "An address with a plus sign can't create an account. Use your plain address, or ask the commission for an invitation.",
+      field: "email",
+    )
+  }
+
   account_mail.check_can_send()
   backend.sign_up_with_code(edit session, email, password, code, database, (draft, user) => {
     draft.state.names.insert(user.id, name)
