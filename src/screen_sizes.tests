@@ -1,19 +1,23 @@
 // Where things are on the screen, which these measure in Chromium.
 import test_tabs { BoundingBox, BrowserTab, css, open_blank_tab }
-import server/scenarios
+import server/scenarios { wait }
+import ../share/limits { Limits }
+import ../share/plan { Plan, by_columns }
+import ../share/town { grid_town }
 import ./account { joined, sign_in_by_form, signed_in }
-import ./drafts
-import ./exercises { opened_sample }
+import ./drafts { save_draft }
+import ./exercises { opened, opened_sample }
 import ./main { play }
+import ./proposals
 
 with scenarios, test_tabs
 
-fn anns_phone(id: Str) -> BrowserTab {
+fn phone_of(name: Str, id: Str) -> BrowserTab {
   phone = open_blank_tab("phone")
   phone.add_touch_screen()
   phone.resize(390, 800)
   phone.visit("/exercises/{id}/draw")
-  sign_in_by_form(phone, "ann", "a-password")
+  sign_in_by_form(phone, name, "a-password")
   phone
 }
 
@@ -49,7 +53,7 @@ fn expect_badges_fit(tab: BrowserTab) {
 test "on a phone, the map, the total and the warning are in view together" {
   play(() => {
     _ = joined("ann")
-    phone = anns_phone(opened_sample(signed_in("admin")))
+    phone = phone_of("ann", opened_sample(signed_in("admin")))
     map = phone.bounding_box(css(".map"))
     for name in ["Salt Marsh", "Dockyards", "Little Lisbon", "Union Station", "Southbank"] {
       phone.tap(css("[data-name='{name}']"))
@@ -66,7 +70,8 @@ test "on a phone, the map, the total and the warning are in view together" {
 test "on a phone, the zoom buttons are clear of the sample's land" {
   play(() => {
     _ = joined("ann")
-    expect not covers_land(anns_phone(opened_sample(signed_in("admin"))), css(".zoomable button"))
+    phone = phone_of("ann", opened_sample(signed_in("admin")))
+    expect not covers_land(phone, css(".zoomable button"))
   })
 }
 
@@ -76,5 +81,73 @@ test "what a district needs fits inside its tile's margins" {
     tab.click("Add The Spit")
     expect tab.texts(css(".tile .badge")) == ["Needs 14,740 more"]
     expect_badges_fit(tab)
+  })
+}
+
+test "on a phone, no kind of step moves the map, even once she has submitted" {
+  play(() => {
+    (id, ann) = (opened(signed_in("admin")), joined("ann"))
+    ann.send(Server.proposals.submit(id, by_columns))
+    save_draft(ann, id, by_columns)
+    phone = phone_of("ann", id)
+    map = phone.bounding_box(css(".map"))
+    for name in ["Fern", "Fern", "Elm", "Elm", "Birch", "Birch", "Cedar", "Elm"] {
+      wait(1s)  // A double tap would zoom.
+      phone.tap(css("[data-name={name}]"))
+      expect phone.bounding_box(css(".map")) == map
+    }
+
+    expect phone.is_visible("Nearly there")
+  })
+}
+
+test "however little room is left under the map, the total and the first warning are in view" {
+  play(() => {
+    (id, ann) = (opened(signed_in("admin")), joined("ann"))
+    save_draft(ann, id, Plan { districts: [[2], [5], [0, 1, 4]] })
+    phone = phone_of("ann", id)
+    map = phone.bounding_box(css(".map"))
+    needed = map.y + map.height + phone.bounding_box(css("nav")).height
+    for spare in [1, 25, 50, 200] {
+      phone.resize(390, needed.to_int_clamped(0, 800) + spare)
+      expect is_in_view(phone, css(".map"))
+      expect is_in_view(phone, css("strong", text: "70"))
+      expect is_in_view(phone, css("strong", text: "Stranded pocket"))
+    }
+  })
+}
+
+const widths = [320, 390, 700, 900, 1024, 1280, 1920]
+
+// Land can be anywhere in the picture, so this holds for any town.
+test "no screen's zoom buttons are over its map, at any width" {
+  play(() => {
+    admin = signed_in("admin")
+    id = opened(admin)
+    joined("ann").send(Server.proposals.submit(id, by_columns))
+    for tab in [admin.open_tab("/"), phone_of("admin", id)] {
+      for screen in ["draw", "results", "proposals"] {
+        tab.visit("/exercises/{id}/{screen}")
+        for width in widths {
+          tab.resize(width, 800)
+          map = tab.bounding_box(css(".map"))
+          expect not tab.bounding_boxes(css(".zoomable button")).any(it => it.overlaps(map))
+        }
+      }
+    }
+  })
+}
+
+test "every verdict fits its tile, at any width and with the largest populations" {
+  play(() => {
+    var town = grid_town(8, 1, Limits { smallest: 999_000_000, largest: 1_000_000_000 })
+    for edit block in town.neighborhoods { block.population = 500_000_000 }
+    (id, ann) = (opened(signed_in("admin"), town), joined("ann"))
+    save_draft(ann, id, Plan { districts: [[0, 2], [1], [3, 4, 5], [6, 7]] })
+    tab = ann.open_tab("/exercises/{id}/draw")
+    for width in widths {
+      tab.resize(width, 800)
+      expect_badges_fit(tab)
+    }
   })
 }
