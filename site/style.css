@@ -36,7 +36,8 @@ main.compact > header { margin-block-end: 0.875rem }
 .workspace { display: grid; grid-template-columns: minmax(0, 1fr) 23rem; gap: 1rem; align-items: start }
 .workspace .stack { --gap: 0.75rem }
 .workspace h2 { margin: 0; color: var(--foreground); font-size: 1.15rem }
-.map-frame { margin: 0; overflow: hidden; border: 1px solid var(--border); border-radius: calc(var(--radius) * 1.5); background: var(--water) }
+.map-frame { --zoom-bar: 3rem; margin: 0; overflow: hidden; border: 1px solid var(--border); border-radius: calc(var(--radius) * 1.5); background: var(--water) }
+.map-frame > .zoomable { padding-block-end: var(--zoom-bar) }  /* The buttons go here, clear of the land. */
 .map-frame > figcaption { display: flex; flex-wrap: wrap; align-items: center; gap: 0.25rem 1rem; margin: 0; padding: 0.5rem 0.875rem; background: var(--card); color: var(--muted-foreground) }
 .nudger select { width: auto; max-width: 14rem }
 .map-frame > .empty { aspect-ratio: 10 / 7; align-content: center; border: 0 }
@@ -58,6 +59,7 @@ main.compact > header { margin-block-end: 0.875rem }
 
 .strip { display: grid; grid-template-columns: repeat(auto-fill, minmax(8.75rem, 1fr)); gap: 0.5rem }
 .tile { display: grid; justify-items: start; justify-content: start; gap: 0.2rem; padding: 0.55rem 0.7rem; border: 1px solid var(--border); border-radius: var(--radius); background: var(--card) }
+.tile .badge { height: auto; padding-inline: 0.3rem; font-size: 0.75rem; white-space: normal; text-align: start }
 .tile[aria-pressed=true] { border-color: oklch(0.65 0.14 var(--hue)); box-shadow: 0 0 0 1px oklch(0.65 0.14 var(--hue)) }
 .tile.unplaced { border-style: dashed; background: none }
 
