@@ -90,6 +90,7 @@ test "on a phone, no kind of step moves the map, even once she has submitted" {
     ann.send(Server.proposals.submit(id, by_columns))
     save_draft(ann, id, by_columns)
     phone = phone_of("ann", id)
+    phone.resize(each(320, 390, 600), 800)
     map = phone.bounding_box(css(".map"))
     for name in ["Fern", "Fern", "Elm", "Elm", "Birch", "Birch", "Cedar", "Elm"] {
       wait(1s)  // A double tap would zoom.
