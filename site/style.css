@@ -36,9 +36,10 @@ main.compact > header { margin-block-end: 0.875rem }
 .workspace { display: grid; grid-template-columns: minmax(0, 1fr) 23rem; gap: 1rem; align-items: start }
 .workspace .stack { --gap: 0.75rem }
 .workspace h2 { margin: 0; color: var(--foreground); font-size: 1.15rem }
-.map-frame { --zoom-bar: 3rem; margin: 0; overflow: hidden; border: 1px solid var(--border); border-radius: calc(var(--radius) * 1.5); background: var(--water) }
+.map-frame { --zoom-bar: 3rem; margin: 0; overflow: clip; border: 1px solid var(--border); border-radius: calc(var(--radius) * 1.5); background: var(--water) }
 .map-frame > .zoomable { padding-block-end: var(--zoom-bar) }  /* The buttons go here, clear of the land. */
 .map-frame > figcaption { display: flex; flex-wrap: wrap; align-items: center; gap: 0.25rem 1rem; margin: 0; padding: 0.5rem 0.875rem; background: var(--card); color: var(--muted-foreground) }
+.at-a-glance { display: none }
 .nudger select { width: auto; max-width: 14rem }
 .map-frame > .empty { aspect-ratio: 10 / 7; align-content: center; border: 0 }
 .movable { cursor: grab; touch-action: none }
@@ -89,4 +90,23 @@ main.compact > header { margin-block-end: 0.875rem }
   .strip { grid-template-columns: none; grid-auto-flow: column; grid-auto-columns: 9.5rem; padding: 1px; overflow-x: auto }
   .welcome { grid-template-columns: minmax(0, 24rem) }
   .workspace { grid-template-columns: minmax(0, 1fr) }
+
+  /* The map goes above her receipt, which would move it by growing. */
+  .receipt + .stack { order: -1 }
+
+  /* This shares the zoom buttons' row, and stays above the nav while that row is out of sight. */
+  .at-a-glance {
+    --top-bar: 3.25rem;
+    position: sticky;
+    bottom: calc(var(--look-bars) - var(--top-bar));
+    display: grid;
+    align-content: center;
+    height: var(--zoom-bar);
+    margin-block-start: calc(-1 * var(--zoom-bar));
+    padding-inline: 0.6rem 7.25rem;
+    background: var(--water);
+    font-size: 0.875rem;
+  }
+  .at-a-glance > * { overflow: hidden; text-overflow: ellipsis; white-space: nowrap }
+  .map-frame .zoomable-buttons { z-index: 1 }
 }

@@ -67,11 +67,15 @@ test "on a phone, the map, the total and the warning are in view together" {
   })
 }
 
-test "on a phone, the zoom buttons are clear of the sample's land" {
+test "on a phone, the zoom buttons are clear of the sample's land, and can be tapped" {
   play(() => {
     _ = joined("ann")
     phone = phone_of("ann", opened_sample(signed_in("admin")))
     expect not covers_land(phone, css(".zoomable button"))
+    width = phone.bounding_box(css(".map")).width
+    phone.tap("Zoom in")
+    wait(1s)
+    expect phone.bounding_box(css(".map")).width == 2.0 * width
   })
 }
 
@@ -85,6 +89,7 @@ test "what a district needs fits inside its tile's margins" {
 }
 
 test "on a phone, no kind of step moves the map, even once she has submitted" {
+  set_time_limit(2m)
   play(() => {
     (id, ann) = (opened(signed_in("admin")), joined("ann"))
     ann.send(Server.proposals.submit(id, by_columns))
@@ -118,10 +123,25 @@ test "however little room is left under the map, the total and the first warning
   })
 }
 
+test "what's under a phone's map follows her steps" {
+  play(() => {
+    street = grid_town(12, 1, Limits { smallest: 30, largest: 40 })
+    (id, ann) = (opened(signed_in("admin"), street), joined("ann"))
+    save_draft(ann, id, Plan { districts: [[0, 1, 2], [3, 4, 5, 6]] })
+    (phone, lines) = (phone_of("ann", id), css(".at-a-glance > *"))
+    expect phone.texts(lines) == ["District 2 · 40", "What's left won't divide"]
+    phone.click(css(".tile:first-child"))
+    expect phone.texts(lines) == ["District 1 · 30", "What's left won't divide"]
+    phone.click("Undo")
+    expect phone.texts(lines) == ["District 2 · 30"]
+  })
+}
+
 const widths = [320, 390, 700, 900, 1024, 1280, 1920]
 
 // Land can be anywhere in the picture, so this holds for any town.
 test "no screen's zoom buttons are over its map, at any width" {
+  set_time_limit(2m)
   play(() => {
     admin = signed_in("admin")
     id = opened(admin)

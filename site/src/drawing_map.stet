@@ -4,6 +4,7 @@ import widgets/toasts
 import ../../share/plan { district_name }
 import ../../share/town { Place, Town }
 import ./drawing { Drawing }
+import ./pocket_warnings { FirstWarning }
 import ./pockets
 import ./town_map { Paint, TownMap, district_paints }
 
@@ -26,6 +27,15 @@ pub view DrawingMap(town: Town, work: Drawing, on.change: Drawing) {
         on.pick={pick(value)}
       />
     </Zoomable>
+
+    // This repeats what's beside the map on a wide screen, and a screen reader hears it from there.
+    <div class="at-a-glance" aria-hidden="true" style.--hue="{town_map.hue(work.current)}">
+      <span>
+        <span class="swatch"></span>"{district_name(work.current)} · "
+        <strong>{town.population(work.members()).with_commas()}</strong>
+      </span>
+      <FirstWarning town={town} plan={work.plan}/>
+    </div>
   </figure>
 }
 

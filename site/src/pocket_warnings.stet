@@ -1,6 +1,6 @@
 // Tells a resident about each pocket that her draft has stranded, and what she can do about it.
 import icons { Icon }
-import ../../share/plan { district_name }
+import ../../share/plan { Plan, district_name }
 import ../../share/town { Place, Town }
 import ./drawing { Drawing }
 import ./exercise_parts { people }
@@ -15,6 +15,21 @@ pub view PocketWarnings(town: Town, work: Drawing, on.change: Drawing) {
   }
 }
 
+// Just the first warning's heading.
+pub view FirstWarning(town: Town, plan: Plan) {
+  live found = pockets.find(town, plan)
+
+  pocket = @found.first() else return
+  is_the_rest = pockets.is_the_rest(town, plan, pocket)
+  <strong class.warning={is_the_rest} class.danger={not is_the_rest}>
+    <Icon name={icons.triangle_alert}/>" {heading(is_the_rest)}"
+  </strong>
+}
+
+fn heading(is_the_rest: Bool) -> Str {
+  if is_the_rest { "What's left won't divide" } else { "Stranded pocket" }
+}
+
 view Warning(town: Town, work: Drawing, pocket: List<Place>, on.change: Drawing) {
   live is_the_rest = pockets.is_the_rest(town, work.plan, pocket)
   live count = town.population(pocket)
@@ -27,9 +42,7 @@ view Warning(town: Town, work: Drawing, pocket: List<Place>, on.change: Drawing)
   >
     <Icon name={icons.triangle_alert}/>
     <div>
-      <strong>
-        if @is_the_rest { "What's left won't divide" } else { "Stranded pocket" }
-      </strong>
+      <strong>{heading(@is_the_rest)}</strong>
       <p>"{town.names(pocket)}: {people(@count)}, {town.limits.misfit(@count)}."</p>
       if pockets.rescuer(town, work.plan, pocket, work.current) is some(district) {
         <button
