@@ -48,5 +48,5 @@
 - Undo goes back through this visit's steps. After a reload, or a change from another window, it takes neighborhoods off the end of the last district.
 - "Start over" and "Go back to what I submitted" ask first, unless the draft is empty, and say how many neighborhoods it has placed. Declining changes nothing, and accepting is one step for Undo. If the draft has changed by the time she accepts, it's kept, and she's told why.
 - A step that can't be saved is taken back, along with any after it, and leaves Undo and Redo as they were.
-- The zoom buttons are under a map, and never over its land. On a phone, the current district's total and the first warning's heading are beside them, and stay in view while the map is. Her receipt goes below the map there, so that no step moves it.
+- The zoom buttons are beside a map, and never over its land. On a phone they're under it, with the current district's total and the first warning's heading, which stay in view while the map is. Her receipt goes below the map there, so that no step moves it.
 - A request may have up to 64 KiB, or 2 MB to set up or manage an exercise.

@@ -37,7 +37,8 @@ main.compact > header { margin-block-end: 0.875rem }
 .workspace .stack { --gap: 0.75rem }
 .workspace h2 { margin: 0; color: var(--foreground); font-size: 1.15rem }
 .map-frame { --zoom-bar: 3rem; margin: 0; overflow: clip; border: 1px solid var(--border); border-radius: calc(var(--radius) * 1.5); background: var(--water) }
-.map-frame > .zoomable { padding-block-end: var(--zoom-bar) }  /* The buttons go here, clear of the land. */
+.map-frame > .zoomable { padding-inline-end: var(--zoom-bar) }  /* The buttons go here, clear of the land. */
+.map-frame .zoomable-buttons { display: flex; flex-direction: column }
 .map-frame > figcaption { display: flex; flex-wrap: wrap; align-items: center; gap: 0.25rem 1rem; margin: 0; padding: 0.5rem 0.875rem; background: var(--card); color: var(--muted-foreground) }
 .at-a-glance { display: none }
 .nudger select { width: auto; max-width: 14rem }
@@ -90,6 +91,8 @@ main.compact > header { margin-block-end: 0.875rem }
   .strip { grid-template-columns: none; grid-auto-flow: column; grid-auto-columns: 9.5rem; padding: 1px; overflow-x: auto }
   .welcome { grid-template-columns: minmax(0, 24rem) }
   .workspace { grid-template-columns: minmax(0, 1fr) }
+  .map-frame > .zoomable { padding: 0 0 var(--zoom-bar) }
+  .map-frame .zoomable-buttons { flex-direction: row; z-index: 1 }
 
   /* The map goes above her receipt, which would move it by growing. */
   .receipt + .stack { order: -1 }
@@ -108,5 +111,4 @@ main.compact > header { margin-block-end: 0.875rem }
     font-size: 0.875rem;
   }
   .at-a-glance > * { overflow: hidden; text-overflow: ellipsis; white-space: nowrap }
-  .map-frame .zoomable-buttons { z-index: 1 }
 }
