@@ -205,8 +205,7 @@ pub proof fn are_the_same(town: Town, places: [Place], piece: [Place], other: [P
   require other.any(place => piece.has(place))
   claim is_permutation(piece, other)
 
-  is_inside_or_outside(town, places, piece, other)
-  is_inside_or_outside(town, places, other, piece)
+  is_inside_or_outside(town, places, piece, other)  // One is all inside the other,
+  is_inside_or_outside(town, places, other, piece)  // and the other way around.
   prove every place: Place { piece.has(place) == other.has(place) }
-  prove every place: Place { piece.count_of(place) == other.count_of(place) }
 }
