@@ -1,7 +1,6 @@
 # Notes
 
 ## Open questions about the spec
-- **Who is a resident?** Here it's one account, with a confirmed email address. Nothing checks where someone lives, or that two addresses aren't one person's, so someone with two different addresses counts twice. A commissioner who finds a duplicate can disable it, and its proposals stop counting. For a closed roll, turn off `anyone_may_join` and invite people.
 - **Should partly drawn land be offered to a district?** Here "Take it into District N" is for land that's all free, or all in districts that are too small. A warning about some of each is taken as one of the "other warnings" that stay as they are, so it has no button, and only its free neighborhoods are marked.
 
 ## Who may see and do what
@@ -26,6 +25,7 @@
 13. Neither "Start over" nor "Go back to what I submitted" replaces work that its author hasn't agreed to lose.
 
 ## Other rules
+- A resident is one account, with a confirmed email address, and nothing checks where she lives. For a closed roll, turn off `anyone_may_join` and invite people.
 - An address with a plus sign before its @ can't create its own account, and is mailed no code. The refusal is the same whether or not the plain address has an account. Such an address can be invited, and an account that has one signs in and counts like any other.
 - Both population limits are inclusive. A neighborhood may have no people, as a park does.
 - The number of districts isn't fixed. Any number that fits the limits will do.
