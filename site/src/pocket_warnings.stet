@@ -21,6 +21,7 @@ pub view FirstWarning(town: Town, plan: Plan) {
 
   pocket = @found.first() else return
   is_the_rest = pockets.is_the_rest(town, plan, pocket)
+
   <strong class.warning={is_the_rest} class.danger={not is_the_rest}>
     <Icon name={icons.triangle_alert}/>" {heading(is_the_rest)}"
   </strong>
