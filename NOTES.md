@@ -1,7 +1,7 @@
 # Notes
 
 ## Open questions about the spec
-- **Should partly drawn land be offered to a district?** Here "Take it into District N" is for land that's all free, or all in districts that are too small. A warning about some of each is taken as one of the "other warnings" that stay as they are, so it has no button, and only its free neighborhoods are marked.
+- **Should the table list a pair that has no share?** Here the table and its download still list only the pairs that someone keeps together. The view of one neighborhood is where "no share" is told apart from 0%.
 
 ## Who may see and do what
 - A **visitor** can join or sign in, and sees nothing else.
@@ -22,7 +22,10 @@
 10. The tallies leave out a proposal if its account is disabled, and for no other reason.
 11. Land that finished districts cut off, and that can't fill whole districts, is always warned of, whether it's free or in districts that are too small.
 12. A draft made of some of a valid plan's districts never gets a warning.
-13. Neither "Start over" nor "Go back to what I submitted" replaces work that its author hasn't agreed to lose.
+13. Neither "Start over" nor "Go back to what I submitted" replaces work that its author hasn't agreed to lose. Nor does "Back to where it worked".
+14. "Can be finished" and "Can't be finished" are never wrong.
+15. "Finish it for me" always gives a valid plan, with everything that she had placed still in the same district.
+16. Where a filled-in neighborhood was put makes no difference to any tally.
 
 ## Other rules
 - A resident is one account, with a confirmed email address, and nothing checks where she lives. For a closed roll, turn off `anyone_may_join` and invite people.
@@ -37,16 +40,27 @@
 - Warnings go by population, and not by shape.
 - A pocket is a connected group of neighborhoods that are in no district. It gets a warning if it can't fill a whole number of districts. While a district is still too small, the largest pocket that it can grow into is let off if the two can do so together. Of equal pockets, that's the one with the earliest neighborhood. So a warning can still come on the way to a district that will work.
 - Any connected land that's free or in too-small districts, taken as far as it reaches, also gets a warning if it can't fill a whole number of districts. That takes the place of any for a pocket that those districts grow into.
-- If none of that land is free, all its neighborhoods are marked as stranded, and still show their district's number. "Take it into District N" is then offered if a bordering district that has no part of the land has room for it all. No choice's note speaks of such land.
+- If none of that land is free, all its neighborhoods are marked as stranded, and still show their district's number. No choice's note speaks of such land.
+- A warning offers "Take it into District N" if a bordering district that has no part of its land has room for it all, whether the land is free, drawn or some of each.
 - A warning's free neighborhoods are marked on the map, and a choice that would cut them off says so, unless it's a district's first. Land gets only the warning if it has most of the free neighborhoods and is too large for one district.
 - A warning never stops a step. A draft may have districts that are too large or in pieces, and only submitting is refused.
 - Changing a draft doesn't change the proposal that was submitted from it. A draft can still be changed after its exercise closes.
 - Moving or clearing a deadline that has passed opens its exercise again, unless it was closed by hand.
 - A disabled account's proposals are listed, but aren't counted until it's enabled again. A resident who becomes a commissioner keeps the proposal that she had, and can still withdraw it.
 - Disabling an account changes a closed exercise's tallies too, since duplicates are mostly found after the close.
-- Shares are rounded down, so 100% means everyone.
+- A resident has a say on a pair unless both are filled in. She keeps it together only if neither is filled in and they share a district. She's among the "residents counted" even if all of her proposal was filled in.
+- A pair's share is those who keep it together, out of those with a say. It's rounded down, so 100% means all of them. A pair on which nobody has a say has no share, and is never in one group.
+- The table of pairs starts in order of how many keep a pair together, and then of share. The groups and the view of one neighborhood go by share first.
+- Commissioners see which of a proposal's neighborhoods were filled in, and their list says how many.
+- To finish a draft is to reach a valid plan by placing its free neighborhoods, in her districts or in new ones. Nothing placed moves, even if it was filled in, and no two districts merge.
+- Within two seconds of a change, the outlook is "Can be finished", "Can't be finished" or "Not sure". Drawing never waits for it, it's never an earlier draft's, and it has no effect on the warnings.
+- "Back to where it worked" is offered with "Can't be finished". It asks first, giving the number of steps, and then acts like pressing Undo until the outlook is "Can be finished", so it passes over "Not sure". If Undo reaches no such draft, or the draft changes before she accepts, she's told and nothing is undone.
+- "Finish it for me" is offered with "Can be finished" while anything is free. It's one step, keeps her districts' numbers and submits nothing. Its result depends only on the town and her draft.
+- What it places is filled in until she moves or removes it, or presses "Keep as mine", which is one step for a whole district. "Take it into District N" counts as moving.
+- What's filled in is part of a draft and of a proposal, so she can resubmit when nothing else differs. Those saved before there was such a thing have nothing filled in.
 - Undo goes back through this visit's steps. After a reload, or a change from another window, it takes neighborhoods off the end of the last district.
 - "Start over" and "Go back to what I submitted" ask first, unless the draft is empty, and say how many neighborhoods it has placed. Declining changes nothing, and accepting is one step for Undo. If the draft has changed by the time she accepts, it's kept, and she's told why.
 - A step that can't be saved is taken back, along with any after it, and leaves Undo and Redo as they were.
-- The zoom buttons are beside a map, and never over its land. On a phone they're under it, with the current district's total and the first warning's heading, which stay in view while the map is. Her receipt goes below the map there, so that no step moves it.
+- The zoom buttons are beside a map, and never over its land. On a phone they're under it, with the current district's total, the outlook and the first warning's heading, which stay in view while the map is. Her receipt goes below the map there, so that no step moves it.
+- On a phone, a map whose names would be small has larger ones in place of its populations. It keeps the districts' numbers, "filled in" and the shares.
 - A request may have up to 64 KiB, or 2 MB to set up or manage an exercise.
