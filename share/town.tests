@@ -33,6 +33,17 @@ pub fn grid_town(
   Town { limits, neighborhoods }
 }
 
+// Neighborhoods called A, B, C and so on, in a row.
+pub fn row_town(populations: [Int], smallest: Int, largest: Int) -> Town {
+  var town = grid_town(populations.size, 1, Limits { smallest, largest })
+  for place, population in populations {
+    town.neighborhoods[place].name = "{Char(u8('A' + place))}"
+    town.neighborhoods[place].population = population
+  }
+
+  town
+}
+
 test "a border goes both ways" {
   expect six_blocks().neighbors(1) == [0, 2, 4]
   expect six_blocks().neighbors(5) == [2, 4]

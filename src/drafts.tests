@@ -3,7 +3,7 @@ import test_tabs { BrowserTab, css }
 import server/scenarios { TestClient, becomes_true, kill, start, wait }
 import ../share/limits { Limits }
 import ../share/plan { by_columns }
-import ../share/town { grid_town }
+import ../share/town { grid_town, row_town }
 import ./account { joined, signed_in }
 import ./exercises { opened, opened_sample }
 import ./main { play }
@@ -369,6 +369,19 @@ test "a district that has room can take in a stranded district, in one step"
     tab.click("Undo")
     expect tab.texts(css(".district h2")) == ["District 2"]
     expect_the_spit_is_stranded(tab)
+  })
+}
+
+test "a district that has room can take in land that's partly drawn" with scenarios, test_tabs {
+  play(() => {
+    (id, ann) = (opened(signed_in("admin"), row_town([20, 20, 10, 50], 50, 100)), joined("ann"))
+    save_draft(ann, id, Plan { districts: [[2, 3], [0]] })
+    tab = ann.open_tab("/exercises/{id}/draw")
+    expect tab.texts(css(".pocket p")) == ["A and B: 40 people, too few for a district."]
+    expect tab.attribute(css(".land.stranded"), "data-name") == "B"
+    tab.click("Take it into District 1")
+    expect tab.texts(css(".tile")) == ["District 1 100 people Within limits"]
+    expect ann.send(Server.drafts.mine(id)).plan == Plan { districts: [[2, 3, 0, 1]] }
   })
 }
 

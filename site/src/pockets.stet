@@ -220,9 +220,7 @@ pub fn has_room(town: Town, district: [Place], places: [Place]) -> Bool {
 }
 
 // A district that could take in all of a warning's land, which is `preferred` if that one can.
-// Land that's partly free and partly drawn has none.
 pub fn rescuer(town: Town, plan: Plan, land: [Place], preferred: Size) -> Size? {
-  if 0 < free_part(plan, land).size < land.size { return none }
   if can_take_in(town, plan.places_in(preferred), land) { return preferred }
   plan.districts.find_where(district => can_take_in(town, district, land))
 }

@@ -72,10 +72,10 @@ test "a rescuer has to border the pocket, and have room for all of it" {
   expect rescuer(street(), plan, [10, 11], preferred: 0) is none
 }
 
-test "drawn land is only taken in from outside, and only if none of it is free" {
+test "drawn land is only taken in from outside, whether or not some of it is free" {
   town = grid_town(10, 1, Limits { smallest: 30, largest: 50 })
   expect rescuer(town, Plan { districts: [[0], [1], [2, 3, 4]] }, [0, 1], preferred: 1) == 2
-  expect rescuer(town, Plan { districts: [[0], [2, 3, 4]] }, [0, 1], preferred: 1) is none
+  expect rescuer(town, Plan { districts: [[0], [2, 3, 4]] }, [0, 1], preferred: 0) == 1
 }
 
 // Every way to put some of six places in up to three districts.
@@ -171,9 +171,9 @@ fn expect_plain_warnings(town: Town, plan: Plan) {
   for warning in found {
     inside = free.filter(place => warning.has(place))
     expect inside.size > free.size - inside.size or inside.all(place => left_behind.has(place))
+    expect_plain_rescuer(town, plan, warning)
     if not inside.is_empty() { continue }
     for place in warning { _ = red.add(place) }
-    expect_plain_rescuer(town, plan, warning)
   }
 
   expect left_behind.all(place => free.has(place) and found.any(it => it.has(place)))
