@@ -2,8 +2,9 @@
 import ./town { Place, Town }
 
 // A district goes by its position in the list, and people are shown that plus one. Its places are
-// in the order in which they were added.
-pub data Plan { districts: List<List<Place>> = [] }
+// in the order in which they were added. `filled_in` lists those that the app placed, and that the
+// plan's author hasn't made her own.
+pub data Plan { districts: List<List<Place>> = [], filled_in: List<Place> = [] }
 
 pub fn district_name(district: Int) -> Text { "District {district + 1}" }
 
@@ -20,13 +21,15 @@ pub fn Plan.unassigned(self, town: Town) -> List<Place> {
   town.places().filter(place => @district_of(place) is none)
 }
 
-// Whether two plans have the same districts, in whatever order they were drawn.
-pub fn Plan.groups_like(self, other: Plan) -> Bool {
+// Whether two plans have the same districts and the same places filled in, in whatever order.
+pub fn Plan.is_like(self, other: Plan) -> Bool {
   @districts.map(it => it.sorted()).sorted() == other.districts.map(it => it.sorted()).sorted()
+    and @filled_in.sorted() == other.filled_in.sorted()
 }
 
-// Puts a place in a district, and takes it out of any other.
+// Puts a place in a district by its author's choice, and takes it out of any other.
 pub fn Plan.assign(edit self, place: Place, district: Size) {
+  @filled_in.retain(it => it != place)
   for edit places in @districts { places.retain(it => it != place) }
   if district < @districts.size {
     @districts[district].push(place)
@@ -38,6 +41,7 @@ pub fn Plan.assign(edit self, place: Place, district: Size) {
 }
 
 pub fn Plan.unassign(edit self, place: Place) {
+  @filled_in.retain(it => it != place)
   for edit places in @districts { places.retain(it => it != place) }
   @districts.retain(places => not places.is_empty())
 }

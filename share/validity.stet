@@ -35,7 +35,15 @@ pub fn is_valid(town: Town, plan: Plan) -> Bool {
 
 // Even a draft has to be this much.
 pub fn is_well_formed(town: Town, plan: Plan) -> Bool {
-  is_on_the_map(town, plan) and town.places().all(place => times_used(plan, place) <= 1)
+  is_on_the_map(town, plan)
+    and town.places().all(place => times_used(plan, place) <= 1)
+    and fills_in_only_what_is_placed(plan)
+}
+
+pub fn fills_in_only_what_is_placed(plan: Plan) -> Bool {
+  plan.filled_in.all(place => {
+    plan.district_of(place) is not none and plan.filled_in.count(it => it == place) == 1
+  })
 }
 
 fn is_on_the_map(town: Town, plan: Plan) -> Bool {

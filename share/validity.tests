@@ -20,6 +20,12 @@ expect problems_of([[0, 0, 3], [1, 4], [2, 5]]) == [malformed]
 expect problems_of([[0, 3], [1, 4], [2, 5, 6]]) == [malformed]
 expect problems_of([[0, 3], [1, 4], [2, 5], []]) == [malformed]
 
+test "a place can only be filled in once, and only if it's in a district" {
+  plan = Plan { districts: [[0, 3]], filled_in: [3] }
+  expect is_well_formed(six_blocks(), plan)
+  expect not is_well_formed(six_blocks(), Plan { ..plan, filled_in: each([3, 3], [1], [6]) })
+}
+
 test "both limits are inclusive" {
   expect is_valid(six_blocks(Limits { smallest: 55, largest: 65 }), by_columns)
   expect not is_valid(six_blocks(Limits { smallest: 56, largest: 65 }), by_columns)

@@ -22,13 +22,14 @@ export mutation submit(user: User, edit db: State, edit tx: Tx, id: Text, plan: 
     == (db.exercises.row(id) is some(saved)
       and saved.takes_proposals(tx.now)
       and validity.meets_the_rule(saved.town, plan)
+      and validity.fills_in_only_what_is_placed(plan)
       and user.role < Role.commissioner.rank())
   claim if succeeds { db.proposals.row((id, tx.user_id))?.plan == plan }
   claim changes_one_proposal(old db, db, (id, tx.user_id))
 
   exercise = access.exercise_taking_proposals(db, user, id, tx.now)
   access.check_may_submit(user)
-  if not validity.is_valid(exercise.town, plan) {
+  if not (validity.is_valid(exercise.town, plan) and validity.fills_in_only_what_is_placed(plan)) {
     fail calls.invalid(validity.problems(exercise.town, plan).join(" "))
   }
 

@@ -29,6 +29,18 @@ test "the server refuses an invalid plan, and says why" {
   })
 }
 
+test "a proposal keeps what's filled in, which has to be on the map" {
+  play(() => {
+    (id, ann) = (opened(signed_in("admin")), joined("ann"))
+    helped = Plan { ..by_columns, filled_in: [2, 5] }
+    ann.send(Server.proposals.submit(id, helped))
+    malformed = Plan { ..by_columns, filled_in: each([6], [2, 2]) }
+    expect ann.send(Server.proposals.submit(id, malformed)) fails e
+      and e.message == validity.malformed
+    expect ann.send(Server.proposals.mine(id))?.plan == helped
+  })
+}
+
 test "a plan that's far larger than any town is refused before it reaches the store" {
   play(() => {
     (id, ann) = (opened(signed_in("admin")), joined("ann"))

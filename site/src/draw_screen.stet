@@ -62,7 +62,7 @@ view Workbench(exercise: Exercise, saved: Plan, submitted: Submitted?, is_commis
   var history = history_of(saved)
   var fallbacks: List<Fallback> = []
   var keys = shortcuts.Listener()
-  live is_submitted = submitted is some(proposal) and proposal.plan.groups_like(@work.plan)
+  live is_submitted = submitted is some(proposal) and proposal.plan.is_like(@work.plan)
 
   task follow_draft {
     restart on saved, @is_saving

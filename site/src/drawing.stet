@@ -39,6 +39,7 @@ pub fn history_of(plan: Plan) -> undo.History<Drawing> {
     for place in places {
       history.record(Drawing { plan: so_far, current: district })
       so_far.assign(place, district)
+      if plan.filled_in.has(place) { so_far.filled_in.push(place) }
     }
   }
 

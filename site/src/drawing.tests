@@ -42,3 +42,12 @@ test "a saved plan can be undone a place at a time" {
   for _ in 0..3 { history.undo(edit drawing) }
   expect drawing == Drawing { plan: Plan { districts: [[0, 3], [1]] }, current: 1 }
 }
+
+test "undoing a saved plan leaves the rest of it filled in" {
+  saved = Plan { ..by_columns, filled_in: [3, 5] }
+  var drawing = Drawing(saved), history = history_of(saved)
+  history.undo(edit drawing)
+  expect drawing.plan == Plan { districts: [[0, 3], [1, 4], [2]], filled_in: [3] }
+  history.redo(edit drawing)
+  expect drawing.plan == saved
+}

@@ -2,7 +2,7 @@ import ../../share/limits { Limits }
 import ../../share/plan { by_columns }
 import ../../share/town { grid_town, six_blocks }
 
-expect find_plan(six_blocks()) is some(plan) and plan.groups_like(by_columns)
+expect find_plan(six_blocks()) is some(plan) and plan.is_like(by_columns)
 
 test "it divides the largest town into equal districts" {
   expect find_plan(grid_town(20, 10, Limits { smallest: 200, largest: 200 }))?.districts.size == 10

@@ -52,9 +52,9 @@ pub view Receipt(exercise: Exercise, submitted: Submitted, draft: Plan, on.resto
     <Icon name={icons.circle_check}/>
     <p>
       "You submitted a proposal on {locale.date_time(submitted.at)}."
-      if not submitted.plan.groups_like(draft) { " This draft differs from it." }
+      if not submitted.plan.is_like(draft) { " This draft differs from it." }
     </p>
-    if not submitted.plan.groups_like(draft) {
+    if not submitted.plan.is_like(draft) {
       <button class="link" on.click={on.restore(submitted.plan)}>
         "Go back to what I submitted"
       </button>
