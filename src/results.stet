@@ -6,8 +6,9 @@ import ./account
 import ./state { Proposal, State }
 import ./tally
 
-// `together[a][b]` is how many of the residents put places a and b in one district.
-pub data Tallies { residents: Int, together: List<List<Int>> }
+// `together[a][b]` is how many of the residents chose to put places a and b in one district, out of
+// the `with_a_say[a][b]` who placed at least one of the two themselves.
+pub data Tallies { residents: Int, together: List<List<Int>>, with_a_say: List<List<Int>> }
 
 export query tallies(staff: Staff, db: State, id: Text) -> Tallies {
   spec counted = counted_proposals(db, staff, id)
@@ -22,9 +23,21 @@ export query tallies(staff: Staff, db: State, id: Text) -> Tallies {
       }
   }
 
-  exercise = access.exercise_to_manage(db, staff, id)
+  claim if succeeds and db.exercises.row(id) is some(saved) {
+    result.with_a_say.size == saved.town.size() and every a, counts in result.with_a_say {
+      counts.size == saved.town.size() and every b, count in counts {
+        count == counted.count(((_, proposal)) => tally.has_a_say(proposal.plan, a, b))
+      }
+    }
+  }
+
+  size = access.exercise_to_manage(db, staff, id).town.size()
   plans = counted_proposals(db, staff, id).map(((_, proposal)) => proposal.plan)
-  Tallies { residents: plans.size, together: tally.times_together(exercise.town.size(), plans) }
+  Tallies {
+    residents: plans.size,
+    together: tally.times_together(size, plans),
+    with_a_say: tally.times_with_a_say(size, plans),
+  }
 }
 
 // The proposals that the tallies count, with their authors' ids.

@@ -144,12 +144,14 @@ test "residents and visitors can't see the results" {
 // ## Against a plain model
 
 type Resident = ann | bo
-type Layout = columns | rows | uneven
+type Layout = columns | rows | uneven | helped | left_to_the_app
 
 table Layout.plan(self) -> Plan {
-  :columns => by_columns
-  :rows    => by_rows
-  :uneven  => lopsided
+  :columns         => by_columns
+  :rows            => by_rows
+  :uneven          => lopsided
+  :helped          => Plan { ..by_rows, filled_in: [2, 4, 5] }
+  :left_to_the_app => Plan { ..by_columns, filled_in: [0, 1, 2, 3, 4, 5] }
 }
 
 type Action =
@@ -212,10 +214,16 @@ test "the tallies agree with a plain list of who last submitted what" (actions: 
       plans =
         Resident.all.filter(who => not disabled.has(who)).filter_map(who => copy latest.get(who))
       together = List.filled_by(6, a => List.filled_by(6, b => {
-        Int(plans.count(plan => plan.district_of(a) == plan.district_of(b)))
+        chose_both = plans.filter(plan => [a, b].all(it => not plan.filled_in.has(it)))
+        Int(chose_both.count(plan => plan.district_of(a) == plan.district_of(b)))
       }))
 
-      expect admin.send(Server.results.tallies(id)) == Tallies { residents: plans.size, together }
+      with_a_say = List.filled_by(6, a => List.filled_by(6, b => {
+        Int(plans.count(plan => [a, b].any(it => not plan.filled_in.has(it))))
+      }))
+
+      expect admin.send(Server.results.tallies(id))
+        == Tallies { residents: plans.size, together, with_a_say }
       (people, listed) =
         (admin.send(Server.people.list()), admin.send(Server.results.summaries(id)))
       expect listed.size == latest.size

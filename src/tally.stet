@@ -1,9 +1,17 @@
-// Counts how often each two neighborhoods are kept together.
+// Counts how often each two neighborhoods are kept together, and how many had a say in that.
 import ../share/plan { Plan }
 import ../share/town { Place }
 
 pub spec fn keeps_together(plan: Plan, a: Place, b: Place) -> Bool {
+  not plan.filled_in.has(a) and not plan.filled_in.has(b) and share_a_district(plan, a, b)
+}
+
+spec fn share_a_district(plan: Plan, a: Place, b: Place) -> Bool {
   any district in plan.districts { district.has(a) and district.has(b) }
+}
+
+pub spec fn has_a_say(plan: Plan, a: Place, b: Place) -> Bool {
+  not (plan.filled_in.has(a) and plan.filled_in.has(b))
 }
 
 // A row and a column for each of a town's places.
@@ -17,6 +25,39 @@ pub fn times_together(size: Size, plans: [Plan]) -> List<List<Int>> {
   List.filled_by(size, place => times_with(size, plans, place))
 }
 
+pub fn times_with_a_say(size: Size, plans: [Plan]) -> List<List<Int>> {
+  claim result.size == size and every a in 0..size {
+    result[a].size == size
+      and every b in 0..size { result[a][b] == plans.count(plan => has_a_say(plan, a, b)) }
+  }
+
+  List.filled_by(size, place => says_on(size, plans, place))
+}
+
+fn says_on(size: Size, plans: [Plan], place: Place) -> List<Int> {
+  claim result.size == size and every other in 0..size {
+    result[other] == plans.count(plan => has_a_say(plan, place, other))
+  }
+
+  var silent = List.filled(size, 0)
+  for plan in plans {
+    if not plan.filled_in.has(place) { continue }
+    is_chosen = without_filled_in(plan, List.filled(size, true))
+    silent = List.filled_by(size, other => silent[other] + if is_chosen[other] { 0 } else { 1 })
+  }
+
+  silent.map(count => plans.size - count)
+}
+
+fn without_filled_in(plan: Plan, take is_included: List<Bool>) -> List<Bool> {
+  claim result.size == old is_included.size and every place in 0..result.size {
+    result[place] == (old is_included[place] and not plan.filled_in.has(place))
+  }
+
+  for place in plan.filled_in { is_included[place] = false }
+  is_included
+}
+
 fn times_with(size: Size, plans: [Plan], place: Place) -> List<Int> {
   claim result.size == size and every other in 0..size {
     result[other] == plans.count(plan => keeps_together(plan, place, other))
@@ -24,7 +65,8 @@ fn times_with(size: Size, plans: [Plan], place: Place) -> List<Int> {
 
   var counts = List.filled(size, 0)
   for plan in plans {
-    is_mate = district_mates(size, plan, place)
+    if plan.filled_in.has(place) { continue }
+    is_mate = without_filled_in(plan, district_mates(size, plan, place))
     counts = List.filled_by(size, other => counts[other] + if is_mate[other] { 1 } else { 0 })
   }
 
@@ -33,7 +75,7 @@ fn times_with(size: Size, plans: [Plan], place: Place) -> List<Int> {
 
 fn district_mates(size: Size, plan: Plan, place: Place) -> List<Bool> {
   claim result.size == size
-    and every other in 0..size { result[other] == keeps_together(plan, place, other) }
+    and every other in 0..size { result[other] == share_a_district(plan, place, other) }
 
   var is_mate = List.filled(size, false)
   for district in plan.districts {
@@ -55,4 +97,10 @@ test "a pair counts once for each plan that has both in a district" {
   plans = [Plan { districts: [[0, 1], [2]] }, Plan { districts: [[2, 1, 0]] }]
   expect times_together(3, plans) == [[2, 2, 1], [2, 2, 1], [1, 1, 2]]
   expect times_together(2, []) == [[0, 0], [0, 0]]
+}
+
+test "a filled-in place is kept with nothing, and a plan has no say on two of them" {
+  plans = [Plan { districts: [[0, 1, 2, 3]], filled_in: [3, 2] }]
+  expect times_together(4, plans) == [[1, 1, 0, 0], [1, 1, 0, 0], [0, 0, 0, 0], [0, 0, 0, 0]]
+  expect times_with_a_say(4, plans) == [[1, 1, 1, 1], [1, 1, 1, 1], [1, 1, 0, 0], [1, 1, 0, 0]]
 }

@@ -64,19 +64,24 @@ def invite_resident(admin):
     return ann
 
 
+def tally(counts):
+    return [[int(counts(a, b)) for b in range(SIZE)] for a in range(SIZE)]
+
+
 def main():
     wait_for_log("listening")
     admin = Client()
     admin.call("account/sign_in", email="admin@example.com", password=PASSWORD)
     exercise, ann = open_largest_town(admin), invite_resident(admin)
     districts = [list(range(at, at + DISTRICT_SIZE)) for at in range(0, SIZE, DISTRICT_SIZE)]
-    for _ in range(2):
-        ann.call("proposals/submit", id=exercise, plan={"districts": districts})
-
-    together = [
-        [int(a // DISTRICT_SIZE == b // DISTRICT_SIZE) for b in range(SIZE)] for a in range(SIZE)
-    ]
-    assert admin.call("results/tallies", id=exercise) == {"residents": 1, "together": together}
+    for chosen in [SIZE, 30]:
+        plan = {"districts": districts, "filled_in": list(range(chosen, SIZE))}
+        ann.call("proposals/submit", id=exercise, plan=plan)
+        assert admin.call("results/tallies", id=exercise) == {
+            "residents": 1,
+            "together": tally(lambda a, b: a // DISTRICT_SIZE == b // DISTRICT_SIZE and max(a, b) < chosen),
+            "with_a_say": tally(lambda a, b: min(a, b) < chosen),
+        }
 
 
 settings = {"ADMIN_EMAIL": "admin@example.com", "ADMIN_PASSWORD": PASSWORD, "SMTP": "log"}
