@@ -1,10 +1,10 @@
 import calls { Seen }
 import tasks
-import test_tabs { css }
+import test_tabs { BrowserTab, css }
 import server/scenarios { TestClient, anonymous, becomes_true, checkpoint, kill, start, wait }
 import ../share/limits { Limits }
 import ../share/plan { by_columns }
-import ../share/town { six_blocks }
+import ../share/town { row_town, six_blocks }
 import ./account { joined, mailed_code, signed_in }
 import ./drafts { save_draft }
 import ./exercises { opened, seen_town }
@@ -307,5 +307,59 @@ test "a commissioner goes through the proposals, starting with the newest" with 
     expect tab.is_visible("Ann's proposal")
     expect tab.texts(css(".map .note"))
       == ["D1 · 10", "D2 · 20", "D3 · 30", "D1 · 45", "D2 · 40", "D3 · 35"]
+  })
+}
+
+// ## What was filled in
+
+const in_threes = Plan { districts: [[0, 1, 2], [3, 4, 5]] }
+const in_twos = Plan { districts: [[0, 1], [2, 3], [4, 5]] }
+
+// A to F are in a row. Ann has drawn them in threes by herself, and Bo in twos.
+fn street_of_six(admin: TestClient) -> Text {
+  id = opened(admin, row_town([10; 6], 20, 30))
+  joined("ann").send(Server.proposals.submit(id, in_threes))
+  joined("bo").send(Server.proposals.submit(id, in_twos))
+  id
+}
+
+fn table_rows(tab: BrowserTab) -> List<Text> {
+  tab.texts(css("tbody tr > *")).chunks(5).map(cells => cells.join(" "))
+}
+
+test "every view of a share is out of those with a say" with test_tabs {
+  play(() => {
+    admin = signed_in("admin")
+    id = street_of_six(admin)
+    joined("cy").send(Server.proposals.submit(id, Plan { ..in_threes, filled_in: [0, 3, 4, 5] }))
+    joined("di").send(Server.proposals.submit(id, Plan { ..in_twos, filled_in: [0, 1, 4, 5] }))
+    tab = admin.open_tab("/exercises/{id}/results")
+    expect tab.is_visible("4 residents counted")
+    expect table_rows(tab) == [
+      "E F Yes 2 of 2 100%", "A B Yes 2 of 3 66%", "B C Yes 2 of 4 50%", "C D Yes 2 of 4 50%",
+      "D E Yes 1 of 3 33%", "D F No 1 of 3 33%", "A C No 1 of 4 25%",
+    ]
+
+    tab.click("Download")
+    expect tab.downloads()[0].text().lines()[1..3] == ["E,F,Yes,2,100", "A,B,Yes,2,66"]
+    expect tab.texts(css(".findings li")) == ["Group 1 E, F"]
+    tab.type("Look at", "E")
+    expect tab.texts(css(".findings li")) == ["F 100%", "D 33%"]
+    expect tab.texts(css(".map text")) == ["A", "B", "C", "D 33%", "E", "F 100%"]
+  })
+}
+
+test "a proposal that's all filled in is counted, and gives no pair a share" with test_tabs {
+  play(() => {
+    admin = signed_in("admin")
+    id = opened(admin, row_town([10, 10], 10, 20))
+    joined("ann").send(Server.proposals.submit(id, Plan { districts: [[0, 1]], filled_in: [0, 1] }))
+    tab = admin.open_tab("/exercises/{id}/results")
+    expect tab.is_visible("1 resident counted") and tab.count(css(".share")) == 0
+    expect tab.is_visible("No two neighborhoods are kept together that often.")
+    tab.type("Look at", "A")
+    expect tab.is_visible("Nobody has chosen to keep A with another neighborhood.")
+    expect tab.is_visible("It has no share with B, since nobody has a say.")
+    expect tab.texts(css(".map text")) == ["A", "B No share"]
   })
 }

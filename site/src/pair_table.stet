@@ -8,17 +8,18 @@ import ../../share/town { Town }
 import ../../src/results { Tallies }
 import ./togetherness
 
-data Row { id: Text, first: Text, second: Text, border: Text, residents: Int, share: Int }
+data Row { id: Text, first: Text, second: Text, border: Text, residents: Int, with_a_say: Int, share: Int }
 Row is fields.Fields
 
 pub view PairTable(town: Town, tallies: Tallies) {
-  live rows = togetherness.pairs(tallies.together).map(pair => Row {
+  live rows = togetherness.pairs(tallies).map(pair => Row {
     id: "{pair.first}-{pair.second}",
     first: town.name(pair.first),
     second: town.name(pair.second),
     border: if town.touches(pair.first, pair.second) { "Yes" } else { "No" },
     residents: pair.count,
-    share: togetherness.percent(pair.count, tallies.residents),
+    with_a_say: tallies.with_a_say[pair.first][pair.second],
+    share: pair.share,
   })
 
   live columns = [
@@ -41,7 +42,7 @@ pub view PairTable(town: Town, tallies: Tallies) {
     }
     view cell(row, field) {
       match field {
-        "residents" => "{row.residents} of {tallies.residents}"
+        "residents" => "{row.residents} of {row.with_a_say}"
         "share" => <ShareBar share={row.share}/>
         else => "{@table.cell_text(row, field)}"
       }

@@ -6,7 +6,7 @@ import ../../src/exercises
 import ../../src/results { Tallies }
 import ./exercise_layout { ExerciseLayout }
 import ./pair_table { PairTable, ShareBar }
-import ./togetherness { percent }
+import ./togetherness
 import ./town_map { Paint, TownMap, hue }
 
 view ResultsScreen(id: Text) at "/exercises/{id}/results" in ExerciseLayout {
@@ -28,8 +28,7 @@ view ResultsScreen(id: Text) at "/exercises/{id}/results" in ExerciseLayout {
 view Overview(town: Town, tallies: Tallies) {
   var least_percent = 70
   var focus: Place? = none
-  live groups =
-    togetherness.communities(tallies.together, (@least_percent * tallies.residents).ceil_div(100))
+  live groups = togetherness.communities(tallies, @least_percent)
   live paints = if @focus is some(place) {
     partner_paints(tallies, place)
   } else {
@@ -51,6 +50,9 @@ view Overview(town: Town, tallies: Tallies) {
       <hgroup>
         <h2>"{tallies.residents.with_noun("resident", "residents")} counted"</h2>
         <p>"Each counts once, by their latest proposal."</p>
+        <p>
+          "Only their own choices keep a pair together. Its share leaves out anyone who had both neighborhoods filled in by the app."
+        </p>
       </hgroup>
       <select aria-label="Look at" value={edit @focus}>
         <option value="">"The whole map"</option>
@@ -95,25 +97,34 @@ view Groups(town: Town, groups: List<List<Place>>) {
 }
 
 view Partners(town: Town, tallies: Tallies, place: Place) {
-  live counts = tallies.together[place]
-  live partners =
-    town.places().filter(it => it != place and @counts[it] > 0).sorted_by(it => -@counts[it])
+  live others = town.places().filter(it => it != place)
+  live partners = @others
+    .filter(it => tallies.together[place][it] > 0)
+    .filter_map(it => togetherness.share(tallies, place, it).map(share => (it, share)))
+    .sorted_by(((partner, share)) => (-share, -tallies.together[place][partner]))
+  live unheard = @others.filter(it => togetherness.share(tallies, place, it) is none)
+  live is_all_chosen = town.places().all(it => tallies.with_a_say[it][it] == tallies.residents)
 
   <p class="muted">
-    if @partners.is_empty() {
+    if @partners.is_empty() and @is_all_chosen {
       "Everyone gives {town.name(place)} a district of its own."
+    } else if @partners.is_empty() {
+      "Nobody has chosen to keep {town.name(place)} with another neighborhood."
     } else {
       "How often each shares a district with {town.name(place)}"
     }
   </p>
   <ul class="list">
-    for partner in @partners {
+    for (partner, share) in @partners key partner {
       <li>
         <div>"{town.name(partner)} "</div>
-        <ShareBar share={percent(@counts[partner], tallies.residents)}/>
+        <ShareBar share={share}/>
       </li>
     }
   </ul>
+  if not @unheard.is_empty() {
+    <p class="muted">"It has no share with {town.names(@unheard)}, since nobody has a say."</p>
+  }
 }
 
 fn group_paints(town: Town, groups: [List<Place>]) -> List<Paint> {
@@ -128,9 +139,9 @@ fn group_paints(town: Town, groups: [List<Place>]) -> List<Paint> {
 }
 
 fn partner_paints(tallies: Tallies, focus: Place) -> List<Paint> {
-  var paints = tallies.together[focus].map(count => {
-    share = percent(count, tallies.residents)
-    if count == 0 {
+  var paints = List.filled_by(tallies.together.size, place => {
+    share = togetherness.share(tallies, focus, place) else return Paint { note: "No share" }
+    if tallies.together[focus][place] == 0 {
       Paint {}
     } else {
       Paint { note: "{share}%", hue: hue(0), strength: F64(share) / 100.0 }
