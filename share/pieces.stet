@@ -86,7 +86,22 @@ pub fn split(town: Town, places: [Place]) -> List<List<Place>> {
   claim every place in places { result.count(piece => piece.has(place)) == 1 }
   claim every place in places { place < town.size() }
 
-  neighbors = town.neighbor_lists()
+  split_by(town, town.neighbor_lists(), places)
+}
+
+pub spec fn lists_neighbors(town: Town, neighbors: [List<Place>]) -> Bool {
+  neighbors.size == town.size() and every a in 0..town.size() {
+    every b: Place { neighbors[a].has(b) == town.touches(a, b) }
+  }
+}
+
+// The same, for a caller that splits one town many times.
+pub fn split_by(town: Town, neighbors: [List<Place>], places: [Place]) -> List<List<Place>> {
+  proved require lists_neighbors(town, neighbors)
+  claim every piece in result { is_piece_of(town, places, piece) }
+  claim every place in places { result.count(piece => piece.has(place)) == 1 }
+  claim every place in places { place < town.size() }
+
   var is_waiting = List.filled(town.size(), false), pieces = List<List<Place>>()
   for done, place in places {
     invariant every it in 0..town.size() { is_waiting[it] == places[..done].has(it) }
@@ -129,10 +144,7 @@ fn take_piece(
   edit is_waiting: List<Bool>,
   start: Place,
 ) -> List<Place> {
-  proved require neighbors.size == town.size() and every a in 0..town.size() {
-    every b: Place { neighbors[a].has(b) == town.touches(a, b) }
-  }
-
+  proved require lists_neighbors(town, neighbors)
   proved require start < is_waiting.size == town.size() and is_waiting[start]
   claim are_taken(result, old is_waiting, is_waiting)
   claim result.has(start) and is_one_piece(town, result)

@@ -8,7 +8,16 @@ import ../../share/town { Town }
 import ../../src/results { Tallies }
 import ./togetherness
 
-data Row { id: Text, first: Text, second: Text, border: Text, residents: Int, with_a_say: Int, share: Int }
+data Row {
+  id: Text,
+  first: Text,
+  second: Text,
+  border: Text,
+  residents: Int,
+  with_a_say: Int,
+  share: Int,
+}
+
 Row is fields.Fields
 
 pub view PairTable(town: Town, tallies: Tallies) {
