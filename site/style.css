@@ -70,6 +70,11 @@ main.compact > header { margin-block-end: 0.875rem }
 .receipt { grid-column: 1 / -1; display: flex; flex-wrap: wrap; align-items: center; gap: 0.25rem 0.75rem }
 .receipt p { flex: 1 1 14rem; max-width: none; margin: 0 }
 
+/* It has room for its button, so that the choices below don't move when an answer comes. */
+.outlook { display: flex; flex-direction: row; align-items: center; justify-content: space-between; gap: 0.5rem; height: 3.25rem; padding: 0 0.5rem 0 0.75rem }
+.outlook > span { flex: none }
+.outlook > button { flex: 0 1 auto; min-width: 0; white-space: normal; line-height: 1.1 }
+
 .pocket > div { display: grid; justify-items: start; gap: 0.25rem }
 .pocket p { margin: 0 }
 .pocket button { background: var(--card) }
@@ -91,6 +96,7 @@ main.compact > header { margin-block-end: 0.875rem }
   .strip { grid-template-columns: none; grid-auto-flow: column; grid-auto-columns: 9.5rem; padding: 1px; overflow-x: auto }
   .welcome { grid-template-columns: minmax(0, 24rem) }
   .workspace { grid-template-columns: minmax(0, 1fr) }
+  .map-frame:has(.at-a-glance) { --zoom-bar: 4.25rem }
   .map-frame > .zoomable { padding: 0 0 var(--zoom-bar) }
   .map-frame .zoomable-buttons { flex-direction: row; z-index: 1 }
 

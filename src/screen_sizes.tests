@@ -8,6 +8,7 @@ import ./account { joined, sign_in_by_form, signed_in }
 import ./drafts { save_draft }
 import ./exercises { opened, opened_sample }
 import ./main { play }
+import ./outlooks { outlook }
 import ./proposals
 
 with scenarios, test_tabs
@@ -67,6 +68,21 @@ test "on a phone, the map, the total and the warning are in view together" {
   })
 }
 
+test "on a phone, the outlook is in view with the whole map" {
+  play(() => {
+    _ = joined("ann")
+    phone = phone_of("ann", opened_sample(signed_in("admin")))
+    for name in ["Old Town", "Market Cross", "St. Brigid", "Union Station"] {
+      phone.tap(css("[data-name='{name}']"))
+    }
+
+    expect outlook(phone) == "Can't be finished"
+    expect is_in_view(phone, css(".map"))
+    expect is_in_view(phone, css("strong", text: "Can't be finished"))
+    expect not covers_land(phone, css(".at-a-glance"))
+  })
+}
+
 test "on a phone, the zoom buttons are clear of the sample's land, and can be tapped" {
   play(() => {
     _ = joined("ann")
@@ -118,6 +134,7 @@ test "however little room is left under the map, the total and the first warning
       phone.resize(390, needed.to_int_clamped(0, 800) + spare)
       expect is_in_view(phone, css(".map"))
       expect is_in_view(phone, css("strong", text: "70"))
+      expect is_in_view(phone, css("strong", text: outlook(phone)))
       expect is_in_view(phone, css("strong", text: "Stranded pocket"))
     }
   })
@@ -129,11 +146,15 @@ test "what's under a phone's map follows her steps" {
     (id, ann) = (opened(signed_in("admin"), street), joined("ann"))
     save_draft(ann, id, Plan { districts: [[0, 1, 2], [3, 4, 5, 6]] })
     (phone, lines) = (phone_of("ann", id), css(".at-a-glance > *"))
-    expect phone.texts(lines) == ["District 2 · 40", "What's left won't divide"]
+    expect outlook(phone) == "Can't be finished"
+    expect phone.texts(lines)
+      == ["District 2 · 40", "Can't be finished", "What's left won't divide"]
     phone.click(css(".tile:first-child"))
-    expect phone.texts(lines) == ["District 1 · 30", "What's left won't divide"]
+    expect phone.texts(lines)
+      == ["District 1 · 30", "Can't be finished", "What's left won't divide"]
     phone.click("Undo")
-    expect phone.texts(lines) == ["District 2 · 30"]
+    expect outlook(phone) == "Can be finished"
+    expect phone.texts(lines) == ["District 2 · 30", "Can be finished"]
   })
 }
 

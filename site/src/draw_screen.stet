@@ -16,6 +16,7 @@ import ./drawing { Drawing, history_of }
 import ./drawing_map { DrawingMap }
 import ./exercise_layout { ExerciseLayout }
 import ./exercise_parts { neighborhoods }
+import ./outlook_parts { OutlookCard }
 import ./pocket_warnings { PocketWarnings }
 import ./submit_card { Receipt, SubmitCard }
 
@@ -63,6 +64,7 @@ view Workbench(exercise: Exercise, saved: Plan, submitted: Submitted?, is_commis
   var fallbacks: List<Fallback> = []
   var keys = shortcuts.Listener()
   live is_submitted = submitted is some(proposal) and proposal.plan.is_like(@work.plan)
+  live forecast = outlook_parts.forecast(@town, @work.plan)
 
   task follow_draft {
     restart on saved, @is_saving
@@ -143,7 +145,7 @@ view Workbench(exercise: Exercise, saved: Plan, submitted: Submitted?, is_commis
       />
     }
     <div class="stack">
-      <DrawingMap town={@town} work={@work} on.change={step_to(value)}/>
+      <DrawingMap town={@town} work={@work} outlook={@forecast.outlook} on.change={step_to(value)}/>
       <DistrictStrip town={@town} work={@work} on.change={step_to(value)}/>
     </div>
     <aside class="stack">
@@ -162,6 +164,7 @@ view Workbench(exercise: Exercise, saved: Plan, submitted: Submitted?, is_commis
           "Start over"
         </button>
       </div>
+      <OutlookCard outlook={@forecast.outlook}/>
       if @work.plan.unassigned(@town).is_empty() and not @is_submitted {
         <SubmitCard
           exercise={exercise}

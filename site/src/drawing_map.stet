@@ -4,11 +4,13 @@ import widgets/toasts
 import ../../share/plan { district_name }
 import ../../share/town { Place, Town }
 import ./drawing { Drawing }
+import ./finishing { Outlook }
+import ./outlook_parts { OutlookLine }
 import ./pocket_warnings { FirstWarning }
 import ./pockets
 import ./town_map { Paint, TownMap, district_paints }
 
-pub view DrawingMap(town: Town, work: Drawing, on.change: Drawing) {
+pub view DrawingMap(town: Town, work: Drawing, outlook: Outlook?, on.change: Drawing) {
   fn pick(place: Place) {
     match work.plan.district_of(place) {
       some(district) if district == work.current => on.change(work.removing(place))
@@ -34,6 +36,7 @@ pub view DrawingMap(town: Town, work: Drawing, on.change: Drawing) {
         <span class="swatch"></span>"{district_name(work.current)} · "
         <strong>{town.population(work.members()).with_commas()}</strong>
       </span>
+      <OutlookLine outlook={outlook}/>
       <FirstWarning town={town} plan={work.plan}/>
     </div>
   </figure>

@@ -10,7 +10,7 @@ import ./puzzle { Puzzle }
 pub type Outlook = can_finish(Plan) | cant_finish | not_sure
 
 // The search never gives up on a town of up to this many neighborhoods.
-const always_sure_up_to = 12
+pub const always_sure_up_to = 12
 
 // How many places and borders each attempt may look at in a larger one. Many short attempts are
 // best at finding a plan, and a long one at ruling them all out.

@@ -1,0 +1,69 @@
+// Tells a resident whether her draft can be finished.
+import icons { Icon }
+import worker
+import ../../share/plan { Plan }
+import ../../share/town { Town }
+import ./finishing { Outlook }
+
+// A slow device says "Not sure" after this long, until its search ends.
+const patience = 1500ms
+
+// Follows a draft. Each answer is kept under the draft that it's about, so a late one can't be
+// taken for another's.
+pub helper forecast(town: Town, draft: Plan) {
+  var known = Map<Plan, Outlook>()
+  var overdue: Plan? = none
+
+  pub live outlook: Outlook? = if @known.get(draft) is some(found) {
+    found
+  } else if @overdue == draft {
+    Outlook.not_sure
+  } else {
+    none
+  }
+
+  task search {
+    restart on draft
+
+    _ = await outlook_of(draft)
+  }
+
+  task keep_time {
+    run while town.size() > finishing.always_sure_up_to
+    restart on draft
+
+    await sleep(patience)
+    @overdue = draft
+  }
+
+  pub fn outlook_of(plan: Plan) -> Outlook {
+    if @known.get(plan) is some(found) { return found }
+    found = await search_in_the_background(town, plan)
+    @known[plan] = found
+    found
+  }
+}
+
+fn search_in_the_background(town: Town, draft: Plan) -> Outlook {
+  // If the worker's script can't be loaded, the page has to do the work.
+  await worker.run(() => finishing.outlook(town, draft)) else finishing.outlook(town, draft)
+}
+
+pub view OutlookLine(outlook: Outlook?) {
+  match outlook {
+    some(:can_finish(_)) => <strong class="success">
+      <Icon name={icons.circle_check}/>" Can be finished"
+    </strong>
+    some(:cant_finish) => <strong class="danger">
+      <Icon name={icons.circle_x}/>" Can't be finished"
+    </strong>
+    some(:not_sure) => <strong class="warning"><Icon name={icons.circle_help}/>" Not sure"</strong>
+    none => <span class="muted">"Checking…"</span>
+  }
+}
+
+pub view OutlookCard(outlook: Outlook?) {
+  <div class="card outlook" tabindex="-1">
+    <span role="status"><OutlookLine outlook={outlook}/></span>
+  </div>
+}
