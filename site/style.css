@@ -51,6 +51,9 @@ main.compact > header { margin-block-end: 0.875rem }
 .district .total { font-size: 1.4rem; font-variant-numeric: tabular-nums }
 .district > .primary { width: 100% }
 .members { --gap: 0.35rem }
+.members .filled-in { border-style: dashed }
+.members small { font-style: italic; font-weight: 400 }
+.keep { display: grid; grid-template-columns: 1fr auto; align-items: center; gap: 0.5rem }
 
 .gauge { position: relative; height: 0.875rem; margin-block-end: 1.1rem; border-radius: 1rem; background: var(--secondary) }
 .gauge .filled { height: 100%; border-radius: inherit; background: oklch(0.7 0.14 var(--hue)); transition: width 0.2s }

@@ -52,7 +52,7 @@ pub fn add_each(tab: BrowserTab, names: [Str]) {
   for name in names { tab.click("Add {name}") }
 }
 
-fn members(tab: BrowserTab) -> List<Text> { tab.texts(css(".members button")) }
+pub fn members(tab: BrowserTab) -> List<Text> { tab.texts(css(".members button")) }
 
 fn anns_tab() -> BrowserTab {
   joined("ann").open_tab("/exercises/{opened(signed_in("admin"))}/draw")
@@ -416,7 +416,7 @@ test "no run of clicks breaks the page, or makes a draft that the server refuses
 
 const question = "dialog.confirm"
 
-fn exercise_id(tab: BrowserTab) -> Text { Text(tab.address().split('/').list()[2]) }
+pub fn exercise_id(tab: BrowserTab) -> Text { Text(tab.address().split('/').list()[2]) }
 
 fn saved_districts(tab: BrowserTab) -> List<List<Size>> {
   signed_in("ann").send(Server.drafts.mine(exercise_id(tab))).plan.districts

@@ -1,12 +1,14 @@
 // The outlook on the drawing screen, and the help that comes with it.
 import test_tabs { BrowserTab, css }
 import server/scenarios { becomes_true, wait }
+import ../share/limits { Limits }
 import ../share/plan { Plan }
-import ../share/town { Town, row_town }
+import ../share/town { Town, grid_town, row_town }
 import ./account { joined, signed_in }
-import ./drafts { add_each, save_draft }
+import ./drafts { add_each, exercise_id, members, save_draft }
 import ./exercises { opened, opened_sample }
 import ./main { play }
+import ./results
 
 with scenarios, test_tabs
 
@@ -46,5 +48,99 @@ test "a draft with nothing free can't be finished by merging its districts" {
   play(() => {
     tab = tab_on(row_town([20, 30, 10, 50], 50, 70), [[2, 3], [0], [1]])
     expect outlook(tab) == "Can't be finished" and tab.count(css(".pocket")) == 0
+  })
+}
+
+// ## Finish it for me
+
+fn finish(tab: BrowserTab) {
+  expect outlook(tab) == "Can be finished"
+  tab.click("Finish it for me")
+}
+
+// How many neighborhoods the map shows as filled in, both by stripes and in words.
+pub fn filled_in(tab: BrowserTab) -> Int {
+  count = tab.count(css(".map .hatched"))
+  expect tab.texts(css(".map text")).count(label => label.ends_with("filled in")) == count
+  count
+}
+
+fn saved_draft(tab: BrowserTab) -> Plan {
+  signed_in("ann").send(Server.drafts.mine(exercise_id(tab))).plan
+}
+
+test "finishing takes in a pocket that was warned of, and is one step" {
+  play(() => {
+    tab = tab_on_the_sample([
+      "Salt Marsh", "Dockyards", "Little Lisbon", "Union Station", "Garden Row",
+    ])
+    expect tab.has_text(css(".pocket"), "The Spit")
+    finish(tab)
+    expect tab.texts(css(".tile"))[0] == "District 1 20,810 people Within limits"
+    expect members(tab)[4..] == ["Garden Row", "The Spit filled in"] and filled_in(tab) == 19
+    expect outlook(tab) == "Can be finished" and not tab.is_visible("Finish it for me")
+    tab.click("Undo")
+    expect tab.has_text(css(".unplaced"), "19 neighborhoods") and filled_in(tab) == 0
+    tab.click("Redo")
+    expect filled_in(tab) == 19
+
+    for label in ["Undo", "Remove Garden Row", "Add Southbank"] { tab.click(label) }
+    expect outlook(tab) == "Can't be finished" and not tab.is_visible("Finish it for me")
+  })
+}
+
+test "what's filled in outlasts a reload, and comes back with what she submitted" {
+  play(() => {
+    (tab, admin) =
+      (tab_on_the_sample(["College Park", "Old Town", "Market Cross"]), signed_in("admin"))
+    finish(tab)
+    tab.reload()
+    expect tab.texts(css(".tile > span:not(.badge)"))
+      == ["17,440 people", "19,840 people", "17,310 people", "17,270 people", "20,810 people"]
+    expect filled_in(tab) == 21
+    expect admin.send(Server.results.summaries(exercise_id(tab))).is_empty()
+
+    for label in ["Submit proposal", "Start over", "Discard my draft"] { tab.click(label) }
+    expect filled_in(tab) == 0
+    expect filled_in(admin.open_tab("/exercises/{exercise_id(tab)}/proposals")) == 21
+    tab.click("Go back to what I submitted")
+    expect filled_in(tab) == 21
+  })
+}
+
+test "a district that's in pieces is joined up" {
+  play(() => {
+    tab = tab_on(row_town([20, 30, 10, 50], 50, 70))
+    for label in ["Add A", "Add B", "Add C", "Remove B"] { tab.click(label) }
+    expect tab.texts(css(".district .badge")) == ["Not in one piece"]
+    finish(tab)
+    expect saved_draft(tab) == Plan { districts: [[0, 2, 1], [3]], filled_in: [1, 3] }
+  })
+}
+
+test "she makes a neighborhood her own by moving it, or by keeping its whole district" {
+  play(() => {
+    tab = tab_on(row_town([10; 6], 20, 30), [[2, 3]])
+    finish(tab)
+    expect not tab.is_visible("Keep as mine")
+    tab.click("Add B")
+    expect saved_draft(tab) == Plan { districts: [[2, 3, 1], [0], [4, 5]], filled_in: [0, 4, 5] }
+    tab.click(css(".tile:last-child"))
+    tab.click("Keep as mine")
+    expect members(tab) == ["E", "F"] and saved_draft(tab).filled_in == [0]
+    tab.click("Undo")
+    expect members(tab) == ["E filled in", "F filled in"]
+  })
+}
+
+test "the largest town is finished from one corner" {
+  set_time_limit(3m)
+  play(() => {
+    var county = grid_town(20, 10, Limits { smallest: 19_000, largest: 21_000 })
+    for edit block in county.neighborhoods { block.population = 1_000 }
+    tab = tab_on(county, [[1, 21, 20]])
+    finish(tab)
+    expect tab.texts(css(".tile .badge")) == List.filled(10, "Within limits")
+    expect saved_draft(tab).district_of(0) == 0
   })
 }

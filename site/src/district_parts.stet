@@ -22,14 +22,25 @@ pub view DistrictCard(town: Town, work: Drawing, on.change: Drawing) {
     if not @members.is_empty() {
       <div class="row members">
         for place in @members {
+          is_filled_in = work.plan.filled_in.has(place)
           <button
             class="small"
+            class.filled-in={is_filled_in}
             aria-label="Remove {town.name(place)}"
+            aria-describedby={if is_filled_in { "filled-in-{place}" }}
             on.click={on.change(work.removing(place))}
           >
-            {town.name(place)}<Icon name={icons.x}/>
+            {town.name(place)}
+            if is_filled_in { <small id="filled-in-{place}">" filled in"</small> }
+            <Icon name={icons.x}/>
           </button>
         }
+      </div>
+    }
+    if @members.any(place => work.plan.filled_in.has(place)) {
+      <div class="keep">
+        <small class="muted">"What's filled in doesn't count as your choice."</small>
+        <button class="small" on.click={on.change(work.keeping_as_mine())}>"Keep as mine"</button>
       </div>
     }
     if validity.condition(town, @members) == :sound and not work.plan.unassigned(town).is_empty() {

@@ -164,7 +164,11 @@ view Workbench(exercise: Exercise, saved: Plan, submitted: Submitted?, is_commis
           "Start over"
         </button>
       </div>
-      <OutlookCard outlook={@forecast.outlook}/>
+      <OutlookCard
+        outlook={@forecast.outlook}
+        draft={@work.plan}
+        on.finish={step_to(@work.finished_as(value))}
+      />
       if @work.plan.unassigned(@town).is_empty() and not @is_submitted {
         <SubmitCard
           exercise={exercise}

@@ -32,6 +32,18 @@ pub fn Drawing.removing(self, place: Place) -> Drawing {
   next
 }
 
+// She stays in her district, unless it's one that the finished plan doesn't need.
+pub fn Drawing.finished_as(self, plan: Plan) -> Drawing {
+  Drawing { plan, current: min(@current, Drawing(plan).current) }
+}
+
+pub fn Drawing.keeping_as_mine(self) -> Drawing {
+  var next = copy self
+  members = @members()
+  next.plan.filled_in.retain(place => not members.has(place))
+  next
+}
+
 // The steps that would have drawn a plan, so that Undo also works on one from an earlier visit.
 pub fn history_of(plan: Plan) -> undo.History<Drawing> {
   var history = undo.History<Drawing>.new(), so_far = Plan {}

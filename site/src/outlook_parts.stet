@@ -62,8 +62,11 @@ pub view OutlookLine(outlook: Outlook?) {
   }
 }
 
-pub view OutlookCard(outlook: Outlook?) {
+pub view OutlookCard(outlook: Outlook?, draft: Plan, on.finish: Plan) {
   <div class="card outlook" tabindex="-1">
     <span role="status"><OutlookLine outlook={outlook}/></span>
+    if outlook is some(:can_finish(plan)) and plan != draft {
+      <button class="small" on.click={on.finish(plan)}>"Finish it for me"</button>
+    }
   </div>
 }

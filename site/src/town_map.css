@@ -16,6 +16,8 @@
 .land.offered { cursor: pointer }
 .land.offered:hover { filter: brightness(0.94) saturate(1.6) }
 .land.stranded { fill: light-dark(#ffd9d2, #6b2420); stroke: var(--destructive); stroke-width: 2.5 }
+.hatched { pointer-events: none }
+.stripe { fill: light-dark(#ffffff70, #00000040) }
 
 .bridge { stroke: light-dark(#6b6252, #cfc6b2); stroke-linecap: round; pointer-events: none }
 
@@ -23,3 +25,4 @@ text { fill: light-dark(#26231d, #f6f3ea); font-weight: 600; text-anchor: middle
 text.chosen { font-weight: 750 }
 text.stranded { fill: light-dark(#9c1c12, #ffe1dc) }
 .note { font-size: 0.88em; font-weight: 400; font-variant-numeric: tabular-nums }
+.filled-in { font-size: 0.88em; font-style: italic; font-weight: 400 }

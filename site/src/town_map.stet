@@ -8,7 +8,13 @@ import ./shapes { Shapes }
 pub type Mark = ordinary | chosen | offered | stranded
 
 // How one neighborhood is drawn. With no hue it's bare land, and `strength` runs from 0 to 1.
-pub data Paint { note: Text = "", hue: Int? = none, strength: F64 = 0.6, mark: Mark = :ordinary }
+pub data Paint {
+  note: Text = "",
+  hue: Int? = none,
+  strength: F64 = 0.6,
+  mark: Mark = :ordinary,
+  is_filled_in: Bool = false,
+}
 
 const hues: [Int] = [270, 150, 75, 340, 195, 115, 40, 305, 240, 10]
 
@@ -28,6 +34,8 @@ pub fn district_paints(town: Town, plan: Plan) -> List<Paint> {
     }
   }
 
+  for place in plan.filled_in { paints[place].is_filled_in = true }
+
   paints
 }
 
@@ -35,18 +43,23 @@ pub view TownMap(town: Town, paints: List<Paint>, has_labels: Bool = true, on.pi
   live drawn = Shapes(town)
 
   <svg class="map" viewBox="0 0 {map_width} {map_height}" role="img" ...>
+    if paints.any(paint => paint.is_filled_in) { <Hatching gap={@drawn.spacing / 10.0}/> }
     for place, paint in paints key place {
       outline = @drawn.outlines.get(place) else continue
+      points = outline.map(it => "{it.x.to_fixed(1)},{it.y.to_fixed(1)}").join(" ")
       <polygon
         class="land {paint.mark.name}"
         class.colored={paint.hue is not none}
         style.--hue="{paint.hue else 0}"
         style.--strength="{paint.strength}"
-        points={outline.map(it => "{it.x.to_fixed(1)},{it.y.to_fixed(1)}").join(" ")}
+        points={points}
         role="presentation"
         data-name={town.name(place)}
         on.click={on.pick(place)}
       />
+      if paint.is_filled_in {
+        <polygon class="hatched" points={points} fill="url(#hatching)"/>
+      }
     }
     for i, (a, b) in @drawn.bridges key i {
       <Bridge from={@drawn.middles[a]} to={@drawn.middles[b]} spacing={@drawn.spacing}/>
@@ -60,6 +73,20 @@ pub view TownMap(town: Town, paints: List<Paint>, has_labels: Bool = true, on.pi
   </svg>
 }
 
+view Hatching(gap: F64) {
+  <defs>
+    <pattern
+      id="hatching"
+      width={gap}
+      height={gap}
+      patternUnits="userSpaceOnUse"
+      patternTransform="rotate(45)"
+    >
+      <rect class="stripe" width={gap * 0.4} height={gap}/>
+    </pattern>
+  </defs>
+}
+
 view Label(name: Text, paint: Paint, at: Point, spacing: F64) {
   lines = label_lines(name)
   size = min(spacing / 8.2, 24.0)
@@ -67,6 +94,9 @@ view Label(name: Text, paint: Paint, at: Point, spacing: F64) {
   <text class="{paint.mark.name}" y={at.y - size * F64(lines.size + 1) * 0.55} font-size={size}>
     for i, line in lines key i { <tspan x={at.x} dy="1.1em">"{line} "</tspan> }
     <tspan x={at.x} dy="1.3em" class="note">{paint.note}</tspan>
+    if paint.is_filled_in {
+      <tspan x={at.x} dy="1.1em" class="filled-in">" filled in"</tspan>
+    }
   </text>
 }
 
