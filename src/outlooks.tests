@@ -53,7 +53,7 @@ test "a draft with nothing free can't be finished by merging its districts" {
 
 // ## Finish it for me
 
-fn finish(tab: BrowserTab) {
+pub fn finish(tab: BrowserTab) {
   expect outlook(tab) == "Can be finished"
   tab.click("Finish it for me")
 }

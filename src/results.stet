@@ -63,6 +63,7 @@ pub data Summary {
   author: Text,
   submitted_at: Moment,
   populations: List<Int>,
+  filled_in: Int,
   is_counted: Bool,
 }
 
@@ -74,6 +75,7 @@ export query summaries(staff: Staff, db: State, id: Text) -> List<Summary> {
     author: account.name_of(db, author_id),
     submitted_at: proposal.submitted_at,
     populations: proposal.plan.districts.map(places => town.population(places)),
+    filled_in: proposal.plan.filled_in.size,
     is_counted: is_counted(db, author_id),
   })
 

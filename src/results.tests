@@ -6,9 +6,10 @@ import ../share/limits { Limits }
 import ../share/plan { by_columns }
 import ../share/town { row_town, six_blocks }
 import ./account { joined, mailed_code, signed_in }
-import ./drafts { save_draft }
+import ./drafts { add_each, save_draft }
 import ./exercises { opened, seen_town }
 import ./main { play }
+import ./outlooks { filled_in, finish }
 import ./people { id_of, invited }
 import ./proposals
 import ./reset
@@ -298,7 +299,7 @@ test "a commissioner goes through the proposals, starting with the newest" with 
     tab = admin.open_tab("/exercises/{id}/results")
     tab.click("Proposals")
     expect tab.texts(css("tbody tr > *"))
-      == ["Cy", "2", "30", "Bo (not counted)", "2", "60", "Ann", "3", "10"]
+      == ["Cy", "2", "30", "0", "Bo (not counted)", "2", "60", "0", "Ann", "3", "10", "0"]
     expect tab.is_visible("Cy's proposal")
     expect tab.texts(css(".proposal li"))
       == ["District 1 Ash, Birch, Dale 75 people", "District 2 Cedar, Elm, Fern 105 people"]
@@ -323,6 +324,15 @@ fn street_of_six(admin: TestClient) -> Text {
   id
 }
 
+// Someone draws one district, has the rest finished, and submits. This returns her tab.
+fn submitted_with_help(name: Str, id: Str, district: [Str]) -> BrowserTab {
+  tab = joined(name).open_tab("/exercises/{id}/draw")
+  add_each(tab, district)
+  finish(tab)
+  tab.click("Submit proposal")
+  tab
+}
+
 fn table_rows(tab: BrowserTab) -> List<Text> {
   tab.texts(css("tbody tr > *")).chunks(5).map(cells => cells.join(" "))
 }
@@ -331,8 +341,8 @@ test "every view of a share is out of those with a say" with test_tabs {
   play(() => {
     admin = signed_in("admin")
     id = street_of_six(admin)
-    joined("cy").send(Server.proposals.submit(id, Plan { ..in_threes, filled_in: [0, 3, 4, 5] }))
-    joined("di").send(Server.proposals.submit(id, Plan { ..in_twos, filled_in: [0, 1, 4, 5] }))
+    _ = submitted_with_help("cy", id, ["B", "C"])
+    _ = submitted_with_help("di", id, ["C", "D"])
     tab = admin.open_tab("/exercises/{id}/results")
     expect tab.is_visible("4 residents counted")
     expect table_rows(tab) == [
@@ -361,5 +371,46 @@ test "a proposal that's all filled in is counted, and gives no pair a share" wit
     expect tab.is_visible("Nobody has chosen to keep A with another neighborhood.")
     expect tab.is_visible("It has no share with B, since nobody has a say.")
     expect tab.texts(css(".map text")) == ["A", "B No share"]
+  })
+}
+
+test "a commissioner sees which neighborhoods were filled in, and how many" with test_tabs {
+  play(() => {
+    admin = signed_in("admin")
+    id = street_of_six(admin)
+    _ = submitted_with_help("cy", id, ["B", "C"])
+    tab = admin.open_tab("/exercises/{id}/proposals")
+    expect tab.texts(css("tbody tr > :last-child")) == ["4", "0", "0"] and filled_in(tab) == 4
+    expect tab.texts(css(".proposal li small"))
+      == ["A (filled in), B, C", "D (filled in), E (filled in), F (filled in)"]
+    tab.click("ann")
+    expect filled_in(tab) == 0
+  })
+}
+
+test "what she keeps as hers counts once she resubmits" with test_tabs {
+  play(() => {
+    admin = signed_in("admin")
+    id = street_of_six(admin)
+    cy = submitted_with_help("cy", id, ["B", "C"])
+    _ = submitted_with_help("di", id, ["C", "D"])
+    before = admin.send(Server.results.tallies(id))
+    cy.click("Keep as mine")
+    expect filled_in(cy) == 3 and admin.send(Server.results.tallies(id)) == before
+
+    cy.click("Replace my proposal")
+    tab = admin.open_tab("/exercises/{id}/results")
+    expect tab.is_visible("4 residents counted")
+    expect table_rows(tab).has("A B Yes 3 of 3 100%") and table_rows(tab).has("A C No 2 of 4 50%")
+
+    for name in ["ann", "bo"] {
+      admin.send(Server.people.set_disabled(id_of(admin, name), true))
+    }
+
+    tab.reload()
+    expect tab.is_visible("2 residents counted") and table_rows(tab)[0] == "A B Yes 1 of 1 100%"
+    expect tab.texts(css(".findings li")) == ["Group 1 A, B"]
+    tab.type("Look at", "E")
+    expect tab.is_visible("It has no share with F, since nobody has a say.")
   })
 }

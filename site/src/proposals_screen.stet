@@ -5,7 +5,7 @@ import locale
 import extra/data_table
 import extra/zoomable { Zoomable }
 import ../../share/plan { Plan, district_name }
-import ../../share/town { Town }
+import ../../share/town { Place, Town }
 import ../../src/exercises
 import ../../src/results { Summary }
 import ./exercise_layout { ExerciseLayout }
@@ -53,7 +53,7 @@ view ProposalView(id: Text, town: Town, summary: Summary) {
         <li style.--hue="{hue(district)}">
           <div>
             <strong><span class="swatch"></span>"{district_name(district)} "</strong>
-            <small>"{places.map(place => town.name(place)).sorted().join(", ")} "</small>
+            <small>"{places.map(place => label(town, @plan, place)).sorted().join(", ")} "</small>
           </div>
           <span class="number">{people(town.population(places))}</span>
         </li>
@@ -62,7 +62,11 @@ view ProposalView(id: Text, town: Town, summary: Summary) {
   </div>
 }
 
-data Row { id: Text, author: Text, districts: Int, gap: Int, is_counted: Bool }
+fn label(town: Town, plan: Plan, place: Place) -> Text {
+  if plan.filled_in.has(place) { "{town.name(place)} (filled in)" } else { town.name(place) }
+}
+
+data Row { id: Text, author: Text, districts: Int, gap: Int, filled_in: Int, is_counted: Bool }
 Row is fields.Fields
 
 view ProposalTable(id: Text, summaries: List<Summary>, shown_id: Text) {
@@ -71,6 +75,7 @@ view ProposalTable(id: Text, summaries: List<Summary>, shown_id: Text) {
     author: it.author,
     districts: it.populations.size,
     gap: (it.populations.max() else 0) - (it.populations.min() else 0),
+    filled_in: it.filled_in,
     is_counted: it.is_counted,
   })
 
@@ -78,6 +83,7 @@ view ProposalTable(id: Text, summaries: List<Summary>, shown_id: Text) {
     data_table.column("author", "Resident", cell_class: "wrap"),
     data_table.column("districts", "Districts", searchable: false),
     data_table.column("gap", "Gap", searchable: false),
+    data_table.column("filled_in", "Filled in", searchable: false),
   ]
   live table = data_table.table(@rows, row => row.id, @columns)
 
@@ -85,6 +91,7 @@ view ProposalTable(id: Text, summaries: List<Summary>, shown_id: Text) {
     <hgroup>
       <h2>{summaries.size.with_noun("proposal", "proposals")}</h2>
       <p>"The gap is how many more people the largest district has than the smallest."</p>
+      <p>"Filled-in neighborhoods were placed by the app, and not by the resident."</p>
     </hgroup>
     <data_table.Search table={@table}/>
     <data_table.Table table={@table} label="Proposals" cards={false}>
