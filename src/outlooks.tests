@@ -3,7 +3,7 @@ import test_tabs { BrowserTab, css }
 import server/scenarios { becomes_true, wait }
 import ../share/limits { Limits }
 import ../share/plan { Plan }
-import ../share/town { Town, grid_town, row_town }
+import ../share/town { Neighborhood, Town, grid_town, row_town }
 import ./account { joined, signed_in }
 import ./drafts { add_each, exercise_id, members, save_draft }
 import ./exercises { opened, opened_sample }
@@ -142,5 +142,117 @@ test "the largest town is finished from one corner" {
     finish(tab)
     expect tab.texts(css(".tile .badge")) == List.filled(10, "Within limits")
     expect saved_draft(tab).district_of(0) == 0
+  })
+}
+
+// ## Back to where it worked
+
+const question = "dialog.confirm"
+
+fn ask_to_go_back(tab: BrowserTab) {
+  expect outlook(tab) == "Can't be finished"
+  tab.click("Back to where it worked")
+  wait(1s)
+}
+
+// The fourth of her six steps was the dead end.
+fn tab_at_a_dead_end() -> BrowserTab {
+  tab = tab_on_the_sample(["Old Town", "Market Cross", "St. Brigid", "Union Station"])
+  for label in ["Go on to District 2", "Add Quarry Hill", "Add Northgate"] { tab.click(label) }
+  tab
+}
+
+test "going back asks first, and is like pressing Undo, even after a reload" {
+  play(() => {
+    tab = tab_at_a_dead_end()
+    if each(false, true) { tab.reload() }
+    drawn = saved_draft(tab)
+    ask_to_go_back(tab)
+    tab.click("Keep my draft")
+    expect saved_draft(tab) == drawn and tab.is_disabled("Redo")
+
+    ask_to_go_back(tab)
+    expect tab.has_text(css(question), "Go back 3 steps?")
+    tab.click("Go back")
+    expect outlook(tab) == "Can be finished" and not tab.is_visible("Back to where it worked")
+    expect tab.texts(css(".total")) == ["15,550"] and saved_draft(tab).districts == [[8, 9, 10]]
+    for _ in 0..3 { tab.click("Redo") }
+    expect saved_draft(tab) == drawn and tab.is_disabled("Redo")
+  })
+}
+
+test "going back stops at the latest draft that worked, though an earlier one didn't" {
+  play(() => {
+    tab = tab_on_the_sample(["Old Town", "Market Cross", "St. Brigid", "Union Station"])
+    for label in ["Remove Union Station", "Add Union Station"] { tab.click(label) }
+    ask_to_go_back(tab)
+    expect tab.has_text(css(question), "Go back 1 step?")
+  })
+}
+
+test "if no draft has ever worked, she's told, and nothing changes" {
+  play(() => {
+    tab = tab_on(row_town([40, 40, 20], 50, 50), [[0]])
+    ask_to_go_back(tab)
+    expect tab.has_text(css("body"), "Undo doesn't reach a draft that's known to work")
+    expect tab.count(css(question)) == 0 and saved_draft(tab).districts == [[0]]
+    expect tab.is_disabled("Redo") and not tab.is_disabled("Undo")
+  })
+}
+
+test "going back keeps another window's change, whether or not this one has heard" {
+  play(() => {
+    laptop = tab_at_a_dead_end()
+    phone = signed_in("ann").open_tab(laptop.address(), browser: "phone")
+    ask_to_go_back(laptop)
+    laptop.set_network(each(:ok, :offline))
+    phone.click("Add Westwood")
+    changed = saved_draft(phone)
+    wait(3s)
+    laptop.click("Go back")
+    laptop.set_network(:ok)
+    wait(10s)
+    expect saved_draft(laptop) == changed
+    expect members(laptop) == ["Quarry Hill", "Northgate", "Westwood"]
+    expect laptop.has_text(css("body"), "changed, perhaps in another window")
+  })
+}
+
+test "the outlook follows another window, and a step that's taken back" {
+  play(() => {
+    laptop = tab_on_the_sample(["Old Town", "Market Cross", "St. Brigid"])
+    expect outlook(laptop) == "Can be finished"
+    signed_in("ann").open_tab(laptop.address(), browser: "phone").click("Add Union Station")
+    expect becomes_true(5s, () => members(laptop).size == 4)
+    expect outlook(laptop) == "Can't be finished"
+
+    laptop.set_network(:offline)
+    laptop.click("Undo")
+    expect outlook(laptop) == "Can be finished"
+    wait(1m)
+    expect outlook(laptop) == "Can't be finished"
+  })
+}
+
+test "where the search gives up she's offered nothing, and going back passes over that" {
+  set_time_limit(2m)
+  play(() => {
+    // Districts are dominoes, which can't cover a chessboard that lacks two opposite corners.
+    var board = grid_town(12, 12, Limits { smallest: 20, largest: 20 })
+    for corner in [0, 143] {
+      board.neighborhoods.push(Neighborhood {
+        name: "Pier {corner}",
+        population: 10,
+        borders: [corner],
+      })
+    }
+
+    board.neighborhoods[145].borders.push(144)
+    tab = tab_on(board, [[0, 144]])
+    expect outlook(tab) == "Not sure"
+    expect not tab.is_visible("Finish it for me") and not tab.is_visible("Back to where it worked")
+    tab.click("Add Block 1")
+    ask_to_go_back(tab)
+    expect tab.has_text(css(question), "Go back 2 steps?")
   })
 }

@@ -121,9 +121,49 @@ view Workbench(exercise: Exercise, saved: Plan, submitted: Submitted?, is_commis
     if @work.plan == at_stake {
       step_to(Drawing(next))
     } else {
-      reason = "Your draft had changed, perhaps in another window, so it wasn't discarded."
-      toasts.show(reason, kind: :warning, duration: 15s)
+      say_draft_changed("it wasn't discarded")
     }
+  }
+
+  // This undoes the steps on a copy, so nothing changes until she agrees, and then it's one save.
+  action back_to_where_it_worked() {
+    skip if running
+
+    at_stake = @work.plan
+    var earlier = copy @work, steps = copy @history, count = 0, has_worked = false
+    while not has_worked {
+      if not steps.undo(edit earlier) {
+        toasts.show(
+          "Undo doesn't reach a draft that's known to work, so nothing was undone.",
+          kind: :warning,
+          duration: 15s,
+        )
+        return
+      }
+
+      count += 1
+      has_worked = await @forecast.outlook_of(earlier.plan) is :can_finish(_)
+      if @work.plan != at_stake { return say_draft_changed("nothing was undone") }
+    }
+
+    agrees = await dialog.confirm(
+      "Go back {count.with_noun("step", "steps")}?",
+      detail: "That's the last draft that's known to work. Redo brings back what's undone.",
+      accept: "Go back",
+      decline: "Keep my draft",
+    )
+
+    if not agrees { return }
+    if @work.plan == at_stake {
+      show(earlier, steps)
+    } else {
+      say_draft_changed("nothing was undone")
+    }
+  }
+
+  fn say_draft_changed(consequence: Str) {
+    reason = "Your draft had changed, perhaps in another window, so {consequence}."
+    toasts.show(reason, kind: :warning, duration: 15s)
   }
 
   fn travel(direction: Travel) {
@@ -167,7 +207,9 @@ view Workbench(exercise: Exercise, saved: Plan, submitted: Submitted?, is_commis
       <OutlookCard
         outlook={@forecast.outlook}
         draft={@work.plan}
+        is_going_back={back_to_where_it_worked.running}
         on.finish={step_to(@work.finished_as(value))}
+        on.back={back_to_where_it_worked()}
       />
       if @work.plan.unassigned(@town).is_empty() and not @is_submitted {
         <SubmitCard

@@ -62,11 +62,27 @@ pub view OutlookLine(outlook: Outlook?) {
   }
 }
 
-pub view OutlookCard(outlook: Outlook?, draft: Plan, on.finish: Plan) {
+pub view OutlookCard(
+  outlook: Outlook?,
+  draft: Plan,
+  is_going_back: Bool,
+  on.finish: Plan,
+  on.back,
+) {
   <div class="card outlook" tabindex="-1">
     <span role="status"><OutlookLine outlook={outlook}/></span>
     if outlook is some(:can_finish(plan)) and plan != draft {
       <button class="small" on.click={on.finish(plan)}>"Finish it for me"</button>
     }
+
+    // This is hidden and not removed, or its question would go with it when another window draws.
+    <button
+      class="small"
+      hidden={outlook != :cant_finish}
+      aria-busy={is_going_back}
+      on.click={on.back()}
+    >
+      "Back to where it worked"
+    </button>
   </div>
 }
