@@ -121,3 +121,8 @@ main.compact > header { margin-block-end: 0.875rem }
   }
   .at-a-glance > * { overflow: hidden; text-overflow: ellipsis; white-space: nowrap }
 }
+
+/* A map runs from edge to edge, to make the most of its names. */
+@media (max-width: 30rem) {
+  .workspace .map-frame { margin-inline: -1rem; border-inline: 0; border-radius: 0 }
+}

@@ -8,7 +8,7 @@ import ./account { joined, sign_in_by_form, signed_in }
 import ./drafts { save_draft }
 import ./exercises { opened, opened_sample }
 import ./main { play }
-import ./outlooks { outlook }
+import ./outlooks { finish, outlook }
 import ./proposals
 
 with scenarios, test_tabs
@@ -80,6 +80,27 @@ test "on a phone, the outlook is in view with the whole map" {
     expect is_in_view(phone, css(".map"))
     expect is_in_view(phone, css("strong", text: "Can't be finished"))
     expect not covers_land(phone, css(".at-a-glance"))
+  })
+}
+
+test "on a phone, the sample's names are large enough to read, and clear of each other" {
+  play(() => {
+    _ = joined("ann")
+    phone = phone_of("ann", opened_sample(signed_in("admin")))
+    phone.tap(css("[data-name='Quarry Hill']"))
+    expect phone.texts(css(".map text"))[..3] == ["Quarry Hill D1", "Northgate +", "College Park"]
+
+    // They were 5.5 pixels.
+    scale = phone.bounding_box(css(".map")).width / 1000.0
+    for nth in 1..=24 {
+      size = phone.attribute(css(".map text:nth-of-type({nth})"), "font-size")?.to_float()
+      expect size is some(units) and units * scale >= 9.5
+    }
+
+    finish(phone)
+    labels = phone.bounding_boxes(css(".map text"))
+    for at, label in labels { expect not labels[..at].any(other => other.overlaps(label)) }
+    expect not phone.overflows_horizontally(css("html"))
   })
 }
 

@@ -55,6 +55,7 @@ fn paints(town: Town, work: Drawing) -> List<Paint> {
     if not work.members().is_empty() {
       all[place] = Paint {
         note: "+ {all[place].note}",
+        brief_note: "+",
         hue: town_map.hue(work.current),
         strength: 0.15,
         mark: :offered,

@@ -26,3 +26,6 @@ text.chosen { font-weight: 750 }
 text.stranded { fill: light-dark(#9c1c12, #ffe1dc) }
 .note { font-size: 0.88em; font-weight: 400; font-variant-numeric: tabular-nums }
 .filled-in { font-size: 0.88em; font-style: italic; font-weight: 400 }
+
+text.enlarged { font-weight: 500; letter-spacing: -0.03em }
+.enlarged :is(.note, .filled-in) { font-size: 0.8em }

@@ -1,5 +1,6 @@
 // The picture of a town that every screen uses. Whatever can be done by pointing at it can also be
 // done from a list beside it.
+import viewport
 import ../../share/geometry { Point, map_height, map_width }
 import ../../share/plan { Plan }
 import ../../share/town { Place, Town }
@@ -10,6 +11,7 @@ pub type Mark = ordinary | chosen | offered | stranded
 // How one neighborhood is drawn. With no hue it's bare land, and `strength` runs from 0 to 1.
 pub data Paint {
   note: Text = "",
+  brief_note: Text? = none,  // The note without its population, for where the name needs the room.
   hue: Int? = none,
   strength: F64 = 0.6,
   mark: Mark = :ordinary,
@@ -22,7 +24,7 @@ const hues: [Int] = [270, 150, 75, 340, 195, 115, 40, 305, 240, 10]
 pub fn hue(number: Int) -> Int { hues[number.floor_mod(hues.size)] }
 
 pub fn bare_land(town: Town) -> List<Paint> {
-  town.neighborhoods.map(it => Paint { note: it.population.with_commas() })
+  town.neighborhoods.map(it => Paint { note: it.population.with_commas(), brief_note: "" })
 }
 
 // The notes give each district's number, since not everyone can tell the colors apart.
@@ -30,7 +32,12 @@ pub fn district_paints(town: Town, plan: Plan) -> List<Paint> {
   var paints = bare_land(town)
   for district, places in plan.districts {
     for place in places {
-      paints[place] = Paint { note: "D{district + 1} · {paints[place].note}", hue: hue(district) }
+      number = "D{district + 1}"
+      paints[place] = Paint {
+        note: "{number} · {paints[place].note}",
+        brief_note: number,
+        hue: hue(district),
+      }
     }
   }
 
@@ -87,13 +94,39 @@ view Hatching(gap: F64) {
   </defs>
 }
 
-view Label(name: Text, paint: Paint, at: Point, spacing: F64) {
-  lines = label_lines(name)
-  size = min(spacing / 8.2, 24.0)
+// These sizes of text are in the map's units. The largest comes to about 10 pixels on a phone.
+const largest_usual_size = 24.0
+const largest_phone_size = 26.0
 
-  <text class="{paint.mark.name}" y={at.y - size * F64(lines.size + 1) * 0.55} font-size={size}>
-    for i, line in lines key i { <tspan x={at.x} dy="1.1em">"{line} "</tspan> }
-    <tspan x={at.x} dy="1.3em" class="note">{paint.note}</tspan>
+const widest_phone = 640
+
+view Label(name: Text, paint: Paint, at: Point, spacing: F64) {
+  live usual_size = min(spacing / 8.2, largest_usual_size)
+  live is_enlarged = viewport.width <= widest_phone and @usual_size < largest_usual_size
+
+  (lines, size) = if @is_enlarged {
+    enlarged(name, @usual_size)
+  } else {
+    (label_lines(name), @usual_size)
+  }
+
+  note = if @is_enlarged { paint.brief_note else paint.note } else { paint.note }
+  rows = lines.size + [not (@is_enlarged and note.is_empty()), paint.is_filled_in].count(it => it)
+
+  <text
+    class="{paint.mark.name}"
+    class.enlarged={@is_enlarged}
+    y={at.y - size * F64(rows) * 0.55}
+    font-size={size}
+  >
+    for i, line in lines key i {
+      <tspan x={at.x} dy={if @is_enlarged { "1em" } else { "1.1em" }}>
+        "{line} "
+      </tspan>
+    }
+    <tspan x={at.x} dy={if @is_enlarged { "1.15em" } else { "1.3em" }} class="note">
+      {note}
+    </tspan>
     if paint.is_filled_in {
       <tspan x={at.x} dy="1.1em" class="filled-in">" filled in"</tspan>
     }
@@ -103,10 +136,18 @@ view Label(name: Text, paint: Paint, at: Point, spacing: F64) {
 // About this many characters fit across a neighborhood.
 const line_length = 14
 
-fn label_lines(name: Str) -> List<Text> {
+// A name's lines and their size on a phone. A long name can't grow as much as a short one.
+fn enlarged(name: Str, usual_size: F64) -> (List<Text>, F64) {
+  lines = label_lines(name, length: 9)
+  if lines.size > 2 { return (label_lines(name), usual_size) }
+  longest = lines.map(line => line.char_count()).max() else 1
+  (lines, min(usual_size * (18.0 / F64(longest)).clamp(1.0, 1.7), largest_phone_size))
+}
+
+fn label_lines(name: Str, length: Int = line_length) -> List<Text> {
   var lines = List<Text>()
   for word in name.words() {
-    if lines.last() is some(line) and line.char_count() + word.char_count() < line_length {
+    if lines.last() is some(line) and line.char_count() + word.char_count() < length {
       lines[lines.size - 1].add(" {word}")
     } else {
       lines.push(word)
@@ -118,6 +159,8 @@ fn label_lines(name: Str) -> List<Text> {
 
 expect label_lines("Union Station") == ["Union Station"]
 expect label_lines("Upper East Meadow Park") == ["Upper East", "Meadow Park"]
+expect enlarged("Union Station", 10.0) == (["Union", "Station"], 17.0)
+expect enlarged("Upper East Meadow Park", 10.0) == (["Upper East", "Meadow Park"], 10.0)
 
 // It stops short of each end, to keep clear of the labels.
 view Bridge(from: Point, to: Point, spacing: F64) {
