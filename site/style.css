@@ -51,7 +51,6 @@ main.compact > header { margin-block-end: 0.875rem }
 .district .total { font-size: 1.4rem; font-variant-numeric: tabular-nums }
 .district > .primary { width: 100% }
 .members { --gap: 0.35rem }
-.members .filled-in { border-style: dashed }
 .members small { font-style: italic; font-weight: 400 }
 .keep { display: grid; grid-template-columns: 1fr auto; align-items: center; gap: 0.5rem }
 
@@ -76,7 +75,7 @@ main.compact > header { margin-block-end: 0.875rem }
 /* It has room for its button, so that the choices below don't move when an answer comes. */
 .outlook { display: flex; flex-direction: row; align-items: center; justify-content: space-between; gap: 0.5rem; height: 3.25rem; padding: 0 0.5rem 0 0.75rem }
 .outlook > span { flex: none }
-.outlook > button { flex: 0 1 auto; min-width: 0; white-space: normal; line-height: 1.1 }
+.outlook > button { flex: 0 1 auto; min-width: 0; padding-inline: 0.4rem; white-space: normal; line-height: 1.1 }
 
 .pocket > div { display: grid; justify-items: start; gap: 0.25rem }
 .pocket p { margin: 0 }
@@ -91,6 +90,8 @@ main.compact > header { margin-block-end: 0.875rem }
 .choices small { display: block }
 
 /* Results */
+.proposal .list small { white-space: normal }
+.proposal + aside .wrap { min-width: 6rem }
 .findings select { width: 100% }
 .share { display: inline-grid; grid-template-columns: 6rem 2.6rem; align-items: center; gap: 0.4rem; text-align: end; font-variant-numeric: tabular-nums }
 

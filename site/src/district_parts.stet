@@ -25,7 +25,6 @@ pub view DistrictCard(town: Town, work: Drawing, on.change: Drawing) {
           is_filled_in = work.plan.filled_in.has(place)
           <button
             class="small"
-            class.filled-in={is_filled_in}
             aria-label="Remove {town.name(place)}"
             aria-describedby={if is_filled_in { "filled-in-{place}" }}
             on.click={on.change(work.removing(place))}
