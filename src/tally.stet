@@ -14,6 +14,30 @@ pub spec fn has_a_say(plan: Plan, a: Place, b: Place) -> Bool {
   not (plan.filled_in.has(a) and plan.filled_in.has(b))
 }
 
+// A resident's own choices: which places she left to the app, and how she grouped the others.
+spec fn have_the_same_choices(plan: Plan, other: Plan) -> Bool {
+  (every place: Place { plan.filled_in.has(place) == other.filled_in.has(place) })
+    and every a: Place {
+      every b: Place {
+        plan.filled_in.has(a)
+          or plan.filled_in.has(b)
+          or share_a_district(plan, a, b) == share_a_district(other, a, b)
+      }
+    }
+}
+
+// Where the filled-in places were put makes no difference to any tally.
+pub proof fn only_choices_count(plans: [Plan], others: [Plan], a: Place, b: Place) {
+  require plans.size == others.size
+  require every i in 0..plans.size { have_the_same_choices(plans[i], others[i]) }
+  claim plans.count(it => keeps_together(it, a, b)) == others.count(it => keeps_together(it, a, b))
+  claim plans.count(it => has_a_say(it, a, b)) == others.count(it => has_a_say(it, a, b))
+
+  if plans.size > 0 {
+    only_choices_count(plans[..plans.size - 1], others[..plans.size - 1], a, b)
+  }
+}
+
 // A row and a column for each of a town's places.
 pub fn times_together(size: Size, plans: [Plan]) -> List<List<Int>> {
   claim result.size == size and every a in 0..size {
@@ -40,7 +64,11 @@ fn says_on(size: Size, plans: [Plan], place: Place) -> List<Int> {
   }
 
   var silent = List.filled(size, 0)
-  for plan in plans {
+  for done, plan in plans {
+    invariant silent.size == size and every other in 0..size {
+      done - silent[other] == plans[..done].count(it => has_a_say(it, place, other))
+    }
+
     if not plan.filled_in.has(place) { continue }
     is_chosen = without_filled_in(plan, List.filled(size, true))
     silent = List.filled_by(size, other => silent[other] + if is_chosen[other] { 0 } else { 1 })

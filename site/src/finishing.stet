@@ -16,10 +16,30 @@ pub const always_sure_up_to = 12
 // best at finding a plan, and a long one at ruling them all out.
 const usual_efforts: List<Int> = List.filled(7, 300_000) + [900_000]
 
-// The draft has to be well formed.
-pub fn outlook(town: Town, draft: Plan) -> Outlook { search_with(usual_efforts, town, draft) }
+// A plan finishes a draft if it's valid, and has all that she placed under the same numbers.
+pub spec fn finishes(town: Town, draft: Plan, plan: Plan) -> Bool {
+  validity.meets_the_rule(town, plan) and keeps(draft.districts, plan.districts)
+}
 
-fn search_with(efforts: [Int], town: Town, draft: Plan) -> Outlook {
+spec fn keeps(drawn: [List<Place>], districts: [List<Place>]) -> Bool {
+  drawn.size <= districts.size and every number, places in drawn {
+    every place in places { districts[number].has(place) }
+  }
+}
+
+// The draft has to be well formed.
+pub fn outlook(town: Town, draft: Plan, efforts: [Int] = usual_efforts) -> Outlook {
+  require efforts.size > 0
+  claim if result is :can_finish(plan) { finishes(town, draft, plan) }
+
+  // All that it places is marked as filled in, and nothing else is newly marked or unmarked.
+  claim if result is :can_finish(plan) {
+    every place in 0..town.size() {
+      plan.filled_in.has(place)
+        == (draft.filled_in.has(place) or not draft.districts.any(it => it.has(place)))
+    }
+  }
+
   puzzle = Puzzle(town, draft)
   if draft.districts.any(it => narrow(puzzle, it, town.places()) is none) { return :cant_finish }
 
@@ -38,9 +58,14 @@ fn search_with(efforts: [Int], town: Town, draft: Plan) -> Outlook {
 
 // Puts each free place where the search did. Her districts keep their numbers and their order.
 fn fill_in(town: Town, draft: Plan, found: [List<Place>]) -> Plan {
+  claim finishes(town, draft, result)
+  claim result.filled_in == draft.filled_in + draft.unassigned(town)
+
   free = draft.unassigned(town)
   var districts = copy draft.districts
   for district in found.map(it => it.sorted()).sorted() {
+    invariant keeps(draft.districts, districts)
+
     added = district.filter(place => free.has(place))
     match district.filter_map(place => draft.district_of(place)).first() {
       some(number) => districts[number].extend(added)

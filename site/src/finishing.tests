@@ -37,8 +37,8 @@ test "and it can be finished until it has no room for that corner" {
 }
 
 test "a search that runs out of effort isn't sure, unless the town has 12 neighborhoods or fewer" {
-  expect search_with([1], grid_town(13, 1), Plan {}) == :not_sure
-  expect search_with([1], grid_town(12, 1), Plan {}) is :can_finish(_)
+  expect outlook(grid_town(13, 1), Plan {}, efforts: [1]) == :not_sure
+  expect outlook(grid_town(12, 1), Plan {}, efforts: [1]) is :can_finish(_)
 }
 
 // ## A plain model

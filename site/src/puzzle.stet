@@ -9,6 +9,7 @@ pub type Puzzle {
   pub readonly neighbors: List<List<Place>>,
   pub readonly drawn_in: List<Size?>,  // Each place's district in the draft.
 }
+  claim pieces.lists_neighbors(@town, @neighbors)
 
 pub fn Puzzle.new(town: Town, draft: Plan) -> Puzzle {
   drawn_in = town.places().map(place => draft.district_of(place))
