@@ -20,6 +20,7 @@ pub proof fn piece_is_usable(town: Town, plan: Plan, places: [Place], piece: [Pl
   require meets_the_rule(town, plan) and cuts_no_district(plan, places)
   require is_piece_of(town, places, piece) and piece.all(place => place < town.size())
   claim town.fills_districts(piece)
+  claim cuts_no_district(plan, piece)
 
   prove every district in plan.districts {
     every a in district {
@@ -46,7 +47,7 @@ pub proof fn piece_is_usable(town: Town, plan: Plan, places: [Place], piece: [Pl
   )
 }
 
-proof fn is_the_population(town: Town, places: [Place]) {
+pub proof fn is_the_population(town: Town, places: [Place]) {
   require places.all(place => place < town.neighborhoods.size)
   claim town.people_in(places) == places.sum(place => town.neighborhoods[place].population)
 }
@@ -123,7 +124,7 @@ proof fn counts_both(
   }
 }
 
-proof fn do_not_overlap(
+pub proof fn do_not_overlap(
   town: Town,
   plan: Plan,
   first: List<Place>,

@@ -211,6 +211,18 @@ pub proof fn is_inside_or_outside(town: Town, places: [Place], piece: [Place], g
   }
 }
 
+// If nothing else in a connected group borders a part of it, that part is the whole group.
+pub proof fn has_no_separate_part(town: Town, group: [Place], part: List<Place>) {
+  require is_one_piece(town, group) and part.size > 0 and group.has(part[0])
+  require every place in group {
+    part.has(place) or not part.any(it => town.touches(place, it))
+  }
+
+  claim every place in group { part.has(place) }
+
+  prove no_border_leaves(town, group, part)
+}
+
 // Two pieces that share a place differ only in their order.
 pub proof fn are_the_same(town: Town, places: [Place], piece: [Place], other: [Place]) {
   require is_piece_of(town, places, piece) and is_piece_of(town, places, other)

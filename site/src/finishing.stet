@@ -1,11 +1,13 @@
 // Whether a draft can be finished, and how. The search tries every district that could be made
 // around one place, and then divides the rest in the same way. It has no clock, so a draft always
 // gets the same answer.
+import ../../share/pieces
 import ../../share/plan { Plan }
 import ../../share/town { Place, Town }
 import ../../share/validity
 import ./hunches { Hunches }
 import ./puzzle { Puzzle }
+import ./ruling_out { can_divide, could_be, includes, is_fit, is_ruled_out }
 
 pub type Outlook = can_finish(Plan) | cant_finish | not_sure
 
@@ -31,6 +33,11 @@ spec fn keeps(drawn: [List<Place>], districts: [List<Place>]) -> Bool {
 pub fn outlook(town: Town, draft: Plan, efforts: [Int] = usual_efforts) -> Outlook {
   require efforts.size > 0
   claim if result is :can_finish(plan) { finishes(town, draft, plan) }
+  claim if result is :cant_finish {
+    every plan: Plan { not finishes(town, draft, plan) }
+  }
+
+  claim if town.size() <= 12 { result is not :not_sure }
 
   // All that it places is marked as filled in, and nothing else is newly marked or unmarked.
   claim if result is :can_finish(plan) {
@@ -41,10 +48,22 @@ pub fn outlook(town: Town, draft: Plan, efforts: [Int] = usual_efforts) -> Outlo
   }
 
   puzzle = Puzzle(town, draft)
-  if draft.districts.any(it => narrow(puzzle, it, town.places()) is none) { return :cant_finish }
+  for number, drawn in draft.districts {
+    if narrow(puzzle, drawn, town.places()) is not none { continue }
+    prove every plan: Plan { not finishes(town, draft, plan) } by {
+      if finishes(town, draft, plan) {
+        ruling_out.district_is_fit(puzzle, plan, plan.districts[number])
+      }
+    }
+
+    return :cant_finish
+  }
 
   var search = Search { hunches: Hunches(puzzle) }
   for attempt, effort in efforts {
+    invariant search.is_sound(puzzle)
+    invariant town.size() > always_sure_up_to or (attempt == 0 and search.effort_left is none)
+
     if town.size() > always_sure_up_to { search.effort_left = effort }
     match search.divide(puzzle, town.places()) {
       :divided(districts) => return :can_finish(fill_in(town, draft, districts))
@@ -86,20 +105,50 @@ type Search {
   effort_left: Int? = none,
 }
 
+spec fn Search.is_sound(self, puzzle: Puzzle) -> Bool {
+  every area: List<Place> {
+    if @dead_ends.has(area) { not can_divide(puzzle, area) }
+  }
+}
+
+// Each part of the search keeps its dead ends true, and only gives up if its effort is limited.
+spec fn goes_on(puzzle: Puzzle, before: Search, after: Search, outcome: Outcome) -> Bool {
+  after.is_sound(puzzle)
+    and if before.effort_left is none { after.effort_left is none and outcome is not :gave_up }
+}
+
 // Divides some land into whole districts.
 fn Search.divide(edit self, puzzle: Puzzle, land: [Place]) -> Outcome {
+  proved require @is_sound(puzzle)
+  claim goes_on(puzzle, old self, self, result)
+  claim if result is :impossible { not can_divide(puzzle, land) }
+
   areas = puzzle.split(land).sorted_by(area => area.size)
+  prove every area in areas {
+    if can_divide(puzzle, land) {
+      can_divide(puzzle, area) and puzzle.town.fills_districts(area)
+    }
+  } by {
+    ruling_out.piece_divides(puzzle, land, area)
+  }
+
   if areas.any(area => not puzzle.town.is_usable(area) or @dead_ends.has(area)) {
     return :impossible
   }
 
   var districts = List<List<Place>>()
   for area in areas {
+    invariant goes_on(puzzle, old self, self, :impossible)
+
     seed = @hunches.seed(puzzle, area)
     match @grow(puzzle, area, [seed], area) {
       :divided(more) => districts.extend(more)
       :gave_up => return :gave_up
       :impossible => {
+        prove not can_divide(puzzle, area) by {
+          if can_divide(puzzle, area) { ruling_out.has_a_district(puzzle, area, seed) }
+        }
+
         _ = @dead_ends.add(area)
         @hunches.blame(seed)
         return :impossible
@@ -112,16 +161,29 @@ fn Search.divide(edit self, puzzle: Puzzle, land: [Place]) -> Outcome {
 
 // Divides the land so that one district has all of `least`, and nothing outside `most`.
 fn Search.grow(edit self, puzzle: Puzzle, land: [Place], least: [Place], most: [Place]) -> Outcome {
+  proved require @is_sound(puzzle)
+  claim goes_on(puzzle, old self, self, result)
+  claim if result is :impossible { is_ruled_out(puzzle, land, least, most) }
+
   if @effort_left is some(left) {
     if left <= 0 { return :gave_up }
     @effort_left = left - puzzle.town.size() - land.sum(place => puzzle.neighbors[place].size)
   }
 
+  proof ruling_out.all_are_fit(puzzle, land)
   (district, reach) = narrow(puzzle, least, most) else return :impossible
 
   // It has to take whatever it cuts off that's too small for another district.
-  rest = puzzle.split(puzzle.without(land, district))
-  if rest.first_where(piece => puzzle.is_too_small(piece)) is some(scrap) {
+  rest = puzzle.without(land, district)
+  if puzzle.split(rest).first_where(piece => puzzle.is_too_small(piece)) is some(scrap) {
+    prove every whole: List<Place> {
+      if could_be(puzzle, land, whole) and includes(whole, district) {
+        includes(whole, district + scrap)
+      }
+    } by {
+      ruling_out.takes_its_scrap(puzzle, land, whole, rest, scrap)
+    }
+
     return @grow(puzzle, land, district + scrap, reach)
   }
 
@@ -136,24 +198,85 @@ fn Search.grow(edit self, puzzle: Puzzle, land: [Place], least: [Place], most: [
 
 // Tightens the least and the most that a district can have, or gives none if no district fits them.
 fn narrow(puzzle: Puzzle, least: [Place], most: [Place]) -> (List<Place>, List<Place>)? {
-  var district: List<Place> = least, allowed: List<Place> = most
+  claim every whole: List<Place> {
+    if is_fit(puzzle, whole) and includes(whole, least) and includes(most, whole) {
+      result is some((district, reach)) and includes(whole, district) and includes(reach, whole)
+    }
+  }
 
-  // With any of one of her districts, it has all of that one, and none of another.
-  if least.filter_map(place => puzzle.drawn_in[place]).first() is some(number) {
-    district += puzzle.without(puzzle.draft.districts[number], least)
-    allowed.retain(place => (puzzle.drawn_in[place] else number) == number)
+  claim if result is some((district, _)) { district.size > 0 and district.all_distinct(it => it) }
+
+  (district, allowed) = follow_the_draft(puzzle, least, most)
+  prove every whole: List<Place> {
+    if includes(whole, district) {
+      puzzle.town.people_in(district) <= puzzle.town.people_in(whole)
+    }
+  } by {
+    ruling_out.part_has_fewer_people(puzzle.town, whole, district)
   }
 
   if puzzle.town.population(district) > puzzle.town.limits.largest { return none }
-  reach = try puzzle.split(allowed).first_where(piece => piece.has(district[0]))
-  if puzzle.is_too_small(reach) or not puzzle.without(district, reach).is_empty() { return none }
+  start = district[0]
+  reach = try puzzle.piece_around(start, allowed)
+  prove every whole: List<Place> {
+    if is_fit(puzzle, whole) and whole.has(start) and includes(allowed, whole) {
+      includes(reach, whole) and puzzle.town.people_in(whole) <= puzzle.town.people_in(reach)
+    }
+  } by {
+    pieces.is_inside_or_outside(puzzle.town, allowed, reach, whole)
+    ruling_out.part_has_fewer_people(puzzle.town, reach, whole)
+  }
+
+  if puzzle.is_too_small(reach) or not puzzle.has_all(reach, district) { return none }
   (district, reach)
+}
+
+// A district that has any of one of hers has all of that one, and none of another.
+fn follow_the_draft(puzzle: Puzzle, least: [Place], most: [Place]) -> (List<Place>, List<Place>) {
+  claim result.0.all_distinct(place => place)
+  claim every whole: List<Place> {
+    if is_fit(puzzle, whole) and includes(whole, least) and includes(most, whole) {
+      includes(whole, result.0) and includes(result.1, whole)
+    }
+  }
+
+  (is_needed, all) = (puzzle.flags(least), puzzle.town.places())
+  drawn = least.first_where(it => puzzle.drawn_in[it] is not none)
+    else return (all.filter(it => is_needed[it]), most)
+
+  home = puzzle.drawn_in[drawn]
+  (
+    all.filter(it => is_needed[it] or puzzle.drawn_in[it] == home),
+    most.filter(it => puzzle.drawn_in[it] is none or puzzle.drawn_in[it] == home),
+  )
 }
 
 // Divides the land so that this is one of its districts.
 fn Search.close(edit self, puzzle: Puzzle, land: [Place], district: [Place]) -> Outcome {
-  if puzzle.is_too_small(district) or puzzle.split(district).size > 1 { return :impossible }
-  outcome = @divide(puzzle, puzzle.without(land, district))
+  proved require @is_sound(puzzle)
+  claim goes_on(puzzle, old self, self, result)
+  claim if result is :impossible { is_ruled_out(puzzle, land, district, district) }
+
+  (first_part, rest) = (puzzle.split(district)[0], puzzle.without(land, district))
+  prove every whole: List<Place> {
+    if could_be(puzzle, land, whole) and includes(whole, district) and includes(district, whole) {
+      puzzle.town.people_in(district) >= puzzle.town.limits.smallest
+        and includes(first_part, district)
+        and can_divide(puzzle, rest)
+    }
+  } by {
+    ruling_out.all_are_fit(puzzle, land)
+    ruling_out.part_has_fewer_people(puzzle.town, district, whole)
+    pieces.is_inside_or_outside(puzzle.town, district, first_part, whole)
+    prove whole.has(first_part[0])
+    ruling_out.rest_divides(puzzle, land, whole, rest)
+  }
+
+  if puzzle.is_too_small(district) or not puzzle.has_all(first_part, district) {
+    return :impossible
+  }
+
+  outcome = @divide(puzzle, rest)
   if outcome is :divided(others) { :divided(others + [district]) } else { outcome }
 }
 
@@ -165,18 +288,55 @@ fn Search.extend(
   district: [Place],
   reach: [Place],
 ) -> Outcome {
-  offered = puzzle.bordering(district, reach)
+  proved require @is_sound(puzzle) and district.size > 0 and district.all_distinct(place => place)
+  claim goes_on(puzzle, old self, self, result)
+  claim if result is :impossible {
+    every whole: List<Place> {
+      if could_be(puzzle, land, whole) and includes(whole, district) and includes(reach, whole) {
+        includes(district, whole)
+      }
+    }
+  }
+
+  proof ruling_out.all_are_fit(puzzle, land)
   costs = @hunches.costs(puzzle, land, district, reach)
+  offered = puzzle.bordering(district, reach).sorted_by(place => costs[place])
   room = puzzle.town.limits.largest - puzzle.town.population(district)
   var allowed: List<Place> = reach
-  for next in offered.sorted_by(place => costs[place]) {
+  for done, next in offered {
+    invariant goes_on(puzzle, old self, self, :impossible)
+    invariant every place in offered[..done] { not allowed.has(place) }
+    invariant every whole: List<Place> {
+      if could_be(puzzle, land, whole) and includes(whole, district) and includes(reach, whole) {
+        includes(allowed, whole)
+      }
+    }
+
+    larger = district + [next]
+    prove every whole: List<Place> {
+      if includes(whole, larger) {
+        puzzle.town.people_in(larger) <= puzzle.town.people_in(whole)
+      }
+    } by {
+      ruling_out.part_has_fewer_people(puzzle.town, whole, larger)
+    }
+
     if puzzle.town.population([next]) <= room {
-      outcome = @grow(puzzle, land, district + [next], allowed)
+      outcome = @grow(puzzle, land, larger, allowed)
       if outcome is not :impossible { return outcome }
     }
 
     // Every district that has this place has now been tried.
     allowed.retain(place => place != next)
+  }
+
+  prove every whole: List<Place> {
+    if could_be(puzzle, land, whole) and includes(whole, district) and includes(reach, whole) {
+      includes(district, whole)
+    }
+  } by {
+    prove every place in whole { not offered.has(place) }
+    pieces.has_no_separate_part(puzzle.town, whole, district)
   }
 
   :impossible

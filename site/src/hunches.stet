@@ -32,6 +32,8 @@ type Urgency = suspect | in_a_small_pocket | drawn | free
 
 // The place to make the next district around. It has few ways out, so that a dead end shows early.
 pub fn Hunches.seed(self, puzzle: Puzzle, land: [Place]) -> Place {
+  claim land.has(result)
+
   is_land = puzzle.flags(land)
   tightest = land.min_by(place => {
     ways_out = puzzle.neighbors[place].count(it => is_land[it])
