@@ -168,6 +168,7 @@ test "going back asks first, and is like pressing Undo, even after a reload" {
     if each(false, true) { tab.reload() }
     drawn = saved_draft(tab)
     ask_to_go_back(tab)
+    expect tab.texts(css(".outlook button")) == ["Looking back…"]
     tab.click("Keep my draft")
     expect saved_draft(tab) == drawn and tab.is_disabled("Redo")
 

@@ -82,7 +82,7 @@ pub view OutlookCard(
       aria-busy={is_going_back}
       on.click={on.back()}
     >
-      "Back to where it worked"
+      if is_going_back { "Looking back…" } else { "Back to where it worked" }
     </button>
   </div>
 }
