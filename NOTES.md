@@ -53,7 +53,9 @@
 - The table of pairs starts in order of how many keep a pair together, and then of share. The groups and the view of one neighborhood go by share first.
 - Commissioners see which of a proposal's neighborhoods were filled in, and their list says how many.
 - To finish a draft is to reach a valid plan by placing its free neighborhoods, in her districts or in new ones. Nothing placed moves, even if it was filled in, and no two districts merge.
-- Within two seconds of a change, the outlook is "Can be finished", "Can't be finished" or "Not sure". Drawing never waits for it, it's never an earlier draft's, and it has no effect on the warnings.
+- Within two seconds of a change, the outlook is "Can be finished", "Can't be finished" or "Not sure". Drawing never waits for it, it's never an earlier draft's, and it has no effect on the warnings. Until it comes, the screen says "Checking…".
+- In a town of over 12 neighborhoods, a device that has no answer after a second and a half says "Not sure", and then gives the answer if its search finds one.
+- The view of one neighborhood only says that everyone gives it a district of its own if nothing at all was filled in.
 - "Back to where it worked" is offered with "Can't be finished". It asks first, giving the number of steps, and then acts like pressing Undo until the outlook is "Can be finished", so it passes over "Not sure". If Undo reaches no such draft, or the draft changes before she accepts, she's told and nothing is undone.
 - "Finish it for me" is offered with "Can be finished" while anything is free. It's one step, keeps her districts' numbers and submits nothing. Its result depends only on the town and her draft.
 - What it places is filled in until she moves or removes it, or presses "Keep as mine", which is one step for a whole district. "Take it into District N" counts as moving.
