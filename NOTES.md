@@ -1,12 +1,12 @@
 # Notes
 
 ## Open questions about the spec
-- **Should the table list a pair that has no share?** Here the table and its download still list only the pairs that someone keeps together. The view of one neighborhood is where "no share" is told apart from 0%.
+- **What should happen when a correction would put a submitted proposal's district outside the limits?** The ticket doesn't say. Keeping that proposal would break rule 2, and dropping or redrawing it would break rules 5 and 18. So the correction is refused, and the commissioner is told how many proposals are in the way. That includes a disabled account's, which may count again. One proposal is enough to block a true figure, until its author changes or withdraws it. The commission's other way out is still a copy.
 
 ## Who may see and do what
 - A **visitor** can join or sign in, and sees nothing else.
 - A **resident** sees the exercises that have been opened. In each she has one draft, and can submit, resubmit or withdraw one proposal.
-- A **commissioner** sets up, opens and closes exercises, sees the submitted proposals with their authors' names, and sees the tallies. They can invite and disable residents.
+- A **commissioner** sets up, opens and closes exercises, corrects their populations, sees the submitted proposals with their authors' names, and sees the tallies. They can invite and disable residents.
 - An **admin** is a commissioner who also gives out roles.
 
 ## Rules that must always hold
@@ -16,8 +16,8 @@
 4. Each resident counts once in an exercise's tallies, however often she resubmits.
 5. Nobody can submit, change or withdraw someone else's proposal.
 6. Only commissioners see other people's proposals, or the tallies.
-7. Only commissioners can set up, open or close an exercise.
-8. Once an exercise has been opened, its map and limits never change, and it can't be deleted.
+7. Only commissioners can set up, open or close an exercise, or correct a population.
+8. Once an exercise has been opened, its map and limits never change, apart from corrections to its populations, and it can't be deleted.
 9. No proposal is added, changed or withdrawn unless its exercise is open and its deadline is still to come.
 10. The tallies leave out a proposal if its account is disabled, and for no other reason.
 11. Land that finished districts cut off, and that can't fill whole districts, is always warned of, whether it's free or in districts that are too small.
@@ -26,6 +26,8 @@
 14. "Can be finished" and "Can't be finished" are never wrong.
 15. "Finish it for me" always gives a valid plan, with everything that she had placed still in the same district.
 16. Where a filled-in neighborhood was put makes no difference to any tally.
+17. Every correction is listed, and stays listed.
+18. A correction changes one neighborhood's population. Nobody's districts are redrawn, and no tally changes.
 
 ## Other rules
 - A resident is one account, with a confirmed email address, and nothing checks where she lives. For a closed roll, turn off `anyone_may_join` and invite people.
@@ -37,6 +39,10 @@
 - A map has at most 200 neighborhoods, and no two have the same name, whatever its case or the kind and number of spaces between its words.
 - A pasted population may have commas between its thousands if it's quoted, or in a spreadsheet's cell. A row such as `101, 6,120, 102` is refused as unclear. With no spaces it's read as CSV, so 120 is a neighbor. A semicolon always separates neighbors, and a first row whose second cell says "population" is a heading.
 - A map can't be opened while a neighborhood is over the largest limit, or while it or one of its islands can't fill a whole number of districts. If a quick search finds no valid plan, the commissioner is warned, and may still open it.
+- A population can only be corrected while its exercise is open and its deadline is still to come. A figure with which the map couldn't have been opened is refused in the same words, and the current figure changes nothing. No draft stands in a correction's way, and nothing searches for a valid plan first.
+- If that neighborhood has been corrected since the form was opened, even back to the same figure, the form saves nothing and says so, until it's opened again.
+- A correction applies at once on every screen, the outlook included. Residents keep their drafts, and their Undo and Redo.
+- The drawing screen and the Neighborhoods tab list the corrections, newest first, with their dates and without their authors. On a phone the list is below the map. A copy has the corrected figures and no list.
 - Warnings go by population, and not by shape.
 - A pocket is a connected group of neighborhoods that are in no district. It gets a warning if it can't fill a whole number of districts. While a district is still too small, the largest pocket that it can grow into is let off if the two can do so together. Of equal pockets, that's the one with the earliest neighborhood. So a warning can still come on the way to a district that will work.
 - Any connected land that's free or in too-small districts, taken as far as it reaches, also gets a warning if it can't fill a whole number of districts. That takes the place of any for a pocket that those districts grow into.
@@ -50,13 +56,15 @@
 - Disabling an account changes a closed exercise's tallies too, since duplicates are mostly found after the close.
 - A resident has a say on a pair unless both are filled in. She keeps it together only if neither is filled in and they share a district. She's among the "residents counted" even if all of her proposal was filled in.
 - A pair's share is those who keep it together, out of those with a say. It's rounded down, so 100% means all of them. A pair on which nobody has a say has no share, and is never in one group.
-- The table of pairs starts in order of how many keep a pair together, and then of share. The groups and the view of one neighborhood go by share first.
+- The table of pairs and its download list only the pairs that someone keeps together. The download's last column is "With a say".
+- The table starts in order of how many keep a pair together, and then of share. The groups and the view of one neighborhood go by share first.
+- Each group gives the fewest residents who keep any of its pairs together, as in "at least 1 resident". The list for one neighborhood has a count such as "2 of 3" beside each share.
 - Commissioners see which of a proposal's neighborhoods were filled in, and their list says how many.
 - To finish a draft is to reach a valid plan by placing its free neighborhoods, in her districts or in new ones. Nothing placed moves, even if it was filled in, and no two districts merge.
 - Within two seconds of a change, the outlook is "Can be finished", "Can't be finished" or "Not sure". Drawing never waits for it, it's never an earlier draft's, and it has no effect on the warnings. Until it comes, the screen says "Checking…".
 - In a town of over 12 neighborhoods, a device that has no answer after a second and a half says "Not sure", and then gives the answer if its search finds one.
 - The view of one neighborhood only says that everyone gives it a district of its own if nothing at all was filled in.
-- "Back to where it worked" is offered with "Can't be finished". It asks first, giving the number of steps, and then acts like pressing Undo until the outlook is "Can be finished", so it passes over "Not sure". If Undo reaches no such draft, or the draft changes before she accepts, she's told and nothing is undone.
+- "Back to where it worked" is offered with "Can't be finished". It asks first, giving the number of steps, and then acts like pressing Undo until the outlook is "Can be finished", so it passes over "Not sure". If Undo reaches no such draft, or the draft or a population changes before she accepts, she's told and nothing is undone.
 - "Finish it for me" is offered with "Can be finished" while anything is free. It's one step, keeps her districts' numbers and submits nothing. Its result depends only on the town and her draft.
 - What it places is filled in until she moves or removes it, or presses "Keep as mine", which is one step for a whole district. "Take it into District N" counts as moving.
 - What's filled in is part of a draft and of a proposal, so she can resubmit when nothing else differs. Those saved before there was such a thing have nothing filled in.
