@@ -93,6 +93,9 @@ main.compact > header { margin-block-end: 0.875rem }
 .proposal .list small { white-space: normal }
 .proposal + aside .wrap { min-width: 6rem }
 .findings select { width: 100% }
+.findings .list small { white-space: normal }
+.findings .share { grid-template-columns: 3.5rem 2.6rem }
+.out-of { min-width: 3.75rem; text-align: end }
 .share { display: inline-grid; grid-template-columns: 6rem 2.6rem; align-items: center; gap: 0.4rem; text-align: end; font-variant-numeric: tabular-nums }
 
 /* Phones */

@@ -258,20 +258,23 @@ test "a commissioner sees the pairs, the groups, and one neighborhood's partners
     expect tab.texts(css("tbody tr:first-child > *")) == ["Ash", "Birch", "Yes", "2 of 3", "66%"]
     expect tab.texts(css("tbody tr:last-child > *")) == ["Dale", "Fern", "No", "1 of 3", "33%"]
     tab.click("Download")
-    expect tab.downloads()[0].body.contains("Ash,Birch,Yes,2,66")
+    expect tab.downloads()[0].body.contains("Ash,Birch,Yes,2,66,3")
 
     expect tab.is_visible("No two neighborhoods are kept together that often.")
     tab.type("Least share", "65")
-    expect tab.texts(css(".findings li")) == ["Group 1 Ash, Birch", "Group 2 Cedar, Fern"]
+    expect tab.texts(css(".findings li"))
+      == ["Group 1 Ash, Birch at least 2 residents", "Group 2 Cedar, Fern at least 2 residents"]
     expect tab.texts(css(".map text"))
       == ["Ash Group 1", "Birch Group 1", "Cedar Group 2", "Dale", "Elm", "Fern Group 2"]
 
     tab.type("Look at", "Ash")
-    expect tab.texts(css(".findings li")) == ["Birch 66%", "Dale 66%", "Cedar 33%"]
+    expect tab.texts(css(".findings li"))
+      == ["Birch 66% 2 of 3", "Dale 66% 2 of 3", "Cedar 33% 1 of 3"]
     expect tab.texts(css(".map text"))
       == ["Ash", "Birch 66%", "Cedar 33%", "Dale 66%", "Elm", "Fern"]
     tab.click(css("[data-name=Fern]"))
-    expect tab.texts(css(".findings li")) == ["Cedar 66%", "Elm 66%", "Dale 33%"]
+    expect tab.texts(css(".findings li"))
+      == ["Cedar 66% 2 of 3", "Elm 66% 2 of 3", "Dale 33% 1 of 3"]
   })
 }
 
@@ -351,11 +354,33 @@ test "every view of a share is out of those with a say" with test_tabs {
     ]
 
     tab.click("Download")
-    expect tab.downloads()[0].text().lines()[1..3] == ["E,F,Yes,2,100", "A,B,Yes,2,66"]
-    expect tab.texts(css(".findings li")) == ["Group 1 E, F"]
+    expect tab.downloads()[0].text().lines()[1..3] == ["E,F,Yes,2,100,2", "A,B,Yes,2,66,3"]
+    expect tab.texts(css(".findings li")) == ["Group 1 E, F at least 2 residents"]
     tab.type("Look at", "E")
-    expect tab.texts(css(".findings li")) == ["F 100%", "D 33%"]
+    expect tab.texts(css(".findings li")) == ["F 100% 2 of 2", "D 33% 1 of 3"]
     expect tab.texts(css(".map text")) == ["A", "B", "C", "D 33%", "E", "F 100%"]
+  })
+}
+
+test "groups, shares and the download say how many residents they rest on" with test_tabs {
+  play(() => {
+    admin = signed_in("admin")
+    id = opened(admin, row_town([10; 6], 20, 30))
+    joined("bo").send(Server.proposals.submit(id, in_twos))
+    _ = submitted_with_help("di", id, ["C", "D"])
+    tab = admin.open_tab("/exercises/{id}/results")
+    expect tab.texts(css(".findings li")) == [
+      "Group 1 A, B at least 1 resident",
+      "Group 2 C, D at least 2 residents",
+      "Group 3 E, F at least 1 resident",
+    ]
+
+    tab.type("Look at", "A")
+    expect tab.texts(css(".findings li")) == ["B 100% 1 of 1"]
+    tab.click("Download")
+    lines = tab.downloads()[0].text().lines()
+    expect lines[0].ends_with("Neighborhood,Kept with,Bordering,Residents,Percent,With a say")
+    expect lines[1..] == ["C,D,Yes,2,100,2", "A,B,Yes,1,100,1", "E,F,Yes,1,100,1"]
   })
 }
 
@@ -409,7 +434,7 @@ test "what she keeps as hers counts once she resubmits" with test_tabs {
 
     tab.reload()
     expect tab.is_visible("2 residents counted") and table_rows(tab)[0] == "A B Yes 1 of 1 100%"
-    expect tab.texts(css(".findings li")) == ["Group 1 A, B"]
+    expect tab.texts(css(".findings li")) == ["Group 1 A, B at least 1 resident"]
     tab.type("Look at", "E")
     expect tab.is_visible("It has no share with F, since nobody has a say.")
   })

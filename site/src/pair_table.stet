@@ -66,10 +66,12 @@ pub view ShareBar(share: Int) {
 }
 
 fn as_csv(rows: [Row]) -> Text {
-  var sheet = csv.Writer.for_people(',', [:words, :words, :words, :general, :general])
-  sheet.write_row(["Neighborhood", "Kept with", "Bordering", "Residents", "Percent"])
+  var sheet = csv.Writer.for_people(',', [:words, :words, :words, :general, :general, :general])
+  sheet.write_row(["Neighborhood", "Kept with", "Bordering", "Residents", "Percent", "With a say"])
   for row in rows {
-    sheet.write_row([row.first, row.second, row.border, "{row.residents}", "{row.share}"])
+    sheet.write_row([
+      row.first, row.second, row.border, "{row.residents}", "{row.share}", "{row.with_a_say}",
+    ])
   }
 
   sheet.take_text()

@@ -74,23 +74,25 @@ view Overview(town: Town, tallies: Tallies) {
             value={edit @least_percent}
           />
         </label>
-        <Groups town={town} groups={@groups}/>
+        <Groups town={town} tallies={tallies} groups={@groups}/>
       }
     </aside>
   </div>
 }
 
-view Groups(town: Town, groups: List<List<Place>>) {
+view Groups(town: Town, tallies: Tallies, groups: List<List<Place>>) {
   if groups.is_empty() {
     <p class="muted">"No two neighborhoods are kept together that often."</p>
   }
   <ul class="list">
     for number, group in groups key number {
+      support = togetherness.least_support(tallies, group)
       <li style.--hue="{hue(number)}">
         <div>
           <strong><span class="swatch"></span>"Group {number + 1} "</strong>
-          <small>{group.map(place => town.name(place)).join(", ")}</small>
+          <small>"{group.map(place => town.name(place)).join(", ")} "</small>
         </div>
+        <span class="number muted">"at least {support.with_noun("resident", "residents")}"</span>
       </li>
     }
   </ul>
@@ -119,6 +121,9 @@ view Partners(town: Town, tallies: Tallies, place: Place) {
       <li>
         <div>"{town.name(partner)} "</div>
         <ShareBar share={share}/>
+        <span class="number muted out-of">
+          " {tallies.together[place][partner]} of {tallies.with_a_say[place][partner]}"
+        </span>
       </li>
     }
   </ul>

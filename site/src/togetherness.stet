@@ -57,6 +57,12 @@ pub fn communities(tallies: Tallies, least: Int) -> List<List<Place>> {
     .sorted_by(group => -group.size)
 }
 
+// The fewest residents who keep any two of a group's places together.
+pub fn least_support(tallies: Tallies, group: [Place]) -> Int {
+  counts = group.flat_map(a => group.filter(b => b != a).map(b => tallies.together[a][b]))
+  counts.min() else panic("a group has at least two places")
+}
+
 // Of ten residents, eight keep 1 with 2, seven keep 0 with 1, and five keep all three.
 const example = Tallies {
   residents: 10,
@@ -70,6 +76,7 @@ expect pairs(example).map(it => (it.first, it.second, it.count))
 expect communities(example, 50) == [[0, 1, 2]]
 expect communities(example, each(60, 70, 80)) == [[1, 2]]
 expect communities(example, 90).is_empty()
+expect least_support(example, [0, 1, 2]) == 5 and least_support(example, [1, 2]) == 8
 expect share(Tallies { residents: 300, together: [[199]], with_a_say: [[200]] }, 0, 0) == 99
 
 test "pairs go by how many keep them together, and groups by their share" {
