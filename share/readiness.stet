@@ -1,5 +1,5 @@
-// What would make a town impossible to divide. A map can't be corrected once it's open, so these
-// have to be dealt with first.
+// What would make a town impossible to divide. A map can't be opened with any of these, and no
+// correction may bring one in afterward.
 import ./dividing
 import ./pieces
 import ./plan { Plan }

@@ -111,6 +111,12 @@ pub fn Town.is_usable(self, places: [Place]) -> Bool {
   @limits.can_fill(@population(places))
 }
 
+pub fn Town.with_population(self, place: Place, population: Population) -> Town {
+  var town = copy self
+  town.neighborhoods[place].population = population
+  town
+}
+
 pub fn Town.total_population(self) -> Int { @neighborhoods.sum(it => it.population) }
 
 // Names places in a sentence, as in "Ash, Birch and Cedar". A long list is cut short.

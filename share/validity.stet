@@ -33,6 +33,11 @@ pub fn is_valid(town: Town, plan: Plan) -> Bool {
     and plan.districts.all(places => condition(town, places) == :sound)
 }
 
+// This is all that a valid plan can lose when a population changes, and it's far quicker to check.
+pub fn is_within_limits(town: Town, plan: Plan) -> Bool {
+  plan.districts.all(places => town.limits.allows(town.population(places)))
+}
+
 // Even a draft has to be this much.
 pub fn is_well_formed(town: Town, plan: Plan) -> Bool {
   is_on_the_map(town, plan)

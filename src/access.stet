@@ -42,6 +42,16 @@ pub fn exercise_to_set_up(db: State, staff: Staff, id: Str) -> Exercise {
   saved
 }
 
+pub fn exercise_to_correct(db: State, staff: Staff, id: Str, now: Moment) -> Exercise {
+  saved = exercise_to_manage(db, staff, id)
+  if saved.stage == :setup { fail calls.invalid("This exercise hasn't been opened yet.") }
+  if not saved.takes_proposals(now) {
+    fail calls.invalid("This exercise has closed, so it can't be corrected until it's reopened.")
+  }
+
+  saved
+}
+
 pub fn exercise_to_draw(db: State, user: User, id: Str) -> Exercise {
   saved = exercise(db, user, id)
   if saved.stage == :setup { fail calls.invalid("This exercise hasn't been opened yet.") }

@@ -12,6 +12,7 @@ import ./main { play }
 import ./people { invited }
 import ./proposals
 import ./setup { entered }
+import ./corrections
 
 // This fails if a user can see or change what's another's, or use what's only for commissioners. It
 // finds each export by itself.
@@ -55,6 +56,8 @@ test "nobody can tell that Ann has a draft, not even an admin" with scenarios {
       () => ann.post_call(Server.drafts.save(id, Seen.of(Plan {}), by_columns)),
     )
 
+    // This takes a district of hers over the limit.
+    admin.send(Server.corrections.correct(id, 0, Seen.of(0), 26))
     try_awkward_calls(admin, admin)
   })
 }
@@ -118,6 +121,7 @@ fn set_up_users(name: Str) -> Customer {
     staff_only: [
       "/_calls/people/*",
       "/_calls/exercises/* except /_calls/exercises/list /_calls/exercises/get",
+      "/_calls/corrections/*",
       "/_calls/results/*",
       "/_calls/setup/*",
     ],

@@ -1,6 +1,7 @@
 // The exercises that a commission runs, from their creation until they're closed.
 import calls { Edit, Seen }
 import server/backend { Now, Staff, Tx, User }
+import ../share/correction { Correction }
 import ../share/limits { Limits }
 import ../share/readiness
 import ../share/town { Town }
@@ -13,12 +14,18 @@ pub type Details = state.Details
 pub type Stage = state.Stage
 
 // An exercise as the page shows it. Once its deadline has passed, its stage is `closed`.
-pub data Exercise { key id: Text, details: Details, stage: Stage, town: Town }
+pub data Exercise {
+  key id: Text,
+  details: Details,
+  stage: Stage,
+  town: Town,
+  corrections: List<Correction>,
+}
 
 fn shown(id: Str, saved: state.Exercise, now: Moment) -> Exercise {
   is_over = saved.stage == :open and not saved.takes_proposals(now)
   stage: Stage = if is_over { :closed } else { saved.stage }
-  Exercise { id, details: saved.details, stage, town: saved.town }
+  Exercise { id, details: saved.details, stage, town: saved.town, corrections: saved.corrections }
 }
 
 // How far the user has got with an exercise.
@@ -70,13 +77,19 @@ export mutation add_sample(_: Staff, edit db: State, edit tx: Tx) -> Text {
   id
 }
 
-// The copy is in setup, so this is how a map that has been opened is corrected or used again.
+// The copy is in setup, so this is how a map that has been opened is redrawn or used again.
 export mutation duplicate(staff: Staff, edit db: State, edit tx: Tx, id: Text) -> Text {
   original = access.exercise_to_manage(db, staff, id)
   title = Title.of("{original.details.title} (copy)") else original.details.title
   details = Details { title, guidance: original.details.guidance }
   copy_id = tx.new_id()
-  db.exercises.insert(copy_id, state.Exercise { ..original, details, stage: :setup })
+  db.exercises.insert(copy_id, state.Exercise {
+    ..original,
+    details,
+    stage: :setup,
+    corrections: [],
+  })
+
   copy_id
 }
 
@@ -98,7 +111,7 @@ export mutation describe(
   edited
 }
 
-// Opening fixes the map for good, so it has to be the one that the commissioner was looking at.
+// Opening fixes all but the populations, so the map has to be the one that was on the screen.
 export mutation open(staff: Staff, edit db: State, edit tx: Tx, id: Text, seen: Seen<Town>) {
   var exercise = access.exercise_to_manage(db, staff, id)
   seen.check_unchanged(exercise.town)

@@ -3,6 +3,7 @@ import server/backend
 import server/http
 import ./account
 import ./account_mail
+import ./corrections
 import ./drafts
 import ./exercises
 import ./people
@@ -23,6 +24,7 @@ pub fn config() -> http.Config {
 // A file's add_routes serves its queries and mutations.
 pub fn add(edit router: backend.Router) {
   account.add_routes(edit router)
+  corrections.add_routes(edit router)
   drafts.add_routes(edit router)
   people.add_routes(edit router)
   proposals.add_routes(edit router)

@@ -4,6 +4,7 @@ import server/members
 import server/private_rows { Private }
 import server/saved_state
 import server/store
+import ../share/correction { Correction }
 import ../share/plan { Plan }
 import ../share/readiness
 import ../share/town { Town }
@@ -31,6 +32,7 @@ pub data Exercise {
   town: Town,
   stage: Stage = :setup,
   is_arranged_by_hand: Bool = false,  // Until it is, each change to the town redraws its whole map.
+  corrections: List<Correction> = [],  // Those since it was opened, oldest first.
 }
 
 pub fn Exercise.takes_proposals(self, now: Moment) -> Bool {
@@ -38,6 +40,17 @@ pub fn Exercise.takes_proposals(self, now: Moment) -> Bool {
   claim result == (@stage == :open and if @details.deadline is some(end) { now < end })
 
   @stage == :open and not @details.is_past_deadline(now)
+}
+
+// Whether just one population differs from `was`, and the list has gained just that correction.
+fn Exercise.is_correction_of(self, was: Exercise, now: Moment) -> Bool {
+  latest = @corrections.last() else return false
+  neighborhood = was.town.neighborhoods.get(latest.place) else return false
+  @corrections[..@corrections.size - 1] == was.corrections
+    and @town == was.town.with_population(latest.place, latest.to)
+    and latest.from == neighborhood.population
+    and latest.from != latest.to
+    and latest.at == now
 }
 
 pub data Draft { plan: Plan }
@@ -115,20 +128,35 @@ pub State is saved_state.Stored {
 
     map_is_fixed = exercises.all_changes(before.exercises, (_, earlier, later) => {
       was = earlier else return true
-      was.stage == :setup
-        or (later is some(saved) and saved.stage != :setup and saved.town == was.town)
+      if was.stage == :setup { return true }
+      saved = later else return false
+      is_unchanged = saved.town == was.town and saved.corrections == was.corrections
+      is_corrected = was.takes_proposals(tx.now) and saved.is_correction_of(was, tx.now)
+      saved.stage != :setup and (is_unchanged or is_corrected)
     })
 
-    kept_map_is_fixed = tx.keeps_rule("an opened map is never changed or deleted", map_is_fixed)
+    kept_map_is_fixed = tx.keeps_rule(
+      "an opened map is never deleted, and only changes by a listed correction while it's open",
+      map_is_fixed,
+    )
     proved require kept_map_is_fixed
+
+    starts_unlisted = exercises.all_changes(before.exercises, (_, earlier, later) => {
+      saved = later else return true
+      (earlier?.stage else :setup) != :setup or saved.corrections.is_empty()
+    })
+
+    kept_starts_unlisted = tx.keeps_rule("an exercise starts with no corrections", starts_unlisted)
+    proved require kept_starts_unlisted
 
     is_ready = exercises.all_changes(before.exercises, (_, earlier, later) => {
       saved = later else return true
-      is_opening = saved.stage != :setup and (earlier?.stage else :setup) == :setup
-      not is_opening or readiness.obstacles(saved.town).is_empty()
+      was_in_use = earlier is some(was) and was.stage != :setup and was.town == saved.town
+      saved.stage == :setup or was_in_use or readiness.obstacles(saved.town).is_empty()
     })
 
-    kept_is_ready = tx.keeps_rule("a map is only opened if nothing is in the way", is_ready)
+    kept_is_ready =
+      tx.keeps_rule("a map is only opened or corrected if nothing is in the way", is_ready)
     proved require kept_is_ready
 
     only_own_draft = drafts.all_changes(before.drafts, (key, _, draft) => {
@@ -158,6 +186,17 @@ pub State is saved_state.Stored {
 
     kept_is_valid = tx.keeps_rule("a proposal is a valid plan of its town", is_valid)
     proved require kept_is_valid
+
+    still_fit = exercises.all_changes(before.exercises, (id, earlier, later) => {
+      saved = later else return true
+      earlier?.town == saved.town
+        or proposals.all()
+          .under(id)
+          .values()
+          .all(it => validity.is_within_limits(saved.town, it.plan))
+    })
+
+    tx.guard_rule("a correction leaves every proposal within the limits", still_fit)
 
     // A proposal also stays valid, whatever is done to its exercise.
     if not tx.skips_proof {

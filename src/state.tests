@@ -1,7 +1,7 @@
 // These tests break each rule on purpose. The mutations never do, so nothing else would notice if a
 // rule were weakened or removed.
 import ../share/plan { by_columns }
-import ../share/town { six_blocks }
+import ../share/town { Population, six_blocks }
 
 const commissioner = Role.commissioner.rank()
 
@@ -59,13 +59,63 @@ test "who counts agrees with the accounts" {
   expect (tx.broken_rule is none) == (is_listed == is_disabled)
 }
 
-test "an opened map is never changed or deleted" {
+test "an opened map is never deleted, and its limits never change" {
   id = each("setup", "open", "closed")
   expect (id == "setup") == is_allowed("cy", commissioner, db => db.exercises.remove(id))
   expect (id == "setup") == is_allowed("cy", commissioner, db => db.exercises.put(id, wards()))
   expect (id == "setup") == is_allowed("cy", commissioner, db => {
     _ = db.exercises.update(id, it => { it.town.limits.largest = 80 })
   })
+}
+
+// The rule that stops a commissioner from correcting Ash, and then tampering with the result.
+fn rule_against_correcting(id: Str, to: Population, tamper: fn(edit Exercise)) -> Text? {
+  broken_rule("cy", commissioner, db => {
+    _ = db.exercises.update(id, it => {
+      it.town.neighborhoods[0].population = to
+      it.corrections.push(Correction { place: 0, from: 10, to, at: Moment.epoch() })
+      tamper(edit it)
+    })
+  })
+}
+
+test "a population is only corrected while its exercise is open" {
+  id = each("open", "setup", "closed", "late")
+  expect (id == "open") == (rule_against_correcting(id, 12, _ => {}) is none)
+}
+
+test "a correction changes one population, and is listed as it was made" {
+  slip = each(0..8)
+  broken = rule_against_correcting("open", 12, it => match slip {
+    0 => it.corrections.clear()
+    1 => it.corrections[0].from = 11
+    2 => it.corrections[0].to = 13
+    3 => it.corrections[0].at = Moment.epoch() + 1h
+    4 => it.corrections.push(it.corrections[0])
+    5 => it.town.neighborhoods[0].population = 10
+    6 => it.town.neighborhoods[1].population = 21
+    else => it.town.neighborhoods[0].name = "Alder"
+  })
+
+  expect broken is some(rule) and rule.contains("only changes by a listed correction")
+}
+
+test "a correction stays listed" {
+  var before = State {}, tx = saved_state.fake_tx("cy", Moment.epoch(), commissioner)
+  corrections: List<Correction> = [Correction { place: 0, from: 8, to: 10, at: Moment.epoch() }]
+  before.exercises.put("open", Exercise { ..wards(), stage: :open, corrections })
+  var after = copy before
+  after.exercises.put("open", Exercise { ..wards(), stage: :open })
+  saved_state.run_rules(before, after, edit tx)
+  expect tx.broken_rule is not none
+}
+
+test "a correction leaves the map ready, and every proposal within the limits" {
+  expect rule_against_correcting("open", 71, _ => {})
+    == "a map is only opened or corrected if nothing is in the way"
+  expect rule_against_correcting("open", each(4, 26), _ => {})
+    == "a correction leaves every proposal within the limits"
+  expect rule_against_correcting("open", each(5, 25), _ => {}) is none
 }
 
 test "a map is only opened if nothing is in the way" {

@@ -1,0 +1,55 @@
+// Corrects a population while residents are drawing.
+import calls { Seen }
+import server/backend { Staff, Tx }
+import ../share/correction { Correction, times_corrected }
+import ../share/readiness
+import ../share/town { Place, Population, Town }
+import ../share/validity
+import ./access
+import ./state { State }
+
+// `seen` is how many times this place had been corrected when the form was opened.
+export mutation correct(
+  staff: Staff,
+  edit db: State,
+  edit tx: Tx,
+  id: Text,
+  place: Place,
+  seen: Seen<Int>,
+  population: Population,
+) {
+  var exercise = access.exercise_to_correct(db, staff, id, tx.now)
+  neighborhood = copy exercise.town.neighborhoods.get(place)
+    else fail calls.not_found("There's no such neighborhood.")
+  current = neighborhood.population
+  seen.check_unchanged(
+    times_corrected(exercise.corrections, place),
+    message: "Someone has corrected {neighborhood.name} to {current.with_commas()} since you opened this form, so their figure was kept. To change it, open the form again.",
+  )
+
+  if population == current { return }
+
+  corrected = exercise.town.with_population(place, population)
+  if readiness.obstacles(corrected).first() is some(obstacle) {
+    fail calls.invalid(obstacle, field: "population")
+  }
+
+  check_proposals_fit(db, staff, id, corrected)
+  exercise.town = corrected
+  exercise.corrections.push(Correction { place, from: current, to: population, at: tx.now })
+  db.exercises.put(id, exercise)
+}
+
+// A submitted proposal has to stay valid, and only its author can change it. That includes a
+// disabled account's, which may count again.
+fn check_proposals_fit(db: State, staff: Staff, id: Str, corrected: Town) {
+  in_the_way = access.proposals(db, staff, id)
+    .count(((_, proposal)) => not validity.is_within_limits(corrected, proposal.plan))
+  if in_the_way > 0 {
+    proposals = in_the_way.with_noun("submitted proposal", "submitted proposals")
+    fail calls.invalid(
+      "That would put a district outside the limits in {proposals}. To use this figure, make a copy of the exercise.",
+      field: "population",
+    )
+  }
+}

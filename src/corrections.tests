@@ -1,0 +1,186 @@
+import tasks
+import server/scenarios { TestClient, kill, start, wait }
+import ../share/plan { Plan }
+import ../share/town { row_town }
+import ./account { joined, signed_in }
+import ./drafts { save_draft }
+import ./exercises { opened, seen_town, set_deadline }
+import ./main { play }
+import ./people { invited }
+import ./proposals
+import ./results
+import ./setup { entered }
+
+with scenarios
+
+const in_twos = Plan { districts: [[0, 1], [2, 3], [4, 5]] }
+const in_threes = Plan { districts: [[0, 1, 2], [3, 4, 5]] }
+
+// A to F are in a row, with 10 people each.
+fn the_row() -> Town { row_town([10; 6], 20, 30) }
+
+// Corrects a population from a form that has just been opened.
+pub fn correct_now(commissioner: TestClient, id: Str, place: Place, population: Population) {
+  seen = times_corrected(commissioner.send(Server.exercises.get(id)).corrections, place)
+  commissioner.send(Server.corrections.correct(id, place, Seen.of(seen), population))
+}
+
+fn populations(client: TestClient, id: Str) -> List<Int> {
+  client.send(Server.exercises.get(id)).town.neighborhoods.map(it => Int(it.population))
+}
+
+// Each correction's place and figures, oldest first.
+fn listed(client: TestClient, id: Str) -> List<(Int, Int, Int)> {
+  corrections = client.send(Server.exercises.get(id)).corrections
+  corrections.map(it => (Int(it.place), Int(it.from), Int(it.to)))
+}
+
+test "a correction changes one population, is listed for good, and isn't listed in a copy" {
+  play(() => {
+    (admin, bo) = (signed_in("admin"), joined("bo"))
+    id = opened(admin, the_row())
+    bo.send(Server.proposals.submit(id, in_twos))
+    var expected = copy seen_town(admin, id).value
+    tallies = admin.send(Server.results.tallies(id))
+    correct_now(admin, id, 0, 15)
+    expect admin.send(Server.results.summaries(id)).map(it => it.populations) == [[25, 20, 20]]
+    expect admin.send(Server.results.tallies(id)) == tallies
+
+    for _ in 0..2 { correct_now(admin, id, 0, 12) }
+    kill()
+    start([])
+    expected.neighborhoods[0].population = 12
+    expect seen_town(bo, id).value == expected and listed(bo, id) == [(0, 10, 15), (0, 15, 12)]
+    expect bo.send(Server.proposals.mine(id))?.plan == in_twos
+
+    copy_id = admin.send(Server.exercises.duplicate(id))
+    expect seen_town(admin, copy_id).value == expected and listed(admin, copy_id).is_empty()
+  })
+}
+
+test "a figure with which the map couldn't have been opened is refused" {
+  play(() => {
+    admin = signed_in("admin")
+    (row, pair) = (opened(admin, the_row()), opened(admin, row_town([10, 10], 20, 30)))
+    expect correct_now(admin, row, 0, 31) fails e
+      and e.message == "A alone has more people than the largest district may."
+    expect correct_now(admin, pair, 0, 5) fails e
+      and e.message == "The map has 15 people, too few for a district."
+    expect correct_now(admin, row, 6, 10) fails e and e.kind is :not_found
+    expect listed(admin, row).is_empty() and listed(admin, pair).is_empty()
+    expect populations(admin, row)[0] == 10 and populations(admin, pair)[0] == 10
+  })
+}
+
+test "a figure is refused while it would put a submitted proposal outside the limits" {
+  play(() => {
+    (admin, ann, (bo, bo_id)) = (signed_in("admin"), joined("ann"), invited("bo"))
+    (id, other_id) = (opened(admin, the_row()), opened(admin, the_row()))
+    ann.send(Server.proposals.submit(id, in_threes))
+    ann.send(Server.proposals.submit(other_id, in_threes))
+    bo.send(Server.proposals.submit(id, in_twos))
+    admin.send(Server.people.set_disabled(bo_id, each(false, true)))
+    for (population, count) in [(9, "1"), (11, "1"), (21, "2")] {
+      expect correct_now(admin, id, 0, population) fails e
+        and e.message.contains("outside the limits in {count} submitted proposal")
+    }
+
+    expect listed(admin, id).is_empty()
+    ann.send(Server.proposals.withdraw(id, Seen.of(in_threes)))
+    correct_now(admin, id, 0, 20)
+    expect ann.send(Server.proposals.submit(id, in_threes)) fails e
+      and e.message == "District 1 has too many people."
+  })
+}
+
+test "only a commissioner can correct a population, and only while the exercise is open" {
+  play(() => {
+    admin = signed_in("admin")
+    id = opened(admin, the_row())
+    expect correct_now(joined("ann"), id, 0, 12) fails e and e.kind is :forbidden
+    expect correct_now(admin, entered(admin, the_row()), 0, 12) fails e
+      and e.message.contains("hasn't been opened")
+
+    is_by_hand = each(true, false)
+    if is_by_hand {
+      admin.send(Server.exercises.close(id))
+    } else {
+      set_deadline(admin, id, Clock.now() + 1h)
+      wait(1h)
+    }
+
+    expect correct_now(admin, id, 0, 12) fails e and e.message.contains("until it's reopened")
+    expect listed(admin, id).is_empty()
+    if is_by_hand {
+      admin.send(Server.exercises.open(id, seen_town(admin, id)))
+    } else {
+      set_deadline(admin, id, none)
+    }
+
+    correct_now(admin, id, 0, 12)
+    expect listed(admin, id) == [(0, 10, 12)]
+  })
+}
+
+test "a form that's behind saves nothing, even if the figure has been corrected back" {
+  play(() => {
+    admin = signed_in("admin")
+    id = opened(admin, the_row())
+    for population in [12, 10] { correct_now(admin, id, 0, population) }
+    expect admin.send(Server.corrections.correct(id, 0, Seen.of(0), 14)) fails e
+      and e.message.starts_with("Someone has corrected A to 10 since you opened this form")
+    expect populations(admin, id)[0] == 10
+  })
+}
+
+// ## At the same time
+
+test "of corrections that are made at once, one is saved for each neighborhood" {
+  play(() => {
+    both = [signed_in("admin"), invited("cy", :commissioner).0]
+    (id, other_place) = (opened(both[0], the_row()), each(0, 1))
+    sent = [
+      Server.corrections.correct(id, 0, Seen.of(0), 12),
+      Server.corrections.correct(id, other_place, Seen.of(0), 14),
+    ]
+    saved = simulate(only: [], () => {
+      tasks.map_index(2, i => both[i].post_call(sent[i]).status() == 200)
+    })
+
+    if other_place == 0 {
+      winner = if saved[0] { 12 } else { 14 }
+      expect saved[0] != saved[1] and listed(both[0], id) == [(0, 10, winner)]
+      expect populations(both[0], id) == [winner, 10, 10, 10, 10, 10]
+    } else {
+      expect listed(both[0], id).sorted() == [(0, 10, 12), (1, 10, 14)]
+      expect populations(both[0], id) == [12, 14, 10, 10, 10, 10]
+    }
+  })
+}
+
+test "of a correction and a proposal that clash and come at once, just one is saved" {
+  play(() => {
+    (admin, ann) = (signed_in("admin"), joined("ann"))
+    id = opened(admin, the_row())
+    saved = simulate(only: [], () => {
+      tasks.map_index(2, i => match i {
+        0 => admin.post_call(Server.corrections.correct(id, 0, Seen.of(0), 11)).status() == 200
+        else => ann.post_call(Server.proposals.submit(id, in_threes)).status() == 200
+      })
+    })
+
+    expect saved[0] != saved[1] and saved[0] == (populations(ann, id)[0] == 11)
+    expect saved[1] == (ann.send(Server.proposals.mine(id)) is not none)
+  })
+}
+
+test "a correction is listed once, even if the server crashes or its disk fails" {
+  play(() => {
+    admin = signed_in("admin")
+    id = opened(admin, the_row())
+    same_call = admin.with_header("idempotency-key", "correction")
+    _ = simulate(() => same_call.post_call(Server.corrections.correct(id, 0, Seen.of(0), 12)))
+    same_call.send(Server.corrections.correct(id, 0, Seen.of(0), 12))
+    expect listed(admin, id) == [(0, 10, 12)] and populations(admin, id)[0] == 12
+  })
+}
