@@ -89,6 +89,9 @@ main.compact > header { margin-block-end: 0.875rem }
 .choices .name { flex: 1; text-align: start }
 .choices small { display: block }
 
+.corrections { padding-block-end: 0.5rem }
+.corrections ul { max-height: 16.5rem; margin: 0; overflow-y: auto }
+
 /* Results */
 .proposal .list small { white-space: normal }
 .proposal + aside .wrap { min-width: 6rem }

@@ -85,6 +85,7 @@ fn try_awkward_calls(outsider: TestClient, admin: TestClient) {
   _ = outsider.post_call(Server.setup.remove(id, Seen.of(ash)))
   _ = outsider.post_call(Server.setup.paste(id, "Oak, 5, Elm"))
   _ = outsider.post_call(Server.exercises.open(id, seen_town(admin, id)))
+  _ = outsider.post_call(Server.corrections.correct(id, 0, Seen.of(0), 12))
 }
 
 // List what a lower role may use after `except`, so that a route that's added later is refused too.

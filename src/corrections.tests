@@ -1,10 +1,11 @@
 import tasks
-import server/scenarios { TestClient, kill, start, wait }
+import test_tabs { BrowserTab, css }
+import server/scenarios { TestClient, becomes_true, kill, start, wait }
 import ../share/plan { Plan }
 import ../share/town { row_town }
 import ./account { joined, signed_in }
-import ./drafts { save_draft }
-import ./exercises { opened, seen_town, set_deadline }
+import ./drafts { add_each, members, save_draft }
+import ./exercises { opened, opened_sample, seen_town, set_deadline }
 import ./main { play }
 import ./people { invited }
 import ./proposals
@@ -182,5 +183,158 @@ test "a correction is listed once, even if the server crashes or its disk fails"
     _ = simulate(() => same_call.post_call(Server.corrections.correct(id, 0, Seen.of(0), 12)))
     same_call.send(Server.corrections.correct(id, 0, Seen.of(0), 12))
     expect listed(admin, id) == [(0, 10, 12)] and populations(admin, id)[0] == 12
+  })
+}
+
+// ## Through the page
+
+fn correct_by_form(office: BrowserTab, name: Str, typed: Str) {
+  office.click("Correct population of {name}")
+  office.type("Population", typed)
+  office.click("Save")
+}
+
+// The list on the screen, without its dates.
+fn shown(tab: BrowserTab) -> List<Text> {
+  tab.texts(css(".corrections li")).map(line => Text(line.cut_text(" Mar ").0))
+}
+
+test "a correction reaches a resident at once, and she keeps her Undo and Redo" with test_tabs {
+  play(() => {
+    admin = signed_in("admin")
+    id = opened_sample(admin)
+    ann = joined("ann").open_tab("/exercises/{id}/draw")
+    add_each(ann, ["Old Town", "Market Cross", "St. Brigid", "Harborside"])
+    ann.click("Undo")
+    expect ann.texts(css(".tile"))[0] == "District 1 15,550 people Needs 450 more"
+    expect ann.count(css(".corrections")) == 0
+
+    office = admin.open_tab("/exercises/{id}/setup")
+    correct_by_form(office, "Old Town", "6620")
+    expect becomes_true(5s, () => ann.texts(css(".total")) == ["16,050"])
+    expect ann.texts(css(".district .badge")) == ["Within limits"]
+    for tab in [ann, office] {
+      expect tab.is_visible("24 neighborhoods · 93,170 people · 16,000 to 21,000 in a district")
+      expect tab.texts(css(".corrections li")) == ["Old Town: 6,120 corrected to 6,620 Mar 1, 2027"]
+      expect tab.has_text(css(".map"), "6,620")
+    }
+
+    ann.click("Redo")
+    expect ann.texts(css(".total")) == ["20,770"]
+    for _ in 0..2 { ann.click("Undo") }
+    expect ann.texts(css(".total")) == ["12,000"]
+  })
+}
+
+test "a proposal shows the new figures at once, and its tallies stay as they were" with test_tabs {
+  play(() => {
+    (admin, bo) = (signed_in("admin"), joined("bo"))
+    id = opened(admin, the_row())
+    bo.send(Server.proposals.submit(id, in_twos))
+    (office, desk) =
+      (admin.open_tab("/exercises/{id}/setup"), admin.open_tab("/exercises/{id}/proposals"))
+    correct_by_form(office, "A", "15")
+    expect becomes_true(5s, () => desk.texts(css("tbody tr > *")) == ["bo", "3", "5", "0"])
+    expect desk.texts(css(".proposal .number")) == ["25 people", "20 people", "20 people"]
+    desk.click("Kept together")
+    expect desk.texts(css("tbody tr:first-child > *")) == ["A", "B", "Yes", "1 of 1", "100%"]
+  })
+}
+
+test "the list is newest first, with each correction's date, and a copy has none" with test_tabs {
+  play(() => {
+    admin = signed_in("admin")
+    id = opened(admin, the_row())
+    correct_now(admin, id, 0, 15)
+    wait(24h)
+    office = admin.open_tab("/exercises/{id}/setup")
+    for _ in 0..2 { correct_by_form(office, "A", "12") }
+    for tab in [office, joined("bo").open_tab("/exercises/{id}/draw")] {
+      expect tab.texts(css(".corrections li"))
+        == ["A: 15 corrected to 12 Mar 2, 2027", "A: 10 corrected to 15 Mar 1, 2027"]
+    }
+
+    office.click("Manage")
+    office.click("Make a copy")
+    expect office.texts(css("h1")) == ["Wards (copy)"] and shown(office).is_empty()
+    expect office.texts(css("tbody tr > :nth-child(2)"))[0] == "12"
+  })
+}
+
+test "the form says why a figure is refused" with test_tabs {
+  play(() => {
+    admin = signed_in("admin")
+    id = opened(admin, the_row())
+    office = admin.open_tab("/exercises/{id}/setup")
+    (typed, reason) = each(
+      ("31", "A alone has more people than the largest district may."),
+      ("-1", "Enter a whole number from 0 to 1,000,000,000."),
+      ("2.5", "Enter a whole number."),
+    )
+    correct_by_form(office, "A", typed)
+    expect office.texts(css(".field-error")) == [reason]
+    expect listed(admin, id).is_empty()
+  })
+}
+
+test "a draft keeps its districts, though a correction makes one too large" with test_tabs {
+  play(() => {
+    (admin, cy) = (signed_in("admin"), joined("cy"))
+    id = opened(admin, the_row())
+    save_draft(cy, id, Plan { districts: [[0, 1, 2]] })
+    tab = cy.open_tab("/exercises/{id}/draw")
+    correct_now(admin, id, 0, 11)
+    expect becomes_true(5s, () => tab.texts(css(".tile"))[0] == "District 1 31 people 1 too many")
+    expect members(tab) == ["A", "B", "C"]
+  })
+}
+
+test "of two commissioners with the form open, the second is told of the first's figure"
+    with test_tabs {
+  play(() => {
+    (admin, (cy, _)) = (signed_in("admin"), invited("cy", :commissioner))
+    (id, name) = (opened(admin, the_row()), each("A", "B"))
+    (first, second) =
+      (admin.open_tab("/exercises/{id}/setup"), cy.open_tab("/exercises/{id}/setup"))
+    second.click("Correct population of {name}")
+    second.type("Population", "14")
+    second.set_network(each(:ok, :offline))
+    correct_by_form(first, "A", "12")
+    wait(3s)
+    second.click("Save")
+    second.set_network(:ok)
+    wait(10s)
+    if name == "B" {
+      expect shown(second) == ["B: 10 corrected to 14", "A: 10 corrected to 12"]
+      return
+    }
+
+    expect second.has_text(css("dialog form"), "Someone has corrected A to 12 since you opened")
+    second.click("Save")
+    expect populations(admin, id)[0] == 12 and shown(second) == ["A: 10 corrected to 12"]
+    second.click("Cancel")
+    correct_by_form(second, "A", "14")
+    expect shown(second) == ["A: 12 corrected to 14", "A: 10 corrected to 12"]
+  })
+}
+
+test "a corrected exercise is closed and reopened, and offers no correction in between"
+    with test_tabs {
+  play(() => {
+    admin = signed_in("admin")
+    id = opened(admin, the_row())
+    office = admin.open_tab("/exercises/{id}/setup")
+    if each(true, false) {
+      correct_by_form(office, "A", "15")
+    } else {
+      correct_now(admin, id, 0, 15)
+    }
+
+    wait(5s)
+    for label in ["Manage", "Close submissions", "Close it"] { office.click(label) }
+    expect not office.is_visible("Correct population of A") and shown(office).size == 1
+    for label in ["Manage", "Reopen"] { office.click(label) }
+    correct_by_form(office, "A", "12")
+    expect shown(office) == ["A: 15 corrected to 12", "A: 10 corrected to 15"]
   })
 }

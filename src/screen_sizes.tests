@@ -1,10 +1,11 @@
 // Where things are on the screen, which these measure in Chromium.
 import test_tabs { BoundingBox, BrowserTab, css, open_blank_tab }
-import server/scenarios { wait }
+import server/scenarios { becomes_true, wait }
 import ../share/limits { Limits }
 import ../share/plan { Plan, by_columns }
 import ../share/town { grid_town }
 import ./account { joined, sign_in_by_form, signed_in }
+import ./corrections { correct_now }
 import ./drafts { save_draft }
 import ./exercises { opened, opened_sample }
 import ./main { play }
@@ -141,6 +142,25 @@ test "on a phone, no kind of step moves the map, even once she has submitted" {
     }
 
     expect phone.is_visible("Nearly there")
+  })
+}
+
+test "on a phone, the list of corrections never moves the map" {
+  play(() => {
+    (admin, ann) = (signed_in("admin"), joined("ann"))
+    id = opened(admin)
+    ann.send(Server.proposals.submit(id, by_columns))
+    (name, screen) = each(("ann", "draw"), ("admin", "setup"))
+    phone = phone_of(name, id)
+    phone.visit("/exercises/{id}/{screen}")
+    map = phone.bounding_box(css(".map"))
+    for count in 1..=5 {
+      correct_now(admin, id, 0, 10 + count)
+      expect becomes_true(5s, () => phone.count(css(".corrections li")) == count)
+      expect phone.bounding_box(css(".map")) == map
+    }
+
+    expect not phone.overflows_horizontally(css("html"))
   })
 }
 

@@ -11,6 +11,7 @@ import ../../src/drafts
 import ../../src/exercises { Exercise }
 import ../../src/proposals { Submitted }
 import ./choice_list { ChoiceList }
+import ./correction_parts { CorrectionList }
 import ./district_parts { DistrictCard, DistrictStrip }
 import ./drawing { Drawing, history_of }
 import ./drawing_map { DrawingMap }
@@ -222,6 +223,7 @@ view Workbench(exercise: Exercise, saved: Plan, submitted: Submitted?, is_commis
       <DistrictCard town={@town} work={@work} on.change={step_to(value)}/>
       <PocketWarnings town={@town} work={@work} on.change={step_to(value)}/>
       <ChoiceList town={@town} work={@work} on.change={step_to(value)}/>
+      <CorrectionList exercise={exercise}/>
       <small class="muted">
         <Icon name={icons.lock}/>" Your draft saves as you go, and only you can see it."
       </small>

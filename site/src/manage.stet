@@ -1,5 +1,5 @@
 // What a commissioner can do to an exercise from any of its screens.
-import calls
+import calls { Seen }
 import editing { Draft }
 import icons { Icon }
 import router
@@ -15,7 +15,7 @@ pub view ManageButtons(exercise: Exercise) {
   var is_editing = false
 
   fn open() {
-    detail = "Its neighborhoods, borders and limits can't be changed afterward."
+    detail = "Its neighborhoods, borders and limits can't be changed afterward, apart from correcting a population."
     if await dialog.confirm("Open this exercise?", detail: detail, accept: "Open it") {
       await Server.exercises.open(exercise.id, @decision.seen)
     }
@@ -49,8 +49,9 @@ pub view ManageButtons(exercise: Exercise) {
     match exercise.stage {
       :setup => <menus.MenuItem on.click={await delete()}>"Delete"</menus.MenuItem>
       :open => <menus.MenuItem on.click={await close()}>"Close submissions"</menus.MenuItem>
+      // Reopening fixes nothing new, so a correction that's already on the screen needn't stop it.
       :closed => <menus.MenuItem
-        on.click={await Server.exercises.open(exercise.id, @decision.seen)}
+        on.click={await Server.exercises.open(exercise.id, Seen.of(exercise.town))}
       >
         "Reopen"
       </menus.MenuItem>

@@ -4,6 +4,7 @@ import ../../share/readiness
 import ../../share/town { Town }
 import ../../src/exercises { Exercise }
 import ../../src/setup
+import ./correction_parts { CorrectionList }
 import ./exercise_parts { district_count }
 import ./layout { Field }
 import ./search
@@ -19,9 +20,10 @@ pub view SetupPanel(exercise: Exercise, children: view()) {
       <div class="card stack">
         <h2>"This map is fixed"</h2>
         <p class="muted">
-          "Residents' drafts and proposals depend on it. To correct it, choose “Make a copy” under Manage, and open the copy."
+          "Residents' drafts and proposals depend on it. While the exercise is open, you can correct a population in the table below. To change anything else, choose “Make a copy” under Manage, and open the copy."
         </p>
       </div>
+      <CorrectionList exercise={exercise}/>
     }
   </aside>
 }

@@ -1,17 +1,18 @@
-// Where a commissioner enters a town. Once it has been opened, this only shows what was entered.
+// Where a commissioner enters a town. Once it has been opened, only its populations can change.
 import fields
 import icons { Icon }
 import extra/data_table { DataTable }
 import ../../share/entries { Entry }
 import ../../share/town { Town }
-import ../../src/exercises
+import ../../src/exercises { Stage }
+import ./correction_parts { CorrectPopulation }
 import ./exercise_layout { ExerciseLayout }
 import ./movable_map { MovableMap }
 import ./neighborhood_forms { AddNeighborhood, EditNeighborhood, PasteNeighborhoods }
 import ./setup_panel { SetupPanel }
 import ./town_map { TownMap, bare_land }
 
-type OpenForm = adding | pasting | editing(Text)
+type OpenForm = adding | pasting | editing(Text) | correcting(Text)
 
 view SetupScreen(id: Text) at "/exercises/{id}/setup" in ExerciseLayout {
   live exercise = await Server.exercises.get_to_manage(id)
@@ -40,7 +41,7 @@ view SetupScreen(id: Text) at "/exercises/{id}/setup" in ExerciseLayout {
   </div>
   <NeighborhoodTable
     town={@town}
-    may_edit={@exercise.stage == :setup}
+    stage={@exercise.stage}
     on.open={@open_form = value}
   />
   match @open_form {
@@ -56,6 +57,16 @@ view SetupScreen(id: Text) at "/exercises/{id}/setup" in ExerciseLayout {
         />
       }
     }
+    some(:correcting(name)) => {
+      if @town.neighborhoods.find_where(it => it.name == name) is some(place) {
+        <CorrectPopulation
+          key={place}
+          exercise={@exercise}
+          place={place}
+          on.close={@open_form = none}
+        />
+      }
+    }
     none => {}
   }
 }
@@ -63,7 +74,7 @@ view SetupScreen(id: Text) at "/exercises/{id}/setup" in ExerciseLayout {
 data Row { name: Text, population: Int, borders: Text }
 Row is fields.Fields
 
-view NeighborhoodTable(town: Town, may_edit: Bool, on.open: OpenForm) {
+view NeighborhoodTable(town: Town, stage: Stage, on.open: OpenForm) {
   live rows = town.places().map(place => {
     entry = Entry(town, place)
     Row { name: entry.name, population: entry.population, borders: entry.borders.join(", ") }
@@ -73,7 +84,7 @@ view NeighborhoodTable(town: Town, may_edit: Bool, on.open: OpenForm) {
     data_table.column("name", "Neighborhood"),
     data_table.column("population", "People"),
     data_table.column("borders", "Shares a border with", sortable: false, cell_class: "wrap"),
-    data_table.actions_column("Actions"),
+    data_table.actions_column("Actions", width: if stage == :open { 164 } else { 56 }),
   ]
   live table = data_table.table(@rows, row => row.name, @columns)
 
@@ -86,13 +97,21 @@ view NeighborhoodTable(town: Town, may_edit: Bool, on.open: OpenForm) {
       match field {
         "population" => "{row.population.with_commas()}"
         "actions" => {
-          if may_edit {
+          if stage == :setup {
             <button
               class="ghost icon small"
               aria-label="Edit {row.name}"
               on.click={on.open(:editing(row.name))}
             >
               <Icon name={icons.pencil}/>
+            </button>
+          } else if stage == :open {
+            <button
+              class="small"
+              aria-label="Correct population of {row.name}"
+              on.click={on.open(:correcting(row.name))}
+            >
+              "Correct population"
             </button>
           }
         }

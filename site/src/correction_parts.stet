@@ -1,0 +1,60 @@
+// The form that corrects a population, and the list of what has been corrected.
+import calls { Seen }
+import locale
+import widgets/dialog
+import ../../share/correction { times_corrected }
+import ../../share/town { Place }
+import ../../src/corrections
+import ../../src/exercises { Exercise }
+import ./exercise_parts { people }
+import ./layout { Field }
+
+pub view CorrectPopulation(exercise: Exercise, place: Place, on.close) {
+  // This stays as it was when the form opened, so the server refuses to overwrite a later figure.
+  var times_seen = times_corrected(exercise.corrections, place)
+  live neighborhood = exercise.town.neighborhoods[place]
+
+  <dialog.Dialog aria-label="Correct population" on.close={on.close()}>
+    <h2>"Correct {@neighborhood.name}"</h2>
+    <form
+      on.submit={
+        await Server.corrections.correct(exercise.id, place, Seen.of(@times_seen), form)
+        await on.close()
+      }
+    >
+      <p class="muted">
+        "It has {people(@neighborhood.population)} now. The new figure applies at once, and residents will see the correction listed."
+      </p>
+      <Field
+        label="Population"
+        name="population"
+        inputmode="numeric"
+        required
+        autofocus
+        autocomplete="off"
+      />
+      <footer>
+        <button type="button" on.click={on.close()}>"Cancel"</button>
+        <button class="primary">"Save"</button>
+      </footer>
+    </form>
+  </dialog.Dialog>
+}
+
+pub view CorrectionList(exercise: Exercise) {
+  if exercise.corrections.is_empty() { return }
+
+  <section class="card corrections">
+    <h2>"Corrected populations"</h2>
+    <ul class="list" tabindex="0" aria-label="Corrections">
+      for number, it in reverse exercise.corrections key number {
+        <li>
+          <div>
+            "{exercise.town.name(it.place)}: {it.from.with_commas()} corrected to {it.to.with_commas()} "
+            <small>{locale.moment_date(it.at)}</small>
+          </div>
+        </li>
+      }
+    </ul>
+  </section>
+}
