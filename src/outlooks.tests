@@ -5,6 +5,7 @@ import ../share/limits { Limits }
 import ../share/plan { Plan }
 import ../share/town { Neighborhood, Town, grid_town, row_town }
 import ./account { joined, signed_in }
+import ./corrections { correct_now }
 import ./drafts { add_each, exercise_id, members, save_draft }
 import ./exercises { opened, opened_sample }
 import ./main { play }
@@ -253,6 +254,60 @@ test "where the search gives up she's offered nothing, and going back passes ove
     expect outlook(tab) == "Not sure"
     expect not tab.is_visible("Finish it for me") and not tab.is_visible("Back to where it worked")
     tab.click("Add Block 1")
+    ask_to_go_back(tab)
+    expect tab.has_text(css(question), "Go back 2 steps?")
+  })
+}
+
+// ## After a correction
+
+// Corrects a population, and waits until her screen has heard.
+fn correct(tab: BrowserTab, place: Size, population: Int) {
+  listed = tab.count(css(".corrections li"))
+  correct_now(signed_in("admin"), exercise_id(tab), place, population)
+  expect becomes_true(5s, () => tab.count(css(".corrections li")) == listed + 1)
+}
+
+test "the outlook follows a correction, for this draft and for those that Undo brings back" {
+  play(() => {
+    tab = tab_on(row_town([10; 6], 20, 30))
+    for name in ["A", "B", "C"] {
+      tab.click("Add {name}")
+      expect outlook(tab) == "Can be finished"
+    }
+
+    correct(tab, 0, 11)
+    expect outlook(tab) == "Can't be finished"
+    correct(tab, 0, 21)
+    tab.click("Undo")
+    expect outlook(tab) == "Can't be finished"
+    correct(tab, 0, 20)
+    expect outlook(tab) == "Can be finished"
+  })
+}
+
+test "finishing and the warnings go by the corrected figures" {
+  play(() => {
+    tab = tab_on(row_town([10; 6], 20, 30), [[2, 3]])
+    expect outlook(tab) == "Can be finished" and tab.count(css(".pocket")) == 0
+    correct(tab, 0, 5)
+    expect tab.has_text(css(".pocket"), "A and B: 15 people, too few for a district.")
+    correct(tab, 0, 25)
+    finish(tab)
+    expect saved_draft(tab)
+      .is_like(Plan { districts: [[0], [1, 2, 3], [4, 5]], filled_in: [0, 1, 4, 5] })
+  })
+}
+
+test "going back undoes nothing if a correction comes before she accepts" {
+  play(() => {
+    tab = tab_on(row_town([10; 6], 20, 30), [[0, 1, 2, 3]])
+    ask_to_go_back(tab)
+    expect tab.has_text(css(question), "Go back 1 step?")
+    correct(tab, 0, 11)
+    tab.click("Go back")
+    expect tab.has_text(css("body"), "A population was corrected, so nothing was undone.")
+    expect members(tab) == ["A", "B", "C", "D"]
     ask_to_go_back(tab)
     expect tab.has_text(css(question), "Go back 2 steps?")
   })

@@ -67,6 +67,15 @@ view Workbench(exercise: Exercise, saved: Plan, submitted: Submitted?, is_commis
   live is_submitted = submitted is some(proposal) and proposal.plan.is_like(@work.plan)
   live forecast = outlook_parts.forecast(@town, @work.plan)
 
+  // An action keeps the `exercise` that it began with, so it needs a var to hear of a correction.
+  var corrections_heard = 0
+
+  task follow_corrections {
+    restart on exercise.corrections
+
+    @corrections_heard = exercise.corrections.size
+  }
+
   task follow_draft {
     restart on saved, @is_saving
 
@@ -130,7 +139,7 @@ view Workbench(exercise: Exercise, saved: Plan, submitted: Submitted?, is_commis
   action back_to_where_it_worked() {
     skip if running
 
-    at_stake = @work.plan
+    (at_stake, corrections) = (@work.plan, @corrections_heard)
     var earlier = copy @work, steps = copy @history, count = 0, has_worked = false
     while not has_worked {
       if not steps.undo(edit earlier) {
@@ -145,6 +154,7 @@ view Workbench(exercise: Exercise, saved: Plan, submitted: Submitted?, is_commis
       count += 1
       has_worked = await @forecast.outlook_of(earlier.plan) is :can_finish(_)
       if @work.plan != at_stake { return say_draft_changed("nothing was undone") }
+      if @corrections_heard != corrections { return say_corrected() }
     }
 
     agrees = await dialog.confirm(
@@ -155,6 +165,7 @@ view Workbench(exercise: Exercise, saved: Plan, submitted: Submitted?, is_commis
     )
 
     if not agrees { return }
+    if @corrections_heard != corrections { return say_corrected() }
     if @work.plan == at_stake {
       show(earlier, steps)
     } else {
@@ -165,6 +176,11 @@ view Workbench(exercise: Exercise, saved: Plan, submitted: Submitted?, is_commis
   fn say_draft_changed(consequence: Str) {
     reason = "Your draft had changed, perhaps in another window, so {consequence}."
     toasts.show(reason, kind: :warning, duration: 15s)
+  }
+
+  // The draft that worked with the old figures may not work now.
+  fn say_corrected() {
+    toasts.show("A population was corrected, so nothing was undone.", kind: :warning, duration: 15s)
   }
 
   fn travel(direction: Travel) {

@@ -8,38 +8,39 @@ import ./finishing { Outlook }
 // A slow device says "Not sure" after this long, until its search ends.
 const patience = 1500ms
 
-// Follows a draft. Each answer is kept under the draft that it's about, so a late one can't be
-// taken for another's.
+// Follows a draft. Each answer is kept under the town and the draft that it's about, so a late one
+// can't be taken for another's, and a correction leaves no old one showing.
 pub helper forecast(town: Town, draft: Plan) {
-  var known = Map<Plan, Outlook>()
-  var overdue: Plan? = none
+  var known = Map<Town, Map<Plan, Outlook>>()
+  var overdue: (Town, Plan)? = none
 
-  pub live outlook: Outlook? = if @known.get(draft) is some(found) {
+  pub live outlook: Outlook? = if @known.get(town)?.get(draft) is some(found) {
     found
-  } else if @overdue == draft {
+  } else if @overdue == (town, draft) {
     Outlook.not_sure
   } else {
     none
   }
 
   task search {
-    restart on draft
+    restart on town, draft
 
     _ = await outlook_of(draft)
   }
 
   task keep_time {
     run while town.size() > finishing.always_sure_up_to
-    restart on draft
+    restart on town, draft
 
     await sleep(patience)
-    @overdue = draft
+    @overdue = (town, draft)
   }
 
   pub fn outlook_of(plan: Plan) -> Outlook {
-    if @known.get(plan) is some(found) { return found }
-    found = await search_in_the_background(town, plan)
-    @known[plan] = found
+    if @known.get(town)?.get(plan) is some(found) { return found }
+    searched = copy town
+    found = await search_in_the_background(searched, plan)
+    @known.get_or_insert(searched, Map())[plan] = found
     found
   }
 }
