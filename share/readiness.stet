@@ -6,7 +6,7 @@ import ./plan { Plan }
 import ./town { Town }
 import ./validity
 
-spec fn is_ready(town: Town) -> Bool {
+pub spec fn is_ready(town: Town) -> Bool {
   town.size() >= 2
     and town.neighborhoods.all(it => it.population <= town.limits.largest)
     and every island in pieces.split(town, town.places()) { town.fills_districts(island) }

@@ -112,6 +112,15 @@ pub fn Town.is_usable(self, places: [Place]) -> Bool {
 }
 
 pub fn Town.with_population(self, place: Place, population: Population) -> Town {
+  // The mutation and the store's rule both call this, so only this would notice a mistake in it.
+  claim result.limits == @limits and result.size() == @size() and every at, was in @neighborhoods {
+    result.neighborhoods[at] == if at == place { Neighborhood { ..was, population } } else { was }
+  }
+
+  claim every a: Place {
+    every b: Place { result.touches(a, b) == @touches(a, b) }
+  }
+
   var town = copy self
   town.neighborhoods[place].population = population
   town

@@ -38,6 +38,16 @@ pub fn is_within_limits(town: Town, plan: Plan) -> Bool {
   plan.districts.all(places => town.limits.allows(town.population(places)))
 }
 
+pub proof fn stays_valid(town: Town, corrected: Town, plan: Plan) {
+  require corrected.size() == town.size()
+  require every a: Place {
+    every b: Place { corrected.touches(a, b) == town.touches(a, b) }
+  }
+
+  require meets_the_rule(town, plan) and is_within_limits(corrected, plan)
+  claim meets_the_rule(corrected, plan)
+}
+
 // Even a draft has to be this much.
 pub fn is_well_formed(town: Town, plan: Plan) -> Bool {
   is_on_the_map(town, plan)

@@ -18,6 +18,24 @@ export mutation correct(
   seen: Seen<Int>,
   population: Population,
 ) {
+  // No other row changes, so every draft and proposal stays as it is.
+  claim db.exercises.differs_only_at(old db.exercises, id)
+  claim identical(db, State { ..old db, exercises: db.exercises })
+
+  // The store's rules would be kept by refusing everything, or by saving some other figure.
+  claim succeeds
+    == ((old db).exercises.row(id) is some(was)
+      and was.takes_proposals(tx.now)
+      and place < was.town.size()
+      and seen.value == was.corrections.count(it => it.place == place)
+      and (population == was.town.people_at(place)
+        or is_acceptable(old db, id, was.town.with_population(place, population))))
+  claim if succeeds and (old db).exercises.row(id) is some(was) {
+    db.exercises.row(id) is some(saved)
+      and saved.town.people_at(place) == population
+      and if population == was.town.people_at(place) { saved == was }
+  }
+
   var exercise = access.exercise_to_correct(db, staff, id, tx.now)
   neighborhood = copy exercise.town.neighborhoods.get(place)
     else fail calls.not_found("There's no such neighborhood.")
@@ -35,9 +53,31 @@ export mutation correct(
   }
 
   check_proposals_fit(db, staff, id, corrected)
+  prove every author_id: Text {
+    if db.proposals.row((id, author_id)) is some(proposal)
+        and validity.meets_the_rule(exercise.town, proposal.plan) {
+      validity.meets_the_rule(corrected, proposal.plan)
+    }
+  } by {
+    if db.proposals.row((id, author_id)) is some(proposal)
+        and validity.meets_the_rule(exercise.town, proposal.plan) {
+      validity.stays_valid(exercise.town, corrected, proposal.plan)
+    }
+  }
+
   exercise.town = corrected
   exercise.corrections.push(Correction { place, from: current, to: population, at: tx.now })
   db.exercises.put(id, exercise)
+}
+
+spec fn is_acceptable(db: State, id: Text, corrected: Town) -> Bool {
+  readiness.is_ready(corrected) and every author_id: Text {
+    if db.proposals.row((id, author_id)) is some(proposal) {
+      every places in proposal.plan.districts {
+        corrected.limits.smallest <= corrected.people_in(places) <= corrected.limits.largest
+      }
+    }
+  }
 }
 
 // A submitted proposal has to stay valid, and only its author can change it. That includes a

@@ -4,6 +4,8 @@ import calls { CallError, Seen }
 import server/backend { Staff, Tx, User }
 import server/private_rows { Private }
 import ../share/plan { Plan }
+import ../share/town { Place, Population }
+import ./corrections
 import ./drafts { AuthoredDraft }
 import ./exercises { Listed }
 import ./proposals { Submitted }
@@ -75,30 +77,42 @@ pub fn others_work_changes_no_reply(
   proof_only(identical(before, after))
 }
 
-// Every export that shows commissioners the proposals.
-pub type Report = tallies | summaries | plan_by(author_id: Text)
+// Every export that tells commissioners of the proposals, as a correction's refusal may.
+pub type Report =
+  | tallies
+  | summaries
+  | plan_by(author_id: Text)
+  | correct(Place, Seen<Int>, Population)
 
-type Findings = tallies(Tallies) | summaries(List<Summary>) | plan(Plan?)
+type Findings = tallies(Tallies) | summaries(List<Summary>) | plan(Plan?) | corrected
 
-fn findings(db: State, staff: Staff, id: Text, report: Report) -> Findings {
+fn findings(db: State, tx: Tx, staff: Staff, id: Text, report: Report) -> Findings {
   match report {
     :tallies => :tallies(results.tallies(staff, db, id))
     :summaries => :summaries(results.summaries(staff, db, id))
     :plan_by(author_id) => :plan(results.plan_by(staff, db, id, author_id))
+    :correct(place, seen, population) => {
+      var scratch = copy db, scratch_tx = copy tx
+
+      // allow(lost-edit): only the reply is wanted.
+      corrections.correct(staff, edit scratch, edit scratch_tx, id, place, seen, population)
+      :corrected
+    }
   }
 }
 
 // The results would be the same if nobody had a draft at all.
 pub fn drafts_change_no_results(
   edit db: State,
+  tx: Tx,
   staff: Staff,
   id: Text,
   report: Report,
 ) -> ProofOnly<Bool> fails nothing {
   claim result
 
-  before = outcome(() => findings(db, staff, id, report))
+  before = outcome(() => findings(db, tx, staff, id, report))
   db.drafts.clear()
-  after = outcome(() => findings(db, staff, id, report))
+  after = outcome(() => findings(db, tx, staff, id, report))
   proof_only(identical(before, after))
 }

@@ -143,7 +143,8 @@ pub State is saved_state.Stored {
 
     starts_unlisted = exercises.all_changes(before.exercises, (_, earlier, later) => {
       saved = later else return true
-      (earlier?.stage else :setup) != :setup or saved.corrections.is_empty()
+      was = earlier else return saved.corrections.is_empty()
+      was.stage != :setup or saved.corrections == was.corrections
     })
 
     kept_starts_unlisted = tx.keeps_rule("an exercise starts with no corrections", starts_unlisted)

@@ -18,6 +18,7 @@ pub view CorrectPopulation(exercise: Exercise, place: Place, on.close) {
     <h2>"Correct {@neighborhood.name}"</h2>
     <form
       on.submit={
+        // allow(unchecked-edit): no refresh changes `times_seen`.
         await Server.corrections.correct(exercise.id, place, Seen.of(@times_seen), form)
         await on.close()
       }

@@ -28,6 +28,11 @@ pub view ManageButtons(exercise: Exercise) {
     }
   }
 
+  fn reopen() {
+    // allow(unchecked-edit): reopening fixes nothing new, so a correction needn't stop it.
+    await Server.exercises.open(exercise.id, Seen.of(exercise.town))
+  }
+
   fn duplicate() {
     id = await Server.exercises.duplicate(exercise.id)
     router.push("/exercises/{id}/setup")
@@ -49,12 +54,7 @@ pub view ManageButtons(exercise: Exercise) {
     match exercise.stage {
       :setup => <menus.MenuItem on.click={await delete()}>"Delete"</menus.MenuItem>
       :open => <menus.MenuItem on.click={await close()}>"Close submissions"</menus.MenuItem>
-      // Reopening fixes nothing new, so a correction that's already on the screen needn't stop it.
-      :closed => <menus.MenuItem
-        on.click={await Server.exercises.open(exercise.id, Seen.of(exercise.town))}
-      >
-        "Reopen"
-      </menus.MenuItem>
+      :closed => <menus.MenuItem on.click={await reopen()}>"Reopen"</menus.MenuItem>
     }
   </menus.Menu>
   if exercise.stage == :setup {

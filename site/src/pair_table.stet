@@ -70,7 +70,12 @@ fn as_csv(rows: [Row]) -> Text {
   sheet.write_row(["Neighborhood", "Kept with", "Bordering", "Residents", "Percent", "With a say"])
   for row in rows {
     sheet.write_row([
-      row.first, row.second, row.border, "{row.residents}", "{row.share}", "{row.with_a_say}",
+      row.first,
+      row.second,
+      row.border,
+      "{row.residents}",
+      "{row.share}",
+      "{row.with_a_say}",
     ])
   }
 

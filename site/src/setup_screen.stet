@@ -39,11 +39,7 @@ view SetupScreen(id: Text) at "/exercises/{id}/setup" in ExerciseLayout {
       </button>
     </SetupPanel>
   </div>
-  <NeighborhoodTable
-    town={@town}
-    stage={@exercise.stage}
-    on.open={@open_form = value}
-  />
+  <NeighborhoodTable town={@town} stage={@exercise.stage} on.open={@open_form = value}/>
   match @open_form {
     some(:adding) => <AddNeighborhood id={id} town={@town} on.close={@open_form = none}/>
     some(:pasting) => <PasteNeighborhoods id={id} on.close={@open_form = none}/>

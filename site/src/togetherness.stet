@@ -59,6 +59,14 @@ pub fn communities(tallies: Tallies, least: Int) -> List<List<Place>> {
 
 // The fewest residents who keep any two of a group's places together.
 pub fn least_support(tallies: Tallies, group: [Place]) -> Int {
+  claim every a in group {
+    every b in group { a == b or result <= tallies.together[a][b] }
+  }
+
+  claim any a in group {
+    any b in group { a != b and result == tallies.together[a][b] }
+  }
+
   counts = group.flat_map(a => group.filter(b => b != a).map(b => tallies.together[a][b]))
   counts.min() else panic("a group has at least two places")
 }
