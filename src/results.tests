@@ -6,6 +6,7 @@ import ../share/limits { Limits }
 import ../share/plan { by_columns }
 import ../share/town { row_town, six_blocks }
 import ./account { joined, mailed_code, signed_in }
+import ./corrections { correct_now }
 import ./drafts { add_each, save_draft }
 import ./exercises { opened, seen_town }
 import ./main { play }
@@ -155,12 +156,25 @@ table Layout.plan(self) -> Plan {
   :left_to_the_app => Plan { ..by_columns, filled_in: [0, 1, 2, 3, 4, 5] }
 }
 
+// A figure for Ash, which begins with 10 people. Some of the layouts don't fit each of these.
+table Figure | people: Int {
+  few        | 0
+  more       | 56
+  many       | 75
+  too_many   | 121
+}
+
+fn fits(plan: Plan, populations: [Int]) -> Bool {
+  plan.districts.all(places => 50 <= places.sum(place => populations[place]) <= 120)
+}
+
 type Action =
   | submit(Resident, Layout)
   | draw(Resident, Layout)
   | withdraw(Resident)
   | set_disabled(Resident, Bool)
   | set_open(Bool)
+  | correct(Figure)
   | crash
 
 type Actions = List<Action> where it.size <= 16
@@ -172,11 +186,13 @@ test "the tallies agree with a plain list of who last submitted what" (actions: 
     id = roomy_exercise(admin)
     var clients = Resident.all.map(who => signed_in(who.name))
     var latest = Map<Resident, Plan>(), disabled = Set<Resident>(), is_open = true
+    var populations: List<Int> = [10, 20, 30, 45, 40, 35], corrections = 0
     for action in actions {
       match action {
         :submit(who, layout) => {
           reply = clients[Int(who)].post_call(Server.proposals.submit(id, layout.plan()))
-          expect (reply.status() == 200) == (is_open and not disabled.has(who))
+          expect (reply.status() == 200)
+            == (is_open and not disabled.has(who) and fits(layout.plan(), populations))
           if reply.status() == 200 { latest[who] = layout.plan() }
         }
         :draw(who, layout) => if not disabled.has(who) {
@@ -206,6 +222,20 @@ test "the tallies agree with a plain list of who last submitted what" (actions: 
           )
           is_open = is_opening
         }
+        :correct(figure) => {
+          corrected = [figure.people] + populations[1..]
+          if is_open and figure.people <= 120 and latest.all((_, plan) => fits(plan, corrected)) {
+            correct_now(admin, id, 0, figure.people)
+            if corrected != populations { corrections += 1 }
+            populations = corrected
+          } else {
+            expect correct_now(admin, id, 0, figure.people) fails e and e.kind is :invalid
+          }
+
+          exercise = admin.send(Server.exercises.get(id))
+          expect exercise.town.neighborhoods.map(it => Int(it.population)) == populations
+          expect exercise.corrections.size == corrections
+        }
         :crash => {
           kill()
           start([])
@@ -229,6 +259,7 @@ test "the tallies agree with a plain list of who last submitted what" (actions: 
         (admin.send(Server.people.list()), admin.send(Server.results.summaries(id)))
       expect listed.size == latest.size
       for row in listed {
+        expect row.populations.all(count => 50 <= count <= 120)
         expect people.any(it => it.id == row.author_id and it.is_disabled != row.is_counted)
       }
     }

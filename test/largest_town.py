@@ -1,5 +1,5 @@
 #!/usr/bin/env python3
-"""Takes the largest town through the built server, from pasting it to its tallies."""
+"""Takes the largest town through the built server, from pasting it to correcting it and its tallies."""
 import http.cookiejar
 import json
 import os
@@ -44,7 +44,7 @@ def name(place):
 
 
 def open_largest_town(admin):
-    limits = {"smallest": 1000 * DISTRICT_SIZE, "largest": 1000 * DISTRICT_SIZE}
+    limits = {"smallest": 1000 * DISTRICT_SIZE, "largest": 1000 * DISTRICT_SIZE + 1}
     exercise = admin.call("exercises/create", title="County", limits=limits)
     rows = [
         [name(place), "1000", *map(name, range(max(0, place - BORDERS_EACH), place))]
@@ -62,6 +62,17 @@ def invite_resident(admin):
     ann.call("reset/set_password", code=wait_for_log(r"/reset#([\w.-]+)")[1], password=PASSWORD)
     ann.call("account/sign_in", email="ann@example.com", password=PASSWORD)
     return ann
+
+
+def correct_each_district(admin, exercise):
+    places = list(range(0, SIZE, DISTRICT_SIZE))
+    tallies = admin.call("results/tallies", id=exercise)
+    for place in places:
+        admin.call("corrections/correct", id=exercise, place=place, seen=0, population=1001)
+    assert [it["place"] for it in admin.call("exercises/get", id=exercise)["corrections"]] == places
+    [summary] = admin.call("results/summaries", id=exercise)
+    assert summary["populations"] == [1000 * DISTRICT_SIZE + 1] * len(places)
+    assert admin.call("results/tallies", id=exercise) == tallies
 
 
 def tally(counts):
@@ -82,6 +93,7 @@ def main():
             "together": tally(lambda a, b: a // DISTRICT_SIZE == b // DISTRICT_SIZE and max(a, b) < chosen),
             "with_a_say": tally(lambda a, b: min(a, b) < chosen),
         }
+    correct_each_district(admin, exercise)
 
 
 settings = {"ADMIN_EMAIL": "admin@example.com", "ADMIN_PASSWORD": PASSWORD, "SMTP": "log"}
