@@ -1,0 +1,115 @@
+// What becomes of the text under "Borders", when a neighborhood is added or edited.
+import test_tabs { BrowserTab, css }
+import server/scenarios { TestClient }
+import ../share/entries { Entry }
+import ../share/limits { Limits }
+import ../share/town { Neighborhood, Town }
+import ./account { signed_in }
+import ./exercises { seen_town }
+import ./main { play }
+import ./setup { entered }
+
+with scenarios, test_tabs
+
+// Each longer name is entered before the shorter one that's part of it.
+const names: List<Text> = ["Ward 10", "Ward 1", "Upper Mill", "Mill"]
+
+fn four_with_no_borders(admin: TestClient) -> Text {
+  entered(admin, Town {
+    limits: Limits { smallest: 20, largest: 30 },
+    neighborhoods: names.map(name => Neighborhood { name, population: 10 }),
+  })
+}
+
+// Returns none if there's no such neighborhood.
+fn saved_borders(admin: TestClient, id: Str, name: Str) -> List<Text>? {
+  town = seen_town(admin, id).value
+  Entry(town, try town.neighborhoods.find_where(it => it.name == name)).borders
+}
+
+fn fill_in(tab: BrowserTab, name: Str) {
+  tab.type("Name", name)
+  tab.type("Population", "5")
+}
+
+test "a whole name is picked by Enter, or counts as chosen if it's left in the box" {
+  play(() => {
+    admin = signed_in("admin")
+    id = four_with_no_borders(admin)
+    tab = admin.open_tab("/exercises/{id}/setup")
+    tab.click("Add a neighborhood")
+    fill_in(tab, "X")
+    tab.type("Borders", "ward 1")
+    tab.press("enter")
+    tab.click("Add")
+    expect saved_borders(admin, id, "X") == ["Ward 1"]
+
+    fill_in(tab, "Y")
+    tab.type("Borders", "Mill")
+    tab.click("Add")
+    expect saved_borders(admin, id, "Y") == ["Mill"] and tab.value("Borders") == ""
+
+    fill_in(tab, "Z")
+    tab.click("Add")
+    expect saved_borders(admin, id, "Z") == []
+  })
+}
+
+test "part of a name adds nothing, and the form says why and keeps what was entered" {
+  play(() => {
+    admin = signed_in("admin")
+    id = four_with_no_borders(admin)
+    tab = admin.open_tab("/exercises/{id}/setup")
+    tab.click("Add a neighborhood")
+    fill_in(tab, "X")
+    tab.type("Borders", "Mil")
+    tab.click("Add")
+    expect saved_borders(admin, id, "X") is none
+    expect tab.texts(css(".form-error"))
+      == ["Borders: No neighborhood is called “Mil”. Choose one from the list, or clear the box."]
+    expect ["Name", "Population", "Borders"].map(it => tab.value(it)) == ["X", "5", "Mil"]
+
+    tab.type("Borders", "")
+    tab.click("Add")
+    expect saved_borders(admin, id, "X") == [] and tab.count(css(".form-error")) == 0
+  })
+}
+
+test "an edit saves the name that's left in the box, unless it's the neighborhood's own" {
+  play(() => {
+    admin = signed_in("admin")
+    id = four_with_no_borders(admin)
+    tab = admin.open_tab("/exercises/{id}/setup")
+    tab.click("Edit Ward 1")
+    tab.type("Borders", "Ward")
+    tab.click(css("dialog [role=option]", text: "Ward 10"))
+    tab.type("Borders", "Upper Mill")
+    tab.click("Save")
+    expect saved_borders(admin, id, "Ward 1") == ["Ward 10", "Upper Mill"]
+
+    before = seen_town(admin, id).value
+    tab.click("Edit Ward 1")
+    tab.type("Population", "12")
+    tab.type("Borders", "Ward 1")
+    tab.click("Save")
+    expect seen_town(admin, id).value == before
+    expect tab.texts(css(".form-error")) == ["Borders: Ward 1 can't border itself."]
+    expect tab.value("Population") == "12" and tab.value("Borders") == "Ward 1"
+  })
+}
+
+test "a name that's left in the box is still chosen after the form has been refused" {
+  play(() => {
+    admin = signed_in("admin")
+    id = four_with_no_borders(admin)
+    tab = admin.open_tab("/exercises/{id}/setup")
+    tab.click("Add a neighborhood")
+    fill_in(tab, each("", "ward 10"))
+    tab.type("Borders", "Mill")
+    tab.click("Add")
+    expect seen_town(admin, id).value.size() == 4
+    fill_in(tab, "X")
+    tab.click("Add")
+    expect saved_borders(admin, id, "X") == ["Mill"]
+  })
+}
