@@ -1,4 +1,5 @@
 // What becomes of the text under "Borders", when a neighborhood is added or edited.
+import random
 import test_tabs { BrowserTab, css }
 import server/scenarios { TestClient }
 import ../share/entries { Entry }
@@ -111,5 +112,66 @@ test "a name that's left in the box is still chosen after the form has been refu
     fill_in(tab, "X")
     tab.click("Add")
     expect saved_borders(admin, id, "X") == ["Mill"]
+  })
+}
+
+// ## Whatever is typed
+
+// Some text for the box, and the neighborhood whose whole name it is.
+data Typed { text: Text, means: Text? = none }
+
+fn whole_names() -> List<Typed> {
+  names.flat_map(name => {
+    spellings: List<Text> = [
+      name,
+      "  {name.upper_ascii()} ",
+      name.replace(" ", " \u{a0}") + "\u{a0}",
+    ]
+    spellings.map(text => Typed { text, means: name })
+  })
+}
+
+// X is added, and any other is edited. Each of `picks` is typed and followed by Enter.
+fn try_form(admin: TestClient, tab: BrowserTab, name: Str, picks: [Typed], leftover: Typed) {
+  id = four_with_no_borders(admin)
+  before = seen_town(admin, id).value
+  tab.visit("/exercises/{id}/setup")
+  tab.click(if name == "X" { "Add a neighborhood" } else { "Edit {name}" })
+  fill_in(tab, name)
+  for pick in picks {
+    tab.type("Borders", pick.text)
+    tab.press("enter")
+  }
+
+  tab.type("Borders", leftover.text)
+  tab.press_in("Population", "enter")
+  named = (picks + [leftover]).filter_map(it => it.means)
+  is_unusable = not leftover.text.is_blank() and (leftover.means is none or leftover.means == name)
+  if is_unusable or named.has(name) {
+    expect seen_town(admin, id).value == before and tab.count(css(".form-error")) == 1
+    expect tab.value("Population") == "5"
+    if is_unusable { expect tab.value("Borders") == leftover.text }
+  } else {
+    expect saved_borders(admin, id, name) == names.filter(it => named.has(it))
+    if name == "X" { expect tab.value("Borders") == "" }
+  }
+}
+
+test "a form saves just the borders that were named, or saves nothing and says why" {
+  set_time_limit(5m)
+  play(() => {
+    (admin, name) = (signed_in("admin"), each("X", "Ward 1", "Mill"))
+    (tab, whole) = (admin.open_tab("/"), whole_names())
+    others = ["", "  ", "Ward", "Upper", "ill", "Ward1", "Nowhere", "X"].map(text => Typed { text })
+    var dice = random.new(name.size)
+    for leftover in whole + others {
+      picks = List.filled_by(dice.below(4), _ => whole[dice.below(whole.size)])
+      try_form(admin, tab, name, picks, leftover)
+    }
+
+    // A name that's chosen already is typed again.
+    for pick in whole.filter(it => it.text == it.means) {
+      try_form(admin, tab, name, [pick, pick], Typed { text: "" })
+    }
   })
 }

@@ -11,6 +11,7 @@ import ./exercises { opened, opened_sample }
 import ./main { play }
 import ./outlooks { finish, outlook }
 import ./proposals
+import ./setup { entered }
 
 with scenarios, test_tabs
 
@@ -232,5 +233,17 @@ test "every verdict fits its tile, at any width and with the largest populations
       tab.resize(width, 800)
       expect_badges_fit(tab)
     }
+  })
+}
+
+test "the list of neighbors leaves the middle of Save clear" {
+  play(() => {
+    admin = signed_in("admin")
+    tab = admin.open_tab("/exercises/{entered(admin)}/setup")
+    tab.resize(each(320, 390, 1280), 800)
+    tab.click("Edit Ash")
+    tab.type("Borders", "e")
+    (list, save) = (tab.bounding_box(css("dialog [role=listbox]")), tab.bounding_box("Save"))
+    expect list.x + list.width < save.x + save.width / 2.0
   })
 }
