@@ -28,6 +28,7 @@
 16. Where a filled-in neighborhood was put makes no difference to any tally.
 17. Every correction is listed, and stays listed.
 18. A correction changes one neighborhood's population. Nobody's districts are redrawn, and no tally changes.
+19. Adding, saving, pasting or opening never leaves out a border, a row or a limit that a commissioner entered without telling them.
 
 ## Other rules
 - A resident is one account, with a confirmed email address, and nothing checks where she lives. For a closed roll, turn off `anyone_may_join` and invite people.
@@ -36,6 +37,8 @@
 - The number of districts isn't fixed. Any number that fits the limits will do.
 - Commissioners may draw drafts, to try a map, but don't submit. Residents don't see the results, even after an exercise closes.
 - A border goes both ways, whichever side it was entered on.
+- Under "Borders", a neighborhood whose whole name is typed heads the list, whatever its case or spacing, so Enter never picks another. That includes one that's chosen already, and the one that's being edited, which is refused at "Save".
+- At "Add" or "Save", a possible neighbor's whole name that's still in that box counts as chosen. Any other text that isn't blank saves nothing, and the form says why and keeps what was entered. After "Add" succeeds, the box is empty.
 - A map has at most 200 neighborhoods, and no two have the same name, whatever its case or the kind and number of spaces between its words.
 - A pasted population may have commas between its thousands if it's quoted, or in a spreadsheet's cell. A row such as `101, 6,120, 102` is refused as unclear. With no spaces it's read as CSV, so 120 is a neighbor. A semicolon always separates neighbors, and a first row whose second cell says "population" is a heading.
 - A map can't be opened while a neighborhood is over the largest limit, or while it or one of its islands can't fill a whole number of districts. If a quick search finds no valid plan, the commissioner is warned, and may still open it.

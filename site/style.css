@@ -30,6 +30,10 @@ fieldset[name=code] { display: contents }
 footer > .apart { margin-inline-end: auto }
 textarea.tall { min-height: 10rem; max-height: 50vh }
 
+/* The list of neighbors keeps to the left, so that a press that's meant for Add or Save can't pick one. */
+.borders input { flex-basis: 100% }
+.borders [role=listbox] { min-width: 0; width: min(14rem, 40vw) }
+
 /* An exercise's screens have a map, with a panel beside it. */
 main.compact { padding-block-start: 1.25rem; --gap: 1rem }
 main.compact > header { margin-block-end: 0.875rem }

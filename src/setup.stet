@@ -1,7 +1,7 @@
 // What a commissioner does to an exercise's map before it's opened.
 import calls { Edit, Seen }
 import server/backend { Staff }
-import ../share/entries { Entry }
+import ../share/entries { Entry, find }
 import ../share/geometry { Spot }
 import ../share/limits { Limits }
 import ../share/town { Place, Town }
@@ -84,5 +84,5 @@ fn redraw(edit exercise: Exercise, added: Size = 0) {
 }
 
 fn place_of(town: Town, name: Str) -> Place {
-  town_edits.find(town, name) else fail calls.invalid("Someone has renamed or removed {name}.")
+  find(town, name) else fail calls.invalid("Someone has renamed or removed {name}.")
 }

@@ -2,17 +2,8 @@
 // harmless because its mutation then saves nothing.
 import calls
 import unicode
-import ../share/entries { Entry }
+import ../share/entries { Entry, find }
 import ../share/town { Name, Neighborhood, Place, Town, max_neighborhoods }
-
-// An exact match comes first, since a saved map may have two names that only differ in spacing.
-pub fn find(town: Town, name: Str) -> Place? {
-  if town.neighborhoods.find_where(it => it.name == name) is some(place) { return place }
-  key = name_key(name)
-  town.neighborhoods.find_where(it => name_key(it.name) == key)
-}
-
-fn name_key(name: Str) -> Text { unicode.name_key(unicode.words(name).join(" ")) }
 
 // The entries may border each other, in any order.
 pub fn add(edit town: Town, entries: [Entry]) {

@@ -4,7 +4,7 @@ import editing { Draft }
 import text_search
 import widgets/combobox
 import widgets/dialog
-import ../../share/entries { Entry }
+import ../../share/entries { Entry, find }
 import ../../share/town { Town }
 import ../../src/setup
 import ./layout { Field }
@@ -13,6 +13,7 @@ import ./layout { Field }
 pub view AddNeighborhood(id: Text, town: Town, on.close) {
   var draft = Draft<Entry>.blank()
   var last_added = ""
+  live box = borders_box(town, own_name: none)
 
   <dialog.Dialog aria-label="New neighborhood" on.close={on.close()}>
     <h2>"New neighborhood"</h2>
@@ -20,13 +21,14 @@ pub view AddNeighborhood(id: Text, town: Town, on.close) {
       edits={edit @draft}
       key={id}
       on.submit={
+        @box.choose_typed(edit @draft)
         await Server.setup.add(id, form)
         @last_added = @draft.name.text()
         form.reset()
         Window.focus("neighborhood-name")
       }
     >
-      <EntryFields entry={edit @draft} others={town.neighborhoods.map(it => "{it.name}")}/>
+      <EntryFields entry={edit @draft} box={@box}/>
       <p role="status" class="success">
         if not @last_added.is_empty() { "Added {@last_added}." }
       </p>
@@ -41,7 +43,7 @@ pub view AddNeighborhood(id: Text, town: Town, on.close) {
 pub view EditNeighborhood(id: Text, town: Town, entry: Entry, on.close) {
   var draft = Draft.of(entry)
   live decision = calls.deciding_on(entry)
-  live others = town.neighborhoods.map(it => "{it.name}").filter(it => it != entry.name)
+  live box = borders_box(town, own_name: entry.name)
 
   <dialog.Dialog aria-label="Edit neighborhood" on.close={on.close()}>
     <h2>{entry.name}</h2>
@@ -49,11 +51,12 @@ pub view EditNeighborhood(id: Text, town: Town, entry: Entry, on.close) {
       edits={edit @draft}
       key={entry.name}
       on.submit={
+        @box.choose_typed(edit @draft)
         await Server.setup.update(id, entry.name, form)
         await on.close()
       }
     >
-      <EntryFields entry={edit @draft} others={@others}/>
+      <EntryFields entry={edit @draft} box={@box}/>
       <footer>
         <button
           type="button"
@@ -78,9 +81,46 @@ pub view EditNeighborhood(id: Text, town: Town, entry: Entry, on.close) {
   </dialog.Dialog>
 }
 
-view EntryFields(edit entry: Draft<Entry>, others: List<Text>) {
-  var search = ""
+// The text under "Borders", which isn't part of the form's draft until a neighbor is chosen.
+helper borders_box(town: Town, own_name: Text? = none) {
+  var typed = ""
+  var times_emptied = 0
+  pub live generation = @times_emptied  // A MultiSelect is emptied by giving it a new key.
 
+  // The neighborhood whose whole name is typed.
+  live named = find(town, @typed).map(place => town.name(place))
+
+  // Enter picks the first. That's the one that's named, even if it's chosen already or is this
+  // neighborhood, or Enter would pick some other. Its blank value keeps it from being left out.
+  pub live offered: List<combobox.Option> = {
+    others = town.neighborhoods.map(it => "{it.name}").filter(it => it != own_name and it != @named)
+    rest = options(others.filter(name => text_search.contains(name, @typed)))
+    if @named is some(label) { [combobox.Option { value: "", label }] + rest } else { rest }
+  }
+
+  pub fn search(text: Text) { @typed = text }
+
+  // A form calls this before it's sent, so that what's left in the box is saved or stops it.
+  pub fn choose_typed(edit entry: Draft<Entry>) {
+    if @typed.is_empty() { return }
+    if not @typed.is_blank() {
+      name = @named else fail calls.invalid(
+        "No neighborhood is called “{@typed.trim()}”. Choose one from the list, or clear the box.",
+        field: "borders",
+      )
+      if name == own_name {
+        fail calls.invalid("{name} can't border itself.", field: "borders")
+      }
+
+      entry.borders.set(each_once((entry.borders.value() else []) + [name]))
+    }
+
+    @typed = ""
+    @times_emptied += 1
+  }
+}
+
+view EntryFields(edit entry: Draft<Entry>, box: borders_box) {
   <div class="pair">
     <Field
       label="Name"
@@ -92,17 +132,24 @@ view EntryFields(edit entry: Draft<Entry>, others: List<Text>) {
     />
     <Field label="Population" inputmode="numeric" value={edit @entry.population} required/>
   </div>
-  <div class="stack tight" form-part={edit @entry.borders}>
+  <div class="stack tight borders" form-part={edit @entry.borders}>
     <label for="borders">"Borders"</label>
     <combobox.MultiSelect
       id="borders"
       placeholder="Type a neighbor's name"
       chosen={options(@entry.borders.value() else [])}
-      options={options(others.filter(name => text_search.contains(name, @search)))}
-      on.search={@search = value}
-      on.change={@entry.borders.set(value.map(option => option.value))}
+      key={box.generation}
+      options={box.offered}
+      on.search={box.search(value)}
+      on.change={@entry.borders.set(each_once(value.map(option => option.label)))}
     />
   </div>
+}
+
+fn each_once(names: [Text]) -> List<Text> {
+  var kept = List<Text>()
+  for name in names { kept.push_unique(name) }
+  kept
 }
 
 fn options(names: [Text]) -> List<combobox.Option> {
