@@ -1,7 +1,7 @@
 import test_tabs { css, open_tab }
 import server/scenarios { TestClient, becomes_true, wait }
 import ../share/entries { Entry }
-import ../share/town { six_blocks }
+import ../share/town { row_town, six_blocks }
 import ./account { join_by_form, joined, signed_in }
 import ./main { play }
 import ./setup { entered }
@@ -131,6 +131,30 @@ test "a commissioner copies an exercise, and deletes the copy" with scenarios, t
     tab.click("Delete")
     tab.click("Delete it")
     expect tab.texts(css(".exercise h2")) == ["Wards"]
+  })
+}
+
+const save_first =
+  "Save the limits first. What you typed under “People in a district” isn't saved yet."
+
+test "an exercise isn't opened until the limits in its form are saved, or typed back"
+    with scenarios, test_tabs {
+  play(() => {
+    admin = signed_in("admin")
+    id = entered(admin, row_town([10; 6], 20, 30))
+    tab = admin.open_tab("/exercises/{id}/setup")
+    tab.type("Largest", "40")
+    tab.click("Open to residents")
+    expect not tab.is_visible("Open it") and tab.is_visible(save_first)
+    expect admin.send(Server.exercises.get(id)).stage == :setup and tab.value("Largest") == "40"
+
+    largest = each(40, 30)
+    if largest == 40 { tab.click("Save limits") } else { tab.type("Largest", "30") }
+    tab.click("Open to residents")
+    expect tab.has_text(css("dialog"), "20 to {largest} people")
+    tab.click("Open it")
+    exercise = admin.send(Server.exercises.get(id))
+    expect exercise.stage == :open and exercise.town.limits == Limits { smallest: 20, largest }
   })
 }
 
