@@ -1,4 +1,4 @@
-import test_tabs { css, open_tab }
+import test_tabs { BrowserTab, css, open_tab }
 import server/scenarios { TestClient, becomes_true, wait }
 import ../share/entries { Entry }
 import ../share/town { row_town, six_blocks }
@@ -157,6 +157,58 @@ test "an exercise isn't opened until the limits in its form are saved, or typed 
     expect exercise.stage == :open and exercise.town.limits == Limits { smallest: 20, largest }
   })
 }
+
+table LimitsEntry | label: Str | text: Str {
+  lower           | "Smallest" | "10"
+  as_low          | "Smallest" | "20"
+  crossed         | "Smallest" | "50"
+  blank           | "Smallest" | ""
+  higher          | "Largest"  | "40"
+  as_high         | "Largest"  | "30"
+  not_a_number    | "Largest"  | "4o"
+}
+
+type LimitsStep = enter(LimitsEntry) | save | saved_elsewhere(is_wider: Bool) | reload
+type LimitsSteps = List<LimitsStep> where it.size <= 6
+
+test "an exercise only opens with the limits that its form and its question show" (
+  steps: LimitsSteps,
+) with scenarios, test_tabs {
+  set_time_limit(2m)
+  play(() => {
+    admin = signed_in("admin")
+    id = entered(admin, row_town([10; 6], 20, 30))
+    tab = admin.open_tab("/exercises/{id}/setup")
+    for step in steps {
+      match step {
+        :enter(entry) => tab.type(entry.label, entry.text)
+        :save => tab.click("Save limits")
+        :saved_elsewhere(is_wider) => {
+          was = seen_town(admin, id).value.limits
+          limits = Limits { smallest: 20, largest: if is_wider { 40 } else { 30 } }
+          _ = admin.send(Server.setup.set_limits(id, Edit.of(was, limits)))
+        }
+        :reload => tab.reload()
+      }
+
+      wait(3s)
+    }
+
+    (shown, saved) = (limits_shown(tab), seen_town(admin, id).value.limits)
+    tab.click("Open to residents")
+    if shown != "{saved.smallest} to {saved.largest}" {
+      expect tab.is_visible(save_first) and not tab.is_visible("Open it")
+      expect limits_shown(tab) == shown
+      return
+    }
+
+    expect tab.has_text(css("dialog"), "{shown} people")
+    tab.click("Open it")
+    expect seen_town(admin, id).value.limits == saved
+  })
+}
+
+fn limits_shown(tab: BrowserTab) -> Text { "{tab.value("Smallest")} to {tab.value("Largest")}" }
 
 // Enters a town and opens it to residents, and returns the exercise's id.
 pub fn opened(commissioner: TestClient, town: Town = six_blocks()) -> Text {
