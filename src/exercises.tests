@@ -158,6 +158,38 @@ test "an exercise isn't opened until the limits in its form are saved, or typed 
   })
 }
 
+test "limits that would make a town ready have to be saved too" with scenarios, test_tabs {
+  play(() => {
+    admin = signed_in("admin")
+    tab = admin.open_tab("/exercises/{entered(admin, row_town([10; 6], 25, 29))}/setup")
+    expect tab.is_disabled("Open to residents")
+    tab.type("Largest", "30")
+    tab.click("Open to residents")
+    expect tab.is_visible(save_first) and not tab.is_visible("Open it")
+    tab.click("Save limits")
+    tab.click("Open to residents")
+    expect not tab.is_visible(save_first)
+  })
+}
+
+test "an exercise isn't opened if its limits change while the question is showing"
+    with scenarios, test_tabs {
+  play(() => {
+    (admin, town) = (signed_in("admin"), row_town([10; 6], 20, 30))
+    id = entered(admin, town)
+    tab = admin.open_tab("/exercises/{id}/setup")
+    tab.click("Open to residents")
+    _ = admin.send(Server.setup.set_limits(id, Edit.of(town.limits, Limits {
+      ..town.limits,
+      largest: 40,
+    })))
+
+    wait(each(0s, 5s))
+    tab.click("Open it")
+    expect admin.send(Server.exercises.get(id)).stage == :setup
+  })
+}
+
 table LimitsEntry | label: Str | text: Str {
   lower           | "Smallest" | "10"
   as_low          | "Smallest" | "20"

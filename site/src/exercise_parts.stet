@@ -15,9 +15,12 @@ pub view StageBadge(exercise: Exercise) {
 pub fn people(count: Int) -> Text { count.with_noun("person", "people") }
 pub fn neighborhoods(count: Int) -> Text { count.with_noun("neighborhood", "neighborhoods") }
 
+pub fn limits_text(town: Town) -> Text {
+  "{town.limits.smallest.with_commas()} to {town.limits.largest.with_commas()}"
+}
+
 pub fn summary(town: Town) -> Text {
-  range = "{town.limits.smallest.with_commas()} to {town.limits.largest.with_commas()}"
-  "{neighborhoods(town.size())} · {people(town.total_population())} · {range} in a district"
+  "{neighborhoods(town.size())} · {people(town.total_population())} · {limits_text(town)} in a district"
 }
 
 // How many districts the town's total allows, as in "5 districts" or "4 to 6 districts".

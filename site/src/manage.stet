@@ -1,21 +1,30 @@
 // What a commissioner can do to an exercise from any of its screens.
 import calls { Seen }
 import editing { Draft }
+import form_state
 import icons { Icon }
 import router
 import widgets/dialog
 import widgets/menus
 import ../../share/readiness
 import ../../src/exercises { Exercise }
+import ./exercise_parts { limits_text }
 import ./layout { Field }
 
 pub view ManageButtons(exercise: Exercise) {
   live decision = calls.deciding_on(exercise.town)
   live is_ready = readiness.obstacles(exercise.town).is_empty()
+  live has_unsaved_limits = form_state.is_dirty("limits")  // That form is in setup_panel.stet.
   var is_editing = false
 
   fn open() {
-    detail = "Its neighborhoods, borders and limits can't be changed afterward, apart from correcting a population."
+    if @has_unsaved_limits {
+      fail calls.invalid(
+        "Save the limits first. What you typed under “People in a district” isn't saved yet."
+      )
+    }
+
+    detail = "A district will have {limits_text(exercise.town)} people. The neighborhoods, borders and limits can't be changed afterward, apart from correcting a population."
     if await dialog.confirm("Open this exercise?", detail: detail, accept: "Open it") {
       await Server.exercises.open(exercise.id, @decision.seen)
     }
@@ -58,7 +67,11 @@ pub view ManageButtons(exercise: Exercise) {
     }
   </menus.Menu>
   if exercise.stage == :setup {
-    <button class="primary" disabled={not @is_ready} on.click={await open()}>
+    <button
+      class="primary"
+      disabled={not @is_ready and not @has_unsaved_limits}
+      on.click={await open()}
+    >
       "Open to residents"
     </button>
   }

@@ -32,6 +32,7 @@ view LimitsForm(exercise: Exercise) {
   var draft = Draft.of(exercise.town.limits)
 
   <form
+    id="limits"
     class="card"
     edits={edit @draft}
     key={exercise.id}
