@@ -22,7 +22,11 @@ fn post_join(name: Str, code: Text?) -> Reply {
 // Returns the code in the newest mail to them, which starts with that or with a link that ends in
 // it.
 pub fn mailed_code(name: Str, since: Checkpoint) -> Text {
-  to_them: Text = "MAIL {name.lower_ascii()}@example.com"
+  code_mailed_to("{name.lower_ascii()}@example.com", since)
+}
+
+pub fn code_mailed_to(address: Str, since: Checkpoint) -> Text {
+  to_them: Text = "MAIL {address}"
   expect becomes_true(20s, () => not since.outgoing_calls(to_them).is_empty())
   line = copy last_as_reply(since.outgoing_calls(to_them)).body.lines()[0]
   Text(line.cut('#').1 else line)
@@ -113,5 +117,54 @@ test "the form refuses a plus sign, and lets her correct it" with scenarios, tes
     tab.type("Email", "ann@example.com")
     tab.click("Join")
     expect tab.is_visible("We've emailed you a code.")
+  })
+}
+
+const ascii_refusal = "An address with a character outside ASCII, such as an accented or full-width letter, can't create an account, since one mailbox can have several such spellings. Ask the commission for an invitation."
+
+fn outside_ascii() -> Str {
+  each("ann@münchen.example", "ann@ｅxample.com", "ａnn@example.com", "zoë@example.com")
+}
+
+fn post_join_at(address: Str, code: Text?) -> Reply {
+  anonymous().post_call(Server.account.join("Ann", address, "a-password", code))
+}
+
+test "an address outside ASCII can't join, whether or not its other spelling has" with scenarios {
+  play(() => {
+    (address, since) = (outside_ascii(), checkpoint())
+    first = post_join_at(address, none)
+    expect first.status() == 400 and first.text_at("message") == ascii_refusal
+    for plain in ["ann@xn--mnchen-3ya.example", "ann@example.com"] {
+      _ = post_join_at(plain, none)
+      code = code_mailed_to(plain, since)
+      for sent in [none, some(code)] { expect post_join_at(address, sent).body == first.body }
+      expect post_join_at(plain, code).status() == 200
+    }
+
+    expect post_join_at(address, none).body == first.body
+    wait(1m)
+    expect since.outgoing_calls("MAIL").size == 2  // Those are the plain addresses' codes.
+  })
+}
+
+test "the form refuses each address outside ASCII in the same words" with scenarios, test_tabs {
+  play(() => {
+    (tab, since) = (open_tab("/"), checkpoint())
+    tab.click("Create an account")
+    tab.type("Email", outside_ascii())
+    tab.type("Name", "Ann")
+    tab.type("Password", "a-password")
+    tab.click("Join")
+    wait(1m)
+    expect since.outgoing_calls("MAIL").is_empty()
+    expect tab.is_visible(ascii_refusal) and not tab.is_visible("Code")
+
+    // A phone's keyboard adds a space after a suggestion.
+    tab.type("Email", "ann@example.com ")
+    tab.click("Join")
+    tab.type("Code", mailed_code("ann", since))
+    tab.click("Join")
+    expect tab.is_visible("Nothing to draw yet")
   })
 }

@@ -1,6 +1,6 @@
 import test_tabs { open_tab }
-import server/scenarios { TestClient, anonymous, checkpoint }
-import ./account { mailed_code, signed_in }
+import server/scenarios { TestClient, anonymous, checkpoint, wait }
+import ./account { code_mailed_to, mailed_code, signed_in }
 import ./main { play }
 import ./people
 import ./reset
@@ -59,5 +59,32 @@ test "an admin can disable another, even the first, but not themselves" with sce
     ann.send(Server.people.set_disabled(id_of(ann, "admin"), true))
     expect first.send(Server.people.list()) fails e and e.kind is :signed_out
     expect ann.send(Server.people.set_disabled(ann_id, true)) fails e and e.kind is :forbidden
+  })
+}
+
+test "the forms invite an address outside ASCII, reset its password and sign it in"
+    with scenarios, test_tabs {
+  play(() => {
+    (address, as_mailed) = each(
+      ("zoë@example.com", "zoë@example.com"),
+      ("ann@münchen.example", "ann@xn--mnchen-3ya.example"),
+    )
+    (office, since) = (signed_in("admin").open_tab("/people"), checkpoint())
+    office.click("Invite someone")
+    office.type("Their name", "Zoë")
+    office.type("Their email", address)
+    office.click("Invite")
+    anonymous().send(Server.reset.set_password(code_mailed_to(as_mailed, since), "a-password"))
+
+    wait(15m)
+    (tab, later) = (open_tab("/forgot-password"), checkpoint())
+    tab.type("Email", address)
+    tab.click("Send a link")
+    anonymous().send(Server.reset.set_password(code_mailed_to(as_mailed, later), "a-new-password"))
+    tab.visit("/")
+    tab.type("Email", address)
+    tab.type("Password", "a-new-password")
+    tab.click("Sign in")
+    expect tab.is_visible("Nothing to draw yet")
   })
 }

@@ -1,11 +1,13 @@
 import calls { Seen }
 import tasks
 import test_tabs { BrowserTab, css }
-import server/scenarios { TestClient, anonymous, becomes_true, checkpoint, kill, start, wait }
+import server/scenarios {
+  TestClient, anonymous, as_user, becomes_true, checkpoint, kill, start, wait,
+}
 import ../share/limits { Limits }
 import ../share/plan { by_columns }
 import ../share/town { row_town, six_blocks }
-import ./account { joined, mailed_code, signed_in }
+import ./account { code_mailed_to, joined, mailed_code, signed_in }
 import ./corrections { correct_now }
 import ./drafts { add_each, save_draft }
 import ./exercises { opened, seen_town }
@@ -49,6 +51,22 @@ test "someone who is invited at an address with a plus sign submits, and is coun
     anonymous().send(Server.reset.set_password(mailed_code("bo+ward", since), "a-password"))
     signed_in("bo+ward").send(Server.proposals.submit(id, by_columns))
     expect cy.send(Server.results.tallies(id)).residents == 1
+  })
+}
+
+test "someone who is invited at an address outside ASCII submits, and is counted" {
+  play(() => {
+    admin = signed_in("admin")
+    (address, as_mailed) = each(
+      ("zoë@example.com", "zoë@example.com"),
+      ("ann@münchen.example", "ann@xn--mnchen-3ya.example"),
+    )
+    (id, since) = (opened(admin), checkpoint())
+    admin.send(Server.people.invite("Zoë", address, :resident))
+    anonymous().send(Server.reset.set_password(code_mailed_to(as_mailed, since), "a-password"))
+    login = anonymous().post_call(Server.account.sign_in(address, "a-password"))
+    as_user("zoe").with_login(login).send(Server.proposals.submit(id, by_columns))
+    expect admin.send(Server.results.tallies(id)).residents == 1
   })
 }
 
