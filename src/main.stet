@@ -44,7 +44,12 @@ claim before backend.sign_up_with_code(email: address) {
   }
 }
 
-// Every way of signing up goes through one of these, so there's no way around that.
+// Nor at one with a character outside ASCII, which may be another spelling of someone's mailbox.
+claim before backend.sign_up_with_code(email: address) {
+  every byte in address.bytes { byte < 128 }
+}
+
+// Every way of signing up goes through one of these, so there's no way around those.
 claim never uses logins.sign_up_with_rules except [backend.sign_up_with_code]
 claim never uses email_codes.request except [backend.sign_up_with_code]
 claim never uses members.add_account
