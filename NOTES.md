@@ -29,10 +29,12 @@
 17. Every correction is listed, and stays listed.
 18. A correction changes one neighborhood's population. Nobody's districts are redrawn, and no tally changes.
 19. Adding, saving, pasting or opening never leaves out a border, a row or a limit that a commissioner entered without telling them.
+20. Nobody can make their own account, or be mailed a code to join, at an address with a character outside ASCII.
 
 ## Other rules
 - A resident is one account, with a confirmed email address, and nothing checks where she lives. For a closed roll, turn off `anyone_may_join` and invite people.
 - An address with a plus sign before its @ can't create its own account, and is mailed no code. The refusal is the same whether or not the plain address has an account. Such an address can be invited, and an account that has one signs in and counts like any other.
+- An address with a character outside ASCII is treated in the same way, with a refusal of its own, which says why and suggests asking for an invitation. That's the one that an address with both gets.
 - Both population limits are inclusive. A neighborhood may have no people, as a park does.
 - The number of districts isn't fixed. Any number that fits the limits will do.
 - Commissioners may draw drafts, to try a map, but don't submit. Residents don't see the results, even after an exercise closes.

@@ -31,6 +31,14 @@ export mutation join(
 
   if not anyone_may_join { fail calls.forbidden("You need an invitation to join.") }
 
+  // Mail to ann@münchen.example goes to ann@xn--mnchen-3ya.example, who could be counted twice.
+  if not email.bytes.is_ascii() {
+    fail calls.invalid(
+      "An address with a character outside ASCII, such as an accented or full-width letter, can't create an account, since one mailbox can have several such spellings. Ask the commission for an invitation.",
+      field: "email",
+    )
+  }
+
   // Mail to ann+2@ usually reaches ann@, who could then be counted twice.
   if email.cut_last('@') is (mailbox, some(_)) and mailbox.has('+') {
     fail calls.invalid(

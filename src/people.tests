@@ -1,5 +1,5 @@
 import test_tabs { open_tab }
-import server/scenarios { TestClient, anonymous, checkpoint, wait }
+import server/scenarios { TestClient, anonymous, checkpoint }
 import ./account { code_mailed_to, mailed_code, signed_in }
 import ./main { play }
 import ./people
@@ -76,7 +76,6 @@ test "the forms invite an address outside ASCII, reset its password and sign it 
     office.click("Invite")
     anonymous().send(Server.reset.set_password(code_mailed_to(as_mailed, since), "a-password"))
 
-    wait(15m)
     (tab, later) = (open_tab("/forgot-password"), checkpoint())
     tab.type("Email", address)
     tab.click("Send a link")

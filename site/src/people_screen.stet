@@ -6,7 +6,7 @@ import widgets/menus
 import ../../src/account
 import ../../src/people { Person }
 import ../../src/roles { Role }
-import ./layout { Field, Shell }
+import ./layout { EmailField, Field, Shell }
 
 view PeopleScreen() at "/people" in Shell {
   live everyone = await Server.people.list()
@@ -75,16 +75,25 @@ view PersonMenu(person: Person, is_admin: Bool) {
 }
 
 view Invitation(is_admin: Bool, on.close) {
+  var is_ascii = true
+
   <dialog.Dialog aria-label="New invitation" on.close={on.close()}>
     <h2>"New invitation"</h2>
     <form
+      novalidate={not @is_ascii}
       on.submit={
         await Server.people.invite(form)
         await on.close()
       }
     >
       <Field label="Their name" name="name" required autocomplete="off"/>
-      <Field label="Their email" name="email" type="email" required autocomplete="off"/>
+      <EmailField
+        label="Their email"
+        name="email"
+        is_ascii={edit @is_ascii}
+        required
+        autocomplete="off"
+      />
       <label>
         "Their role"
         <select name="role">

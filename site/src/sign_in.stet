@@ -2,18 +2,25 @@
 import calls
 import ../../share/joining { anyone_may_join }
 import ../../src/account
-import ./layout { Field }
+import ./layout { EmailField, Field }
 
 pub view SignInForm() {
   var is_joining = false
+  var is_ascii = true
 
   <div class="card stack sign-in">
     <h2>"Welcome"</h2>
     if @is_joining {
       <JoinForm/>
     } else {
-      <form on.submit={await Server.account.sign_in(form)}>
-        <Field label="Email" name="email" type="email" required autocomplete="username"/>
+      <form novalidate={not @is_ascii} on.submit={await Server.account.sign_in(form)}>
+        <EmailField
+          label="Email"
+          name="email"
+          is_ascii={edit @is_ascii}
+          required
+          autocomplete="username"
+        />
         <Field
           label="Password"
           name="password"
@@ -41,7 +48,7 @@ view JoinForm() {
   action join(name: account.UserName, email: Text, password: Text, code: Text?) {
     skip if running
 
-    await Server.account.join(name, email, password, code) catch error {
+    await Server.account.join(name, email.trim(), password, code) catch error {
       if error.kind is :uncertain and code is not none {
         fail calls.invalid("Your account may have been created. If you can't sign in, try again.")
       }
@@ -53,10 +60,13 @@ view JoinForm() {
   }
 
   <form on.submit={join(form)}>
+    // An email field would respell or stop an address outside ASCII, which the server has to see.
     <Field
       label="Email"
       name="email"
-      type="email"
+      inputmode="email"
+      autocapitalize="none"
+      spellcheck="false"
       required
       readonly={@needs_code}
       autocomplete="username"
