@@ -1,5 +1,5 @@
 import tasks
-import test_tabs { css, role }
+import test_tabs { BrowserTab, css, role }
 import server/scenarios { TestClient, wait }
 import ../share/town { grid_town, six_blocks }
 import ./account { joined, signed_in }
@@ -179,5 +179,45 @@ test "a neighborhood can be moved with the keyboard too" with scenarios, test_ta
     for _ in 0..2 { tab.press_in("Move {direction}", "enter") }
     wait(5s)
     expect admin.send(Server.exercises.get(id)).town == expected
+  })
+}
+
+// ## A row that's taken for a heading
+
+fn paste_by_form(tab: BrowserTab, rows: Str) {
+  tab.click("Paste a list")
+  tab.type("Rows", rows)
+  tab.click("Add them")
+}
+
+fn notices(tab: BrowserTab) -> List<Text> { tab.texts(css(".left-out p")) }
+
+fn names_on_map(commissioner: TestClient, id: Str) -> List<Text> {
+  commissioner.send(Server.exercises.get(id)).town.neighborhoods.map(it => "{it.name}")
+}
+
+fn empty_exercise(commissioner: TestClient) -> Text {
+  commissioner.send(Server.exercises.create("Wards", Limits { smallest: 20, largest: 30 }))
+}
+
+test "a row that's left out as a heading is quoted, until the next paste"
+    with scenarios, test_tabs {
+  play(() => {
+    admin = signed_in("admin")
+    id = empty_exercise(admin)
+    tab = admin.open_tab("/exercises/{id}/setup")
+    paste_by_form(tab, "Ash,10 (population est.),Birch\nBirch,20\nCedar,20,Birch")
+    wait(1m)
+    expect notices(tab) == [
+      "The first row was left out as a heading. It begins with “Ash” and “10 (population est.)”.",
+    ]
+
+    paste_by_form(tab, "Name,2020 Population,Borders\nDale,20")
+    expect notices(tab)
+      == ["The first row was left out as a heading. It begins with “Name” and “2020 Population”."]
+
+    paste_by_form(tab, "Elm,20")
+    expect notices(tab).is_empty()
+    expect names_on_map(admin, id) == ["Birch", "Cedar", "Dale", "Elm"]
   })
 }
