@@ -221,3 +221,43 @@ test "a row that's left out as a heading is quoted, until the next paste"
     expect names_on_map(admin, id) == ["Birch", "Cedar", "Dale", "Elm"]
   })
 }
+
+table SecondCell | text: Str {
+  figure         | "20"
+  estimate       | "20 (population est.)"
+  heading        | "2020 POPULATION"
+  word           | "People"
+}
+
+// A row that's none is blank.
+type PastedRows = List<SecondCell?> where 1 <= it.size <= 4
+
+test "each pasted row is added or quoted, unless the paste is refused" (
+  rows: PastedRows,
+  has_tabs: Bool,
+) with scenarios, test_tabs {
+  set_time_limit(2m)
+  play(() => {
+    admin = signed_in("admin")
+    (id, separator) = (empty_exercise(admin), if has_tabs { "\t" } else { ", " })
+    lines = List.filled_by(rows.size, i => {
+      if rows[i] is some(cell) { "Row {i}{separator}{cell.text}" } else { separator }
+    })
+
+    tab = admin.open_tab("/exercises/{id}/setup")
+    paste_by_form(tab, lines.join("\n"))
+    added = names_on_map(admin, id)
+    if added.is_empty() {
+      expect tab.count(css("dialog .form-error")) == 1 and notices(tab).is_empty()
+      return
+    }
+
+    for i, row in rows {
+      cell = row else continue
+      expect added.has("Row {i}")
+        != notices(tab).any(it => it.contains("“Row {i}” and “{cell.text}”"))
+    }
+
+    expect added.size + notices(tab).size == rows.count(it => it is not none)
+  })
+}
