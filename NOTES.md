@@ -42,7 +42,8 @@
 - Under "Borders", a neighborhood whose whole name is typed heads the list, whatever its case or spacing, so Enter never picks another. That includes one that's chosen already, and the one that's being edited, which is refused at "Save".
 - At "Add" or "Save", a possible neighbor's whole name that's still in that box counts as chosen. Any other text that isn't blank saves nothing, and the form says why and keeps what was entered. After "Add" succeeds, the box is empty.
 - A map has at most 200 neighborhoods, and no two have the same name, whatever its case or the kind and number of spaces between its words.
-- A pasted population may have commas between its thousands if it's quoted, or in a spreadsheet's cell. A row such as `101, 6,120, 102` is refused as unclear. With no spaces it's read as CSV, so 120 is a neighbor. A semicolon always separates neighbors, and a first row whose second cell says "population" is a heading.
+- A pasted population may have commas between its thousands if it's quoted, or in a spreadsheet's cell. A row such as `101, 6,120, 102` is refused as unclear. With no spaces it's read as CSV, so 120 is a neighbor. A semicolon always separates neighbors.
+- When a paste succeeds with a row left out as a heading, a notice quotes that row's first two cells. It stays until it's dismissed, another paste succeeds or the screen is left.
 - A map can't be opened while a neighborhood is over the largest limit, or while it or one of its islands can't fill a whole number of districts. If a quick search finds no valid plan, the commissioner is warned, and may still open it.
 - While the limits' form has an unsaved change, "Open to residents" opens nothing, and says to save the limits first. It can be pressed for that even if the saved limits are in the way. What was typed stays. "Open this exercise?" gives the limits that will be fixed.
 - A population can only be corrected while its exercise is open and its deadline is still to come. A figure with which the map couldn't have been opened is refused in the same words, and the current figure changes nothing. No draft stands in a correction's way, and nothing searches for a valid plan first.

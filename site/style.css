@@ -47,6 +47,7 @@ main.compact > header { margin-block-end: 0.875rem }
 .at-a-glance { display: none }
 .nudger select { width: auto; max-width: 14rem }
 .map-frame > .empty { aspect-ratio: 10 / 7; align-content: center; border: 0 }
+.left-out p { flex: 1; min-width: 0; margin: 0; overflow-wrap: anywhere }
 .movable { cursor: grab; touch-action: none }
 
 /* Districts take their color from --hue. */

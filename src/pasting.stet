@@ -6,7 +6,12 @@ import unicode
 import ../share/entries { Entry }
 import ../share/town { Name, Population }
 
-pub fn read(text: Str) -> List<Entry> {
+// The first two cells of a row that was left out. It may have been meant as a neighborhood.
+pub data Heading { first: Text, second: Text }
+
+pub data Pasted { heading: Heading? = none, entries: List<Entry> }
+
+pub fn read(text: Str) -> Pasted {
   separator: csv.Separator = if text.has('\t') { '\t' } else { ',' }
   tidied = csv.repair(text, separator, csv.Leniency { trim_around_quotes: true })
   var rows = csv.rows(tidied, separator) catch e {
@@ -14,13 +19,14 @@ pub fn read(text: Str) -> List<Entry> {
   }
 
   rows.retain(row => row.any(cell => not cell.is_blank()))
-  if rows.first() is some(first) and is_heading(first) { _ = rows.remove(0) }
+  heading = as_heading(rows.first() else [])
+  if heading is not none { _ = rows.remove(0) }
   if rows.is_empty() { fail calls.invalid("Enter at least one neighborhood.") }
   if separator == ',' {
     for row in rows { check_population_is_clear(row) }
   }
 
-  rows.map(row => read_row(row))
+  Pasted { heading, entries: rows.map(row => read_row(row)) }
 }
 
 // In "Ash, 6,120, Birch", the comma that has no space after it may be part of the population.
@@ -34,8 +40,10 @@ fn check_population_is_clear(row: [Text]) {
   }
 }
 
-fn is_heading(row: [Text]) -> Bool {
-  row.get(1) is some(cell) and cell.lower_ascii().contains("population")
+fn as_heading(row: [Text]) -> Heading? {
+  [first, second, ..] = row else return none
+  if not second.lower_ascii().contains("population") { return none }
+  Heading { first: unicode.trim(first), second: unicode.trim(second) }
 }
 
 fn read_row(row: [Text]) -> Entry {

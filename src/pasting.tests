@@ -4,7 +4,7 @@ test "typed rows and a spreadsheet's rows read alike" {
     "Name\tPopulation\tBorders\r\nOld Town\t4,200\tDocks\tMill End\r\nDocks\t0\t\t\r\n\t\t\r\n",
   )
 
-  expect read(text) == [
+  expect read(text).entries == [
     Entry { name: "Old Town", population: 4200, borders: ["Docks", "Mill End"] },
     Entry { name: "Docks", population: 0 },
   ]
@@ -34,10 +34,14 @@ test "a comma in a population has to be between thousands" {
 }
 
 test "a quoted cell may follow a space" {
-  expect read(`Ash, "6,120", "Birch, North"`)
+  expect read(`Ash, "6,120", "Birch, North"`).entries
     == [Entry { name: "Ash", population: 6120, borders: ["Birch, North"] }]
 }
 
+expect read("\n Name , Population, Borders\nDocks, 0").heading
+  == Heading { first: "Name", second: "Population" }
+
+expect read("Population Park, 5").heading is none
 expect read(" \n") fails e and e.message == "Enter at least one neighborhood."
 expect read(",5") fails e and e.message.contains("needs to begin with a name")
 expect read("\"Docks, 5") fails e and e.message.contains("quotation marks")
@@ -62,7 +66,7 @@ test "rows are read as they were meant, or refused if they could mean two things
     return
   }
 
-  expect read(text) == rows.map(row => Entry {
+  expect read(text).entries == rows.map(row => Entry {
     name: "{row.name}",
     population: row.people,
     borders: row.borders.map(it => "{it}"),

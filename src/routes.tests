@@ -26,7 +26,7 @@ test "the longest plan that fits any town can be saved, submitted and withdrawn"
     (admin, ann) = (signed_in("admin"), joined("ann"))
     id = admin.send(Server.exercises.create("Wards", Limits { smallest: 1, largest: 1 }))
     rows = List.filled_by(max_neighborhoods, place => "Block {place}, 1")
-    admin.send(Server.setup.paste(id, rows.join("\n")))
+    _ = admin.send(Server.setup.paste(id, rows.join("\n")))
     admin.send(Server.exercises.open(id, seen_town(admin, id)))
 
     plan = Plan { districts: List.filled_by(max_neighborhoods, place => [place]) }

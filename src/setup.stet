@@ -22,9 +22,13 @@ export mutation add(staff: Staff, edit db: State, id: Text, entry: Entry) {
   add_all(staff, edit db, id, [entry])
 }
 
-// Adds every row, or none of them.
-export mutation paste(staff: Staff, edit db: State, id: Text, rows: Text) {
-  add_all(staff, edit db, id, pasting.read(rows))
+pub type Heading = pasting.Heading
+
+// Adds every row, or none of them. It returns the one that it left out as a heading, if any.
+export mutation paste(staff: Staff, edit db: State, id: Text, rows: Text) -> Heading? {
+  pasted = pasting.read(rows)
+  add_all(staff, edit db, id, pasted.entries)
+  pasted.heading
 }
 
 fn add_all(staff: Staff, edit db: State, id: Str, entries: [Entry]) {

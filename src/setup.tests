@@ -73,7 +73,7 @@ test "pasted rows are added together, or not at all" with scenarios {
     id = entered(admin)
     expect admin.send(Server.setup.paste(id, "Oak, 5, Pine\nPine, 6, Yew")) fails e
       and e.message == "Pine can't border Yew, which isn't on the map."
-    admin.send(Server.setup.paste(id, "Oak, 5, Pine\nPine, 6, Ash"))
+    _ = admin.send(Server.setup.paste(id, "Oak, 5, Pine\nPine, 6, Ash"))
     town = admin.send(Server.exercises.get(id)).town
     expect town.size() == 8 and Entry(town, 7).borders == ["Ash", "Oak"]
   })
@@ -85,7 +85,7 @@ test "rows that are pasted onto a map that was arranged by hand each get a spot"
     (admin, grid) = (signed_in("admin"), grid_town(22, 8))
     id = admin.send(Server.exercises.add_sample())
     rows = grid.places().map(it => "{grid.name(it)}, 10, {Entry(grid, it).borders.join(", ")}")
-    admin.send(Server.setup.paste(id, rows.join("\n")))
+    _ = admin.send(Server.setup.paste(id, rows.join("\n")))
     town = admin.send(Server.exercises.get(id)).town
     expect Set.of(town.neighborhoods.map(it => it.spot)).size == 200
   })
@@ -219,6 +219,38 @@ test "a row that's left out as a heading is quoted, until the next paste"
     paste_by_form(tab, "Elm,20")
     expect notices(tab).is_empty()
     expect names_on_map(admin, id) == ["Birch", "Cedar", "Dale", "Elm"]
+  })
+}
+
+test "the notice stays until it's dismissed, or the screen is left" with scenarios, test_tabs {
+  play(() => {
+    admin = signed_in("admin")
+    tab = admin.open_tab("/exercises/{empty_exercise(admin)}/setup")
+    paste_by_form(tab, "Name, Population\nAsh, 20\nBirch, 20")
+    paste_by_form(tab, "Cedar, many")
+    for label in ["Cancel", "Edit Ash", "Save", "Open to residents", "Open it"] { tab.click(label) }
+    expect notices(tab).size == 1
+    if each(true, false) {
+      tab.click("Dismiss")
+    } else {
+      for label in ["Exercises", "Wards", "Neighborhoods"] { tab.click(label) }
+    }
+
+    expect notices(tab).is_empty() and tab.is_visible("This map is fixed")
+  })
+}
+
+test "the notice comes even if the reply is lost, or the form is closed first"
+    with scenarios, test_tabs {
+  play(() => {
+    admin = signed_in("admin")
+    id = empty_exercise(admin)
+    tab = admin.open_tab("/exercises/{id}/setup")
+    tab.set_network(each(:lost_reply(1), :late_request(5s)))
+    paste_by_form(tab, "Name, Population\nAsh, 20")
+    tab.press("escape")
+    wait(30s)
+    expect notices(tab).size == 1 and names_on_map(admin, id) == ["Ash"]
   })
 }
 

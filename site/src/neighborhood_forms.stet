@@ -7,6 +7,7 @@ import widgets/dialog
 import ../../share/entries { Entry, find }
 import ../../share/town { Town }
 import ../../src/setup
+import ./heading_notice
 import ./layout { Field }
 
 // This stays open, since a commissioner usually has more to add.
@@ -161,7 +162,8 @@ pub view PasteNeighborhoods(id: Text, on.close) {
     <h2>"Paste neighborhoods"</h2>
     <form
       on.submit={
-        await Server.setup.paste(id, form)
+        heading = await Server.setup.paste(id, form)
+        heading_notice.note_paste(id, heading)
         await on.close()
       }
     >

@@ -6,12 +6,14 @@ import ../../src/exercises { Exercise }
 import ../../src/setup
 import ./correction_parts { CorrectionList }
 import ./exercise_parts { district_count }
+import ./heading_notice { HeadingNotice }
 import ./layout { Field }
 import ./search
 
 // The children are the buttons that add neighborhoods.
 pub view SetupPanel(exercise: Exercise, children: view()) {
   <aside class="stack">
+    <HeadingNotice id={exercise.id}/>
     if exercise.stage == :setup {
       <div class="card stack"><h2>"Neighborhoods"</h2><div class="row">children()</div></div>
       <LimitsForm exercise={exercise}/>
