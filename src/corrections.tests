@@ -338,3 +338,69 @@ test "a corrected exercise is closed and reopened, and offers no correction in b
     expect shown(office) == ["A: 15 corrected to 12", "A: 10 corrected to 15"]
   })
 }
+
+// ## A figure that leaves no valid plan
+
+fn is_asking(office: BrowserTab) -> Bool { office.is_visible("Save anyway") }
+
+test "a figure that leaves no valid plan is only saved after a warning" with test_tabs {
+  play(() => {
+    admin = signed_in("admin")
+    id = opened(admin, the_row())
+    office = admin.open_tab("/exercises/{id}/setup")
+    correct_by_form(office, "B", "25")
+    expect is_asking(office) and office.has_text(css("dialog"), "found no valid plan")
+    if each(true, false) { office.click("Don't save") } else { office.press("escape") }
+    expect populations(admin, id)[1] == 10 and listed(admin, id).is_empty()
+    expect office.value("Population") == "25" and not is_asking(office)
+    expect office.count(css(".field-error, .form-error")) == 0
+
+    for label in ["Save", "Save anyway"] { office.click(label) }
+    expect shown(office) == ["B: 10 corrected to 25"] and office.count(css("dialog")) == 0
+
+    // The current figure changes nothing, so there's nothing to ask about.
+    for (name, typed) in [("B", "25"), ("B", "10"), ("A", "15"), ("A", "31")] {
+      correct_by_form(office, name, typed)
+      expect not is_asking(office)
+    }
+
+    expect office.is_visible("A alone has more people than the largest district may.")
+    expect listed(admin, id) == [(1, 10, 25), (1, 25, 10), (0, 10, 15)]
+  })
+}
+
+test "a refusal that comes up while the question is showing still applies" with test_tabs {
+  play(() => {
+    (admin, (cy, _), bo) = (signed_in("admin"), invited("cy", :commissioner), joined("bo"))
+    id = opened(admin, the_row())
+    office = admin.open_tab("/exercises/{id}/setup")
+    correct_by_form(office, "B", "25")
+    reason = each("Someone has corrected B to 12", "1 submitted proposal", "until it's reopened")
+    match reason {
+      "Someone has corrected B to 12" => correct_now(cy, id, 1, 12)
+      "1 submitted proposal" => bo.send(Server.proposals.submit(id, in_threes))
+      else => cy.send(Server.exercises.close(id))
+    }
+
+    corrections = listed(admin, id)
+    wait(each(0s, 5s))
+    office.click("Save anyway")
+    expect office.has_text(css("dialog form"), reason) and listed(admin, id) == corrections
+
+    office.click("Save")
+    expect not is_asking(office) and listed(admin, id) == corrections
+  })
+}
+
+test "a proposal that's in the way refuses a figure with no question" with test_tabs {
+  play(() => {
+    (admin, (bo, bo_id)) = (signed_in("admin"), invited("bo"))
+    id = opened(admin, the_row())
+    bo.send(Server.proposals.submit(id, in_threes))
+    admin.send(Server.people.set_disabled(bo_id, each(false, true)))
+    office = admin.open_tab("/exercises/{id}/setup")
+    correct_by_form(office, "B", "25")
+    expect office.has_text(css(".field-error"), "1 submitted proposal") and not is_asking(office)
+    expect listed(admin, id).is_empty()
+  })
+}
