@@ -404,3 +404,48 @@ test "a proposal that's in the way refuses a figure with no question" with test_
     expect listed(admin, id).is_empty()
   })
 }
+
+// Whether a row with these populations can be cut into districts of 20 to 30.
+fn can_be_divided(row: [Int]) -> Bool {
+  for end in 1..=row.size {
+    if 20 <= row[..end].sum() <= 30 and can_be_divided(row[end..]) { return true }
+  }
+
+  row.is_empty()
+}
+
+type PlaceInRow = Int where 0 <= it < 6
+type Figure = Int where 0 <= it <= 31
+data Attempt { place: PlaceInRow, figure: Figure, accepts: Bool }
+type Attempts = List<Attempt> where it.size <= 4
+
+test "a commissioner is asked just when a figure would be saved, and leave no valid plan" (
+  attempts: Attempts,
+) with test_tabs {
+  set_time_limit(2m)
+  play(() => {
+    admin = signed_in("admin")
+    id = opened(admin, the_row())
+    office = admin.open_tab("/exercises/{id}/setup")
+    var expected = List.filled(6, 10)
+    for attempt in attempts {
+      var row = copy expected
+      row[attempt.place] = attempt.figure
+      is_refused = attempt.figure > 30 or row.sum() < 20 or 30 < row.sum() < 40
+      is_dead_end = not is_refused and row != expected and not can_be_divided(row)
+      correct_by_form(office, the_row().name(attempt.place), "{attempt.figure}")
+      expect is_asking(office) == is_dead_end
+      if is_dead_end {
+        office.click(if attempt.accepts { "Save anyway" } else { "Don't save" })
+      }
+
+      if is_refused or (is_dead_end and not attempt.accepts) {
+        office.click("Cancel")
+      } else {
+        expected = row
+      }
+
+      expect populations(admin, id) == expected
+    }
+  })
+}
