@@ -1,6 +1,7 @@
 // A town's limits, and whether it's ready for residents.
 import editing { Draft }
 import ../../share/readiness
+import ../../share/search
 import ../../share/town { Town }
 import ../../src/exercises { Exercise }
 import ../../src/setup
@@ -8,7 +9,6 @@ import ./correction_parts { CorrectionList }
 import ./exercise_parts { district_count }
 import ./heading_notice { HeadingNotice }
 import ./layout { Field }
-import ./search
 
 // The children are the buttons that add neighborhoods.
 pub view SetupPanel(exercise: Exercise, children: view()) {

@@ -1,10 +1,10 @@
 // Looks for one valid plan, so that a commissioner needn't open a map that nobody could finish. The
 // search is random and may miss one, but whatever it gives has passed the real check.
 import random
-import ../../share/pieces
-import ../../share/plan { Plan }
-import ../../share/town { Place, Town }
-import ../../share/validity
+import ./pieces
+import ./plan { Plan }
+import ./town { Place, Town }
+import ./validity
 
 // How many places all of the search's trees may have between them, which limits its time.
 const effort = 150_000

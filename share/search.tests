@@ -1,6 +1,6 @@
-import ../../share/limits { Limits }
-import ../../share/plan { by_columns }
-import ../../share/town { grid_town, six_blocks }
+import ./limits { Limits }
+import ./plan { by_columns }
+import ./town { grid_town, six_blocks }
 
 expect find_plan(six_blocks()) is some(plan) and plan.is_like(by_columns)
 
