@@ -1,7 +1,7 @@
 # Notes
 
 ## Open questions about the spec
-- **What should happen when a correction would put a submitted proposal's district outside the limits?** The ticket doesn't say. Keeping that proposal would break rule 2, and dropping or redrawing it would break rules 5 and 18. So the correction is refused, and the commissioner is told how many proposals are in the way. That includes a disabled account's, which may count again. One proposal is enough to block a true figure, until its author changes or withdraws it. The commission's other way out is still a copy.
+There are none.
 
 ## Who may see and do what
 - A **visitor** can join or sign in, and sees nothing else.
@@ -30,6 +30,7 @@
 18. A correction changes one neighborhood's population. Nobody's districts are redrawn, and no tally changes.
 19. Adding, saving, pasting or opening never leaves out a border, a row or a limit that a commissioner entered without telling them.
 20. Nobody can make their own account, or be mailed a code to join, at an address with a character outside ASCII.
+21. No correction leaves a town with no valid plan, unless the commissioner was warned and accepted.
 
 ## Other rules
 - A resident is one account, with a confirmed email address, and nothing checks where she lives. For a closed roll, turn off `anyone_may_join` and invite people.
@@ -46,7 +47,9 @@
 - When a paste succeeds with a row left out as a heading, a notice quotes that row's first two cells. It stays until it's dismissed, another paste succeeds or the screen is left.
 - A map can't be opened while a neighborhood is over the largest limit, or while it or one of its islands can't fill a whole number of districts. If a quick search finds no valid plan, the commissioner is warned, and may still open it.
 - While the limits' form has an unsaved change, "Open to residents" opens nothing, and says to save the limits first. It can be pressed for that even if the saved limits are in the way. What was typed stays. "Open this exercise?" gives the limits that will be fixed.
-- A population can only be corrected while its exercise is open and its deadline is still to come. A figure with which the map couldn't have been opened is refused in the same words, and the current figure changes nothing. No draft stands in a correction's way, and nothing searches for a valid plan first.
+- A population can only be corrected while its exercise is open and its deadline is still to come. A figure with which the map couldn't have been opened is refused in the same words, and the current figure changes nothing. No draft stands in a correction's way.
+- A correction that would put any submitted proposal outside the limits is refused, a disabled account's included. The commissioner is told how many are in the way, and can make a copy.
+- If setup's search finds no valid plan with a new figure, the commissioner is told, and asked whether to save it anyway. Declining saves nothing, and leaves the form as it was. Nothing is asked if the figure would be refused, or if there's a submitted proposal. Every refusal still applies after accepting.
 - If that neighborhood has been corrected since the form was opened, even back to the same figure, the form saves nothing and says so, until it's opened again.
 - A correction applies at once on every screen, the outlook included. Residents keep their drafts, and their Undo and Redo.
 - The drawing screen and the Neighborhoods tab list the corrections, newest first, with their dates and without their authors. On a phone the list is below the map. A copy has the corrected figures and no list.

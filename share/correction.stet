@@ -7,3 +7,6 @@ pub data Correction { place: Place, from: Population, to: Population, at: Moment
 pub fn times_corrected(corrections: [Correction], place: Place) -> Int {
   corrections.count(it => it.place == place)
 }
+
+// The code of a refusal that a commissioner may overrule, unlike the others.
+pub const no_plan_found = "no_plan_found"

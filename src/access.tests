@@ -57,7 +57,7 @@ test "nobody can tell that Ann has a draft, not even an admin" with scenarios {
     )
 
     // This takes a district of hers over the limit.
-    admin.send(Server.corrections.correct(id, 0, Seen.of(0), 26))
+    admin.send(Server.corrections.correct(id, 0, Seen.of(0), 26, accepts_no_plan: true))
     try_awkward_calls(admin, admin)
   })
 }

@@ -1,14 +1,18 @@
 // Corrects a population while residents are drawing.
 import calls { Seen }
 import server/backend { Staff, Tx }
-import ../share/correction { Correction, times_corrected }
+import ../share/correction { Correction, no_plan_found, times_corrected }
+import ../share/plan { Plan }
 import ../share/readiness
+import ../share/search
 import ../share/town { Place, Population, Town }
 import ../share/validity
 import ./access
 import ./state { State }
 
-// `seen` is how many times this place had been corrected when the form was opened.
+// `seen` is how many times this place had been corrected when the form was opened. If no valid
+// plan is found, the form asks, and sends the figure again with `accepts_no_plan`. The search is
+// here and not in the page, so that it follows every other refusal, and sees the latest figures.
 export mutation correct(
   staff: Staff,
   edit db: State,
@@ -17,6 +21,7 @@ export mutation correct(
   place: Place,
   seen: Seen<Int>,
   population: Population,
+  accepts_no_plan: Bool = false,
 ) {
   // No other row changes, so every draft and proposal stays as it is.
   claim db.exercises.differs_only_at(old db.exercises, id)
@@ -29,11 +34,18 @@ export mutation correct(
       and place < was.town.size()
       and seen.value == was.corrections.count(it => it.place == place)
       and (population == was.town.people_at(place)
-        or is_acceptable(old db, id, was.town.with_population(place, population))))
+        or is_acceptable(old db, id, was.town.with_population(place, population), accepts_no_plan)))
   claim if succeeds and (old db).exercises.row(id) is some(was) {
     db.exercises.row(id) is some(saved)
       and saved.town.people_at(place) == population
       and if population == was.town.people_at(place) { saved == was }
+  }
+
+  // Residents are never left with a town that can't be finished, unless the commissioner agreed.
+  claim if succeeds and not accepts_no_plan and (old db).has_valid_proposals() {
+    db.exercises.row(id) is some(saved)
+      and ((old db).exercises.row(id) == saved
+        or any plan: Plan { validity.meets_the_rule(saved.town, plan) })
   }
 
   var exercise = access.exercise_to_correct(db, staff, id, tx.now)
@@ -65,19 +77,24 @@ export mutation correct(
     }
   }
 
+  if not accepts_no_plan { check_has_plan(db, staff, id, corrected) }
+
   exercise.town = corrected
   exercise.corrections.push(Correction { place, from: current, to: population, at: tx.now })
   db.exercises.put(id, exercise)
 }
 
-spec fn is_acceptable(db: State, id: Text, corrected: Town) -> Bool {
-  readiness.is_ready(corrected) and every author_id: Text {
-    if db.proposals.row((id, author_id)) is some(proposal) {
-      every places in proposal.plan.districts {
-        corrected.limits.smallest <= corrected.people_in(places) <= corrected.limits.largest
+spec fn is_acceptable(db: State, id: Text, corrected: Town, accepts_no_plan: Bool) -> Bool {
+  has_proposal = any author_id: Text { db.proposals.row((id, author_id)) is not none }
+  readiness.is_ready(corrected)
+    and (accepts_no_plan or has_proposal or search.find_plan(corrected) is not none)
+    and every author_id: Text {
+      if db.proposals.row((id, author_id)) is some(proposal) {
+        every places in proposal.plan.districts {
+          corrected.limits.smallest <= corrected.people_in(places) <= corrected.limits.largest
+        }
       }
     }
-  }
 }
 
 // A submitted proposal has to stay valid, and only its author can change it. That includes a
@@ -91,5 +108,14 @@ fn check_proposals_fit(db: State, staff: Staff, id: Str, corrected: Town) {
       "That would put a district outside the limits in {proposals}. To use this figure, make a copy of the exercise.",
       field: "population",
     )
+  }
+}
+
+// A proposal that still fits is a valid plan, even if the search would miss it.
+fn check_has_plan(db: State, staff: Staff, id: Str, corrected: Town) {
+  if access.proposals(db, staff, id).is_empty() and search.find_plan(corrected) is none {
+    fail calls.invalid(
+      "With this figure, a quick search found no valid plan. There may be none, and then no resident could finish a proposal."
+    ).with_code(no_plan_found)
   }
 }

@@ -1,8 +1,9 @@
 import tasks
 import test_tabs { BrowserTab, css }
 import server/scenarios { TestClient, becomes_true, kill, start, wait }
+import ../share/limits { Limits }
 import ../share/plan { Plan }
-import ../share/town { row_town }
+import ../share/town { grid_town, row_town }
 import ./account { joined, signed_in }
 import ./drafts { add_each, members, save_draft }
 import ./exercises { opened, opened_sample, seen_town, set_deadline }
@@ -20,10 +21,12 @@ const in_threes = Plan { districts: [[0, 1, 2], [3, 4, 5]] }
 // A to F are in a row, with 10 people each.
 fn the_row() -> Town { row_town([10; 6], 20, 30) }
 
-// Corrects a population from a form that has just been opened.
+// Corrects a population from a form that has just been opened, and accepts any warning.
 pub fn correct_now(commissioner: TestClient, id: Str, place: Place, population: Population) {
   seen = times_corrected(commissioner.send(Server.exercises.get(id)).corrections, place)
-  commissioner.send(Server.corrections.correct(id, place, Seen.of(seen), population))
+  commissioner.send(
+    Server.corrections.correct(id, place, Seen.of(seen), population, accepts_no_plan: true)
+  )
 }
 
 fn populations(client: TestClient, id: Str) -> List<Int> {
@@ -156,6 +159,19 @@ test "of corrections that are made at once, one is saved for each neighborhood" 
       expect listed(both[0], id).sorted() == [(0, 10, 12), (1, 10, 14)]
       expect populations(both[0], id) == [12, 14, 10, 10, 10, 10]
     }
+  })
+}
+
+test "of two corrections at once that together leave no valid plan, the second is asked about" {
+  play(() => {
+    both = [signed_in("admin"), invited("cy", :commissioner).0]
+    id = opened(both[0], the_row())
+    replies = simulate(only: [], () => {
+      tasks.map_index(2, i => both[i].post_call(Server.corrections.correct(id, i, Seen.of(0), 16)))
+    })
+
+    expect replies.count(reply => reply.contains(no_plan_found)) == 1
+    expect listed(both[0], id).size == 1
   })
 }
 
@@ -402,6 +418,30 @@ test "a proposal that's in the way refuses a figure with no question" with test_
     correct_by_form(office, "B", "25")
     expect office.has_text(css(".field-error"), "1 submitted proposal") and not is_asking(office)
     expect listed(admin, id).is_empty()
+  })
+}
+
+test "nothing is asked if a proposal still fits, though the search would miss it" {
+  play(() => {
+    // All the others border both 0 and 1, and only one way to share them out fills both districts.
+    var town = grid_town(24, 1, Limits { smallest: 100_000_000, largest: 100_000_001 })
+    for edit hub in town.neighborhoods[..2] { hub.population = 100_000_000 }
+    for place in 2..24 {
+      town.neighborhoods[place].borders = [0, 1]
+      town.neighborhoods[place].population = 1 << place
+      town.neighborhoods[place % 2].population -= 1 << place
+    }
+
+    (admin, bo) = (signed_in("admin"), joined("bo"))
+    id = opened(admin, town)
+    correcting = Server.corrections.correct(id, 2, Seen.of(0), 5)
+    expect admin.send(correcting) fails e and e.code == no_plan_found
+    bo.send(Server.proposals.submit(id, Plan {
+      districts: List.filled_by(2, hub => List.filled_by(12, i => hub + 2 * i)),
+    }))
+
+    admin.send(correcting)
+    expect listed(admin, id) == [(2, 4, 5)]
   })
 }
 

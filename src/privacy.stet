@@ -82,7 +82,7 @@ pub type Report =
   | tallies
   | summaries
   | plan_by(author_id: Text)
-  | correct(Place, Seen<Int>, Population)
+  | correct(Place, Seen<Int>, Population, accepts_no_plan: Bool)
 
 type Findings = tallies(Tallies) | summaries(List<Summary>) | plan(Plan?) | corrected
 
@@ -91,11 +91,20 @@ fn findings(db: State, tx: Tx, staff: Staff, id: Text, report: Report) -> Findin
     :tallies => :tallies(results.tallies(staff, db, id))
     :summaries => :summaries(results.summaries(staff, db, id))
     :plan_by(author_id) => :plan(results.plan_by(staff, db, id, author_id))
-    :correct(place, seen, population) => {
+    :correct(place, seen, population, accepts_no_plan) => {
       var scratch = copy db, scratch_tx = copy tx
 
       // allow(lost-edit): only the reply is wanted.
-      corrections.correct(staff, edit scratch, edit scratch_tx, id, place, seen, population)
+      corrections.correct(
+        staff,
+        edit scratch,
+        edit scratch_tx,
+        id,
+        place,
+        seen,
+        population,
+        accepts_no_plan,
+      )
       :corrected
     }
   }

@@ -72,7 +72,7 @@ pub type State {
 
 pub State is store.Tables
 
-spec fn State.has_valid_proposals(self) -> Bool {
+pub spec fn State.has_valid_proposals(self) -> Bool {
   every key: (Text, Text) {
     if @proposals.row(key) is some(proposal) {
       @exercises.row(key.0) is some(exercise)

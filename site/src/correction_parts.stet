@@ -2,8 +2,8 @@
 import calls { Seen }
 import locale
 import widgets/dialog
-import ../../share/correction { times_corrected }
-import ../../share/town { Place }
+import ../../share/correction { no_plan_found, times_corrected }
+import ../../share/town { Place, Population }
 import ../../src/corrections
 import ../../src/exercises { Exercise }
 import ./exercise_parts { people }
@@ -14,15 +14,40 @@ pub view CorrectPopulation(exercise: Exercise, place: Place, on.close) {
   var times_seen = times_corrected(exercise.corrections, place)
   live neighborhood = exercise.town.neighborhoods[place]
 
+  fn send(population: Population, accepts_no_plan: Bool) {
+    // allow(unchecked-edit): no refresh changes `times_seen`.
+    await Server.corrections.correct(
+      exercise.id,
+      place,
+      Seen.of(@times_seen),
+      population,
+      accepts_no_plan,
+    )
+  }
+
+  action save(population: Population) {
+    skip if running
+
+    await send(population, false) catch error {
+      if error.code != no_plan_found { fail error }
+      if not await dialog.confirm(
+        "Save this figure anyway?",
+        detail: error.message,
+        accept: "Save anyway",
+        decline: "Don't save",
+      ) {
+        return
+      }
+
+      await send(population, true)
+    }
+
+    await on.close()
+  }
+
   <dialog.Dialog aria-label="Correct population" on.close={on.close()}>
     <h2>"Correct {@neighborhood.name}"</h2>
-    <form
-      on.submit={
-        // allow(unchecked-edit): no refresh changes `times_seen`.
-        await Server.corrections.correct(exercise.id, place, Seen.of(@times_seen), form)
-        await on.close()
-      }
-    >
+    <form on.submit={save(form)}>
       <p class="muted">
         "It has {people(@neighborhood.population)} now. The new figure applies at once, and residents will see the correction listed."
       </p>
