@@ -15,6 +15,10 @@ PASSWORD = "a-long-enough-password"
 SIZE, DISTRICT_SIZE, BORDERS_EACH = 200, 20, 12
 
 
+class Refusal(Exception):
+    pass
+
+
 class Client:
     def __init__(self):
         cookies = urllib.request.HTTPCookieProcessor(http.cookiejar.CookieJar())
@@ -26,7 +30,7 @@ class Client:
         try:
             reply = self.opener.open(urllib.request.Request(f"{URL}/_calls/{export}", body, headers))
         except urllib.error.HTTPError as refusal:
-            raise SystemExit(f"{export}: {refusal.code} {refusal.read().decode()}")
+            raise Refusal(f"{export}: {refusal.code} {refusal.read().decode()}")
         return json.loads(reply.read() or "null")
 
 
@@ -50,10 +54,25 @@ def open_largest_town(admin):
         [name(place), "1000", *map(name, range(max(0, place - BORDERS_EACH), place))]
         for place in range(SIZE)
     ]
-    admin.call("setup/paste", id=exercise, rows="\n".join(map(",".join, rows)))
+    pasted = "\n".join(map(",".join, [["Name", "Population"], *rows]))
+    heading = admin.call("setup/paste", id=exercise, rows=pasted)
+    assert heading == {"first": "Name", "second": "Population"}
     town = admin.call("exercises/get", id=exercise)["town"]
     admin.call("exercises/open", id=exercise, seen=town)
     return exercise
+
+
+def correct_to_a_dead_end(admin):
+    """The total still fits, but no district could have this neighborhood."""
+    exercise = open_largest_town(admin)
+    correction = {"id": exercise, "place": 0, "seen": 0, "population": 1005}
+    try:
+        admin.call("corrections/correct", **correction)
+        raise SystemExit("there was no warning")
+    except Refusal as refusal:
+        assert "no_plan_found" in str(refusal), refusal
+    admin.call("corrections/correct", **correction, accepts_no_plan=True)
+    assert len(admin.call("exercises/get", id=exercise)["corrections"]) == 1
 
 
 def invite_resident(admin):
@@ -94,6 +113,7 @@ def main():
             "with_a_say": tally(lambda a, b: min(a, b) < chosen),
         }
     correct_each_district(admin, exercise)
+    correct_to_a_dead_end(admin)
 
 
 settings = {"ADMIN_EMAIL": "admin@example.com", "ADMIN_PASSWORD": PASSWORD, "SMTP": "log"}
