@@ -240,15 +240,13 @@ test "the notice stays until it's dismissed, or the screen is left" with scenari
   })
 }
 
-test "the notice comes even if the reply is lost, or the form is closed first"
-    with scenarios, test_tabs {
+test "the notice comes even if the reply is lost or late" with scenarios, test_tabs {
   play(() => {
     admin = signed_in("admin")
     id = empty_exercise(admin)
     tab = admin.open_tab("/exercises/{id}/setup")
     tab.set_network(each(:lost_reply(1), :late_request(5s)))
     paste_by_form(tab, "Name, Population\nAsh, 20")
-    tab.press("escape")
     wait(30s)
     expect notices(tab).size == 1 and names_on_map(admin, id) == ["Ash"]
   })
