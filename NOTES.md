@@ -11,7 +11,7 @@ There are none.
 
 ## Rules that must always hold
 1. A submitted proposal puts every neighborhood in exactly one district.
-2. Each of its districts is in one piece, and within the population limits.
+2. Each of its districts is in one piece, and within the population limits, for as long as it stays submitted.
 3. Nobody but its author can see or change a draft, not even an admin.
 4. Each resident counts once in an exercise's tallies, however often she resubmits.
 5. Nobody can submit, change or withdraw someone else's proposal.
@@ -35,7 +35,7 @@ There are none.
 ## Other rules
 - A resident is one account, with a confirmed email address, and nothing checks where she lives. For a closed roll, turn off `anyone_may_join` and invite people.
 - An address with a plus sign before its @ can't create its own account, and is mailed no code. The refusal is the same whether or not the plain address has an account. Such an address can be invited, and an account that has one signs in and counts like any other.
-- An address with a character outside ASCII is treated in the same way, with a refusal of its own, which says why and suggests asking for an invitation. That's the one that an address with both gets.
+- The same goes for an address with a character outside ASCII. Its refusal says why, and suggests asking for an invitation, even if it has a plus sign too.
 - Both population limits are inclusive. A neighborhood may have no people, as a park does.
 - The number of districts isn't fixed. Any number that fits the limits will do.
 - Commissioners may draw drafts, to try a map, but don't submit. Residents don't see the results, even after an exercise closes.
@@ -68,6 +68,7 @@ There are none.
 - A pair's share is those who keep it together, out of those with a say. It's rounded down, so 100% means all of them. A pair on which nobody has a say has no share, and is never in one group.
 - The table of pairs and its download list only the pairs that someone keeps together. The download's last column is "With a say".
 - The table starts in order of how many keep a pair together, and then of share. The groups and the view of one neighborhood go by share first.
+- A tie between groups, in both share and number of residents, goes to the neighborhoods that were entered first.
 - Each group gives the fewest residents who keep any of its pairs together, as in "at least 1 resident". The list for one neighborhood has a count such as "2 of 3" beside each share.
 - Commissioners see which of a proposal's neighborhoods were filled in, and their list says how many.
 - To finish a draft is to reach a valid plan by placing its free neighborhoods, in her districts or in new ones. Nothing placed moves, even if it was filled in, and no two districts merge.
