@@ -19,7 +19,7 @@ const in_twos = Plan { districts: [[0, 1], [2, 3], [4, 5]] }
 const in_threes = Plan { districts: [[0, 1, 2], [3, 4, 5]] }
 
 // A to F are in a row, with 10 people each.
-fn the_row() -> Town { row_town([10; 6], 20, 30) }
+pub fn the_row() -> Town { row_town([10; 6], 20, 30) }
 
 // Corrects a population from a form that has just been opened, and accepts any warning.
 pub fn correct_now(commissioner: TestClient, id: Str, place: Place, population: Population) {
@@ -34,7 +34,7 @@ fn populations(client: TestClient, id: Str) -> List<Int> {
 }
 
 // Each correction's place and figures, oldest first.
-fn listed(client: TestClient, id: Str) -> List<(Int, Int, Int)> {
+pub fn listed(client: TestClient, id: Str) -> List<(Int, Int, Int)> {
   corrections = client.send(Server.exercises.get(id)).corrections
   corrections.map(it => (Int(it.place), Int(it.from), Int(it.to)))
 }
@@ -204,7 +204,7 @@ test "a correction is listed once, even if the server crashes or its disk fails"
 
 // ## Through the page
 
-fn correct_by_form(office: BrowserTab, name: Str, typed: Str) {
+pub fn correct_by_form(office: BrowserTab, name: Str, typed: Str) {
   office.click("Correct population of {name}")
   office.type("Population", typed)
   office.click("Save")

@@ -1,0 +1,63 @@
+// When a commissioner is told that their text may not have been saved. The banner is Stet's own.
+import test_tabs { BrowserTab, css }
+import server/scenarios { wait }
+import ./account { signed_in }
+import ./corrections { correct_by_form, correct_now, listed, the_row }
+import ./exercises { opened }
+import ./main { play }
+import ./people { invited }
+
+with scenarios, test_tabs
+
+// The words that such banners quote, sorted.
+pub fn quoted(tab: BrowserTab) -> List<Text> {
+  banners = tab.screen().split_text("may not have been saved").list().map(it => Text(it))
+  banners[1..]
+    .flat_map(banner => {
+      quote = banner.cut_text("“").1 else panic("a banner quotes what was typed")
+      quote.cut_text("”").0.replace(",", "").words().list().map(it => Text(it))
+    })
+    .sorted()
+}
+
+// The banner stays until it's dismissed, so this covers the steps before it too.
+fn stays_quiet(tab: BrowserTab) -> Bool {
+  was_quiet = quoted(tab).is_empty()
+  wait(1m)
+  was_quiet and quoted(tab).is_empty()
+}
+
+// ## Correcting a population
+
+test "a figure that's saved after the warning isn't said to be lost" {
+  play(() => {
+    admin = signed_in("admin")
+    id = opened(admin, the_row())
+    tab = admin.open_tab("/exercises/{id}/setup")
+    correct_by_form(tab, "B", "25")
+    if each(false, true) {
+      tab.click("Don't save")
+      expect tab.value("Population") == "25" and stays_quiet(tab)
+      tab.click("Save")
+    }
+
+    tab.click("Save anyway")
+    expect tab.count(css("dialog")) == 0 and listed(admin, id) == [(1, 10, 25)]
+    expect stays_quiet(tab)
+  })
+}
+
+test "a figure that's refused after the warning stays in its form, and isn't said to be lost" {
+  play(() => {
+    (admin, (cy, _)) = (signed_in("admin"), invited("cy", :commissioner))
+    id = opened(admin, the_row())
+    tab = admin.open_tab("/exercises/{id}/setup")
+    correct_by_form(tab, "B", "25")
+    correct_now(cy, id, 1, 12)
+    wait(each(0s, 5s))
+    tab.click("Save anyway")
+    expect tab.has_text(css("dialog form"), "Someone has corrected B to 12")
+    expect tab.value("Population") == "25" and listed(admin, id) == [(1, 10, 12)]
+    expect stays_quiet(tab)
+  })
+}
