@@ -3,7 +3,7 @@ import test_tabs { BrowserTab, css }
 import server/scenarios { wait }
 import ./account { signed_in }
 import ./corrections { correct_by_form, correct_now, listed, the_row }
-import ./exercises { opened }
+import ./exercises { opened, seen_town }
 import ./main { play }
 import ./people { invited }
 
@@ -59,5 +59,65 @@ test "a figure that's refused after the warning stays in its form, and isn't sai
     expect tab.has_text(css("dialog form"), "Someone has corrected B to 12")
     expect tab.value("Population") == "25" and listed(admin, id) == [(1, 10, 12)]
     expect stays_quiet(tab)
+  })
+}
+
+// Whatever B has, 25 and 26 leave no valid plan.
+table Figure     | text: Str {
+  dead_end       | "25"
+  other_dead_end | "26"
+  harmless       | "12"
+  too_large      | "31"
+  not_a_number   | "ten"
+}
+
+type Line = sound | losing_a_reply | slow
+type Answer = accept(Line) | decline | accept_after_someone_else
+data Attempt { figure: Figure, line: Line, answer: Answer }
+type Attempts = List<Attempt> where 1 <= it.size <= 4
+
+fn click_over(line: Line, tab: BrowserTab, label: Str) {
+  tab.set_network(
+    match line {
+      :sound => :ok
+      :losing_a_reply => :lost_reply(1)
+      :slow => :late_request(5s)
+    },
+    optional: true,
+  )
+
+  tab.click(label)
+  wait(10s)
+  tab.set_network(:ok)
+}
+
+test "a corrected figure is saved or still in its form, and never said to be lost" (
+  attempts: Attempts,
+) {
+  set_time_limit(2m)
+  play(() => {
+    admin = signed_in("admin")
+    id = opened(admin, the_row())
+    tab = admin.open_tab("/exercises/{id}/setup")
+    for attempt in attempts {
+      if tab.count(css("dialog")) == 0 { tab.click("Correct population of B") }
+      tab.type("Population", attempt.figure.text)
+      click_over(attempt.line, tab, "Save")
+      if tab.is_visible("Save anyway") {
+        match attempt.answer {
+          :accept(line) => click_over(line, tab, "Save anyway")
+          :decline => tab.click("Don't save")
+          :accept_after_someone_else => {
+            correct_now(admin, id, 1, 13)
+            tab.click("Save anyway")
+          }
+        }
+      }
+
+      is_closed = tab.count(css("dialog")) == 0
+      saved = seen_town(admin, id).value.neighborhoods[1].population
+      kept = if is_closed { "{saved}" } else { tab.value("Population") }
+      expect kept == attempt.figure.text and quoted(tab).is_empty()
+    }
   })
 }
