@@ -31,6 +31,7 @@ There are none.
 19. Adding, saving, pasting or opening never leaves out a border, a row or a limit that a commissioner entered without telling them.
 20. Nobody can make their own account, or be mailed a code to join, at an address with a character outside ASCII.
 21. No correction leaves a town with no valid plan, unless the commissioner was warned and accepted.
+22. Nobody is told that their text may not have been saved when the app knows that it was, or when a form that was refused still holds it.
 
 ## Other rules
 - A resident is one account, with a confirmed email address, and nothing checks where she lives. For a closed roll, turn off `anyone_may_join` and invite people.

@@ -408,6 +408,23 @@ test "a refusal that comes up while the question is showing still applies" with 
   })
 }
 
+test "keys that are pressed before the question comes don't change the figure it's about"
+    with test_tabs {
+  play(() => {
+    admin = signed_in("admin")
+    id = opened(admin, the_row())
+    office = admin.open_tab("/exercises/{id}/setup")
+    office.click("Correct population of B")
+    office.type("Population", "25")
+    office.set_network(:late_reply(1s))
+    for key in ["enter", "backspace", "6", "enter"] { office.press(key) }
+    wait(5s)
+    expect is_asking(office) and listed(admin, id).is_empty()
+    office.click("Save anyway")
+    expect listed(admin, id) == [(1, 10, 25)]
+  })
+}
+
 test "a proposal that's in the way refuses a figure with no question" with test_tabs {
   play(() => {
     (admin, (bo, bo_id)) = (signed_in("admin"), invited("bo"))

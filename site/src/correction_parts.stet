@@ -12,9 +12,14 @@ import ./layout { Field }
 pub view CorrectPopulation(exercise: Exercise, place: Place, on.close) {
   // This stays as it was when the form opened, so the server refuses to overwrite a later figure.
   var times_seen = times_corrected(exercise.corrections, place)
+  var warning: Text? = none
   live neighborhood = exercise.town.neighborhoods[place]
 
-  fn send(population: Population, accepts_no_plan: Bool) {
+  action save(population: Population, accepts_no_plan: Bool) {
+    skip if running
+
+    @warning = none
+
     // allow(unchecked-edit): no refresh changes `times_seen`.
     await Server.corrections.correct(
       exercise.id,
@@ -22,24 +27,10 @@ pub view CorrectPopulation(exercise: Exercise, place: Place, on.close) {
       Seen.of(@times_seen),
       population,
       accepts_no_plan,
-    )
-  }
-
-  action save(population: Population) {
-    skip if running
-
-    await send(population, false) catch error {
+    ) catch error {
       if error.code != no_plan_found { fail error }
-      if not await dialog.confirm(
-        "Save this figure anyway?",
-        detail: error.message,
-        accept: "Save anyway",
-        decline: "Don't save",
-      ) {
-        return
-      }
-
-      await send(population, true)
+      @warning = error.message
+      return
     }
 
     await on.close()
@@ -47,7 +38,7 @@ pub view CorrectPopulation(exercise: Exercise, place: Place, on.close) {
 
   <dialog.Dialog aria-label="Correct population" on.close={on.close()}>
     <h2>"Correct {@neighborhood.name}"</h2>
-    <form on.submit={save(form)}>
+    <form id="correction" on.submit={save(form)}>
       <p class="muted">
         "It has {people(@neighborhood.population)} now. The new figure applies at once, and residents will see the correction listed."
       </p>
@@ -61,10 +52,24 @@ pub view CorrectPopulation(exercise: Exercise, place: Place, on.close) {
       />
       <footer>
         <button type="button" on.click={on.close()}>"Cancel"</button>
-        <button class="primary">"Save"</button>
+        <button class="primary" name="accepts_no_plan" value="false">"Save"</button>
       </footer>
     </form>
   </dialog.Dialog>
+  if @warning is some(detail) { <SaveAnyway detail={detail} on.decline={@warning = none}/> }
+}
+
+// Accepting sends the form afresh, which `dialog.confirm` can't do. Once a call has been refused,
+// Stet takes that press's text for unsaved, even if its handler goes on to save it.
+view SaveAnyway(detail: Str, on.decline) {
+  <dialog.AlertDialog class="confirm" aria-labelledby="warning-title" aria-describedby="warning-detail" on.close={on.decline()}>
+    <h2 id="warning-title">"Save this figure anyway?"</h2>
+    <p id="warning-detail">{detail}</p>
+    <footer>
+      <button type="button" autofocus on.click={on.decline()}>"Don't save"</button>
+      <button class="primary" form="correction" name="accepts_no_plan" value="true">"Save anyway"</button>
+    </footer>
+  </dialog.AlertDialog>
 }
 
 pub view CorrectionList(exercise: Exercise) {
