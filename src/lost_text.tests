@@ -1,11 +1,12 @@
 // When a commissioner is told that their text may not have been saved. The banner is Stet's own.
 import test_tabs { BrowserTab, css }
-import server/scenarios { wait }
+import server/scenarios { TestClient, wait }
 import ./account { signed_in }
 import ./corrections { correct_by_form, correct_now, listed, the_row }
 import ./exercises { opened, seen_town }
 import ./main { play }
 import ./people { invited }
+import ./setup { entered }
 
 with scenarios, test_tabs
 
@@ -119,5 +120,26 @@ test "a corrected figure is saved or still in its form, and never said to be los
       kept = if is_closed { "{saved}" } else { tab.value("Population") }
       expect kept == attempt.figure.text and quoted(tab).is_empty()
     }
+  })
+}
+
+// ## Adding and editing a neighborhood
+
+// Opens the exercise from somewhere else, which takes setup's forms off every screen.
+pub fn open_elsewhere(commissioner: TestClient, id: Str) {
+  commissioner.send(Server.exercises.open(id, seen_town(commissioner, id)))
+  wait(5s)
+}
+
+test "a neighbor that was chosen is quoted, if the exercise is opened before it's saved" {
+  play(() => {
+    admin = signed_in("admin")
+    id = entered(admin, the_row())
+    tab = admin.open_tab("/exercises/{id}/setup")
+    tab.click(each("Edit A", "Add a neighborhood"))
+    tab.type("Borders", "C")
+    tab.press("enter")
+    open_elsewhere(admin, id)
+    expect tab.count(css("dialog")) == 0 and quoted(tab) == ["C"]
   })
 }
