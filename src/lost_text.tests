@@ -1,4 +1,5 @@
 // When a commissioner is told that their text may not have been saved. The banner is Stet's own.
+import random
 import test_tabs { BrowserTab, css }
 import server/scenarios { TestClient, wait }
 import ./account { signed_in }
@@ -141,5 +142,81 @@ test "a neighbor that was chosen is quoted, if the exercise is opened before it'
     tab.press("enter")
     open_elsewhere(admin, id)
     expect tab.count(css("dialog")) == 0 and quoted(tab) == ["C"]
+  })
+}
+
+type FormStep = name(Text) | population(Text) | leave(Text) | pick(Text)
+
+// What the form holds. `left` is the text that's still under "Borders".
+data Form { name: Text = "", population: Text = "", chosen: List<Text> = [], left: Text = "" }
+
+const form_of_a = Form { name: "A", population: "10", chosen: ["B"] }
+
+const form_steps: List<FormStep> = [
+  :name("G"),
+  :name("D"),
+  :population("12"),
+  :population("ten"),
+  :leave("C"),
+  :leave("F"),
+  :leave("Nowhere"),
+  :pick("B"),
+  :pick("C"),
+  :pick("E"),
+]
+
+fn Form.take_step(edit self, tab: BrowserTab, step: FormStep) {
+  match step {
+    :name(text) => {
+      tab.type("Name", text)
+      @name = text
+    }
+    :population(text) => {
+      tab.type("Population", text)
+      @population = text
+    }
+    :leave(text) => {
+      tab.type("Borders", text)
+      @left = text
+    }
+    :pick(name) => {
+      tab.type("Borders", name)
+      tab.press("enter")
+      @chosen.push_unique(name)
+      @left = ""
+    }
+  }
+}
+
+// What it holds that isn't saved, sorted.
+fn Form.unsaved(self, saved: Form) -> List<Text> {
+  var words = @chosen.filter(it => not saved.chosen.has(it))
+  if not @left.is_empty() and not @chosen.has(@left) { words.push(@left) }
+  if @name != saved.name { words.push(@name) }
+  if @population != saved.population { words.push(@population) }
+  words.sorted()
+}
+
+test "a neighborhood's form is only quoted once it's taken away, and then just what was lost" {
+  set_time_limit(5m)
+  play(() => {
+    admin = signed_in("admin")
+    (opener, saved) = each(("Edit A", form_of_a), ("Add a neighborhood", Form {}))
+    tab = admin.open_tab("/")
+    var dice = random.new(opener.size)
+    for _ in 0..16 {
+      id = entered(admin, the_row())
+      tab.visit("/exercises/{id}/setup")
+      tab.click(opener)
+      var form = copy saved
+      for _ in 0..=dice.below(6) {
+        form.take_step(tab, form_steps[dice.below(form_steps.size)])
+        expect quoted(tab).is_empty()
+      }
+
+      open_elsewhere(admin, id)
+      expect quoted(tab) == form.unsaved(saved)
+      while tab.is_visible("Dismiss") { tab.click("Dismiss") }
+    }
   })
 }
