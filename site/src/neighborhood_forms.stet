@@ -1,6 +1,7 @@
 // The dialogs in which a commissioner adds and edits neighborhoods.
 import calls
 import editing { Draft }
+import form_state
 import text_search
 import widgets/combobox
 import widgets/dialog
@@ -19,6 +20,7 @@ pub view AddNeighborhood(id: Text, town: Town, on.close) {
   <dialog.Dialog aria-label="New neighborhood" on.close={on.close()}>
     <h2>"New neighborhood"</h2>
     <form
+      id="neighborhood"
       edits={edit @draft}
       key={id}
       on.submit={
@@ -29,7 +31,7 @@ pub view AddNeighborhood(id: Text, town: Town, on.close) {
         Window.focus("neighborhood-name")
       }
     >
-      <EntryFields entry={edit @draft} box={@box}/>
+      <EntryFields entry={edit @draft} saved={none} box={@box}/>
       <p role="status" class="success">
         if not @last_added.is_empty() { "Added {@last_added}." }
       </p>
@@ -49,6 +51,7 @@ pub view EditNeighborhood(id: Text, town: Town, entry: Entry, on.close) {
   <dialog.Dialog aria-label="Edit neighborhood" on.close={on.close()}>
     <h2>{entry.name}</h2>
     <form
+      id="neighborhood"
       edits={edit @draft}
       key={entry.name}
       on.submit={
@@ -57,7 +60,7 @@ pub view EditNeighborhood(id: Text, town: Town, entry: Entry, on.close) {
         await on.close()
       }
     >
-      <EntryFields entry={edit @draft} box={@box}/>
+      <EntryFields entry={edit @draft} saved={entry} box={@box}/>
       <footer>
         <button
           type="button"
@@ -121,7 +124,9 @@ helper borders_box(town: Town, own_name: Text? = none) {
   }
 }
 
-view EntryFields(edit entry: Draft<Entry>, box: borders_box) {
+view EntryFields(edit entry: Draft<Entry>, saved: read Entry?, box: borders_box) {
+  live chosen = @entry.borders.value() else []
+
   <div class="pair">
     <Field
       label="Name"
@@ -138,13 +143,27 @@ view EntryFields(edit entry: Draft<Entry>, box: borders_box) {
     <combobox.MultiSelect
       id="borders"
       placeholder="Type a neighbor's name"
-      chosen={options(@entry.borders.value() else [])}
+      chosen={options(@chosen)}
       key={box.generation}
       options={box.offered}
       on.search={box.search(value)}
       on.change={@entry.borders.set(each_once(value.map(option => option.label)))}
     />
   </div>
+  <UnsavedBorders names={@chosen.filter(name => saved?.borders.has(name) != true)}/>
+}
+
+// When a form is taken away, Stet quotes the text in its fields, but knows nothing of its chips. So
+// these names are also entered in a field that nobody sees.
+view UnsavedBorders(names: [Text]) {
+  task enter_names {
+    restart on names
+
+    await form_state.enter("neighborhood", "unsaved_borders", names.join(", "))
+  }
+
+  // allow(a11y): it's never shown.
+  <input name="unsaved_borders" hidden/>
 }
 
 fn each_once(names: [Text]) -> List<Text> {
