@@ -23,7 +23,7 @@ fn four_with_no_borders(admin: TestClient) -> Text {
 }
 
 // Returns none if there's no such neighborhood.
-fn saved_borders(admin: TestClient, id: Str, name: Str) -> List<Text>? {
+pub fn saved_borders(admin: TestClient, id: Str, name: Str) -> List<Text>? {
   town = seen_town(admin, id).value
   Entry(town, try town.neighborhoods.find_where(it => it.name == name)).borders
 }

@@ -3,6 +3,7 @@ import random
 import test_tabs { BrowserTab, css }
 import server/scenarios { TestClient, wait }
 import ./account { signed_in }
+import ./borders { saved_borders }
 import ./corrections { correct_by_form, correct_now, listed, the_row }
 import ./exercises { opened, seen_town }
 import ./main { play }
@@ -142,6 +143,45 @@ test "a neighbor that was chosen is quoted, if the exercise is opened before it'
     tab.press("enter")
     open_elsewhere(admin, id)
     expect tab.count(css("dialog")) == 0 and quoted(tab) == ["C"]
+  })
+}
+
+test "a neighbor that's left in the box isn't said to be lost when adding is refused" {
+  play(() => {
+    admin = signed_in("admin")
+    id = entered(admin, the_row())
+    tab = admin.open_tab("/exercises/{id}/setup")
+    (name, population, reason) = each(
+      ("A", "10", "There's already a neighborhood called A."),
+      ("G", "ten", "Enter a whole number."),
+    )
+    tab.click("Add a neighborhood")
+    for (label, text) in [("Name", name), ("Population", population), ("Borders", "F")] {
+      tab.type(label, text)
+    }
+
+    tab.click("Add")
+    expect tab.is_visible(reason) and stays_quiet(tab)
+    if name == "A" { tab.type("Name", "G") } else { tab.type("Population", "10") }
+    tab.click("Add")
+    expect saved_borders(admin, id, "G") == ["F"] and tab.value("Borders") == ""
+    expect stays_quiet(tab)
+  })
+}
+
+test "a neighbor that's left in the box isn't said to be lost when an edit is refused" {
+  play(() => {
+    admin = signed_in("admin")
+    id = entered(admin, the_row())
+    tab = admin.open_tab("/exercises/{id}/setup")
+    tab.click("Edit A")
+    tab.type("Name", "B")
+    tab.type("Borders", "C")
+    tab.click("Save")
+    expect tab.is_visible("There's already a neighborhood called B.") and stays_quiet(tab)
+    tab.type("Name", "G")
+    tab.click("Save")
+    expect saved_borders(admin, id, "G") == ["B", "C"] and stays_quiet(tab)
   })
 }
 
