@@ -185,24 +185,20 @@ test "a neighbor that's left in the box isn't said to be lost when an edit is re
   })
 }
 
-type FormStep = name(Text) | population(Text) | leave(Text) | pick(Text)
+type FormStep = name(Text) | population(Text) | leave(Text) | pick(Text) | send
 
 // What the form holds. `left` is the text that's still under "Borders".
 data Form { name: Text = "", population: Text = "", chosen: List<Text> = [], left: Text = "" }
 
 const form_of_a = Form { name: "A", population: "10", chosen: ["B"] }
 
-const form_steps: List<FormStep> = [
-  :name("G"),
-  :name("D"),
-  :population("12"),
-  :population("ten"),
-  :leave("C"),
-  :leave("F"),
-  :leave("Nowhere"),
-  :pick("B"),
-  :pick("C"),
-  :pick("E"),
+// A pass through the form takes one step from each of these, or skips it.
+const form_steps: List<List<FormStep>> = [
+  [:name("G"), :name("D")],
+  [:population("12"), :population("ten")],
+  [:pick("B"), :pick("C"), :pick("E")],
+  [:leave("B"), :leave("C"), :leave("F"), :leave("Nowhere")],
+  [:send],
 ]
 
 fn Form.take_step(edit self, tab: BrowserTab, step: FormStep) {
@@ -225,7 +221,18 @@ fn Form.take_step(edit self, tab: BrowserTab, step: FormStep) {
       @chosen.push_unique(name)
       @left = ""
     }
+    :send => {
+      tab.press_in("Population", "enter")
+      wait(1s)
+      if not @left.is_empty() and @left != "Nowhere" {
+        @chosen.push_unique(replace(edit @left, ""))
+      }
+    }
   }
+}
+
+fn Form.is_acceptable(self) -> Bool {
+  @name is ("A" | "G") and @population is ("10" | "12") and @left.is_empty()
 }
 
 // What it holds that isn't saved, sorted.
@@ -237,26 +244,42 @@ fn Form.unsaved(self, saved: Form) -> List<Text> {
   words.sorted()
 }
 
+// A form that's saved ends the steps. Any other is taken away after them.
+fn try_steps(admin: TestClient, tab: BrowserTab, is_adding: Bool, steps: [FormStep]) {
+  id = entered(admin, the_row())
+  tab.visit("/exercises/{id}/setup")
+  tab.click(if is_adding { "Add a neighborhood" } else { "Edit A" })
+  saved = if is_adding { Form {} } else { form_of_a }
+  var form = copy saved
+  for step in steps {
+    form.take_step(tab, step)
+    expect quoted(tab).is_empty()
+    if step is :send and form.is_acceptable() {
+      expect saved_borders(admin, id, form.name) == form.chosen.sorted()
+      return
+    }
+  }
+
+  open_elsewhere(admin, id)
+  expect quoted(tab) == form.unsaved(saved)
+  while tab.is_visible("Dismiss") { tab.click("Dismiss") }
+}
+
 test "a neighborhood's form is only quoted once it's taken away, and then just what was lost" {
   set_time_limit(5m)
   play(() => {
-    admin = signed_in("admin")
-    (opener, saved) = each(("Edit A", form_of_a), ("Add a neighborhood", Form {}))
+    (admin, is_adding) = (signed_in("admin"), each(false, true))
     tab = admin.open_tab("/")
-    var dice = random.new(opener.size)
+    var dice = random.new(if is_adding { 1 } else { 2 })
     for _ in 0..16 {
-      id = entered(admin, the_row())
-      tab.visit("/exercises/{id}/setup")
-      tab.click(opener)
-      var form = copy saved
-      for _ in 0..=dice.below(6) {
-        form.take_step(tab, form_steps[dice.below(form_steps.size)])
-        expect quoted(tab).is_empty()
+      var steps = List<FormStep>()
+      for _ in 0..=dice.below(3) {
+        for choices in form_steps {
+          if dice.below(3) > 0 { steps.push(choices[dice.below(choices.size)]) }
+        }
       }
 
-      open_elsewhere(admin, id)
-      expect quoted(tab) == form.unsaved(saved)
-      while tab.is_visible("Dismiss") { tab.click("Dismiss") }
+      try_steps(admin, tab, is_adding, steps)
     }
   })
 }
