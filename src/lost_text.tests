@@ -224,7 +224,9 @@ fn Form.take_step(edit self, tab: BrowserTab, step: FormStep) {
     :send => {
       tab.press_in("Population", "enter")
       wait(1s)
-      if not @left.is_empty() and @left != "Nowhere" {
+
+      // A blank field stops the form before it looks in the box.
+      if @name != "" and @population != "" and @left is not ("" | "Nowhere") {
         @chosen.push_unique(replace(edit @left, ""))
       }
     }
@@ -262,7 +264,6 @@ fn try_steps(admin: TestClient, tab: BrowserTab, is_adding: Bool, steps: [FormSt
 
   open_elsewhere(admin, id)
   expect quoted(tab) == form.unsaved(saved)
-  while tab.is_visible("Dismiss") { tab.click("Dismiss") }
 }
 
 test "a neighborhood's form is only quoted once it's taken away, and then just what was lost" {

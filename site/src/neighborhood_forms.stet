@@ -9,7 +9,7 @@ import ../../share/entries { Entry, find }
 import ../../share/town { Town }
 import ../../src/setup
 import ./heading_notice
-import ./layout { Field }
+import ./layout { Field, unquoted_if }
 
 // This stays open, since a commissioner usually has more to add.
 pub view AddNeighborhood(id: Text, town: Town, on.close) {
@@ -94,6 +94,9 @@ helper borders_box(town: Town, own_name: Text? = none) {
   // The neighborhood whose whole name is typed.
   live named = find(town, @typed).map(place => town.name(place))
 
+  // The neighbor that counts as chosen while it's still in the box, if there is one.
+  pub live left_in: List<Text> = if @named is some(name) and name != own_name { [name] } else { [] }
+
   // Enter picks the first. That's the one that's named, even if it's chosen already or is this
   // neighborhood, or Enter would pick some other. Its blank value keeps it from being left out.
   pub live offered: List<combobox.Option> = {
@@ -126,6 +129,7 @@ helper borders_box(town: Town, own_name: Text? = none) {
 
 view EntryFields(edit entry: Draft<Entry>, saved: read Entry?, box: borders_box) {
   live chosen = @entry.borders.value() else []
+  live unsaved = each_once(@chosen + box.left_in).filter(name => saved?.borders.has(name) != true)
 
   <div class="pair">
     <Field
@@ -140,17 +144,19 @@ view EntryFields(edit entry: Draft<Entry>, saved: read Entry?, box: borders_box)
   </div>
   <div class="stack tight borders" form-part={edit @entry.borders}>
     <label for="borders">"Borders"</label>
+    // UnsavedBorders answers for a whole name, which isn't lost when it leaves the box for a chip.
     <combobox.MultiSelect
       id="borders"
       placeholder="Type a neighbor's name"
       chosen={options(@chosen)}
       key={box.generation}
+      form-value={unquoted_if(not box.left_in.is_empty())}
       options={box.offered}
       on.search={box.search(value)}
       on.change={@entry.borders.set(each_once(value.map(option => option.label)))}
     />
   </div>
-  <UnsavedBorders names={@chosen.filter(name => saved?.borders.has(name) != true)}/>
+  <UnsavedBorders names={@unsaved}/>
 }
 
 // When a form is taken away, Stet quotes the text in its fields, but knows nothing of its chips. So
