@@ -284,3 +284,40 @@ test "a neighborhood's form is only quoted once it's taken away, and then just w
     }
   })
 }
+
+// ## Typing back what's saved
+
+test "a limit that's typed back isn't said to be lost when the exercise is opened" {
+  play(() => {
+    admin = signed_in("admin")
+    id = entered(admin, the_row())
+    tab = admin.open_tab("/exercises/{id}/setup")
+    tab.type("Largest", "40")
+    if each(false, true) {
+      tab.click("Open to residents")
+      expect tab.screen().contains("Save the limits first.")
+    }
+
+    tab.type("Largest", each("30", "030"))
+    if each(true, false) {
+      for label in ["Open to residents", "Open it"] { tab.click(label) }
+    } else {
+      open_elsewhere(admin, id)
+    }
+
+    expect tab.is_visible("This map is fixed") and stays_quiet(tab)
+    expect seen_town(admin, id).value.limits == the_row().limits
+  })
+}
+
+test "a limit that isn't saved is quoted when someone else opens the exercise" {
+  play(() => {
+    (admin, (cy, _)) = (signed_in("admin"), invited("cy", :commissioner))
+    id = entered(admin, the_row())
+    tab = admin.open_tab("/exercises/{id}/setup")
+    largest = each("40", "300")  // The second is the saved limit until its last key.
+    tab.type("Largest", largest)
+    open_elsewhere(cy, id)
+    expect tab.is_visible("This map is fixed") and quoted(tab) == [largest]
+  })
+}
