@@ -190,18 +190,35 @@ test "an exercise isn't opened if its limits change while the question is showin
   })
 }
 
-table LimitsEntry | label: Str | text: Str {
-  lower           | "Smallest" | "10"
-  as_low          | "Smallest" | "20"
-  crossed         | "Smallest" | "50"
-  blank           | "Smallest" | ""
-  higher          | "Largest"  | "40"
-  as_high         | "Largest"  | "30"
-  not_a_number    | "Largest"  | "4o"
+pub table LimitsEntry | label: Str | text: Str {
+  lower               | "Smallest" | "10"
+  as_low              | "Smallest" | "20"
+  crossed             | "Smallest" | "50"
+  blank               | "Smallest" | ""
+  higher              | "Largest"  | "40"
+  as_high             | "Largest"  | "30"
+  not_a_number        | "Largest"  | "4o"
 }
 
-type LimitsStep = enter(LimitsEntry) | save | saved_elsewhere(is_wider: Bool) | reload
-type LimitsSteps = List<LimitsStep> where it.size <= 6
+pub type LimitsStep = enter(LimitsEntry) | save | saved_elsewhere(is_wider: Bool) | reload
+pub type LimitsSteps = List<LimitsStep> where it.size <= 6
+
+pub fn take_limits_steps(admin: TestClient, id: Str, tab: BrowserTab, steps: [LimitsStep]) {
+  for step in steps {
+    match step {
+      :enter(entry) => tab.type(entry.label, entry.text)
+      :save => tab.click("Save limits")
+      :saved_elsewhere(is_wider) => {
+        was = seen_town(admin, id).value.limits
+        limits = Limits { smallest: 20, largest: if is_wider { 40 } else { 30 } }
+        _ = admin.send(Server.setup.set_limits(id, Edit.of(was, limits)))
+      }
+      :reload => tab.reload()
+    }
+
+    wait(3s)
+  }
+}
 
 test "an exercise only opens with the limits that its form and its question show" (
   steps: LimitsSteps,
@@ -211,21 +228,7 @@ test "an exercise only opens with the limits that its form and its question show
     admin = signed_in("admin")
     id = entered(admin, row_town([10; 6], 20, 30))
     tab = admin.open_tab("/exercises/{id}/setup")
-    for step in steps {
-      match step {
-        :enter(entry) => tab.type(entry.label, entry.text)
-        :save => tab.click("Save limits")
-        :saved_elsewhere(is_wider) => {
-          was = seen_town(admin, id).value.limits
-          limits = Limits { smallest: 20, largest: if is_wider { 40 } else { 30 } }
-          _ = admin.send(Server.setup.set_limits(id, Edit.of(was, limits)))
-        }
-        :reload => tab.reload()
-      }
-
-      wait(3s)
-    }
-
+    take_limits_steps(admin, id, tab, steps)
     (shown, saved) = (limits_shown(tab), seen_town(admin, id).value.limits)
     tab.click("Open to residents")
     if shown != "{saved.smallest} to {saved.largest}" {

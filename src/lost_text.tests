@@ -5,7 +5,7 @@ import server/scenarios { TestClient, wait }
 import ./account { signed_in }
 import ./borders { saved_borders }
 import ./corrections { correct_by_form, correct_now, listed, the_row }
-import ./exercises { opened, seen_town }
+import ./exercises { LimitsSteps, opened, seen_town, take_limits_steps }
 import ./main { play }
 import ./people { invited }
 import ./setup { entered }
@@ -13,7 +13,7 @@ import ./setup { entered }
 with scenarios, test_tabs
 
 // The words that such banners quote, sorted.
-pub fn quoted(tab: BrowserTab) -> List<Text> {
+fn quoted(tab: BrowserTab) -> List<Text> {
   banners = tab.screen().split_text("may not have been saved").list().map(it => Text(it))
   banners[1..]
     .flat_map(banner => {
@@ -128,7 +128,7 @@ test "a corrected figure is saved or still in its form, and never said to be los
 // ## Adding and editing a neighborhood
 
 // Opens the exercise from somewhere else, which takes setup's forms off every screen.
-pub fn open_elsewhere(commissioner: TestClient, id: Str) {
+fn open_elsewhere(commissioner: TestClient, id: Str) {
   commissioner.send(Server.exercises.open(id, seen_town(commissioner, id)))
   wait(5s)
 }
@@ -194,8 +194,8 @@ const form_of_a = Form { name: "A", population: "10", chosen: ["B"] }
 
 // A pass through the form takes one step from each of these, or skips it.
 const form_steps: List<List<FormStep>> = [
-  [:name("G"), :name("D")],
-  [:population("12"), :population("ten")],
+  [:name("G"), :name("D"), :name("A")],
+  [:population("12"), :population("ten"), :population("10")],
   [:pick("B"), :pick("C"), :pick("E")],
   [:leave("B"), :leave("C"), :leave("F"), :leave("Nowhere")],
   [:send],
@@ -233,8 +233,8 @@ fn Form.take_step(edit self, tab: BrowserTab, step: FormStep) {
   }
 }
 
-fn Form.is_acceptable(self) -> Bool {
-  @name is ("A" | "G") and @population is ("10" | "12") and @left.is_empty()
+fn Form.is_acceptable(self, saved: Form) -> Bool {
+  (@name == "G" or @name == "A" == saved.name) and @population is ("10" | "12") and @left.is_empty()
 }
 
 // What it holds that isn't saved, sorted.
@@ -256,7 +256,7 @@ fn try_steps(admin: TestClient, tab: BrowserTab, is_adding: Bool, steps: [FormSt
   for step in steps {
     form.take_step(tab, step)
     expect quoted(tab).is_empty()
-    if step is :send and form.is_acceptable() {
+    if step is :send and form.is_acceptable(saved) {
       expect saved_borders(admin, id, form.name) == form.chosen.sorted()
       return
     }
@@ -319,5 +319,51 @@ test "a limit that isn't saved is quoted when someone else opens the exercise" {
     tab.type("Largest", largest)
     open_elsewhere(cy, id)
     expect tab.is_visible("This map is fixed") and quoted(tab) == [largest]
+  })
+}
+
+test "opening an exercise quotes its limits just if the form shows others than are saved" (
+  steps: LimitsSteps,
+) {
+  set_time_limit(2m)
+  play(() => {
+    admin = signed_in("admin")
+    id = entered(admin, the_row())
+    tab = admin.open_tab("/exercises/{id}/setup")
+    take_limits_steps(admin, id, tab, steps)
+    (saved, earlier) = (seen_town(admin, id).value.limits, quoted(tab))
+    lost = [("Smallest", saved.smallest), ("Largest", saved.largest)]
+      .filter(((label, limit)) => tab.value(label) != "{limit}")
+      .map(((label, _)) => tab.value(label))
+    open_elsewhere(admin, id)
+    expect earlier.is_empty() or steps.has(:reload)
+    expect lost.all(text => text.is_empty() or quoted(tab).has(text))
+    if lost.is_empty() { expect quoted(tab) == earlier }
+  })
+}
+
+test "an exercise's details are quoted just where they differ from what's saved" {
+  set_time_limit(2m)
+  play(() => {
+    (admin, (cy, cy_id)) = (signed_in("admin"), invited("cy", :commissioner))
+    tab = cy.open_tab("/exercises/{entered(admin, the_row())}/setup")
+    fields = [
+      ("Title", "Saved", "Typed"),
+      ("Guidance for residents", "Kept", "Lost"),
+      ("Deadline (optional)", "2027-04-01T17:00", "2027-05-01T17:00"),
+    ]
+    for label in ["Manage", "Edit title, guidance and deadline"] { tab.click(label) }
+    for (label, saved, _) in fields { tab.type(label, saved) }
+    for label in ["Save", "Manage", "Edit title, guidance and deadline"] { tab.click(label) }
+
+    var lost = List<Text>()
+    for (label, saved, other) in fields {
+      tab.type(label, other)
+      if each(true, false) { tab.type(label, saved) } else { lost.push(other) }
+    }
+
+    admin.send(Server.people.set_role(cy_id, :resident))
+    wait(5s)
+    expect tab.count(css("dialog")) == 0 and quoted(tab) == lost.sorted()
   })
 }
