@@ -43,7 +43,7 @@ There are none.
 - A border goes both ways, whichever side it was entered on.
 - Under "Borders", a neighborhood whose whole name is typed heads the list, whatever its case or spacing, so Enter never picks another. That includes one that's chosen already, and the one that's being edited, which is refused at "Save".
 - At "Add" or "Save", a possible neighbor's whole name that's still in that box counts as chosen. Any other text that isn't blank saves nothing, and the form says why and keeps what was entered. After "Add" succeeds, the box is empty.
-- If someone else's change takes a form away, as opening the exercise does, a banner quotes what it held unsaved, including neighbors that were newly chosen.
+- If someone else's change takes a form away, as opening the exercise does, a banner quotes what it held unsaved, including neighbors that were newly chosen. Text that's the same as what's saved isn't quoted. The two limits count as one for that, so one that was typed back may be quoted beside one that was lost.
 - A map has at most 200 neighborhoods, and no two have the same name, whatever its case or the kind and number of spaces between its words.
 - A pasted population may have commas between its thousands if it's quoted, or in a spreadsheet's cell. A row such as `101, 6,120, 102` is refused as unclear. With no spaces it's read as CSV, so 120 is a neighbor. A semicolon always separates neighbors.
 - When a paste succeeds with a row left out as a heading, a notice quotes that row's first two cells. It stays until it's dismissed, another paste succeeds or the screen is left.

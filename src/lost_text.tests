@@ -322,6 +322,29 @@ test "a limit that isn't saved is quoted when someone else opens the exercise" {
   })
 }
 
+test "typing through the saved limits leaves the text and the caret where they were" {
+  play(() => {
+    admin = signed_in("admin")
+    tab = admin.open_tab("/exercises/{entered(admin, the_row())}/setup")
+    rest = each("30", "030")
+    tab.type("Largest", "1{rest}")
+    for key in ["home", "delete", "2"] { tab.press(key) }
+    expect tab.value("Largest") == "2{rest}"
+  })
+}
+
+test "a limit that isn't saved comes back after a reload, beside one that is" {
+  play(() => {
+    admin = signed_in("admin")
+    tab = admin.open_tab("/exercises/{entered(admin, the_row())}/setup")
+    tab.type("Smallest", "10")
+    if each(true, false) { tab.click("Save limits") } else { tab.type("Smallest", "20") }
+    tab.type("Largest", "40")
+    tab.reload()
+    expect tab.value("Largest") == "40" and stays_quiet(tab)
+  })
+}
+
 test "opening an exercise quotes its limits just if the form shows others than are saved" (
   steps: LimitsSteps,
 ) {

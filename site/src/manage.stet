@@ -9,7 +9,7 @@ import widgets/menus
 import ../../share/readiness
 import ../../src/exercises { Exercise }
 import ./exercise_parts { limits_text }
-import ./layout { Field }
+import ./layout { Field, unquoted_if }
 
 pub view ManageButtons(exercise: Exercise) {
   live decision = calls.deciding_on(exercise.town)
@@ -93,9 +93,25 @@ view DetailsEditor(exercise: Exercise, on.close) {
         await on.close()
       }
     >
-      <Field label="Title" value={edit @draft.title} required/>
-      <label>"Guidance for residents" <textarea value={edit @draft.guidance}></textarea></label>
-      <Field label="Deadline (optional)" type="datetime-local" value={edit @draft.deadline}/>
+      <Field
+        label="Title"
+        value={edit @draft.title}
+        form-value={unquoted_if(@draft.title.value() == exercise.details.title)}
+        required
+      />
+      <label>
+        "Guidance for residents"
+        <textarea
+          value={edit @draft.guidance}
+          form-value={unquoted_if(@draft.guidance.value() == exercise.details.guidance)}
+        ></textarea>
+      </label>
+      <Field
+        label="Deadline (optional)"
+        type="datetime-local"
+        value={edit @draft.deadline}
+        form-value={unquoted_if(@draft.deadline.value() == exercise.details.deadline)}
+      />
       <footer>
         <button type="button" on.click={on.close()}>"Cancel"</button>
         <button class="primary">"Save"</button>

@@ -136,11 +136,18 @@ view EntryFields(edit entry: Draft<Entry>, saved: read Entry?, box: borders_box)
       label="Name"
       id="neighborhood-name"
       value={edit @entry.name}
+      form-value={unquoted_if(saved is some(was) and @entry.name.value() == was.name)}
       required
       autofocus
       autocomplete="off"
     />
-    <Field label="Population" inputmode="numeric" value={edit @entry.population} required/>
+    <Field
+      label="Population"
+      inputmode="numeric"
+      value={edit @entry.population}
+      form-value={unquoted_if(saved is some(was) and @entry.population.value() == was.population)}
+      required
+    />
   </div>
   <div class="stack tight borders" form-part={edit @entry.borders}>
     <label for="borders">"Borders"</label>

@@ -32,18 +32,48 @@ pub view SetupPanel(exercise: Exercise, children: view()) {
 
 view LimitsForm(exercise: Exercise) {
   var draft = Draft.of(exercise.town.limits)
+  live is_as_saved = @draft.value() == exercise.town.limits
+
+  // The form's reset would send the caret to the end.
+  fn keep_caret(id: Str, text: Str, selection: (Int, Int)?) {
+    if @is_as_saved and selection is some((_, caret)) {
+      Window.place_caret(id, text.first_bytes(caret))
+    }
+  }
 
   <form
     id="limits"
     class="card"
     edits={edit @draft}
     key={exercise.id}
+    on.input={
+      // Until the form is reset, Stet takes even a limit that was typed back for unsaved text.
+      if @is_as_saved {
+        as_typed = copy @draft
+        form.reset()
+        @draft = as_typed
+      }
+    }
     on.submit={await Server.setup.set_limits(exercise.id, form)}
   >
     <h2>"People in a district"</h2>
     <div class="pair">
-      <Field label="Smallest" inputmode="numeric" value={edit @draft.smallest} required/>
-      <Field label="Largest" inputmode="numeric" value={edit @draft.largest} required/>
+      <Field
+        label="Smallest"
+        id="smallest"
+        inputmode="numeric"
+        value={edit @draft.smallest}
+        required
+        on.input={keep_caret("smallest", value, event.selection)}
+      />
+      <Field
+        label="Largest"
+        id="largest"
+        inputmode="numeric"
+        value={edit @draft.largest}
+        required
+        on.input={keep_caret("largest", value, event.selection)}
+      />
     </div>
     <button>"Save limits"</button>
   </form>
