@@ -56,18 +56,27 @@ pub view CorrectPopulation(exercise: Exercise, place: Place, on.close) {
       </footer>
     </form>
   </dialog.Dialog>
-  if @warning is some(detail) { <SaveAnyway detail={detail} on.decline={@warning = none}/> }
+  if @warning is some(detail) {
+    <SaveAnyway detail={detail} on.decline={@warning = none}/>
+  }
 }
 
 // Accepting sends the form afresh, which `dialog.confirm` can't do. Once a call has been refused,
 // Stet takes that press's text for unsaved, even if its handler goes on to save it.
 view SaveAnyway(detail: Str, on.decline) {
-  <dialog.AlertDialog class="confirm" aria-labelledby="warning-title" aria-describedby="warning-detail" on.close={on.decline()}>
+  <dialog.AlertDialog
+    class="confirm"
+    aria-labelledby="warning-title"
+    aria-describedby="warning-detail"
+    on.close={on.decline()}
+  >
     <h2 id="warning-title">"Save this figure anyway?"</h2>
     <p id="warning-detail">{detail}</p>
     <footer>
       <button type="button" autofocus on.click={on.decline()}>"Don't save"</button>
-      <button class="primary" form="correction" name="accepts_no_plan" value="true">"Save anyway"</button>
+      <button class="primary" form="correction" name="accepts_no_plan" value="true">
+        "Save anyway"
+      </button>
     </footer>
   </dialog.AlertDialog>
 }

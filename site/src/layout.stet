@@ -60,7 +60,9 @@ pub view Field(label: Str, ...input) {<div><label>{label} <input .../></label></
 
 // A field's `form-value`. Stet doesn't quote a field that has one as text that may have been lost.
 // Keep this to dialogs, since it also stops a form's typing from coming back after a reload.
-pub fn unquoted_if(is_safe: Bool) -> Text? { if is_safe { "" } else { none } }
+pub fn unquoted_if(is_safe: Bool) -> Text? {
+  if is_safe { "" } else { none }
+}
 
 // For an address that may have been invited. A browser won't send one such as zoë@example.com, so
 // the form has to say `novalidate` while it's outside ASCII. This is still an email field, since
