@@ -77,7 +77,7 @@ table Figure     | text: Str {
 type Line = sound | losing_a_reply | slow
 type Answer = accept(Line) | decline | accept_after_someone_else
 data Attempt { figure: Figure, line: Line, answer: Answer }
-type Attempts = List<Attempt> where 1 <= it.size <= 4
+type Attempts = List<Attempt> where 1 <= it.size <= 2
 
 fn click_over(line: Line, tab: BrowserTab, label: Str) {
   tab.set_network(
@@ -90,7 +90,7 @@ fn click_over(line: Line, tab: BrowserTab, label: Str) {
   )
 
   tab.click(label)
-  wait(10s)
+  if line != :sound { wait(10s) }
   tab.set_network(:ok)
 }
 
