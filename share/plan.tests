@@ -1,6 +1,10 @@
 // A valid way to divide `six_blocks`.
 pub const by_columns = Plan { districts: [[0, 3], [1, 4], [2, 5]] }
 
+// Both are valid in `the_row`. In `six_blocks`, `in_threes` goes by rows.
+pub const in_twos = Plan { districts: [[0, 1], [2, 3], [4, 5]] }
+pub const in_threes = Plan { districts: [[0, 1, 2], [3, 4, 5]] }
+
 test "a place is only ever in one district, and a district that's emptied goes" {
   var plan = Plan { districts: [[0], [1, 2]] }
   plan.assign(2, 2)

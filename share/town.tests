@@ -44,6 +44,11 @@ pub fn row_town(populations: [Int], smallest: Int, largest: Int) -> Town {
   town
 }
 
+// A to F are in a row, with 10 people each.
+pub fn the_row(smallest: Int = 20, largest: Int = 30) -> Town {
+  row_town([10; 6], smallest, largest)
+}
+
 test "a border goes both ways" {
   expect six_blocks().neighbors(1) == [0, 2, 4]
   expect six_blocks().neighbors(5) == [2, 4]

@@ -6,12 +6,13 @@ import ../share/entries { Entry }
 import ../share/plan { Plan, by_columns }
 import ../share/town { six_blocks }
 import ./account { joined, signed_in }
-import ./drafts { save_draft }
-import ./exercises { opened, seen_town }
+import ./call_helpers { entered, opened, save_draft, seen_town }
+import ./drafts
+import ./exercises
 import ./main { play }
 import ./people { invited }
 import ./proposals
-import ./setup { entered }
+import ./setup
 import ./corrections
 
 // This fails if a user can see or change what's another's, or use what's only for commissioners. It

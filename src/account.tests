@@ -10,13 +10,13 @@ import ./people { invited }
 // the result, or fails as it would on the page. `post_call` returns the whole reply.
 pub fn joined(name: Str) -> TestClient {
   if not anyone_may_join { return invited(name).0 }
-  since = checkpoint()
-  _ = post_join(name, none)
-  as_user(name).with_login(post_join(name, mailed_code(name, since)))
+  (address, since) = ("{name}@example.com", checkpoint())
+  _ = post_join(address, none, name: name)
+  as_user(name).with_login(post_join(address, mailed_code(name, since), name: name))
 }
 
-fn post_join(name: Str, code: Text?) -> Reply {
-  anonymous().post_call(Server.account.join(name, "{name}@example.com", "a-password", code))
+fn post_join(address: Str, code: Text?, name: Str = "Ann") -> Reply {
+  anonymous().post_call(Server.account.join(name, address, "a-password", code))
 }
 
 // Returns the code in the newest mail to them, which starts with that or with a link that ends in
@@ -77,10 +77,10 @@ test "signing in takes the right password, which its owner can change" with scen
 test "nobody joins without the code that was mailed to their address" with scenarios {
   play(() => {
     since = checkpoint()
-    _ = post_join("ann", none)
+    _ = post_join("ann@example.com", none)
     code = if anyone_may_join { mailed_code("ann", since) } else { "" }
     refusal = if anyone_may_join { "That code is wrong" } else { "You need an invitation" }
-    expect post_join("bo", code).contains(refusal)
+    expect post_join("bo@example.com", code).contains(refusal)
     expect anonymous().send(Server.account.sign_in("bo@example.com", "a-password")) fails _
   })
 }
@@ -89,12 +89,13 @@ const plus_refusal = "An address with a plus sign can't create an account. Use y
 
 test "an address with a plus sign can't join, whether or not the plain one has" with scenarios {
   play(() => {
-    (name, since) = (each("ann+2", "Ann+", "+ann", "ann+2+3"), checkpoint())
-    first = post_join(name, none)
+    name = each("ann+2", "Ann+", "+ann", "ann+2+3")
+    (address, since) = ("{name}@example.com", checkpoint())
+    first = post_join(address, none)
     expect first.status() == 400 and first.text_at("message") == plus_refusal
     _ = joined("ann")
     for code in [none, some(mailed_code("ann", since))] {
-      later = post_join(name, code)
+      later = post_join(address, code)
       expect later.status() == 400 and later.body == first.body
     }
 
@@ -126,23 +127,19 @@ fn outside_ascii() -> Str {
   each("ann@münchen.example", "ann@ｅxample.com", "ａnn@example.com", "zoë@example.com")
 }
 
-fn post_join_at(address: Str, code: Text?) -> Reply {
-  anonymous().post_call(Server.account.join("Ann", address, "a-password", code))
-}
-
 test "an address outside ASCII can't join, whether or not its other spelling has" with scenarios {
   play(() => {
     (address, since) = (outside_ascii(), checkpoint())
-    first = post_join_at(address, none)
+    first = post_join(address, none)
     expect first.status() == 400 and first.text_at("message") == ascii_refusal
     for plain in ["ann@xn--mnchen-3ya.example", "ann@example.com"] {
-      _ = post_join_at(plain, none)
+      _ = post_join(plain, none)
       code = code_mailed_to(plain, since)
-      for sent in [none, some(code)] { expect post_join_at(address, sent).body == first.body }
-      expect post_join_at(plain, code).status() == 200
+      for sent in [none, some(code)] { expect post_join(address, sent).body == first.body }
+      expect post_join(plain, code).status() == 200
     }
 
-    expect post_join_at(address, none).body == first.body
+    expect post_join(address, none).body == first.body
     wait(1m)
     expect since.outgoing_calls("MAIL").size == 2  // Those are the plain addresses' codes.
   })

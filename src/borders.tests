@@ -2,13 +2,11 @@
 import random
 import test_tabs { BrowserTab, css }
 import server/scenarios { TestClient }
-import ../share/entries { Entry }
 import ../share/limits { Limits }
 import ../share/town { Neighborhood, Town }
 import ./account { signed_in }
-import ./exercises { seen_town }
+import ./call_helpers { entered, saved_borders, saved_town }
 import ./main { play }
-import ./setup { entered }
 
 with scenarios, test_tabs
 
@@ -20,12 +18,6 @@ fn four_with_no_borders(admin: TestClient) -> Text {
     limits: Limits { smallest: 20, largest: 30 },
     neighborhoods: names.map(name => Neighborhood { name, population: 10 }),
   })
-}
-
-// Returns none if there's no such neighborhood.
-pub fn saved_borders(admin: TestClient, id: Str, name: Str) -> List<Text>? {
-  town = seen_town(admin, id).value
-  Entry(town, try town.neighborhoods.find_where(it => it.name == name)).borders
 }
 
 fn fill_in(tab: BrowserTab, name: Str) {
@@ -88,12 +80,12 @@ test "an edit saves the name that's left in the box, unless it's the neighborhoo
     tab.click("Save")
     expect saved_borders(admin, id, "Ward 1") == ["Ward 10", "Upper Mill"]
 
-    before = seen_town(admin, id).value
+    before = saved_town(admin, id)
     tab.click("Edit Ward 1")
     tab.type("Population", "12")
     tab.type("Borders", "Ward 1")
     tab.click("Save")
-    expect seen_town(admin, id).value == before
+    expect saved_town(admin, id) == before
     expect tab.texts(css(".form-error")) == ["Borders: Ward 1 can't border itself."]
     expect tab.value("Population") == "12" and tab.value("Borders") == "Ward 1"
   })
@@ -108,7 +100,7 @@ test "a name that's left in the box is still chosen after the form has been refu
     fill_in(tab, each("", "ward 10"))
     tab.type("Borders", "Mill")
     tab.click("Add")
-    expect seen_town(admin, id).value.size() == 4
+    expect saved_town(admin, id).size() == 4
     fill_in(tab, "X")
     tab.click("Add")
     expect saved_borders(admin, id, "X") == ["Mill"]
@@ -134,7 +126,7 @@ fn whole_names() -> List<Typed> {
 // X is added, and any other is edited. Each of `picks` is typed and followed by Enter.
 fn try_form(admin: TestClient, tab: BrowserTab, name: Str, picks: [Typed], leftover: Typed) {
   id = four_with_no_borders(admin)
-  before = seen_town(admin, id).value
+  before = saved_town(admin, id)
   tab.visit("/exercises/{id}/setup")
   tab.click(if name == "X" { "Add a neighborhood" } else { "Edit {name}" })
   fill_in(tab, name)
@@ -148,7 +140,7 @@ fn try_form(admin: TestClient, tab: BrowserTab, name: Str, picks: [Typed], lefto
   named = (picks + [leftover]).filter_map(it => it.means)
   is_unusable = not leftover.text.is_blank() and (leftover.means is none or leftover.means == name)
   if is_unusable or named.has(name) {
-    expect seen_town(admin, id).value == before and tab.count(css(".form-error")) == 1
+    expect saved_town(admin, id) == before and tab.count(css(".form-error")) == 1
     expect tab.value("Population") == "5"
     if is_unusable { expect tab.value("Borders") == leftover.text }
   } else {

@@ -2,41 +2,24 @@ import tasks
 import test_tabs { BrowserTab, css }
 import server/scenarios { TestClient, becomes_true, kill, start, wait }
 import ../share/limits { Limits }
-import ../share/plan { Plan }
-import ../share/town { grid_town, row_town }
+import ../share/plan { Plan, in_threes, in_twos }
+import ../share/town { grid_town, row_town, the_row }
 import ./account { joined, signed_in }
-import ./drafts { add_each, members, save_draft }
-import ./exercises { opened, opened_sample, seen_town, set_deadline }
+import ./call_helpers {
+  correct_now, entered, opened, opened_sample, save_draft, saved_corrections, saved_town, seen_town,
+  set_deadline,
+}
+import ./drafts { add_each, members }
+import ./exercises
 import ./main { play }
 import ./people { invited }
 import ./proposals
 import ./results
-import ./setup { entered }
 
 with scenarios
 
-const in_twos = Plan { districts: [[0, 1], [2, 3], [4, 5]] }
-const in_threes = Plan { districts: [[0, 1, 2], [3, 4, 5]] }
-
-// A to F are in a row, with 10 people each.
-pub fn the_row() -> Town { row_town([10; 6], 20, 30) }
-
-// Corrects a population from a form that has just been opened, and accepts any warning.
-pub fn correct_now(commissioner: TestClient, id: Str, place: Place, population: Population) {
-  seen = times_corrected(commissioner.send(Server.exercises.get(id)).corrections, place)
-  commissioner.send(
-    Server.corrections.correct(id, place, Seen.of(seen), population, accepts_no_plan: true)
-  )
-}
-
 fn populations(client: TestClient, id: Str) -> List<Int> {
-  client.send(Server.exercises.get(id)).town.neighborhoods.map(it => Int(it.population))
-}
-
-// Each correction's place and figures, oldest first.
-pub fn listed(client: TestClient, id: Str) -> List<(Int, Int, Int)> {
-  corrections = client.send(Server.exercises.get(id)).corrections
-  corrections.map(it => (Int(it.place), Int(it.from), Int(it.to)))
+  saved_town(client, id).neighborhoods.map(it => Int(it.population))
 }
 
 test "a correction changes one population, is listed for good, and isn't listed in a copy" {
@@ -44,7 +27,7 @@ test "a correction changes one population, is listed for good, and isn't listed 
     (admin, bo) = (signed_in("admin"), joined("bo"))
     id = opened(admin, the_row())
     bo.send(Server.proposals.submit(id, in_twos))
-    var expected = copy seen_town(admin, id).value
+    var expected = copy saved_town(admin, id)
     tallies = admin.send(Server.results.tallies(id))
     correct_now(admin, id, 0, 15)
     expect admin.send(Server.results.summaries(id)).map(it => it.populations) == [[25, 20, 20]]
@@ -54,11 +37,12 @@ test "a correction changes one population, is listed for good, and isn't listed 
     kill()
     start([])
     expected.neighborhoods[0].population = 12
-    expect seen_town(bo, id).value == expected and listed(bo, id) == [(0, 10, 15), (0, 15, 12)]
+    expect saved_town(bo, id) == expected
+      and saved_corrections(bo, id) == [(0, 10, 15), (0, 15, 12)]
     expect bo.send(Server.proposals.mine(id))?.plan == in_twos
 
     copy_id = admin.send(Server.exercises.duplicate(id))
-    expect seen_town(admin, copy_id).value == expected and listed(admin, copy_id).is_empty()
+    expect saved_town(admin, copy_id) == expected and saved_corrections(admin, copy_id).is_empty()
   })
 }
 
@@ -71,7 +55,7 @@ test "a figure with which the map couldn't have been opened is refused" {
     expect correct_now(admin, pair, 0, 5) fails e
       and e.message == "The map has 15 people, too few for a district."
     expect correct_now(admin, row, 6, 10) fails e and e.kind is :not_found
-    expect listed(admin, row).is_empty() and listed(admin, pair).is_empty()
+    expect saved_corrections(admin, row).is_empty() and saved_corrections(admin, pair).is_empty()
     expect populations(admin, row)[0] == 10 and populations(admin, pair)[0] == 10
   })
 }
@@ -89,7 +73,7 @@ test "a figure is refused while it would put a submitted proposal outside the li
         and e.message.contains("outside the limits in {count} submitted proposal")
     }
 
-    expect listed(admin, id).is_empty()
+    expect saved_corrections(admin, id).is_empty()
     ann.send(Server.proposals.withdraw(id, Seen.of(in_threes)))
     correct_now(admin, id, 0, 20)
     expect ann.send(Server.proposals.submit(id, in_threes)) fails e
@@ -114,7 +98,7 @@ test "only a commissioner can correct a population, and only while the exercise 
     }
 
     expect correct_now(admin, id, 0, 12) fails e and e.message.contains("until it's reopened")
-    expect listed(admin, id).is_empty()
+    expect saved_corrections(admin, id).is_empty()
     if is_by_hand {
       admin.send(Server.exercises.open(id, seen_town(admin, id)))
     } else {
@@ -122,7 +106,7 @@ test "only a commissioner can correct a population, and only while the exercise 
     }
 
     correct_now(admin, id, 0, 12)
-    expect listed(admin, id) == [(0, 10, 12)]
+    expect saved_corrections(admin, id) == [(0, 10, 12)]
   })
 }
 
@@ -153,10 +137,10 @@ test "of corrections that are made at once, one is saved for each neighborhood" 
 
     if other_place == 0 {
       winner = if saved[0] { 12 } else { 14 }
-      expect saved[0] != saved[1] and listed(both[0], id) == [(0, 10, winner)]
+      expect saved[0] != saved[1] and saved_corrections(both[0], id) == [(0, 10, winner)]
       expect populations(both[0], id) == [winner, 10, 10, 10, 10, 10]
     } else {
-      expect listed(both[0], id).sorted() == [(0, 10, 12), (1, 10, 14)]
+      expect saved_corrections(both[0], id).sorted() == [(0, 10, 12), (1, 10, 14)]
       expect populations(both[0], id) == [12, 14, 10, 10, 10, 10]
     }
   })
@@ -171,7 +155,7 @@ test "of two corrections at once that together leave no valid plan, the second i
     })
 
     expect replies.count(reply => reply.contains(no_plan_found)) == 1
-    expect listed(both[0], id).size == 1
+    expect saved_corrections(both[0], id).size == 1
   })
 }
 
@@ -198,7 +182,7 @@ test "a correction is listed once, even if the server crashes or its disk fails"
     same_call = admin.with_header("idempotency-key", "correction")
     _ = simulate(() => same_call.post_call(Server.corrections.correct(id, 0, Seen.of(0), 12)))
     same_call.send(Server.corrections.correct(id, 0, Seen.of(0), 12))
-    expect listed(admin, id) == [(0, 10, 12)] and populations(admin, id)[0] == 12
+    expect saved_corrections(admin, id) == [(0, 10, 12)] and populations(admin, id)[0] == 12
   })
 }
 
@@ -289,7 +273,7 @@ test "the form says why a figure is refused" with test_tabs {
     )
     correct_by_form(office, "A", typed)
     expect office.texts(css(".field-error")) == [reason]
-    expect listed(admin, id).is_empty()
+    expect saved_corrections(admin, id).is_empty()
   })
 }
 
@@ -367,7 +351,7 @@ test "a figure that leaves no valid plan is only saved after a warning" with tes
     correct_by_form(office, "B", "25")
     expect is_asking(office) and office.has_text(css("dialog"), "found no valid plan")
     if each(true, false) { office.click("Don't save") } else { office.press("escape") }
-    expect populations(admin, id)[1] == 10 and listed(admin, id).is_empty()
+    expect populations(admin, id)[1] == 10 and saved_corrections(admin, id).is_empty()
     expect office.value("Population") == "25" and not is_asking(office)
     expect office.count(css(".field-error, .form-error")) == 0
 
@@ -381,7 +365,7 @@ test "a figure that leaves no valid plan is only saved after a warning" with tes
     }
 
     expect office.is_visible("A alone has more people than the largest district may.")
-    expect listed(admin, id) == [(1, 10, 25), (1, 25, 10), (0, 10, 15)]
+    expect saved_corrections(admin, id) == [(1, 10, 25), (1, 25, 10), (0, 10, 15)]
   })
 }
 
@@ -398,13 +382,14 @@ test "a refusal that comes up while the question is showing still applies" with 
       else => cy.send(Server.exercises.close(id))
     }
 
-    corrections = listed(admin, id)
+    corrections = saved_corrections(admin, id)
     wait(each(0s, 5s))
     office.click("Save anyway")
-    expect office.has_text(css("dialog form"), reason) and listed(admin, id) == corrections
+    expect office.has_text(css("dialog form"), reason)
+      and saved_corrections(admin, id) == corrections
 
     office.click("Save")
-    expect not is_asking(office) and listed(admin, id) == corrections
+    expect not is_asking(office) and saved_corrections(admin, id) == corrections
   })
 }
 
@@ -419,9 +404,9 @@ test "keys that are pressed before the question comes don't change the figure it
     office.set_network(:late_reply(1s))
     for key in ["enter", "backspace", "6", "enter"] { office.press(key) }
     wait(5s)
-    expect is_asking(office) and listed(admin, id).is_empty()
+    expect is_asking(office) and saved_corrections(admin, id).is_empty()
     office.click("Save anyway")
-    expect listed(admin, id) == [(1, 10, 25)]
+    expect saved_corrections(admin, id) == [(1, 10, 25)]
   })
 }
 
@@ -434,7 +419,7 @@ test "a proposal that's in the way refuses a figure with no question" with test_
     office = admin.open_tab("/exercises/{id}/setup")
     correct_by_form(office, "B", "25")
     expect office.has_text(css(".field-error"), "1 submitted proposal") and not is_asking(office)
-    expect listed(admin, id).is_empty()
+    expect saved_corrections(admin, id).is_empty()
   })
 }
 
@@ -458,7 +443,7 @@ test "nothing is asked if a proposal still fits, though the search would miss it
     }))
 
     admin.send(correcting)
-    expect listed(admin, id) == [(2, 4, 5)]
+    expect saved_corrections(admin, id) == [(2, 4, 5)]
   })
 }
 

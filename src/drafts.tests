@@ -5,15 +5,10 @@ import ../share/limits { Limits }
 import ../share/plan { by_columns }
 import ../share/town { grid_town, row_town }
 import ./account { joined, signed_in }
-import ./exercises { opened, opened_sample }
+import ./call_helpers { entered, opened, opened_sample, save_draft }
 import ./main { play }
 import ./proposals
 import ./sample_town
-import ./setup { entered }
-
-pub fn save_draft(author: TestClient, id: Str, plan: Plan) {
-  author.send(Server.drafts.save(id, Seen.of(author.send(Server.drafts.mine(id)).plan), plan))
-}
 
 test "each person has their own draft of each exercise, which outlasts a restart" with scenarios {
   play(() => {

@@ -1,10 +1,11 @@
 import test_tabs { BrowserTab, css, open_tab }
 import server/scenarios { TestClient, becomes_true, wait }
 import ../share/entries { Entry }
-import ../share/town { row_town, six_blocks }
+import ../share/town { six_blocks, the_row }
 import ./account { join_by_form, joined, signed_in }
+import ./call_helpers { entered, opened, saved_town, seen_town, set_deadline }
 import ./main { play }
-import ./setup { entered }
+import ./setup
 
 test "a commissioner starts an exercise, which residents can't see yet" with scenarios, test_tabs {
   play(() => {
@@ -141,7 +142,7 @@ test "an exercise isn't opened until the limits in its form are saved, or typed 
     with scenarios, test_tabs {
   play(() => {
     admin = signed_in("admin")
-    id = entered(admin, row_town([10; 6], 20, 30))
+    id = entered(admin, the_row())
     tab = admin.open_tab("/exercises/{id}/setup")
     tab.type("Largest", "40")
     tab.click("Open to residents")
@@ -161,7 +162,7 @@ test "an exercise isn't opened until the limits in its form are saved, or typed 
 test "limits that would make a town ready have to be saved too" with scenarios, test_tabs {
   play(() => {
     admin = signed_in("admin")
-    tab = admin.open_tab("/exercises/{entered(admin, row_town([10; 6], 25, 29))}/setup")
+    tab = admin.open_tab("/exercises/{entered(admin, the_row(smallest: 25, largest: 29))}/setup")
     expect tab.is_disabled("Open to residents")
     tab.type("Largest", "30")
     tab.click("Open to residents")
@@ -175,7 +176,7 @@ test "limits that would make a town ready have to be saved too" with scenarios, 
 test "an exercise isn't opened if its limits change while the question is showing"
     with scenarios, test_tabs {
   play(() => {
-    (admin, town) = (signed_in("admin"), row_town([10; 6], 20, 30))
+    (admin, town) = (signed_in("admin"), the_row())
     id = entered(admin, town)
     tab = admin.open_tab("/exercises/{id}/setup")
     tab.click("Open to residents")
@@ -209,7 +210,7 @@ pub fn take_limits_steps(admin: TestClient, id: Str, tab: BrowserTab, steps: [Li
       :enter(entry) => tab.type(entry.label, entry.text)
       :save => tab.click("Save limits")
       :saved_elsewhere(is_wider) => {
-        was = seen_town(admin, id).value.limits
+        was = saved_town(admin, id).limits
         limits = Limits { smallest: 20, largest: if is_wider { 40 } else { 30 } }
         _ = admin.send(Server.setup.set_limits(id, Edit.of(was, limits)))
       }
@@ -226,10 +227,10 @@ test "an exercise only opens with the limits that its form and its question show
   set_time_limit(2m)
   play(() => {
     admin = signed_in("admin")
-    id = entered(admin, row_town([10; 6], 20, 30))
+    id = entered(admin, the_row())
     tab = admin.open_tab("/exercises/{id}/setup")
     take_limits_steps(admin, id, tab, steps)
-    (shown, saved) = (limits_shown(tab), seen_town(admin, id).value.limits)
+    (shown, saved) = (limits_shown(tab), saved_town(admin, id).limits)
     tab.click("Open to residents")
     if shown != "{saved.smallest} to {saved.largest}" {
       expect tab.is_visible(save_first) and not tab.is_visible("Open it")
@@ -239,33 +240,8 @@ test "an exercise only opens with the limits that its form and its question show
 
     expect tab.has_text(css("dialog"), "{shown} people")
     tab.click("Open it")
-    expect seen_town(admin, id).value.limits == saved
+    expect saved_town(admin, id).limits == saved
   })
 }
 
 fn limits_shown(tab: BrowserTab) -> Text { "{tab.value("Smallest")} to {tab.value("Largest")}" }
-
-// Enters a town and opens it to residents, and returns the exercise's id.
-pub fn opened(commissioner: TestClient, town: Town = six_blocks()) -> Text {
-  id = entered(commissioner, town)
-  commissioner.send(Server.exercises.open(id, seen_town(commissioner, id)))
-  id
-}
-
-pub fn opened_sample(commissioner: TestClient) -> Text {
-  id = commissioner.send(Server.exercises.add_sample())
-  commissioner.send(Server.exercises.open(id, seen_town(commissioner, id)))
-  id
-}
-
-pub fn seen_town(commissioner: TestClient, id: Str) -> Seen<Town> {
-  Seen.of(commissioner.send(Server.exercises.get(id)).town)
-}
-
-pub fn set_deadline(commissioner: TestClient, id: Str, deadline: Moment?) {
-  details = commissioner.send(Server.exercises.get(id)).details
-  _ = commissioner.send(Server.exercises.describe(id, Edit.of(details, Details {
-    ..details,
-    deadline,
-  })))
-}

@@ -2,13 +2,15 @@
 import random
 import test_tabs { BrowserTab, css }
 import server/scenarios { TestClient, wait }
+import ../share/town { the_row }
 import ./account { signed_in }
-import ./borders { saved_borders }
-import ./corrections { correct_by_form, correct_now, listed, the_row }
-import ./exercises { LimitsSteps, opened, seen_town, take_limits_steps }
+import ./call_helpers {
+  correct_now, entered, opened, saved_borders, saved_corrections, saved_town, seen_town,
+}
+import ./corrections { correct_by_form }
+import ./exercises { LimitsSteps, take_limits_steps }
 import ./main { play }
 import ./people { invited }
-import ./setup { entered }
 
 with scenarios, test_tabs
 
@@ -45,7 +47,7 @@ test "a figure that's saved after the warning isn't said to be lost" {
     }
 
     tab.click("Save anyway")
-    expect tab.count(css("dialog")) == 0 and listed(admin, id) == [(1, 10, 25)]
+    expect tab.count(css("dialog")) == 0 and saved_corrections(admin, id) == [(1, 10, 25)]
     expect stays_quiet(tab)
   })
 }
@@ -60,7 +62,7 @@ test "a figure that's refused after the warning stays in its form, and isn't sai
     wait(each(0s, 5s))
     tab.click("Save anyway")
     expect tab.has_text(css("dialog form"), "Someone has corrected B to 12")
-    expect tab.value("Population") == "25" and listed(admin, id) == [(1, 10, 12)]
+    expect tab.value("Population") == "25" and saved_corrections(admin, id) == [(1, 10, 12)]
     expect stays_quiet(tab)
   })
 }
@@ -118,7 +120,7 @@ test "a corrected figure is saved or still in its form, and never said to be los
       }
 
       is_closed = tab.count(css("dialog")) == 0
-      saved = seen_town(admin, id).value.neighborhoods[1].population
+      saved = saved_town(admin, id).neighborhoods[1].population
       kept = if is_closed { "{saved}" } else { tab.value("Population") }
       expect kept == attempt.figure.text and quoted(tab).is_empty()
     }
@@ -306,7 +308,7 @@ test "a limit that's typed back isn't said to be lost when the exercise is opene
     }
 
     expect tab.is_visible("This map is fixed") and stays_quiet(tab)
-    expect seen_town(admin, id).value.limits == the_row().limits
+    expect saved_town(admin, id).limits == the_row().limits
   })
 }
 
@@ -354,7 +356,7 @@ test "opening an exercise quotes its limits just if the form shows others than a
     id = entered(admin, the_row())
     tab = admin.open_tab("/exercises/{id}/setup")
     take_limits_steps(admin, id, tab, steps)
-    (saved, earlier) = (seen_town(admin, id).value.limits, quoted(tab))
+    (saved, earlier) = (saved_town(admin, id).limits, quoted(tab))
     lost = [("Smallest", saved.smallest), ("Largest", saved.largest)]
       .filter(((label, limit)) => tab.value(label) != "{limit}")
       .map(((label, _)) => tab.value(label))

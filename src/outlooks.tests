@@ -3,11 +3,10 @@ import test_tabs { BrowserTab, css }
 import server/scenarios { becomes_true, wait }
 import ../share/limits { Limits }
 import ../share/plan { Plan }
-import ../share/town { Neighborhood, Town, grid_town, row_town }
+import ../share/town { Neighborhood, Town, grid_town, row_town, the_row }
 import ./account { joined, signed_in }
-import ./corrections { correct_now }
-import ./drafts { add_each, exercise_id, members, save_draft }
-import ./exercises { opened, opened_sample }
+import ./call_helpers { correct_now, opened, opened_sample, save_draft }
+import ./drafts { add_each, exercise_id, members }
 import ./main { play }
 import ./results
 
@@ -121,7 +120,7 @@ test "a district that's in pieces is joined up" {
 
 test "she makes a neighborhood her own by moving it, or by keeping its whole district" {
   play(() => {
-    tab = tab_on(row_town([10; 6], 20, 30), [[2, 3]])
+    tab = tab_on(the_row(), [[2, 3]])
     finish(tab)
     expect not tab.is_visible("Keep as mine")
     tab.click("Add B")
@@ -270,7 +269,7 @@ fn correct(tab: BrowserTab, place: Size, population: Int) {
 
 test "the outlook follows a correction, for this draft and for those that Undo brings back" {
   play(() => {
-    tab = tab_on(row_town([10; 6], 20, 30))
+    tab = tab_on(the_row())
     for name in ["A", "B", "C"] {
       tab.click("Add {name}")
       expect outlook(tab) == "Can be finished"
@@ -288,7 +287,7 @@ test "the outlook follows a correction, for this draft and for those that Undo b
 
 test "finishing and the warnings go by the corrected figures" {
   play(() => {
-    tab = tab_on(row_town([10; 6], 20, 30), [[2, 3]])
+    tab = tab_on(the_row(), [[2, 3]])
     expect outlook(tab) == "Can be finished" and tab.count(css(".pocket")) == 0
     correct(tab, 0, 5)
     expect tab.has_text(css(".pocket"), "A and B: 15 people, too few for a district.")
@@ -301,7 +300,7 @@ test "finishing and the warnings go by the corrected figures" {
 
 test "going back undoes nothing if a correction comes before she accepts" {
   play(() => {
-    tab = tab_on(row_town([10; 6], 20, 30), [[0, 1, 2, 3]])
+    tab = tab_on(the_row(), [[0, 1, 2, 3]])
     ask_to_go_back(tab)
     expect tab.has_text(css(question), "Go back 1 step?")
     correct(tab, 0, 11)

@@ -2,10 +2,10 @@ import test_tabs { BrowserTab, css }
 import server/scenarios { TestClient, wait }
 import ../share/plan { by_columns }
 import ./account { joined, signed_in }
-import ./drafts { add_each, save_draft }
-import ./exercises { opened, set_deadline }
+import ./call_helpers { entered, opened, save_draft, set_deadline }
+import ./drafts { add_each }
+import ./exercises
 import ./main { play }
-import ./setup { entered }
 
 with scenarios
 

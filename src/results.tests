@@ -5,12 +5,12 @@ import server/scenarios {
   TestClient, anonymous, as_user, becomes_true, checkpoint, kill, start, wait,
 }
 import ../share/limits { Limits }
-import ../share/plan { by_columns }
-import ../share/town { row_town, six_blocks }
+import ../share/plan { by_columns, in_threes, in_twos }
+import ../share/town { row_town, six_blocks, the_row }
 import ./account { code_mailed_to, joined, mailed_code, signed_in }
-import ./corrections { correct_now }
-import ./drafts { add_each, save_draft }
-import ./exercises { opened, seen_town }
+import ./call_helpers { correct_now, opened, save_draft, seen_town }
+import ./drafts { add_each }
+import ./exercises
 import ./main { play }
 import ./outlooks { filled_in, finish }
 import ./people { id_of, invited }
@@ -19,10 +19,9 @@ import ./reset
 
 with scenarios
 
-const by_rows = Plan { districts: [[0, 1, 2], [3, 4, 5]] }
 const lopsided = Plan { districts: [[0, 1, 3], [2, 4, 5]] }
 
-// Opens a town whose limits allow all three of those plans.
+// Opens a town whose limits allow `by_columns`, `in_threes` and `lopsided`.
 fn roomy_exercise(admin: TestClient) -> Text {
   opened(admin, six_blocks(Limits { smallest: 50, largest: 120 }))
 }
@@ -31,14 +30,14 @@ test "only a resident's latest proposal counts, and no draft or other exercise d
   play(() => {
     (admin, ann, bo) = (signed_in("admin"), joined("ann"), joined("bo"))
     (id, other_id) = (roomy_exercise(admin), roomy_exercise(admin))
-    for plan in [by_columns, lopsided, by_rows] { ann.send(Server.proposals.submit(id, plan)) }
+    for plan in [by_columns, lopsided, in_threes] { ann.send(Server.proposals.submit(id, plan)) }
     save_draft(bo, id, by_columns)
     bo.send(Server.proposals.submit(other_id, by_columns))
     counted = admin.send(Server.results.tallies(id))
     expect counted.residents == 1 and counted.together[0] == [1, 1, 1, 0, 0, 0]
     expect admin.send(Server.results.summaries(id)).map(it => it.populations) == [[60, 120]]
 
-    ann.send(Server.proposals.withdraw(id, Seen.of(by_rows)))
+    ann.send(Server.proposals.withdraw(id, Seen.of(in_threes)))
     expect admin.send(Server.results.tallies(id)).residents == 0
   })
 }
@@ -73,7 +72,7 @@ test "someone who is invited at an address outside ASCII submits, and is counted
 test "residents who each submit several times at once count once each" {
   play(() => {
     (admin, residents) = (signed_in("admin"), ["ann", "bo"].map(name => joined(name)))
-    (id, plans) = (roomy_exercise(admin), [by_columns, lopsided, by_rows])
+    (id, plans) = (roomy_exercise(admin), [by_columns, lopsided, in_threes])
     simulate(only: [], () => {
       _ = tasks.map_index(
         6,
@@ -92,8 +91,8 @@ test "a resubmission counts once, even if the server crashes or its disk fails" 
     id = roomy_exercise(admin)
     ann.send(Server.proposals.submit(id, by_columns))
     same_call = ann.with_header("idempotency-key", "resubmission")
-    _ = simulate(() => same_call.post_call(Server.proposals.submit(id, by_rows)))
-    same_call.send(Server.proposals.submit(id, by_rows))
+    _ = simulate(() => same_call.post_call(Server.proposals.submit(id, in_threes)))
+    same_call.send(Server.proposals.submit(id, in_threes))
     expect admin.send(Server.results.tallies(id)).together[0] == [1, 1, 1, 0, 0, 0]
   })
 }
@@ -102,7 +101,7 @@ test "a proposal is listed but not counted while its account is disabled" {
   play(() => {
     (admin, (ann, ann_id)) = (signed_in("admin"), invited("ann"))
     id = roomy_exercise(admin)
-    ann.send(Server.proposals.submit(id, by_rows))
+    ann.send(Server.proposals.submit(id, in_threes))
     admin.send(Server.people.set_disabled(ann_id, true))
     expect admin.send(Server.results.tallies(id)).residents == 0
     expect admin.send(Server.results.summaries(id)).map(it => it.is_counted) == [false]
@@ -118,13 +117,13 @@ test "the tallies and the accounts agree after commissioners disable and enable 
     ann.send(Server.proposals.submit(id, by_columns))
     statuses = simulate(only: [], () => {
       tasks.map_index(3, i => match i {
-        0 => ann.post_call(Server.proposals.submit(id, by_rows)).status()
+        0 => ann.post_call(Server.proposals.submit(id, in_threes)).status()
         else => admin.post_call(Server.people.set_disabled(ann_id, i == 1)).status()
       })
     })
 
     expect statuses[0] is 200 | 401 and statuses[1] == 200 and statuses[2] == 200
-    saved = if statuses[0] == 200 { by_rows } else { by_columns }
+    saved = if statuses[0] == 200 { in_threes } else { by_columns }
     expect admin.send(Server.results.plan_by(id, ann_id)) == saved
     is_disabled = admin.send(Server.people.list()).any(it => it.is_disabled)
     expect admin.send(Server.results.tallies(id)).residents == if is_disabled { 0 } else { 1 }
@@ -145,7 +144,7 @@ test "someone who was disabled before she accepted counts once she's let in" {
     }
 
     id = roomy_exercise(admin)
-    invited("ann").0.send(Server.proposals.submit(id, by_rows))
+    invited("ann").0.send(Server.proposals.submit(id, in_threes))
     expect admin.send(Server.results.tallies(id)).residents == 1
   })
 }
@@ -153,7 +152,7 @@ test "someone who was disabled before she accepted counts once she's let in" {
 test "residents and visitors can't see the results" {
   play(() => {
     (id, (ann, ann_id), bo) = (roomy_exercise(signed_in("admin")), invited("ann"), joined("bo"))
-    ann.send(Server.proposals.submit(id, by_rows))
+    ann.send(Server.proposals.submit(id, in_threes))
     expect bo.send(Server.results.tallies(id)) fails e and e.kind is :forbidden
     expect bo.send(Server.results.summaries(id)) fails e and e.kind is :forbidden
     expect bo.send(Server.results.plan_by(id, ann_id)) fails e and e.kind is :forbidden
@@ -168,9 +167,9 @@ type Layout = columns | rows | uneven | helped | left_to_the_app
 
 table Layout.plan(self) -> Plan {
   :columns         => by_columns
-  :rows            => by_rows
+  :rows            => in_threes
   :uneven          => lopsided
-  :helped          => Plan { ..by_rows, filled_in: [2, 4, 5] }
+  :helped          => Plan { ..in_threes, filled_in: [2, 4, 5] }
   :left_to_the_app => Plan { ..by_columns, filled_in: [0, 1, 2, 3, 4, 5] }
 }
 
@@ -289,7 +288,7 @@ test "the tallies agree with a plain list of who last submitted what" (actions: 
 // Ann draws columns, Bo draws rows, and Cy, who is last, draws the lopsided plan.
 fn exercise_with_three_proposals(admin: TestClient) -> Text {
   id = roomy_exercise(admin)
-  for (name, plan) in [("Ann", by_columns), ("Bo", by_rows), ("Cy", lopsided)] {
+  for (name, plan) in [("Ann", by_columns), ("Bo", in_threes), ("Cy", lopsided)] {
     joined(name).send(Server.proposals.submit(id, plan))
     wait(1m)
   }
@@ -333,7 +332,7 @@ test "the results follow proposals as they come in, and a resident can't open th
     id = roomy_exercise(admin)
     tab = admin.open_tab("/exercises/{id}/results")
     expect tab.is_visible("Nothing to count yet")
-    ann.send(Server.proposals.submit(id, by_rows))
+    ann.send(Server.proposals.submit(id, in_threes))
     expect becomes_true(5s, () => tab.is_visible("1 resident counted"))
     expect ann.open_tab(tab.address()).is_visible("See the exercises")
   })
@@ -365,12 +364,9 @@ test "a commissioner goes through the proposals, starting with the newest" with 
 
 // ## What was filled in
 
-const in_threes = Plan { districts: [[0, 1, 2], [3, 4, 5]] }
-const in_twos = Plan { districts: [[0, 1], [2, 3], [4, 5]] }
-
 // A to F are in a row. Ann has drawn them in threes by herself, and Bo in twos.
 fn street_of_six(admin: TestClient) -> Text {
-  id = opened(admin, row_town([10; 6], 20, 30))
+  id = opened(admin, the_row())
   joined("ann").send(Server.proposals.submit(id, in_threes))
   joined("bo").send(Server.proposals.submit(id, in_twos))
   id
@@ -414,7 +410,7 @@ test "every view of a share is out of those with a say" with test_tabs {
 test "groups, shares and the download say how many residents they rest on" with test_tabs {
   play(() => {
     admin = signed_in("admin")
-    id = opened(admin, row_town([10; 6], 20, 30))
+    id = opened(admin, the_row())
     joined("bo").send(Server.proposals.submit(id, in_twos))
     _ = submitted_with_help("di", id, ["C", "D"])
     tab = admin.open_tab("/exercises/{id}/results")

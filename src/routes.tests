@@ -4,7 +4,8 @@ import ../share/limits { Limits }
 import ../share/plan { Plan }
 import ../share/town { max_neighborhoods }
 import ./account { joined, signed_in }
-import ./exercises { seen_town }
+import ./call_helpers { seen_town }
+import ./exercises
 import ./main { play }
 
 with scenarios

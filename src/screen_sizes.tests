@@ -5,13 +5,10 @@ import ../share/limits { Limits }
 import ../share/plan { Plan, by_columns }
 import ../share/town { grid_town }
 import ./account { joined, sign_in_by_form, signed_in }
-import ./corrections { correct_now }
-import ./drafts { save_draft }
-import ./exercises { opened, opened_sample }
+import ./call_helpers { correct_now, entered, opened, opened_sample, save_draft }
 import ./main { play }
 import ./outlooks { finish, outlook }
 import ./proposals
-import ./setup { entered }
 
 with scenarios, test_tabs
 

@@ -3,20 +3,10 @@ import test_tabs { BrowserTab, css, role }
 import server/scenarios { TestClient, wait }
 import ../share/town { grid_town, six_blocks }
 import ./account { joined, signed_in }
+import ./call_helpers { entered, saved_town }
 import ./exercises
 import ./main { play }
 import ./people { invited }
-
-// Enters a town as a new exercise, and returns its id.
-pub fn entered(commissioner: TestClient, town: Town = six_blocks()) -> Text {
-  id = commissioner.send(Server.exercises.create("Wards", town.limits))
-  for place in town.places() {
-    borders = town.neighbors(place).filter(it => it < place).map(it => town.name(it))
-    commissioner.send(Server.setup.add(id, Entry { ..Entry(town, place), borders }))
-  }
-
-  id
-}
 
 test "an exercise that's being set up is hidden from residents, who can't change it"
     with scenarios {
@@ -35,7 +25,7 @@ test "of two commissioners who add the same neighborhood at once, one succeeds" 
     adding = Server.setup.add(id, Entry { name: "Oak", population: 5, borders: ["Ash"] })
     replies = tasks.map_index(2, i => both[i].post_call(adding))
     expect replies.count(reply => reply.contains("already a neighborhood called Oak")) == 1
-    expect both[1].send(Server.exercises.get(id)).town.size() == 7
+    expect saved_town(both[1], id).size() == 7
   })
 }
 
@@ -49,7 +39,7 @@ test "a screen that's behind removes the neighborhood that it showed, or nothing
     expect admin.send(removals[0]) fails e and e.message == "Someone has renamed or removed Ash."
     expect admin.send(removals[1]) fails e and e.code == "changed_elsewhere"
     admin.send(removals[2])
-    left = admin.send(Server.exercises.get(id)).town.neighborhoods.map(it => "{it.name}")
+    left = saved_town(admin, id).neighborhoods.map(it => "{it.name}")
     expect left == ["Birch", "Dale", "Elm", "Fern"]
   })
 }
@@ -61,9 +51,9 @@ test "a neighborhood that's moved by hand stays there, until the map is arranged
     id = entered(admin)
     admin.send(Server.setup.move(id, "Ash", corner))
     admin.send(Server.setup.add(id, Entry { name: "Oak", population: 5 }))
-    expect admin.send(Server.exercises.get(id)).town.neighborhoods[0].spot == corner
+    expect saved_town(admin, id).neighborhoods[0].spot == corner
     admin.send(Server.setup.arrange(id))
-    expect admin.send(Server.exercises.get(id)).town.neighborhoods[0].spot != corner
+    expect saved_town(admin, id).neighborhoods[0].spot != corner
   })
 }
 
@@ -74,7 +64,7 @@ test "pasted rows are added together, or not at all" with scenarios {
     expect admin.send(Server.setup.paste(id, "Oak, 5, Pine\nPine, 6, Yew")) fails e
       and e.message == "Pine can't border Yew, which isn't on the map."
     _ = admin.send(Server.setup.paste(id, "Oak, 5, Pine\nPine, 6, Ash"))
-    town = admin.send(Server.exercises.get(id)).town
+    town = saved_town(admin, id)
     expect town.size() == 8 and Entry(town, 7).borders == ["Ash", "Oak"]
   })
 }
@@ -86,7 +76,7 @@ test "rows that are pasted onto a map that was arranged by hand each get a spot"
     id = admin.send(Server.exercises.add_sample())
     rows = grid.places().map(it => "{grid.name(it)}, 10, {Entry(grid, it).borders.join(", ")}")
     _ = admin.send(Server.setup.paste(id, rows.join("\n")))
-    town = admin.send(Server.exercises.get(id)).town
+    town = saved_town(admin, id)
     expect Set.of(town.neighborhoods.map(it => it.spot)).size == 200
   })
 }
@@ -151,14 +141,14 @@ test "dragging a neighborhood moves it, and clicking one edits it" with scenario
   play(() => {
     admin = signed_in("admin")
     id = entered(admin)
-    before = admin.send(Server.exercises.get(id)).town.neighborhoods
+    before = saved_town(admin, id).neighborhoods
     tab = admin.open_tab("/exercises/{id}/setup")
     tab.click(css("[data-name=Elm]"))
     expect tab.value("Population") == "40"
     tab.click("Cancel")
 
     tab.drag(css("[data-name=Ash]"), css("h1"))
-    after = admin.send(Server.exercises.get(id)).town.neighborhoods
+    after = saved_town(admin, id).neighborhoods
     expect after[0].spot.y == 30 and after[1..] == before[1..]
   })
 }
@@ -167,7 +157,7 @@ test "a neighborhood can be moved with the keyboard too" with scenarios, test_ta
   play(() => {
     admin = signed_in("admin")
     id = entered(admin)
-    var expected = copy admin.send(Server.exercises.get(id)).town
+    var expected = copy saved_town(admin, id)
     (direction, across, down) =
       each(("left", -40, 0), ("right", 40, 0), ("up", 0, -40), ("down", 0, 40))
     was = expected.neighborhoods[4].spot
@@ -178,7 +168,7 @@ test "a neighborhood can be moved with the keyboard too" with scenarios, test_ta
     tab.set_network(:late_request(1s))
     for _ in 0..2 { tab.press_in("Move {direction}", "enter") }
     wait(5s)
-    expect admin.send(Server.exercises.get(id)).town == expected
+    expect saved_town(admin, id) == expected
   })
 }
 
@@ -193,7 +183,7 @@ fn paste_by_form(tab: BrowserTab, rows: Str) {
 fn notices(tab: BrowserTab) -> List<Text> { tab.texts(css(".left-out p")) }
 
 fn names_on_map(commissioner: TestClient, id: Str) -> List<Text> {
-  commissioner.send(Server.exercises.get(id)).town.neighborhoods.map(it => "{it.name}")
+  saved_town(commissioner, id).neighborhoods.map(it => "{it.name}")
 }
 
 fn empty_exercise(commissioner: TestClient) -> Text {
