@@ -9,6 +9,7 @@ import ../share/town { Place, Population, Town, six_blocks }
 import ./corrections
 import ./drafts
 import ./exercises { Details }
+import ./sample_town { alder_bay }
 import ./setup
 
 // ## Setting the scene
@@ -24,15 +25,15 @@ pub fn entered(commissioner: TestClient, town: Town = six_blocks()) -> Text {
   id
 }
 
-// Enters a town and opens it to residents, and returns the exercise's id.
+// Enters a town and opens it to residents, and returns the exercise's id. The sample is added as
+// its button does it, since entering it would redraw its map.
 pub fn opened(commissioner: TestClient, town: Town = six_blocks()) -> Text {
-  id = entered(commissioner, town)
-  commissioner.send(Server.exercises.open(id, seen_town(commissioner, id)))
-  id
-}
+  id = if town == alder_bay() {
+    commissioner.send(Server.exercises.add_sample())
+  } else {
+    entered(commissioner, town)
+  }
 
-pub fn opened_sample(commissioner: TestClient) -> Text {
-  id = commissioner.send(Server.exercises.add_sample())
   commissioner.send(Server.exercises.open(id, seen_town(commissioner, id)))
   id
 }

@@ -6,15 +6,15 @@ import ../share/plan { Plan, in_threes, in_twos }
 import ../share/town { grid_town, row_town, the_row }
 import ./account { joined, signed_in }
 import ./call_helpers {
-  correct_now, entered, opened, opened_sample, save_draft, saved_corrections, saved_town, seen_town,
-  set_deadline,
+  correct_now, entered, opened, saved_corrections, saved_town, seen_town, set_deadline,
 }
-import ./drafts { add_each, members }
 import ./exercises
 import ./main { play }
 import ./people { invited }
 import ./proposals
 import ./results
+import ./sample_town { alder_bay }
+import ./screen_helpers { add_each, correct_by_form, drawing_tab, members }
 
 with scenarios
 
@@ -188,12 +188,6 @@ test "a correction is listed once, even if the server crashes or its disk fails"
 
 // ## Through the page
 
-pub fn correct_by_form(office: BrowserTab, name: Str, typed: Str) {
-  office.click("Correct population of {name}")
-  office.type("Population", typed)
-  office.click("Save")
-}
-
 // The list on the screen, without its dates.
 fn shown(tab: BrowserTab) -> List<Text> {
   tab.texts(css(".corrections li")).map(line => Text(line.cut_text(" Mar ").0))
@@ -202,8 +196,8 @@ fn shown(tab: BrowserTab) -> List<Text> {
 test "a correction reaches a resident at once, and she keeps her Undo and Redo" with test_tabs {
   play(() => {
     admin = signed_in("admin")
-    id = opened_sample(admin)
-    ann = joined("ann").open_tab("/exercises/{id}/draw")
+    id = opened(admin, alder_bay())
+    ann = drawing_tab(joined("ann"), id)
     add_each(ann, ["Old Town", "Market Cross", "St. Brigid", "Harborside"])
     ann.click("Undo")
     expect ann.texts(css(".tile"))[0] == "District 1 15,550 people Needs 450 more"
@@ -249,7 +243,7 @@ test "the list is newest first, with each correction's date, and a copy has none
     wait(24h)
     office = admin.open_tab("/exercises/{id}/setup")
     for _ in 0..2 { correct_by_form(office, "A", "12") }
-    for tab in [office, joined("bo").open_tab("/exercises/{id}/draw")] {
+    for tab in [office, drawing_tab(joined("bo"), id)] {
       expect tab.texts(css(".corrections li"))
         == ["A: 15 corrected to 12 Mar 2, 2027", "A: 10 corrected to 15 Mar 1, 2027"]
     }
@@ -281,8 +275,7 @@ test "a draft keeps its districts, though a correction makes one too large" with
   play(() => {
     (admin, cy) = (signed_in("admin"), joined("cy"))
     id = opened(admin, the_row())
-    save_draft(cy, id, Plan { districts: [[0, 1, 2]] })
-    tab = cy.open_tab("/exercises/{id}/draw")
+    tab = drawing_tab(cy, id, [[0, 1, 2]])
     correct_now(admin, id, 0, 11)
     expect becomes_true(5s, () => tab.texts(css(".tile"))[0] == "District 1 31 people 1 too many")
     expect members(tab) == ["A", "B", "C"]

@@ -5,10 +5,13 @@ import ../share/limits { Limits }
 import ../share/plan { by_columns }
 import ../share/town { grid_town, row_town }
 import ./account { joined, signed_in }
-import ./call_helpers { entered, opened, opened_sample, save_draft }
+import ./call_helpers { entered, opened, save_draft }
 import ./main { play }
 import ./proposals
-import ./sample_town
+import ./sample_town { alder_bay }
+import ./screen_helpers {
+  add_each, anns_tab, drawing_tab, exercise_id, members, question, saved_draft, tab_on_the_spit,
+}
 
 test "each person has their own draft of each exercise, which outlasts a restart" with scenarios {
   play(() => {
@@ -42,16 +45,6 @@ test "a draft is refused if it's behind, doesn't fit, or is of a map that may st
 }
 
 // ## Through the page
-
-pub fn add_each(tab: BrowserTab, names: [Str]) {
-  for name in names { tab.click("Add {name}") }
-}
-
-pub fn members(tab: BrowserTab) -> List<Text> { tab.texts(css(".members button")) }
-
-fn anns_tab() -> BrowserTab {
-  joined("ann").open_tab("/exercises/{opened(signed_in("admin"))}/draw")
-}
 
 test "a resident adds bordering neighborhoods, and sees the running populations"
     with scenarios, test_tabs {
@@ -269,7 +262,7 @@ test "a district that has room can take in a pocket, even one that she has left"
     with scenarios, test_tabs {
   play(() => {
     street = grid_town(12, 1, Limits { smallest: 30, largest: 40 })
-    tab = joined("ann").open_tab("/exercises/{opened(signed_in("admin"), street)}/draw")
+    tab = anns_tab(street)
     add_each(tab, ["Block 1", "Block 2", "Block 3"])
     tab.click("Go on to District 2")
     add_each(tab, ["Block 4", "Block 5", "Block 6"])
@@ -285,8 +278,7 @@ test "a district that has room can take in a pocket, even one that she has left"
 test "she's warned of a pocket that's no use by itself, or with the district in hand"
     with scenarios, test_tabs {
   play(() => {
-    id = opened(signed_in("admin"), sample_town.alder_bay())
-    tab = joined("ann").open_tab("/exercises/{id}/draw")
+    tab = anns_tab(alder_bay())
     add_each(tab, ["College Park", "Northgate", "Orchards", "Highfield"])
     tab.click("Go on to District 2")
     add_each(tab, ["Quarry Hill", "Westwood", "Mill End", "Old Town"])
@@ -301,7 +293,7 @@ test "she's warned of a pocket that's no use by itself, or with the district in 
 test "a pocket inside land that won't divide has a warning of its own" with scenarios, test_tabs {
   play(() => {
     street = grid_town(12, 1, Limits { smallest: 30, largest: 40 })
-    tab = joined("ann").open_tab("/exercises/{opened(signed_in("admin"), street)}/draw")
+    tab = anns_tab(street)
     add_each(tab, ["Block 5", "Block 6", "Block 7"])
     tab.click("Go on to District 2")
     tab.click("Add Block 1")
@@ -315,22 +307,13 @@ test "a pocket inside land that won't divide has a warning of its own" with scen
 test "a corner that was left behind stays marked as she draws in it" with scenarios, test_tabs {
   play(() => {
     street = grid_town(14, 1, Limits { smallest: 30, largest: 40 })
-    tab = joined("ann").open_tab("/exercises/{opened(signed_in("admin"), street)}/draw")
+    tab = anns_tab(street)
     add_each(tab, ["Block 5", "Block 6", "Block 7"])
     tab.click("Go on to District 2")
     add_each(tab, ["Block 0", "Block 1"])
     expect tab.texts(css(".pocket strong")) == ["Stranded pocket"]
     expect tab.count(css(".land.stranded")) == 3
   })
-}
-
-// District 1 cuts off The Spit and ends with `last`, and District 2 is begun on The Spit.
-fn tab_on_the_spit(last: Str) -> BrowserTab {
-  tab = joined("ann").open_tab("/exercises/{opened_sample(signed_in("admin"))}/draw")
-  add_each(tab, ["Salt Marsh", "Dockyards", "Little Lisbon", "Union Station", last])
-  tab.click("Go on to District 2")
-  tab.click("Add The Spit")
-  tab
 }
 
 fn expect_the_spit_is_stranded(tab: BrowserTab) {
@@ -369,14 +352,12 @@ test "a district that has room can take in a stranded district, in one step"
 
 test "a district that has room can take in land that's partly drawn" with scenarios, test_tabs {
   play(() => {
-    (id, ann) = (opened(signed_in("admin"), row_town([20, 20, 10, 50], 50, 100)), joined("ann"))
-    save_draft(ann, id, Plan { districts: [[2, 3], [0]] })
-    tab = ann.open_tab("/exercises/{id}/draw")
+    tab = anns_tab(row_town([20, 20, 10, 50], 50, 100), [[2, 3], [0]])
     expect tab.texts(css(".pocket p")) == ["A and B: 40 people, too few for a district."]
     expect tab.attribute(css(".land.stranded"), "data-name") == "B"
     tab.click("Take it into District 1")
     expect tab.texts(css(".tile")) == ["District 1 100 people Within limits"]
-    expect ann.send(Server.drafts.mine(id)).plan == Plan { districts: [[2, 3, 0, 1]] }
+    expect saved_draft(tab) == Plan { districts: [[2, 3, 0, 1]] }
   })
 }
 
@@ -409,37 +390,28 @@ test "no run of clicks breaks the page, or makes a draft that the server refuses
 
 // ## Replacing a whole draft
 
-const question = "dialog.confirm"
-
-pub fn exercise_id(tab: BrowserTab) -> Text { Text(tab.address().split('/').list()[2]) }
-
-fn saved_districts(tab: BrowserTab) -> List<List<Size>> {
-  signed_in("ann").send(Server.drafts.mine(exercise_id(tab))).plan.districts
-}
-
 // Ann has submitted `by_columns`, and then drawn this.
 fn tab_after_submitting(districts: List<List<Size>>) -> BrowserTab {
   (id, ann) = (opened(signed_in("admin")), joined("ann"))
   ann.send(Server.proposals.submit(id, by_columns))
-  save_draft(ann, id, Plan { districts })
-  ann.open_tab("/exercises/{id}/draw")
+  drawing_tab(ann, id, districts)
 }
 
 test "Start over asks first, and is one step if she agrees" with scenarios, test_tabs {
   play(() => {
     tab = tab_on_the_spit("Southbank")
-    drawn = saved_districts(tab)
+    drawn = saved_draft(tab).districts
     tab.click("Start over")
-    expect saved_districts(tab) == drawn
+    expect saved_draft(tab).districts == drawn
     expect tab.has_text(css(question), "has 6 neighborhoods placed")
     tab.click("Keep my draft")
     tab.reload()
-    expect saved_districts(tab) == drawn and tab.count(css(".land.colored")) == 6
+    expect saved_draft(tab).districts == drawn and tab.count(css(".land.colored")) == 6
     tab.click("Start over")
     tab.click("Discard my draft")
-    expect saved_districts(tab).is_empty()
+    expect saved_draft(tab).districts.is_empty()
     tab.click("Undo")
-    expect saved_districts(tab) == drawn and tab.count(css(".land.colored")) == 6
+    expect saved_draft(tab).districts == drawn and tab.count(css(".land.colored")) == 6
   })
 }
 
@@ -447,18 +419,18 @@ test "going back to her proposal asks first, unless her draft is empty" with sce
   play(() => {
     tab = tab_after_submitting([[0, 1, 2], [3, 4]])
     tab.click("Go back to what I submitted")
-    expect saved_districts(tab) == [[0, 1, 2], [3, 4]]
+    expect saved_draft(tab).districts == [[0, 1, 2], [3, 4]]
     expect tab.has_text(css(question), "has 5 neighborhoods placed")
     tab.click("Discard my draft")
-    expect saved_districts(tab) == by_columns.districts
+    expect saved_draft(tab).districts == by_columns.districts
     tab.click("Undo")
-    expect saved_districts(tab) == [[0, 1, 2], [3, 4]]
+    expect saved_draft(tab).districts == [[0, 1, 2], [3, 4]]
 
     for label in ["Start over", "Discard my draft", "Go back to what I submitted"] {
       tab.click(label)
     }
 
-    expect tab.count(css(question)) == 0 and saved_districts(tab) == by_columns.districts
+    expect tab.count(css(question)) == 0 and saved_draft(tab).districts == by_columns.districts
   })
 }
 
@@ -494,7 +466,7 @@ test "what another window does while she's asked is kept, whether or not this on
     laptop.click("Discard my draft")
     laptop.set_network(:ok)
     wait(10s)
-    expect saved_districts(laptop) == if is_a_swap { [[0, 1]] } else { [[0, 3, 1]] }
+    expect saved_draft(laptop).districts == if is_a_swap { [[0, 1]] } else { [[0, 3, 1]] }
     expect members(laptop) == members(phone)
     expect laptop.has_text(css("body"), "changed, perhaps in another window")
   })
@@ -509,7 +481,8 @@ test "a window that takes the draft to be empty can't replace one that isn't"
     tab.click("Go back to what I submitted")
     tab.set_network(:ok)
     wait(10s)
-    expect saved_districts(tab) == [[0, 1]] and tab.has_text(css("body"), "that step wasn't saved")
+    expect saved_draft(tab).districts == [[0, 1]]
+      and tab.has_text(css("body"), "that step wasn't saved")
   })
 }
 
@@ -531,10 +504,10 @@ test "no button takes apart a draft unless she agrees" with scenarios, test_tabs
       tab.click(css("main button", text: label))
       if tab.count(css(question)) == 1 {
         tab.press("escape")
-        expect (label, saved_districts(tab)) == (label, drawn)
+        expect (label, saved_draft(tab).districts) == (label, drawn)
       }
 
-      expect (label, keeps_her_work(drawn, saved_districts(tab))) == (label, true)
+      expect (label, keeps_her_work(drawn, saved_draft(tab).districts)) == (label, true)
       save_draft(signed_in("ann"), exercise_id(tab), Plan { districts: drawn })
       tab.reload()
     }

@@ -5,6 +5,7 @@ import ../share/town { six_blocks, the_row }
 import ./account { join_by_form, joined, signed_in }
 import ./call_helpers { entered, opened, saved_town, seen_town, set_deadline }
 import ./main { play }
+import ./screen_helpers { LimitsSteps, take_limits_steps }
 import ./setup
 
 test "a commissioner starts an exercise, which residents can't see yet" with scenarios, test_tabs {
@@ -189,36 +190,6 @@ test "an exercise isn't opened if its limits change while the question is showin
     tab.click("Open it")
     expect admin.send(Server.exercises.get(id)).stage == :setup
   })
-}
-
-pub table LimitsEntry | label: Str | text: Str {
-  lower               | "Smallest" | "10"
-  as_low              | "Smallest" | "20"
-  crossed             | "Smallest" | "50"
-  blank               | "Smallest" | ""
-  higher              | "Largest"  | "40"
-  as_high             | "Largest"  | "30"
-  not_a_number        | "Largest"  | "4o"
-}
-
-pub type LimitsStep = enter(LimitsEntry) | save | saved_elsewhere(is_wider: Bool) | reload
-pub type LimitsSteps = List<LimitsStep> where it.size <= 6
-
-pub fn take_limits_steps(admin: TestClient, id: Str, tab: BrowserTab, steps: [LimitsStep]) {
-  for step in steps {
-    match step {
-      :enter(entry) => tab.type(entry.label, entry.text)
-      :save => tab.click("Save limits")
-      :saved_elsewhere(is_wider) => {
-        was = saved_town(admin, id).limits
-        limits = Limits { smallest: 20, largest: if is_wider { 40 } else { 30 } }
-        _ = admin.send(Server.setup.set_limits(id, Edit.of(was, limits)))
-      }
-      :reload => tab.reload()
-    }
-
-    wait(3s)
-  }
 }
 
 test "an exercise only opens with the limits that its form and its question show" (

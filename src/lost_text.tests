@@ -7,10 +7,10 @@ import ./account { signed_in }
 import ./call_helpers {
   correct_now, entered, opened, saved_borders, saved_corrections, saved_town, seen_town,
 }
-import ./corrections { correct_by_form }
-import ./exercises { LimitsSteps, take_limits_steps }
+import ./exercises
 import ./main { play }
 import ./people { invited }
+import ./screen_helpers { LimitsSteps, correct_by_form, take_limits_steps }
 
 with scenarios, test_tabs
 

@@ -5,34 +5,19 @@ import ../share/limits { Limits }
 import ../share/plan { Plan }
 import ../share/town { Neighborhood, Town, grid_town, row_town, the_row }
 import ./account { joined, signed_in }
-import ./call_helpers { correct_now, opened, opened_sample, save_draft }
-import ./drafts { add_each, exercise_id, members }
+import ./call_helpers { correct_now }
 import ./main { play }
 import ./results
+import ./sample_town { alder_bay }
+import ./screen_helpers {
+  add_each, anns_tab, exercise_id, filled_in, finish, members, outlook, question, saved_draft,
+}
 
 with scenarios, test_tabs
 
-// What the screen says within two seconds.
-pub fn outlook(tab: BrowserTab) -> Text {
-  expect becomes_true(2s, () => tab.count(css(".outlook strong")) == 1)
-  tab.texts(css(".outlook strong"))[0]
-}
-
-fn tab_on_the_sample(names: [Str] = []) -> BrowserTab {
-  tab = joined("ann").open_tab("/exercises/{opened_sample(signed_in("admin"))}/draw")
-  add_each(tab, names)
-  tab
-}
-
-fn tab_on(town: Town, districts: List<List<Size>> = []) -> BrowserTab {
-  (id, ann) = (opened(signed_in("admin"), town), joined("ann"))
-  save_draft(ann, id, Plan { districts })
-  ann.open_tab("/exercises/{id}/draw")
-}
-
 test "the outlook shows a dead end that gets no warning" {
   play(() => {
-    tab = tab_on_the_sample()
+    tab = anns_tab(alder_bay())
     for name in ["Old Town", "Market Cross", "St. Brigid", "Union Station"] {
       expect outlook(tab) == "Can be finished"
       tab.click("Add {name}")
@@ -46,34 +31,17 @@ test "the outlook shows a dead end that gets no warning" {
 
 test "a draft with nothing free can't be finished by merging its districts" {
   play(() => {
-    tab = tab_on(row_town([20, 30, 10, 50], 50, 70), [[2, 3], [0], [1]])
+    tab = anns_tab(row_town([20, 30, 10, 50], 50, 70), [[2, 3], [0], [1]])
     expect outlook(tab) == "Can't be finished" and tab.count(css(".pocket")) == 0
   })
 }
 
 // ## Finish it for me
 
-pub fn finish(tab: BrowserTab) {
-  expect outlook(tab) == "Can be finished"
-  tab.click("Finish it for me")
-}
-
-// How many neighborhoods the map shows as filled in, both by stripes and in words.
-pub fn filled_in(tab: BrowserTab) -> Int {
-  count = tab.count(css(".map .hatched"))
-  expect tab.texts(css(".map text")).count(label => label.ends_with("filled in")) == count
-  count
-}
-
-fn saved_draft(tab: BrowserTab) -> Plan {
-  signed_in("ann").send(Server.drafts.mine(exercise_id(tab))).plan
-}
-
 test "finishing takes in a pocket that was warned of, and is one step" {
   play(() => {
-    tab = tab_on_the_sample([
-      "Salt Marsh", "Dockyards", "Little Lisbon", "Union Station", "Garden Row",
-    ])
+    tab = anns_tab(alder_bay())
+    add_each(tab, ["Salt Marsh", "Dockyards", "Little Lisbon", "Union Station", "Garden Row"])
     expect tab.has_text(css(".pocket"), "The Spit")
     finish(tab)
     expect tab.texts(css(".tile"))[0] == "District 1 20,810 people Within limits"
@@ -91,8 +59,8 @@ test "finishing takes in a pocket that was warned of, and is one step" {
 
 test "what's filled in outlasts a reload, and comes back with what she submitted" {
   play(() => {
-    (tab, admin) =
-      (tab_on_the_sample(["College Park", "Old Town", "Market Cross"]), signed_in("admin"))
+    (tab, admin) = (anns_tab(alder_bay()), signed_in("admin"))
+    add_each(tab, ["College Park", "Old Town", "Market Cross"])
     finish(tab)
     tab.reload()
     expect tab.texts(css(".tile > span:not(.badge)"))
@@ -110,7 +78,7 @@ test "what's filled in outlasts a reload, and comes back with what she submitted
 
 test "a district that's in pieces is joined up" {
   play(() => {
-    tab = tab_on(row_town([20, 30, 10, 50], 50, 70))
+    tab = anns_tab(row_town([20, 30, 10, 50], 50, 70))
     for label in ["Add A", "Add B", "Add C", "Remove B"] { tab.click(label) }
     expect tab.texts(css(".district .badge")) == ["Not in one piece"]
     finish(tab)
@@ -120,7 +88,7 @@ test "a district that's in pieces is joined up" {
 
 test "she makes a neighborhood her own by moving it, or by keeping its whole district" {
   play(() => {
-    tab = tab_on(the_row(), [[2, 3]])
+    tab = anns_tab(the_row(), [[2, 3]])
     finish(tab)
     expect not tab.is_visible("Keep as mine")
     tab.click("Add B")
@@ -138,7 +106,7 @@ test "the largest town is finished from one corner" {
   play(() => {
     var county = grid_town(20, 10, Limits { smallest: 19_000, largest: 21_000 })
     for edit block in county.neighborhoods { block.population = 1_000 }
-    tab = tab_on(county, [[1, 21, 20]])
+    tab = anns_tab(county, [[1, 21, 20]])
     finish(tab)
     expect tab.texts(css(".tile .badge")) == List.filled(10, "Within limits")
     expect saved_draft(tab).district_of(0) == 0
@@ -146,8 +114,6 @@ test "the largest town is finished from one corner" {
 }
 
 // ## Back to where it worked
-
-const question = "dialog.confirm"
 
 fn ask_to_go_back(tab: BrowserTab) {
   expect outlook(tab) == "Can't be finished"
@@ -157,7 +123,8 @@ fn ask_to_go_back(tab: BrowserTab) {
 
 // The fourth of her six steps was the dead end.
 fn tab_at_a_dead_end() -> BrowserTab {
-  tab = tab_on_the_sample(["Old Town", "Market Cross", "St. Brigid", "Union Station"])
+  tab = anns_tab(alder_bay())
+  add_each(tab, ["Old Town", "Market Cross", "St. Brigid", "Union Station"])
   for label in ["Go on to District 2", "Add Quarry Hill", "Add Northgate"] { tab.click(label) }
   tab
 }
@@ -184,7 +151,8 @@ test "going back asks first, and is like pressing Undo, even after a reload" {
 
 test "going back stops at the latest draft that worked, though an earlier one didn't" {
   play(() => {
-    tab = tab_on_the_sample(["Old Town", "Market Cross", "St. Brigid", "Union Station"])
+    tab = anns_tab(alder_bay())
+    add_each(tab, ["Old Town", "Market Cross", "St. Brigid", "Union Station"])
     for label in ["Remove Union Station", "Add Union Station"] { tab.click(label) }
     ask_to_go_back(tab)
     expect tab.has_text(css(question), "Go back 1 step?")
@@ -193,7 +161,7 @@ test "going back stops at the latest draft that worked, though an earlier one di
 
 test "if no draft has ever worked, she's told, and nothing changes" {
   play(() => {
-    tab = tab_on(row_town([40, 40, 20], 50, 50), [[0]])
+    tab = anns_tab(row_town([40, 40, 20], 50, 50), [[0]])
     ask_to_go_back(tab)
     expect tab.has_text(css("body"), "Undo doesn't reach a draft that's known to work")
     expect tab.count(css(question)) == 0 and saved_draft(tab).districts == [[0]]
@@ -221,7 +189,8 @@ test "going back keeps another window's change, whether or not this one has hear
 
 test "the outlook follows another window, and a step that's taken back" {
   play(() => {
-    laptop = tab_on_the_sample(["Old Town", "Market Cross", "St. Brigid"])
+    laptop = anns_tab(alder_bay())
+    add_each(laptop, ["Old Town", "Market Cross", "St. Brigid"])
     expect outlook(laptop) == "Can be finished"
     signed_in("ann").open_tab(laptop.address(), browser: "phone").click("Add Union Station")
     expect becomes_true(5s, () => members(laptop).size == 4)
@@ -249,7 +218,7 @@ test "where the search gives up she's offered nothing, and going back passes ove
     }
 
     board.neighborhoods[145].borders.push(144)
-    tab = tab_on(board, [[0, 144]])
+    tab = anns_tab(board, [[0, 144]])
     expect outlook(tab) == "Not sure"
     expect not tab.is_visible("Finish it for me") and not tab.is_visible("Back to where it worked")
     tab.click("Add Block 1")
@@ -269,7 +238,7 @@ fn correct(tab: BrowserTab, place: Size, population: Int) {
 
 test "the outlook follows a correction, for this draft and for those that Undo brings back" {
   play(() => {
-    tab = tab_on(the_row())
+    tab = anns_tab(the_row())
     for name in ["A", "B", "C"] {
       tab.click("Add {name}")
       expect outlook(tab) == "Can be finished"
@@ -287,7 +256,7 @@ test "the outlook follows a correction, for this draft and for those that Undo b
 
 test "finishing and the warnings go by the corrected figures" {
   play(() => {
-    tab = tab_on(the_row(), [[2, 3]])
+    tab = anns_tab(the_row(), [[2, 3]])
     expect outlook(tab) == "Can be finished" and tab.count(css(".pocket")) == 0
     correct(tab, 0, 5)
     expect tab.has_text(css(".pocket"), "A and B: 15 people, too few for a district.")
@@ -300,7 +269,7 @@ test "finishing and the warnings go by the corrected figures" {
 
 test "going back undoes nothing if a correction comes before she accepts" {
   play(() => {
-    tab = tab_on(the_row(), [[0, 1, 2, 3]])
+    tab = anns_tab(the_row(), [[0, 1, 2, 3]])
     ask_to_go_back(tab)
     expect tab.has_text(css(question), "Go back 1 step?")
     correct(tab, 0, 11)

@@ -3,9 +3,10 @@ import server/scenarios { TestClient, wait }
 import ../share/plan { by_columns }
 import ./account { joined, signed_in }
 import ./call_helpers { entered, opened, save_draft, set_deadline }
-import ./drafts { add_each }
+import ./drafts
 import ./exercises
 import ./main { play }
+import ./screen_helpers { add_each, drawing_tab }
 
 with scenarios
 
@@ -90,15 +91,10 @@ test "a commissioner can't submit, and nobody can before an exercise opens" {
 
 // ## Through the page
 
-fn tab_with_draft(author: TestClient, id: Str, plan: Plan) -> BrowserTab {
-  save_draft(author, id, plan)
-  author.open_tab("/exercises/{id}/draw")
-}
-
 test "a resident finishes a map, submits it, tinkers, goes back and withdraws" with test_tabs {
   play(() => {
     (id, ann) = (opened(signed_in("admin")), joined("ann"))
-    tab = tab_with_draft(ann, id, Plan { districts: [[0, 3], [1, 4]] })
+    tab = drawing_tab(ann, id, [[0, 3], [1, 4]])
     expect not tab.is_visible("Submit proposal")
     tab.click("Go on to District 3")
     add_each(tab, ["Cedar", "Fern"])
@@ -125,7 +121,7 @@ test "a resident whose proposal arrives just after the close is told so" with te
   play(() => {
     admin = signed_in("admin")
     id = opened(admin)
-    tab = tab_with_draft(joined("ann"), id, by_columns)
+    tab = drawing_tab(joined("ann"), id, by_columns.districts)
     tab.set_network(:late_request(1s))
     tab.click("Submit proposal")
     admin.send(Server.exercises.close(id))
@@ -138,7 +134,7 @@ test "a resident whose proposal arrives just after the close is told so" with te
 test "a commissioner can finish a map, but isn't offered Submit" with test_tabs {
   play(() => {
     admin = signed_in("admin")
-    tab = tab_with_draft(admin, opened(admin), by_columns)
+    tab = drawing_tab(admin, opened(admin), by_columns.districts)
     expect tab.is_visible("Your map is complete") and not tab.is_visible("Submit proposal")
   })
 }

@@ -9,13 +9,12 @@ import ../share/plan { by_columns, in_threes, in_twos }
 import ../share/town { row_town, six_blocks, the_row }
 import ./account { code_mailed_to, joined, mailed_code, signed_in }
 import ./call_helpers { correct_now, opened, save_draft, seen_town }
-import ./drafts { add_each }
 import ./exercises
 import ./main { play }
-import ./outlooks { filled_in, finish }
 import ./people { id_of, invited }
 import ./proposals
 import ./reset
+import ./screen_helpers { add_each, drawing_tab, filled_in, finish }
 
 with scenarios
 
@@ -374,7 +373,7 @@ fn street_of_six(admin: TestClient) -> Text {
 
 // Someone draws one district, has the rest finished, and submits. This returns her tab.
 fn submitted_with_help(name: Str, id: Str, district: [Str]) -> BrowserTab {
-  tab = joined(name).open_tab("/exercises/{id}/draw")
+  tab = drawing_tab(joined(name), id)
   add_each(tab, district)
   finish(tab)
   tab.click("Submit proposal")

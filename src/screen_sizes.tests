@@ -5,10 +5,11 @@ import ../share/limits { Limits }
 import ../share/plan { Plan, by_columns }
 import ../share/town { grid_town }
 import ./account { joined, sign_in_by_form, signed_in }
-import ./call_helpers { correct_now, entered, opened, opened_sample, save_draft }
+import ./call_helpers { correct_now, entered, opened, save_draft }
 import ./main { play }
-import ./outlooks { finish, outlook }
 import ./proposals
+import ./sample_town { alder_bay }
+import ./screen_helpers { anns_tab, finish, outlook }
 
 with scenarios, test_tabs
 
@@ -53,7 +54,7 @@ fn expect_badges_fit(tab: BrowserTab) {
 test "on a phone, the map, the total and the warning are in view together" {
   play(() => {
     _ = joined("ann")
-    phone = phone_of("ann", opened_sample(signed_in("admin")))
+    phone = phone_of("ann", opened(signed_in("admin"), alder_bay()))
     map = phone.bounding_box(css(".map"))
     for name in ["Salt Marsh", "Dockyards", "Little Lisbon", "Union Station", "Southbank"] {
       phone.tap(css("[data-name='{name}']"))
@@ -70,7 +71,7 @@ test "on a phone, the map, the total and the warning are in view together" {
 test "on a phone, the outlook is in view with the whole map" {
   play(() => {
     _ = joined("ann")
-    phone = phone_of("ann", opened_sample(signed_in("admin")))
+    phone = phone_of("ann", opened(signed_in("admin"), alder_bay()))
     for name in ["Old Town", "Market Cross", "St. Brigid", "Union Station"] {
       phone.tap(css("[data-name='{name}']"))
     }
@@ -85,7 +86,7 @@ test "on a phone, the outlook is in view with the whole map" {
 test "on a phone, the sample's names are large enough to read, and clear of each other" {
   play(() => {
     _ = joined("ann")
-    phone = phone_of("ann", opened_sample(signed_in("admin")))
+    phone = phone_of("ann", opened(signed_in("admin"), alder_bay()))
     phone.tap(css("[data-name='Quarry Hill']"))
     expect phone.texts(css(".map text"))[..3] == ["Quarry Hill D1", "Northgate +", "College Park"]
 
@@ -106,7 +107,7 @@ test "on a phone, the sample's names are large enough to read, and clear of each
 test "on a phone, the zoom buttons are clear of the sample's land, and can be tapped" {
   play(() => {
     _ = joined("ann")
-    phone = phone_of("ann", opened_sample(signed_in("admin")))
+    phone = phone_of("ann", opened(signed_in("admin"), alder_bay()))
     expect not covers_land(phone, css(".zoomable button"))
     width = phone.bounding_box(css(".map")).width
     phone.tap("Zoom in")
@@ -117,7 +118,7 @@ test "on a phone, the zoom buttons are clear of the sample's land, and can be ta
 
 test "what a district needs fits inside its tile's margins" {
   play(() => {
-    tab = joined("ann").open_tab("/exercises/{opened_sample(signed_in("admin"))}/draw")
+    tab = anns_tab(alder_bay())
     tab.click("Add The Spit")
     expect tab.texts(css(".tile .badge")) == ["Needs 14,740 more"]
     expect_badges_fit(tab)
@@ -223,9 +224,7 @@ test "every verdict fits its tile, at any width and with the largest populations
   play(() => {
     var town = grid_town(8, 1, Limits { smallest: 999_000_000, largest: 1_000_000_000 })
     for edit block in town.neighborhoods { block.population = 500_000_000 }
-    (id, ann) = (opened(signed_in("admin"), town), joined("ann"))
-    save_draft(ann, id, Plan { districts: [[0, 2], [1], [3, 4, 5], [6, 7]] })
-    tab = ann.open_tab("/exercises/{id}/draw")
+    tab = anns_tab(town, [[0, 2], [1], [3, 4, 5], [6, 7]])
     for width in widths {
       tab.resize(width, 800)
       expect_badges_fit(tab)
