@@ -33,6 +33,11 @@ pub fn grid_town(
   Town { limits, neighborhoods }
 }
 
+// Blocks of 10 in a row. A district takes three or four, so 1, 2 or 5 can't be used.
+pub fn street(blocks: Size = 12) -> Town {
+  grid_town(blocks, 1, Limits { smallest: 30, largest: 40 })
+}
+
 // Neighborhoods called A, B, C and so on, in a row.
 pub fn row_town(populations: [Int], smallest: Int, largest: Int) -> Town {
   var town = grid_town(populations.size, 1, Limits { smallest, largest })

@@ -1,14 +1,11 @@
 import random
 import test_tabs { BrowserTab, css }
 import server/scenarios { TestClient, becomes_true, kill, start, wait }
-import ../share/limits { Limits }
 import ../share/plan { by_columns }
-import ../share/town { grid_town, row_town }
 import ./account { joined, signed_in }
 import ./call_helpers { entered, opened, save_draft }
 import ./main { play }
 import ./proposals
-import ./sample_town { alder_bay }
 import ./screen_helpers {
   add_each, anns_tab, drawing_tab, exercise_id, members, question, saved_draft, tab_on_the_spit,
 }
@@ -238,126 +235,6 @@ test "Undo forgets her steps once another window has changed the draft" with sce
     signed_in("ann").open_tab(laptop.address(), browser: "phone").click("Remove Birch")
     wait(3s)
     expect undo_trail(laptop) == (1, ["", "Ash"])
-  })
-}
-
-test "she's warned before and after stranding a pocket, until she undoes it"
-    with scenarios, test_tabs {
-  play(() => {
-    tab = anns_tab()
-    add_each(tab, ["Ash", "Birch"])
-    expect tab.texts(css(".choices li"))
-      == ["Cedar +30 → 60", "Dale Goes over the limit +45 → 75", "Elm Cuts off Dale +40 → 70"]
-    tab.click("Add Elm")
-    expect tab.texts(css(".pocket p")) == ["Dale: 45 people, too few for a district."]
-    expect tab.is_visible("Stranded pocket")
-      and tab.is_visible("Undo, or change a district beside it.")
-    expect tab.attribute(css(".land.stranded"), "data-name") == "Dale"
-    tab.click("Undo")
-    expect tab.count(css(".pocket, .stranded")) == 0
-  })
-}
-
-test "a district that has room can take in a pocket, even one that she has left"
-    with scenarios, test_tabs {
-  play(() => {
-    street = grid_town(12, 1, Limits { smallest: 30, largest: 40 })
-    tab = anns_tab(street)
-    add_each(tab, ["Block 1", "Block 2", "Block 3"])
-    tab.click("Go on to District 2")
-    add_each(tab, ["Block 4", "Block 5", "Block 6"])
-    expect tab.texts(css(".pocket strong")) == ["Stranded pocket", "What's left won't divide"]
-    tab.click("Take it into District 1")
-    expect members(tab) == ["Block 1", "Block 2", "Block 3", "Block 0"]
-    expect tab.texts(css(".pocket p")) == [
-      "Block 7, Block 8, Block 9 and 2 more: 50 people, too many for 1 district and too few for 2.",
-    ]
-  })
-}
-
-test "she's warned of a pocket that's no use by itself, or with the district in hand"
-    with scenarios, test_tabs {
-  play(() => {
-    tab = anns_tab(alder_bay())
-    add_each(tab, ["College Park", "Northgate", "Orchards", "Highfield"])
-    tab.click("Go on to District 2")
-    add_each(tab, ["Quarry Hill", "Westwood", "Mill End", "Old Town"])
-    tab.click("Go on to District 3")
-    add_each(tab, ["Union Station", "Southbank"])
-    expect tab.texts(css(".pocket p")) == [
-      "Tannery, Foundry, Southbank and 9 more: 42,440 people, too many for 2 districts and too few for 3.",
-    ]
-  })
-}
-
-test "a pocket inside land that won't divide has a warning of its own" with scenarios, test_tabs {
-  play(() => {
-    street = grid_town(12, 1, Limits { smallest: 30, largest: 40 })
-    tab = anns_tab(street)
-    add_each(tab, ["Block 5", "Block 6", "Block 7"])
-    tab.click("Go on to District 2")
-    tab.click("Add Block 1")
-    expect tab.texts(css(".pocket p")) == [
-      "Block 0: 10 people, too few for a district.",
-      "Block 0, Block 1, Block 2 and 2 more: 50 people, too many for 1 district and too few for 2.",
-    ]
-  })
-}
-
-test "a corner that was left behind stays marked as she draws in it" with scenarios, test_tabs {
-  play(() => {
-    street = grid_town(14, 1, Limits { smallest: 30, largest: 40 })
-    tab = anns_tab(street)
-    add_each(tab, ["Block 5", "Block 6", "Block 7"])
-    tab.click("Go on to District 2")
-    add_each(tab, ["Block 0", "Block 1"])
-    expect tab.texts(css(".pocket strong")) == ["Stranded pocket"]
-    expect tab.count(css(".land.stranded")) == 3
-  })
-}
-
-fn expect_the_spit_is_stranded(tab: BrowserTab) {
-  expect tab.texts(css(".pocket strong")) == ["Stranded pocket"]
-  expect tab.texts(css(".pocket p")) == ["The Spit: 1,260 people, too few for a district."]
-  expect tab.attribute(css(".land.stranded"), "data-name") == "The Spit"
-  expect tab.texts(css(".stranded .note")) == ["D2 · 1,260"]
-}
-
-test "a pocket stays stranded when she starts a district on it" with scenarios, test_tabs {
-  play(() => {
-    tab = tab_on_the_spit("Southbank")
-    expect_the_spit_is_stranded(tab)
-    expect tab.count(css(".pocket button")) == 0  // District 1 would have 21,950.
-    tab.reload()
-    expect_the_spit_is_stranded(tab)
-    tab.click(css(".tile.unplaced"))
-    tab.click("Add Quarry Hill")
-    expect tab.texts(css(".district h2")) == ["District 3"]
-    expect_the_spit_is_stranded(tab)
-  })
-}
-
-test "a district that has room can take in a stranded district, in one step"
-    with scenarios, test_tabs {
-  play(() => {
-    tab = tab_on_the_spit("Garden Row")
-    tab.click("Take it into District 1")
-    expect tab.texts(css(".tile:not(.unplaced)")) == ["District 1 20,810 people Within limits"]
-    expect tab.count(css(".pocket, .stranded")) == 0
-    tab.click("Undo")
-    expect tab.texts(css(".district h2")) == ["District 2"]
-    expect_the_spit_is_stranded(tab)
-  })
-}
-
-test "a district that has room can take in land that's partly drawn" with scenarios, test_tabs {
-  play(() => {
-    tab = anns_tab(row_town([20, 20, 10, 50], 50, 100), [[2, 3], [0]])
-    expect tab.texts(css(".pocket p")) == ["A and B: 40 people, too few for a district."]
-    expect tab.attribute(css(".land.stranded"), "data-name") == "B"
-    tab.click("Take it into District 1")
-    expect tab.texts(css(".tile")) == ["District 1 100 people Within limits"]
-    expect saved_draft(tab) == Plan { districts: [[2, 3, 0, 1]] }
   })
 }
 

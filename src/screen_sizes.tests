@@ -3,7 +3,7 @@ import test_tabs { BoundingBox, BrowserTab, css, open_blank_tab }
 import server/scenarios { becomes_true, wait }
 import ../share/limits { Limits }
 import ../share/plan { Plan, by_columns }
-import ../share/town { grid_town }
+import ../share/town { grid_town, street }
 import ./account { joined, sign_in_by_form, signed_in }
 import ./call_helpers { correct_now, entered, opened, save_draft }
 import ./main { play }
@@ -182,8 +182,7 @@ test "however little room is left under the map, the total and the first warning
 
 test "what's under a phone's map follows her steps" {
   play(() => {
-    street = grid_town(12, 1, Limits { smallest: 30, largest: 40 })
-    (id, ann) = (opened(signed_in("admin"), street), joined("ann"))
+    (id, ann) = (opened(signed_in("admin"), street()), joined("ann"))
     save_draft(ann, id, Plan { districts: [[0, 1, 2], [3, 4, 5, 6]] })
     (phone, lines) = (phone_of("ann", id), css(".at-a-glance > *"))
     expect outlook(phone) == "Can't be finished"

@@ -1,15 +1,12 @@
 import random
 import ../../share/limits { Limits }
 import ../../share/plan { by_columns }
-import ../../share/town { grid_town, six_blocks }
+import ../../share/town { grid_town, six_blocks, street }
 import ../../share/validity
 
 fn pockets_of(town: Town, districts: List<List<Place>>) -> List<List<Place>> {
   find(town, Plan { districts })
 }
-
-// Twelve blocks of 10 in a row. A district takes three or four, so 1, 2 or 5 can't be used.
-fn street() -> Town { grid_town(12, 1, Limits { smallest: 30, largest: 40 }) }
 
 expect pockets_of(six_blocks(), []).is_empty() and find(six_blocks(), by_columns).is_empty()
 
@@ -55,7 +52,7 @@ test "a pocket isn't excused by another one, on the far side of the district" {
 }
 
 test "a pocket that's usable by itself gets no warning while the district can grow another way" {
-  expect pockets_of(grid_town(9, 1, street().limits), [[4]]).is_empty()
+  expect pockets_of(street(9), [[4]]).is_empty()
 }
 
 test "each unfinished district is judged with a pocket of its own" {
@@ -63,7 +60,7 @@ test "each unfinished district is judged with a pocket of its own" {
 }
 
 test "of two pockets that are as large as each other, a district only excuses one" {
-  expect pockets_of(grid_town(11, 1, street().limits), [[5]]) == [[6, 7, 8, 9, 10]]
+  expect pockets_of(street(11), [[5]]) == [[6, 7, 8, 9, 10]]
 }
 
 test "a rescuer has to border the pocket, and have room for all of it" {
