@@ -145,6 +145,13 @@ test "an address outside ASCII can't join, whether or not its other spelling has
   })
 }
 
+test "an address with a plus sign too is refused for being outside ASCII" with scenarios {
+  play(() => {
+    reply = post_join("zoë+2@example.com", none)
+    expect reply.status() == 400 and reply.text_at("message") == ascii_refusal
+  })
+}
+
 test "the form refuses each address outside ASCII in the same words" with scenarios, test_tabs {
   play(() => {
     (tab, since) = (open_tab("/"), checkpoint())

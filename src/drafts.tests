@@ -2,6 +2,7 @@ import random
 import test_tabs { BrowserTab, css }
 import server/scenarios { TestClient, becomes_true, kill, start, wait }
 import ../share/plan { by_columns }
+import ../share/town { the_row }
 import ./account { joined, signed_in }
 import ./call_helpers { entered, opened, save_draft }
 import ./main { play }
@@ -118,6 +119,21 @@ test "the map adds and removes too, but only across a border" with scenarios, te
     expect members(tab) == ["Dale"]
   })
 }
+
+test "a click on another district takes it in hand, which isn't a step" with scenarios, test_tabs {
+  play(() => {
+    tab = anns_tab(the_row())
+    for label in ["Add A", "Add B", "Go on to District 2", "Add C"] { tab.click(label) }
+    tab.click(css("[data-name=A]"))
+    expect in_hand(tab) == "District 1" and members(tab) == ["A", "B"]
+    tab.press("ctrl+z")
+    expect in_hand(tab) == "District 2" and saved_draft(tab).districts == [[0, 1]]
+    tab.press("ctrl+shift+z")
+    expect saved_draft(tab).districts == [[0, 1], [2]]
+  })
+}
+
+fn in_hand(tab: BrowserTab) -> Text { tab.texts(css(".district h2"))[0] }
 
 test "steps show at once on a bad network, and are all saved" with scenarios, test_tabs {
   play(() => {

@@ -5,7 +5,7 @@ import ../share/limits { Limits }
 import ../share/plan { Plan }
 import ../share/town { Neighborhood, Town, grid_town, row_town, the_row }
 import ./account { joined, signed_in }
-import ./call_helpers { correct_now }
+import ./call_helpers { correct_now, save_draft }
 import ./main { play }
 import ./results
 import ./sample_town { alder_bay }
@@ -278,5 +278,27 @@ test "going back undoes nothing if a correction comes before she accepts" {
     expect members(tab) == ["A", "B", "C", "D"]
     ask_to_go_back(tab)
     expect tab.has_text(css(question), "Go back 2 steps?")
+  })
+}
+
+test "if her draft changes too while she's asked, she's told of the correction" {
+  play(() => {
+    tab = anns_tab(the_row(), [[0, 1, 2, 3]])
+    ask_to_go_back(tab)
+    save_draft(signed_in("ann"), exercise_id(tab), Plan { districts: [[5]] })
+    correct(tab, 0, 11)
+    tab.click("Go back")
+    expect tab.has_text(css("body"), "A population was corrected, so nothing was undone.")
+    expect not tab.has_text(css("body"), "Your draft had changed") and members(tab) == ["F"]
+  })
+}
+
+test "a correction doesn't stop her from starting over" {
+  play(() => {
+    tab = anns_tab(the_row(), [[0, 1]])
+    tab.click("Start over")
+    correct(tab, 0, 11)
+    tab.click("Discard my draft")
+    expect saved_draft(tab) == Plan {}
   })
 }

@@ -1,12 +1,15 @@
 import test_tabs { BrowserTab, css }
 import server/scenarios { TestClient, wait }
-import ../share/plan { by_columns }
+import ../share/plan { by_columns, in_threes, in_twos }
+import ../share/town { the_row }
 import ./account { joined, signed_in }
 import ./call_helpers { entered, opened, save_draft, set_deadline }
 import ./drafts
 import ./exercises
 import ./main { play }
-import ./screen_helpers { add_each, drawing_tab }
+import ./people { invited }
+import ./results
+import ./screen_helpers { add_each, drawing_tab, members, saved_draft }
 
 with scenarios
 
@@ -136,5 +139,40 @@ test "a commissioner can finish a map, but isn't offered Submit" with test_tabs 
     admin = signed_in("admin")
     tab = drawing_tab(admin, opened(admin), by_columns.districts)
     expect tab.is_visible("Your map is complete") and not tab.is_visible("Submit proposal")
+  })
+}
+
+test "after the close she can still draw, but can't submit or withdraw" with test_tabs {
+  play(() => {
+    (admin, ann) = (signed_in("admin"), joined("ann"))
+    id = opened(admin, the_row())
+    ann.send(Server.proposals.submit(id, in_twos))
+    admin.send(Server.exercises.close(id))
+    tab = drawing_tab(ann, id)
+    expect tab.is_visible(
+      "Submissions have closed. You can still draw, but nothing more reaches the commission."
+    )
+
+    add_each(tab, ["A", "B", "C"])
+    tab.click("Go on to District 2")
+    add_each(tab, ["D", "E", "F"])
+    tab.reload()
+    expect saved_draft(tab) == in_threes and members(tab) == ["D", "E", "F"]
+    expect tab.texts(css(".finish p")) == ["This exercise has closed, so it can't be submitted."]
+    expect tab.count(css(".receipt")) == 1 and not tab.is_visible("Withdraw")
+    expect ann.send(Server.proposals.mine(id))?.plan == in_twos
+  })
+}
+
+test "a resident who is made a commissioner is counted until she withdraws" with test_tabs {
+  play(() => {
+    (admin, (ann, ann_id)) = (signed_in("admin"), invited("ann"))
+    id = opened(admin, the_row())
+    ann.send(Server.proposals.submit(id, in_twos))
+    admin.send(Server.people.set_role(ann_id, :commissioner))
+    expect admin.send(Server.results.tallies(id)).residents == 1
+    tab = drawing_tab(ann, id)
+    for label in ["Withdraw", "Withdraw it"] { tab.click(label) }
+    expect admin.send(Server.results.tallies(id)).residents == 0
   })
 }

@@ -361,6 +361,44 @@ test "a commissioner goes through the proposals, starting with the newest" with 
   })
 }
 
+const with_ends_alone = Plan { districts: [[0], [1, 2], [3, 4], [5]] }
+
+test "a tie goes to the neighborhoods that were entered first, whoever submitted first"
+    with test_tabs {
+  play(() => {
+    admin = signed_in("admin")
+    id = opened(admin, the_row(smallest: 10))
+    joined("bo").send(Server.proposals.submit(id, with_ends_alone))
+    joined("ann").send(Server.proposals.submit(id, in_twos))
+    tab = admin.open_tab("/exercises/{id}/results")
+    tab.type("Least share", "50")
+    expect tab.texts(css(".findings li")) == [
+      "Group 1 A, B at least 1 resident",
+      "Group 2 C, D at least 1 resident",
+      "Group 3 E, F at least 1 resident",
+    ]
+
+    tab.type("Look at", "C")
+    expect tab.texts(css(".findings li")) == ["B 50% 1 of 2", "D 50% 1 of 2"]
+  })
+}
+
+test "a neighborhood is only said to be alone by choice if nothing was filled in" with test_tabs {
+  play(() => {
+    (admin, bo) = (signed_in("admin"), joined("bo"))
+    id = opened(admin, the_row(smallest: 10))
+    bo.send(Server.proposals.submit(id, with_ends_alone))
+    tab = admin.open_tab("/exercises/{id}/results")
+    tab.type("Look at", "A")
+    expect tab.is_visible("Everyone gives A a district of its own.")
+    bo.send(Server.proposals.submit(id, Plan { ..with_ends_alone, filled_in: [5] }))
+    expect becomes_true(
+      5s,
+      () => tab.is_visible("Nobody has chosen to keep A with another neighborhood."),
+    )
+  })
+}
+
 // ## What was filled in
 
 // A to F are in a row. Ann has drawn them in threes by herself, and Bo in twos.

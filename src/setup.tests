@@ -1,7 +1,7 @@
 import tasks
 import test_tabs { BrowserTab, css, role }
 import server/scenarios { TestClient, wait }
-import ../share/town { grid_town, six_blocks }
+import ../share/town { grid_town, six_blocks, the_row }
 import ./account { joined, signed_in }
 import ./call_helpers { entered, saved_town }
 import ./exercises
@@ -118,6 +118,18 @@ test "a commissioner enters a town, and is told what stands in the way" with sce
     tab.type("Smallest", "700")
     tab.click("Save limits")
     expect tab.is_visible("There are enough people for 2 to 3 districts.")
+  })
+}
+
+test "only the first four obstacles are spelled out" with scenarios, test_tabs {
+  play(() => {
+    admin = signed_in("admin")
+    tab = admin.open_tab("/exercises/{entered(admin, the_row(smallest: 5, largest: 9))}/setup")
+    spelled_out =
+      ["A", "B", "C", "D"].map(it => "{it} alone has more people than the largest district may.")
+    expect tab.texts(css(".readiness h2")) == ["Before it can open"]
+    expect tab.texts(css(".readiness p")) == spelled_out + ["And 2 more."]
+    expect tab.is_disabled("Open to residents")
   })
 }
 

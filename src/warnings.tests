@@ -25,6 +25,20 @@ test "she's warned before and after stranding a pocket, until she undoes it" {
   })
 }
 
+test "a choice that cuts off more than two neighborhoods says how many" {
+  play(() => {
+    tab = anns_tab(row_town([10; 10], 40, 50))
+    tab.click("Add E")
+    expect tab.count(css(".pocket")) == 0
+    expect tab.texts(css(".choices li")) == ["D Cuts off 3 neighborhoods +10 → 20", "F +10 → 20"]
+    tab.click("Add D")
+    expect tab.texts(css(".pocket strong")) == ["Stranded pocket"]
+    expect tab.texts(css(".pocket p")) == ["A, B and C: 30 people, too few for a district."]
+    expect tab.texts(css(".pocket button")) == ["Take it into District 1"]
+    expect tab.count(css(".land.stranded")) == 3
+  })
+}
+
 test "a district that has room can take in a pocket, even one that she has left" {
   play(() => {
     tab = anns_tab(street())
