@@ -1,7 +1,5 @@
-// Where a resident builds her districts. Each step shows at once, and is saved behind it.
-import calls { Seen }
+// Where a resident builds her districts.
 import icons { Icon }
-import extra/undo
 import widgets/dialog
 import widgets/shortcuts
 import widgets/toasts
@@ -13,13 +11,15 @@ import ../../src/proposals { Submitted }
 import ./choice_list { ChoiceList }
 import ./correction_parts { CorrectionList }
 import ./district_parts { DistrictCard, DistrictStrip }
-import ./drawing { Drawing, history_of }
+import ./drawing { Drawing }
 import ./drawing_map { DrawingMap }
 import ./exercise_layout { ExerciseLayout }
 import ./exercise_parts { neighborhoods }
 import ./outlook_parts { OutlookCard }
+import ./own_draft { own_draft }
 import ./pocket_warnings { PocketWarnings }
 import ./submit_card { Receipt, SubmitCard }
+import ./timeline { Direction }
 
 view DrawScreen(id: Text) at "/exercises/{id}/draw" in ExerciseLayout {
   live exercise = await Server.exercises.get(id)
@@ -47,22 +47,15 @@ view DrawScreen(id: Text) at "/exercises/{id}/draw" in ExerciseLayout {
   }
 }
 
-type Travel = back | forward
-
 const commands = [
-  shortcuts.Command { id: Travel.back, label: "Undo", keys: "mod+z" },
-  shortcuts.Command { id: Travel.forward, label: "Redo", keys: "mod+shift+z" },
+  shortcuts.Command { id: Direction.back, label: "Undo", keys: "mod+z" },
+  shortcuts.Command { id: Direction.forward, label: "Redo", keys: "mod+shift+z" },
 ]
-
-// How things stood before a step that hasn't been saved yet.
-data Fallback { work: Drawing, history: undo.History<Drawing> }
 
 view Workbench(exercise: Exercise, saved: Plan, submitted: Submitted?, is_commissioner: Bool) {
   live town = exercise.town
-  live is_saving = Server.drafts.save.pending_for(exercise.id) is not none
-  var work = Drawing(saved)
-  var history = history_of(saved)
-  var fallbacks: List<Fallback> = []
+  live draft = own_draft(exercise.id, saved)
+  live work = @draft.work
   var keys = shortcuts.Listener()
   live is_submitted = submitted is some(proposal) and proposal.plan.is_like(@work.plan)
   live forecast = outlook_parts.forecast(@town, @work.plan)
@@ -74,39 +67,6 @@ view Workbench(exercise: Exercise, saved: Plan, submitted: Submitted?, is_commis
     restart on exercise.corrections
 
     @corrections_heard = exercise.corrections.size
-  }
-
-  task follow_draft {
-    restart on saved, @is_saving
-
-    if @is_saving { return }
-    if saved != @work.plan {
-      if @fallbacks.first_where(it => it.work.plan == saved) is some(before_failure) {
-        (@work, @history) = (before_failure.work, before_failure.history)
-      } else {
-        // Another window has changed it. Her steps are dropped, so that Undo can't wipe that out.
-        (@work, @history) = (Drawing(saved), history_of(saved))
-      }
-    }
-
-    @fallbacks.clear()
-  }
-
-  fn show(next: Drawing, next_history: undo.History<Drawing>) {
-    if next.plan != @work.plan {
-      @fallbacks.push(Fallback { work: @work, history: @history })
-
-      // allow(unchecked-edit): a step builds on whatever is drawn, and can be undone.
-      Server.drafts.save(exercise.id, Seen.of(@work.plan), next.plan)
-    }
-
-    (@work, @history) = (next, next_history)
-  }
-
-  fn step_to(next: Drawing) {
-    var steps = copy @history
-    if next.plan != @work.plan { steps.record(@work) }
-    show(next, steps)
   }
 
   // She agrees to lose just the draft that she's asked about. If it changes before she answers and
@@ -129,7 +89,7 @@ view Workbench(exercise: Exercise, saved: Plan, submitted: Submitted?, is_commis
     }
 
     if @work.plan == at_stake {
-      step_to(Drawing(next))
+      @draft.step_to(Drawing(next))
     } else {
       say_draft_changed("it wasn't discarded")
     }
@@ -140,9 +100,9 @@ view Workbench(exercise: Exercise, saved: Plan, submitted: Submitted?, is_commis
     skip if running
 
     (at_stake, corrections) = (@work.plan, @corrections_heard)
-    var earlier = copy @work, steps = copy @history, count = 0, has_worked = false
+    var earlier = copy @draft.timeline, count = 0, has_worked = false
     while not has_worked {
-      if not steps.undo(edit earlier) {
+      if not earlier.can_go(:back) {
         toasts.show(
           "Undo doesn't reach a draft that's known to work, so nothing was undone.",
           kind: :warning,
@@ -151,8 +111,9 @@ view Workbench(exercise: Exercise, saved: Plan, submitted: Submitted?, is_commis
         return
       }
 
+      earlier.go(:back)
       count += 1
-      has_worked = await @forecast.outlook_of(earlier.plan) is :can_finish(_)
+      has_worked = await @forecast.outlook_of(earlier.work.plan) is :can_finish(_)
       if @work.plan != at_stake { return say_draft_changed("nothing was undone") }
       if @corrections_heard != corrections { return say_corrected() }
     }
@@ -167,7 +128,7 @@ view Workbench(exercise: Exercise, saved: Plan, submitted: Submitted?, is_commis
     if not agrees { return }
     if @corrections_heard != corrections { return say_corrected() }
     if @work.plan == at_stake {
-      show(earlier, steps)
+      @draft.show(earlier)
     } else {
       say_draft_changed("nothing was undone")
     }
@@ -183,15 +144,9 @@ view Workbench(exercise: Exercise, saved: Plan, submitted: Submitted?, is_commis
     toasts.show("A population was corrected, so nothing was undone.", kind: :warning, duration: 15s)
   }
 
-  fn travel(direction: Travel) {
-    var next = copy @work, steps = copy @history
-    if direction == :back { steps.undo(edit next) } else { steps.redo(edit next) }
-    show(next, steps)
-  }
-
   <div
     class="workspace"
-    on.keydown={if @keys.press(event, commands) is some(direction) { travel(direction) }}
+    on.keydown={if @keys.press(event, commands) is some(direction) { @draft.go(direction) }}
   >
     if submitted is some(proposal) {
       <Receipt
@@ -202,15 +157,20 @@ view Workbench(exercise: Exercise, saved: Plan, submitted: Submitted?, is_commis
       />
     }
     <div class="stack">
-      <DrawingMap town={@town} work={@work} outlook={@forecast.outlook} on.change={step_to(value)}/>
-      <DistrictStrip town={@town} work={@work} on.change={step_to(value)}/>
+      <DrawingMap
+        town={@town}
+        work={@work}
+        outlook={@forecast.outlook}
+        on.change={@draft.step_to(value)}
+      />
+      <DistrictStrip town={@town} work={@work} on.change={@draft.step_to(value)}/>
     </div>
     <aside class="stack">
       <div class="row">
-        <button disabled={not @history.can_undo()} on.click={travel(:back)}>
+        <button disabled={not @draft.timeline.can_go(:back)} on.click={@draft.go(:back)}>
           <Icon name={icons.undo_2}/>"Undo"
         </button>
-        <button disabled={not @history.can_redo()} on.click={travel(:forward)}>
+        <button disabled={not @draft.timeline.can_go(:forward)} on.click={@draft.go(:forward)}>
           <Icon name={icons.redo_2}/>"Redo"
         </button>
         <button
@@ -225,7 +185,7 @@ view Workbench(exercise: Exercise, saved: Plan, submitted: Submitted?, is_commis
         outlook={@forecast.outlook}
         draft={@work.plan}
         is_going_back={back_to_where_it_worked.running}
-        on.finish={step_to(@work.finished_as(value))}
+        on.finish={@draft.step_to(@work.finished_as(value))}
         on.back={back_to_where_it_worked()}
       />
       if @work.plan.unassigned(@town).is_empty() and not @is_submitted {
@@ -236,9 +196,9 @@ view Workbench(exercise: Exercise, saved: Plan, submitted: Submitted?, is_commis
           is_commissioner={is_commissioner}
         />
       }
-      <DistrictCard town={@town} work={@work} on.change={step_to(value)}/>
-      <PocketWarnings town={@town} work={@work} on.change={step_to(value)}/>
-      <ChoiceList town={@town} work={@work} on.change={step_to(value)}/>
+      <DistrictCard town={@town} work={@work} on.change={@draft.step_to(value)}/>
+      <PocketWarnings town={@town} work={@work} on.change={@draft.step_to(value)}/>
+      <ChoiceList town={@town} work={@work} on.change={@draft.step_to(value)}/>
       <CorrectionList exercise={exercise}/>
       <small class="muted">
         <Icon name={icons.lock}/>" Your draft saves as you go, and only you can see it."

@@ -1,5 +1,4 @@
 // Where a resident has got to, and what she could do next.
-import extra/undo
 import ../../share/plan { Plan }
 import ../../share/town { Place, Town }
 import ./pockets
@@ -42,20 +41,6 @@ pub fn Drawing.keeping_as_mine(self) -> Drawing {
   members = @members()
   next.plan.filled_in.retain(place => not members.has(place))
   next
-}
-
-// The steps that would have drawn a plan, so that Undo also works on one from an earlier visit.
-pub fn history_of(plan: Plan) -> undo.History<Drawing> {
-  var history = undo.History<Drawing>.new(), so_far = Plan {}
-  for district, places in plan.districts {
-    for place in places {
-      history.record(Drawing { plan: so_far, current: district })
-      so_far.assign(place, district)
-      if plan.filled_in.has(place) { so_far.filled_in.push(place) }
-    }
-  }
-
-  history
 }
 
 // A district starts at any free place, and grows across its borders.

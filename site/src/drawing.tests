@@ -1,4 +1,3 @@
-import ../../share/plan { by_columns }
 import ../../share/town { six_blocks }
 
 test "a new district can start at any free place" {
@@ -35,19 +34,4 @@ test "she stays in her district when taking a place renumbers it" {
 test "emptying her district leaves her starting a new one" {
   drawing = Drawing { plan: Plan { districts: [[0], [1]] }, current: 0 }.removing(0)
   expect drawing == Drawing { plan: Plan { districts: [[1]] }, current: 1 }
-}
-
-test "a saved plan can be undone a place at a time" {
-  var drawing = Drawing(by_columns), history = history_of(by_columns)
-  for _ in 0..3 { history.undo(edit drawing) }
-  expect drawing == Drawing { plan: Plan { districts: [[0, 3], [1]] }, current: 1 }
-}
-
-test "undoing a saved plan leaves the rest of it filled in" {
-  saved = Plan { ..by_columns, filled_in: [3, 5] }
-  var drawing = Drawing(saved), history = history_of(saved)
-  history.undo(edit drawing)
-  expect drawing.plan == Plan { districts: [[0, 3], [1, 4], [2]], filled_in: [3] }
-  history.redo(edit drawing)
-  expect drawing.plan == saved
 }
