@@ -1,8 +1,6 @@
 // Where a resident builds her districts.
 import icons { Icon }
-import widgets/dialog
 import widgets/shortcuts
-import widgets/toasts
 import ../../share/plan { Plan }
 import ../../src/account
 import ../../src/drafts
@@ -11,13 +9,12 @@ import ../../src/proposals { Submitted }
 import ./choice_list { ChoiceList }
 import ./correction_parts { CorrectionList }
 import ./district_parts { DistrictCard, DistrictStrip }
-import ./drawing { Drawing }
 import ./drawing_map { DrawingMap }
 import ./exercise_layout { ExerciseLayout }
-import ./exercise_parts { neighborhoods }
 import ./outlook_parts { OutlookCard }
 import ./own_draft { own_draft }
 import ./pocket_warnings { PocketWarnings }
+import ./replacing { replacing }
 import ./submit_card { Receipt, SubmitCard }
 import ./timeline { Direction }
 
@@ -59,90 +56,7 @@ view Workbench(exercise: Exercise, saved: Plan, submitted: Submitted?, is_commis
   var keys = shortcuts.Listener()
   live is_submitted = submitted is some(proposal) and proposal.plan.is_like(@work.plan)
   live forecast = outlook_parts.forecast(@town, @work.plan)
-
-  // An action keeps the `exercise` that it began with, so it needs a var to hear of a correction.
-  var corrections_heard = 0
-
-  task follow_corrections {
-    restart on exercise.corrections
-
-    @corrections_heard = exercise.corrections.size
-  }
-
-  // She agrees to lose just the draft that she's asked about. If it changes before she answers and
-  // this window hasn't heard yet, the server refuses the step.
-  action replace_draft(next: Plan, question: Text) {
-    skip if running
-
-    at_stake = @work.plan
-    placed = at_stake.districts.flatten().size
-    if placed > 0 {
-      agrees = await dialog.confirm(
-        question,
-        detail: "You'll lose your draft, which has {neighborhoods(placed)} placed.",
-        accept: "Discard my draft",
-        decline: "Keep my draft",
-        is_destructive: true,
-      )
-
-      if not agrees { return }
-    }
-
-    if @work.plan == at_stake {
-      @draft.step_to(Drawing(next))
-    } else {
-      say_draft_changed("it wasn't discarded")
-    }
-  }
-
-  // This undoes the steps on a copy, so nothing changes until she agrees, and then it's one save.
-  action back_to_where_it_worked() {
-    skip if running
-
-    (at_stake, corrections) = (@work.plan, @corrections_heard)
-    var earlier = copy @draft.timeline, count = 0, has_worked = false
-    while not has_worked {
-      if not earlier.can_go(:back) {
-        toasts.show(
-          "Undo doesn't reach a draft that's known to work, so nothing was undone.",
-          kind: :warning,
-          duration: 15s,
-        )
-        return
-      }
-
-      earlier.go(:back)
-      count += 1
-      has_worked = await @forecast.outlook_of(earlier.work.plan) is :can_finish(_)
-      if @work.plan != at_stake { return say_draft_changed("nothing was undone") }
-      if @corrections_heard != corrections { return say_corrected() }
-    }
-
-    agrees = await dialog.confirm(
-      "Go back {count.with_noun("step", "steps")}?",
-      detail: "That's the last draft that's known to work. Redo brings back what's undone.",
-      accept: "Go back",
-      decline: "Keep my draft",
-    )
-
-    if not agrees { return }
-    if @corrections_heard != corrections { return say_corrected() }
-    if @work.plan == at_stake {
-      @draft.show(earlier)
-    } else {
-      say_draft_changed("nothing was undone")
-    }
-  }
-
-  fn say_draft_changed(consequence: Str) {
-    reason = "Your draft had changed, perhaps in another window, so {consequence}."
-    toasts.show(reason, kind: :warning, duration: 15s)
-  }
-
-  // The draft that worked with the old figures may not work now.
-  fn say_corrected() {
-    toasts.show("A population was corrected, so nothing was undone.", kind: :warning, duration: 15s)
-  }
+  live replacer = replacing(@draft, @forecast, exercise.corrections.size)
 
   <div
     class="workspace"
@@ -153,7 +67,7 @@ view Workbench(exercise: Exercise, saved: Plan, submitted: Submitted?, is_commis
         exercise={exercise}
         submitted={proposal}
         draft={@work.plan}
-        on.restore={replace_draft(value, "Go back to what you submitted?")}
+        on.restore={@replacer.replace_with(value, "Go back to what you submitted?")}
       />
     }
     <div class="stack">
@@ -176,7 +90,7 @@ view Workbench(exercise: Exercise, saved: Plan, submitted: Submitted?, is_commis
         <button
           class="ghost end"
           disabled={@work.plan == Plan {}}
-          on.click={replace_draft(Plan {}, "Start over?")}
+          on.click={@replacer.replace_with(Plan {}, "Start over?")}
         >
           "Start over"
         </button>
@@ -184,9 +98,9 @@ view Workbench(exercise: Exercise, saved: Plan, submitted: Submitted?, is_commis
       <OutlookCard
         outlook={@forecast.outlook}
         draft={@work.plan}
-        is_going_back={back_to_where_it_worked.running}
+        is_going_back={@replacer.is_going_back}
         on.finish={@draft.step_to(@work.finished_as(value))}
-        on.back={back_to_where_it_worked()}
+        on.back={@replacer.go_back_to_where_it_worked()}
       />
       if @work.plan.unassigned(@town).is_empty() and not @is_submitted {
         <SubmitCard
