@@ -4,9 +4,10 @@ import ../../share/plan { district_name }
 import ../../share/town { Place, Town }
 import ./drawing { Choice, Drawing }
 import ./exercise_parts { neighborhoods }
+import ./warnings { Warning }
 
-pub view ChoiceList(town: Town, work: Drawing, on.change: Drawing) {
-  live choices = work.choices(town).sorted_by(choice => choice.taken_from is not none)
+pub view ChoiceList(town: Town, work: Drawing, warned: List<Warning>, on.change: Drawing) {
+  live choices = work.choices(town, warned).sorted_by(choice => choice.taken_from is not none)
 
   <div class="card choices" tabindex="-1">
     <h3>
@@ -49,8 +50,8 @@ view ChoiceButton(town: Town, choice: Choice, on.pick) {
         }
         if choice.new_total > town.limits.largest {
           <small class="danger">"Goes over the limit "</small>
-        } else if not choice.newly_stranded.is_empty() {
-          <small class="warning">"Cuts off {in_brief(town, choice.newly_stranded)} "</small>
+        } else if not choice.cuts_off.is_empty() {
+          <small class="warning">"Cuts off {in_brief(town, choice.cuts_off)} "</small>
         }
       </span>
     </span>

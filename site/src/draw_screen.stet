@@ -13,10 +13,11 @@ import ./drawing_map { DrawingMap }
 import ./exercise_layout { ExerciseLayout }
 import ./outlook_parts { OutlookCard }
 import ./own_draft { own_draft }
-import ./pocket_warnings { PocketWarnings }
 import ./replacing { replacing }
 import ./submit_card { Receipt, SubmitCard }
 import ./timeline { Direction }
+import ./warning_parts { WarningCard }
+import ./warnings
 
 view DrawScreen(id: Text) at "/exercises/{id}/draw" in ExerciseLayout {
   live exercise = await Server.exercises.get(id)
@@ -53,10 +54,11 @@ view Workbench(exercise: Exercise, saved: Plan, submitted: Submitted?, is_commis
   live town = exercise.town
   live draft = own_draft(exercise.id, saved)
   live work = @draft.work
-  var keys = shortcuts.Listener()
   live is_submitted = submitted is some(proposal) and proposal.plan.is_like(@work.plan)
+  live warned = warnings.find(@town, @work.plan)
   live forecast = outlook_parts.forecast(@town, @work.plan)
   live replacer = replacing(@draft, @forecast, exercise.corrections.size)
+  var keys = shortcuts.Listener()
 
   <div
     class="workspace"
@@ -74,6 +76,7 @@ view Workbench(exercise: Exercise, saved: Plan, submitted: Submitted?, is_commis
       <DrawingMap
         town={@town}
         work={@work}
+        warned={@warned}
         outlook={@forecast.outlook}
         on.change={@draft.step_to(value)}
       />
@@ -111,8 +114,10 @@ view Workbench(exercise: Exercise, saved: Plan, submitted: Submitted?, is_commis
         />
       }
       <DistrictCard town={@town} work={@work} on.change={@draft.step_to(value)}/>
-      <PocketWarnings town={@town} work={@work} on.change={@draft.step_to(value)}/>
-      <ChoiceList town={@town} work={@work} on.change={@draft.step_to(value)}/>
+      for warning in @warned {
+        <WarningCard town={@town} work={@work} warning={warning} on.change={@draft.step_to(value)}/>
+      }
+      <ChoiceList town={@town} work={@work} warned={@warned} on.change={@draft.step_to(value)}/>
       <CorrectionList exercise={exercise}/>
       <small class="muted">
         <Icon name={icons.lock}/>" Your draft saves as you go, and only you can see it."

@@ -1,7 +1,7 @@
 // Where a resident has got to, and what she could do next.
 import ../../share/plan { Plan }
 import ../../share/town { Place, Town }
-import ./pockets
+import ./warnings { Warning }
 
 // `current` is the district that she's working on, which may be one that she has yet to start.
 pub data Drawing { plan: Plan = Plan {}, current: Size = 0 }
@@ -54,12 +54,12 @@ pub data Choice {
   key place: Place,
   taken_from: Size?,  // The district that it's in now.
   new_total: Int,
-  newly_stranded: List<Place>,
+  cuts_off: List<Place>,  // The free land that it would newly leave behind.
 }
 
-// What she could add, by name.
-pub fn Drawing.choices(self, town: Town) -> List<Choice> {
-  (members, stranded) = (@members(), pockets.stranded(town, @plan))
+// What she could add, by name. `warned` has the warnings that her draft has now.
+pub fn Drawing.choices(self, town: Town, warned: [Warning]) -> List<Choice> {
+  (members, already) = (@members(), warnings.left_behind(warned))
   offered =
     town.places().filter(place => @may_add(town, place)).sorted_by(place => town.name(place))
   offered.map(place => Choice {
@@ -67,10 +67,11 @@ pub fn Drawing.choices(self, town: Town) -> List<Choice> {
     taken_from: @plan.district_of(place),
     new_total: town.population(members) + town.population([place]),
     // A whole town is on offer for a first step, which is too many to look ahead from.
-    newly_stranded: if members.is_empty() {
+    cuts_off: if members.is_empty() {
       []
     } else {
-      pockets.stranded(town, @adding([place]).plan).filter(it => not stranded.has(it))
+      after = warnings.find(town, @adding([place]).plan)
+      warnings.left_behind(after).filter(it => not already.has(it))
     },
   })
 }

@@ -6,11 +6,17 @@ import ../../share/town { Place, Town }
 import ./drawing { Drawing }
 import ./finishing { Outlook }
 import ./outlook_parts { OutlookLine }
-import ./pocket_warnings { FirstWarning }
-import ./pockets
 import ./town_map { Paint, TownMap, district_paints }
+import ./warning_parts { WarningLine }
+import ./warnings { Warning }
 
-pub view DrawingMap(town: Town, work: Drawing, outlook: Outlook?, on.change: Drawing) {
+pub view DrawingMap(
+  town: Town,
+  work: Drawing,
+  warned: List<Warning>,
+  outlook: Outlook?,
+  on.change: Drawing,
+) {
   fn pick(place: Place) {
     match work.plan.district_of(place) {
       some(district) if district == work.current => on.change(work.removing(place))
@@ -24,7 +30,7 @@ pub view DrawingMap(town: Town, work: Drawing, outlook: Outlook?, on.change: Dra
     <Zoomable label="Map">
       <TownMap
         town={town}
-        paints={paints(town, work)}
+        paints={paints(town, work, warned)}
         aria-label="Your districts"
         on.pick={pick(value)}
       />
@@ -37,12 +43,12 @@ pub view DrawingMap(town: Town, work: Drawing, outlook: Outlook?, on.change: Dra
         <strong>{town.population(work.members()).with_commas()}</strong>
       </span>
       <OutlookLine outlook={outlook}/>
-      <FirstWarning town={town} plan={work.plan}/>
+      if warned.first() is some(warning) { <WarningLine kind={warning.kind}/> }
     </div>
   </figure>
 }
 
-fn paints(town: Town, work: Drawing) -> List<Paint> {
+fn paints(town: Town, work: Drawing, warned: [Warning]) -> List<Paint> {
   var all = district_paints(town, work.plan)
   for place in work.members() {
     all[place].strength = 1.0
@@ -63,7 +69,7 @@ fn paints(town: Town, work: Drawing) -> List<Paint> {
     }
   }
 
-  for place in pockets.marked(town, work.plan) { all[place].mark = :stranded }
+  for place in warnings.stranded(warned) { all[place].mark = :stranded }
 
   all
 }

@@ -1,12 +1,12 @@
 // Finds the parts of a town that a draft has cut off, and that can't fill a whole number of
-// districts.
+// districts. A pocket is a connected group of neighborhoods that are in no district.
 import ../../share/dividing
 import ../../share/pieces
 import ../../share/plan { Plan }
 import ../../share/town { Place, Town }
 import ../../share/validity
 
-// The places that each warning is about.
+// The land that each warning is about. warnings.stet works out the rest.
 pub fn find(town: Town, plan: Plan) -> List<List<Place>> {
   spec cut_off = pieces.split(town, plan.unassigned(town))
 
@@ -140,10 +140,10 @@ fn unsettled(town: Town, plan: Plan) -> List<Place> {
   unfinished.flatten() + plan.unassigned(town)
 }
 
-fn includes(land: [Place], pocket: [Place]) -> Bool {
-  claim result == every place in pocket { land.has(place) }
+fn includes(land: [Place], part: [Place]) -> Bool {
+  claim result == every place in part { land.has(place) }
 
-  pocket.all(place => land.has(place))
+  part.all(place => land.has(place))
 }
 
 // An unfinished district has yet to take its share of the pocket that it grows into. So those are
@@ -229,35 +229,14 @@ fn can_take_in(town: Town, district: [Place], land: [Place]) -> Bool {
   not district.any(place => land.has(place)) and has_room(town, district, land)
 }
 
-fn free_part(plan: Plan, land: [Place]) -> List<Place> {
-  land.filter(place => plan.district_of(place) is none)
-}
-
-// Whether a pocket is the bulk of what's left to draw, and not a corner that has been left behind.
-pub fn is_the_rest(town: Town, plan: Plan, pocket: [Place]) -> Bool {
-  free = plan.unassigned(town)
-  town.population(pocket) > town.limits.largest and free.count(it => pocket.has(it)) * 2 > free.size
-}
-
-// The free places in corners that have been left behind.
-pub fn stranded(town: Town, plan: Plan) -> List<Place> {
-  corners = find(town, plan).filter(pocket => not is_the_rest(town, plan, pocket))
-  corners.flat_map(corner => free_part(plan, corner))
-}
-
-// What the map shows as stranded: those, and all the land of a warning that has none free.
-pub fn marked(town: Town, plan: Plan) -> List<Place> {
-  stranded(town, plan) + find(town, plan).filter(it => free_part(plan, it).is_empty()).flatten()
-}
-
 // ## What the claims mean
 
 spec fn leads_to(town: Town, draft: Plan, finished: Plan) -> Bool {
   validity.meets_the_rule(town, finished) and draft.districts.all(it => finished.districts.has(it))
 }
 
-spec fn is_warned_of(warnings: [List<Place>], pocket: [Place]) -> Bool {
-  any warning in warnings { includes(warning, pocket) }
+spec fn is_warned_of(warnings: [List<Place>], land: [Place]) -> Bool {
+  any warning in warnings { includes(warning, land) }
 }
 
 spec fn is_too_small(town: Town, district: [Place]) -> Bool {

@@ -3,64 +3,65 @@ import ../../share/limits { Limits }
 import ../../share/plan { by_columns }
 import ../../share/town { grid_town, six_blocks, street }
 import ../../share/validity
+import ./warnings
 
-fn pockets_of(town: Town, districts: List<List<Place>>) -> List<List<Place>> {
+fn land_warned_of(town: Town, districts: List<List<Place>>) -> List<List<Place>> {
   find(town, Plan { districts })
 }
 
-expect pockets_of(six_blocks(), []).is_empty() and find(six_blocks(), by_columns).is_empty()
+expect land_warned_of(six_blocks(), []).is_empty() and find(six_blocks(), by_columns).is_empty()
 
 test "a pocket may be too small, or fall between two whole numbers of districts" {
-  expect pockets_of(street(), [[2, 3, 4, 5]]) == [[0, 1]]
-  expect pockets_of(street(), [[5, 6, 7]]) == [[0, 1, 2, 3, 4]]
-  expect pockets_of(street(), [[1, 2, 3], [7, 8, 9]]) == [[0], [10, 11]]
+  expect land_warned_of(street(), [[2, 3, 4, 5]]) == [[0, 1]]
+  expect land_warned_of(street(), [[5, 6, 7]]) == [[0, 1, 2, 3, 4]]
+  expect land_warned_of(street(), [[1, 2, 3], [7, 8, 9]]) == [[0], [10, 11]]
 }
 
 test "the very first step can strand a pocket" {
-  expect pockets_of(street(), [[1]]) == [[0]]
-  expect pockets_of(street(), [[5]]) == [[0, 1, 2, 3, 4]]
+  expect land_warned_of(street(), [[1]]) == [[0]]
+  expect land_warned_of(street(), [[5]]) == [[0, 1, 2, 3, 4]]
 }
 
 test "land that an unfinished district will draw on is judged together with it" {
-  expect pockets_of(street(), [[0, 1, 2], [3, 4, 5], [6]]).is_empty()
-  expect pockets_of(street(), [[0, 1, 2], [3, 4, 5, 6], [7]]) == [[7, 8, 9, 10, 11]]
+  expect land_warned_of(street(), [[0, 1, 2], [3, 4, 5], [6]]).is_empty()
+  expect land_warned_of(street(), [[0, 1, 2], [3, 4, 5, 6], [7]]) == [[7, 8, 9, 10, 11]]
 }
 
 test "land that an unfinished district has no room for is judged by itself" {
-  expect pockets_of(six_blocks(), [[0, 1, 2], [3]]) == [[4, 5]]
+  expect land_warned_of(six_blocks(), [[0, 1, 2], [3]]) == [[4, 5]]
 }
 
 test "land that won't divide keeps its warning when a district that's begun there can't grow" {
   var town = grid_town(4, 1, Limits { smallest: 50, largest: 70 })
   for place, people in [50, 20, 30, 60] { town.neighborhoods[place].population = people }
-  expect pockets_of(town, [[0, 1]]) == [[2, 3]]
-  expect pockets_of(town, [[0, 1], [2]]) == [[2, 3]]
+  expect land_warned_of(town, [[0, 1]]) == [[2, 3]]
+  expect land_warned_of(town, [[0, 1], [2]]) == [[2, 3]]
 }
 
 test "districts that are too small are judged together, even with no free land beside them" {
   var town = grid_town(4, 1, Limits { smallest: 50, largest: 70 })
   for place, people in [20, 20, 10, 50] { town.neighborhoods[place].population = people }
-  expect pockets_of(town, [[2, 3], [0], [1]]) == [[0, 1]]
+  expect land_warned_of(town, [[2, 3], [0], [1]]) == [[0, 1]]
   town.neighborhoods[1].population = 30
-  expect pockets_of(town, [[2, 3], [0], [1]]).is_empty()
+  expect land_warned_of(town, [[2, 3], [0], [1]]).is_empty()
 }
 
 test "a pocket isn't excused by another one, on the far side of the district" {
   // The town's 150 people are usable, and so are the 60 on the left, but neither 70 nor 90 is.
   town = grid_town(15, 1, Limits { smallest: 50, largest: 60 })
-  expect pockets_of(town, [[6, 7]]) == [[6, 7, 8, 9, 10, 11, 12, 13, 14]]
+  expect land_warned_of(town, [[6, 7]]) == [[6, 7, 8, 9, 10, 11, 12, 13, 14]]
 }
 
 test "a pocket that's usable by itself gets no warning while the district can grow another way" {
-  expect pockets_of(street(9), [[4]]).is_empty()
+  expect land_warned_of(street(9), [[4]]).is_empty()
 }
 
 test "each unfinished district is judged with a pocket of its own" {
-  expect pockets_of(street(), [[0], [3]]).is_empty()
+  expect land_warned_of(street(), [[0], [3]]).is_empty()
 }
 
 test "of two pockets that are as large as each other, a district only excuses one" {
-  expect pockets_of(street(11), [[5]]) == [[6, 7, 8, 9, 10]]
+  expect land_warned_of(street(11), [[5]]) == [[6, 7, 8, 9, 10]]
 }
 
 test "a rescuer has to border the pocket, and have room for all of it" {
@@ -101,7 +102,7 @@ test "between districts, every unusable pocket is found, and a plan that will wo
 
     if not validity.is_valid(town, plan) { continue }
     for done in 0..plan.districts.size {
-      expect pockets_of(town, plan.districts[..done]).is_empty()
+      expect land_warned_of(town, plan.districts[..done]).is_empty()
     }
   }
 }
@@ -138,7 +139,7 @@ fn plain_warnings(town: Town, plan: Plan) -> Set<List<Place>> {
   free = town.places().filter(place => not plan.districts.flatten().has(place))
   too_small = plan.districts.filter(it => people_in(town, it) < town.limits.smallest)
   areas = plain_pieces(town, free + too_small.flatten())
-  var warnings = Set.of(areas.filter(it => not fills_districts(town, it))), waiting = copy too_small
+  var lands = Set.of(areas.filter(it => not fills_districts(town, it))), waiting = copy too_small
   for pocket in plain_pieces(town, free).sorted_by(it => -people_in(town, it)) {
     growing = waiting.filter(district => pocket.any(place => {
       district.any(it => town.touches(it, place))
@@ -150,11 +151,11 @@ fn plain_warnings(town: Town, plan: Plan) -> Set<List<Place>> {
     area = areas.filter(it => it.has(pocket[0])).flatten()
     if not fills_districts(town, area) and not growing.is_empty() { continue }
     if not fills_districts(town, pocket) and not fills_districts(town, together) {
-      _ = warnings.add(together)
+      _ = lands.add(together)
     }
   }
 
-  warnings
+  lands
 }
 
 fn expect_plain_warnings(town: Town, plan: Plan) {
@@ -163,7 +164,8 @@ fn expect_plain_warnings(town: Town, plan: Plan) {
   expect Set.of(found).size == found.size  // The page uses each as a key.
 
   // A warning's free places are all marked on the map, unless they're most of those that are left.
-  (free, left_behind) = (plan.unassigned(town), stranded(town, plan))
+  warned = warnings.find(town, plan)
+  (free, left_behind) = (plan.unassigned(town), warnings.left_behind(warned))
   var red = Set.of(left_behind)
   for warning in found {
     inside = free.filter(place => warning.has(place))
@@ -174,7 +176,7 @@ fn expect_plain_warnings(town: Town, plan: Plan) {
   }
 
   expect left_behind.all(place => free.has(place) and found.any(it => it.has(place)))
-  expect Set.of(marked(town, plan)) == red
+  expect Set.of(warnings.stranded(warned)) == red
 }
 
 fn expect_plain_rescuer(town: Town, plan: Plan, land: [Place]) {
