@@ -63,10 +63,3 @@ pub view Field(label: Str, ...input) {<div><label>{label} <input .../></label></
 pub fn unquoted_if(is_safe: Bool) -> Text? {
   if is_safe { "" } else { none }
 }
-
-// For an address that may have been invited. A browser won't send one such as zoë@example.com, so
-// the form has to say `novalidate` while it's outside ASCII. This is still an email field, since
-// some browsers respell a domain in one, and accounts have been saved under that spelling.
-pub view EmailField(label: Str, edit is_ascii: Bool, ...input) {
-  <Field label={label} type="email" on.input={@is_ascii = value.bytes.is_ascii()} .../>
-}

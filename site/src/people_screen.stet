@@ -6,7 +6,8 @@ import widgets/menus
 import ../../src/account
 import ../../src/people { Person }
 import ../../src/roles { Role }
-import ./layout { EmailField, Field, Shell }
+import ./email_form { EmailForm }
+import ./layout { Field, Shell }
 
 view PeopleScreen() at "/people" in Shell {
   live everyone = await Server.people.list()
@@ -75,25 +76,19 @@ view PersonMenu(person: Person, is_admin: Bool) {
 }
 
 view Invitation(is_admin: Bool, on.close) {
-  var is_ascii = true
-
   <dialog.Dialog aria-label="New invitation" on.close={on.close()}>
     <h2>"New invitation"</h2>
-    <form
-      novalidate={not @is_ascii}
+    <EmailForm
+      label="Their email"
+      autocomplete="off"
       on.submit={
         await Server.people.invite(form)
         await on.close()
       }
     >
-      <Field label="Their name" name="name" required autocomplete="off"/>
-      <EmailField
-        label="Their email"
-        name="email"
-        is_ascii={edit @is_ascii}
-        required
-        autocomplete="off"
-      />
+      view above() {
+        <Field label="Their name" name="name" required autocomplete="off"/>
+      }
       <label>
         "Their role"
         <select name="role">
@@ -109,6 +104,6 @@ view Invitation(is_admin: Bool, on.close) {
         <button type="button" on.click={on.close()}>"Cancel"</button>
         <button class="primary">"Invite"</button>
       </footer>
-    </form>
+    </EmailForm>
   </dialog.Dialog>
 }

@@ -1,32 +1,25 @@
 // A form that asks for a link by email, and the form that a reset link or an invitation opens.
 import router
 import ../../src/reset
-import ./layout { EmailField, Field, Layout }
+import ./email_form { EmailForm }
+import ./layout { Field, Layout }
 
 view ForgotPassword() at "/forgot-password" in Layout {
   var is_sent = false
-  var is_ascii = true
 
   <title>"Forgot your password?"</title>
   <main class="flow narrow">
     <h1>"Forgot your password?"</h1>
-    <form
+    <EmailForm
       class="card"
-      novalidate={not @is_ascii}
+      autocomplete="email"
+      autofocus
       on.submit={
         @is_sent = false
         await Server.reset.send_link(form)
         @is_sent = true
       }
     >
-      <EmailField
-        label="Email"
-        name="email"
-        is_ascii={edit @is_ascii}
-        required
-        autocomplete="email"
-        autofocus
-      />
       <button class="primary">"Send a link"</button>
       <p role="status">
         if @is_sent {
@@ -34,7 +27,7 @@ view ForgotPassword() at "/forgot-password" in Layout {
         }
       </p>
       <a href="/">"Back"</a>
-    </form>
+    </EmailForm>
   </main>
 }
 

@@ -2,25 +2,23 @@
 import calls
 import ../../share/joining { anyone_may_join }
 import ../../src/account
-import ./layout { EmailField, Field }
+import ./email_form { EmailForm }
+import ./layout { Field }
 
 pub view SignInForm() {
   var is_joining = false
-  var is_ascii = true
+  var is_ascii = true  // This is kept while she tries the form for joining.
 
   <div class="card stack sign-in">
     <h2>"Welcome"</h2>
     if @is_joining {
       <JoinForm/>
     } else {
-      <form novalidate={not @is_ascii} on.submit={await Server.account.sign_in(form)}>
-        <EmailField
-          label="Email"
-          name="email"
-          is_ascii={edit @is_ascii}
-          required
-          autocomplete="username"
-        />
+      <EmailForm
+        autocomplete="username"
+        is_ascii={edit @is_ascii}
+        on.submit={await Server.account.sign_in(form)}
+      >
         <Field
           label="Password"
           name="password"
@@ -31,7 +29,7 @@ pub view SignInForm() {
         <button class="primary">"Sign in"</button>
         // This loads a new page, so that SignInAgain doesn't stay over it.
         <a href="/forgot-password" rel="external">"Forgot your password?"</a>
-      </form>
+      </EmailForm>
     }
     if anyone_may_join {
       <button on.click={@is_joining = not @is_joining}>
