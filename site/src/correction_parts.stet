@@ -8,6 +8,9 @@ import ../../src/corrections
 import ../../src/exercises { Exercise }
 import ./exercise_parts { people }
 import ./layout { Field }
+import ./lost_text { SaveAnyway }
+
+const form_id: HtmlName = "correction"
 
 pub view CorrectPopulation(exercise: Exercise, place: Place, on.close) {
   // This stays as it was when the form opened, so the server refuses to overwrite a later figure.
@@ -38,7 +41,7 @@ pub view CorrectPopulation(exercise: Exercise, place: Place, on.close) {
 
   <dialog.Dialog aria-label="Correct population" on.close={on.close()}>
     <h2>"Correct {@neighborhood.name}"</h2>
-    <form id="correction" on.submit={save(form)}>
+    <form id={form_id} on.submit={save(form)}>
       <p class="muted">
         "It has {people(@neighborhood.population)} now. The new figure applies at once, and residents will see the correction listed."
       </p>
@@ -57,28 +60,15 @@ pub view CorrectPopulation(exercise: Exercise, place: Place, on.close) {
     </form>
   </dialog.Dialog>
   if @warning is some(detail) {
-    <SaveAnyway detail={detail} on.decline={@warning = none}/>
+    <SaveAnyway
+      title="Save this figure anyway?"
+      detail={detail}
+      form={form_id}
+      name="accepts_no_plan"
+      value="true"
+      on.decline={@warning = none}
+    />
   }
-}
-
-// Accepting sends the form afresh, which `dialog.confirm` can't do. Once a call has been refused,
-// Stet takes that press's text for unsaved, even if its handler goes on to save it.
-view SaveAnyway(detail: Str, on.decline) {
-  <dialog.AlertDialog
-    class="confirm"
-    aria-labelledby="warning-title"
-    aria-describedby="warning-detail"
-    on.close={on.decline()}
-  >
-    <h2 id="warning-title">"Save this figure anyway?"</h2>
-    <p id="warning-detail">{detail}</p>
-    <footer>
-      <button type="button" autofocus on.click={on.decline()}>"Don't save"</button>
-      <button class="primary" form="correction" name="accepts_no_plan" value="true">
-        "Save anyway"
-      </button>
-    </footer>
-  </dialog.AlertDialog>
 }
 
 pub view CorrectionList(exercise: Exercise) {

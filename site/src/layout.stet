@@ -57,9 +57,3 @@ pub view Shell(children: view()) in Layout {
 // An input and its label. If what's typed is refused, Stet puts the reason after the label, inside
 // the div.
 pub view Field(label: Str, ...input) {<div><label>{label} <input .../></label></div>}
-
-// A field's `form-value`. Stet doesn't quote a field that has one as text that may have been lost.
-// Keep this to dialogs, since it also stops a form's typing from coming back after a reload.
-pub fn unquoted_if(is_safe: Bool) -> Text? {
-  if is_safe { "" } else { none }
-}

@@ -9,7 +9,8 @@ import widgets/menus
 import ../../share/readiness
 import ../../src/exercises { Exercise }
 import ./exercise_parts { limits_text }
-import ./layout { Field, unquoted_if }
+import ./layout { Field }
+import ./lost_text { unquoted_if_saved }
 
 pub view ManageButtons(exercise: Exercise) {
   live decision = calls.deciding_on(exercise.town)
@@ -96,21 +97,21 @@ view DetailsEditor(exercise: Exercise, on.close) {
       <Field
         label="Title"
         value={edit @draft.title}
-        form-value={unquoted_if(@draft.title.value() == exercise.details.title)}
+        form-value={unquoted_if_saved(@draft.title.value(), exercise.details.title)}
         required
       />
       <label>
         "Guidance for residents"
         <textarea
           value={edit @draft.guidance}
-          form-value={unquoted_if(@draft.guidance.value() == exercise.details.guidance)}
+          form-value={unquoted_if_saved(@draft.guidance.value(), exercise.details.guidance)}
         ></textarea>
       </label>
       <Field
         label="Deadline (optional)"
         type="datetime-local"
         value={edit @draft.deadline}
-        form-value={unquoted_if(@draft.deadline.value() == exercise.details.deadline)}
+        form-value={unquoted_if_saved(@draft.deadline.value(), exercise.details.deadline)}
       />
       <footer>
         <button type="button" on.click={on.close()}>"Cancel"</button>

@@ -1,7 +1,6 @@
 // The dialogs in which a commissioner adds and edits neighborhoods.
 import calls
 import editing { Draft }
-import form_state
 import text_search
 import widgets/combobox
 import widgets/dialog
@@ -9,7 +8,11 @@ import ../../share/entries { Entry, find }
 import ../../share/town { Town }
 import ../../src/setup
 import ./heading_notice
-import ./layout { Field, unquoted_if }
+import ./layout { Field }
+import ./lost_text { AlsoQuoted, unquoted_if, unquoted_if_saved }
+
+const form_id: HtmlName = "neighborhood"
+const name_field_id: HtmlName = "neighborhood-name"
 
 // This stays open, since a commissioner usually has more to add.
 pub view AddNeighborhood(id: Text, town: Town, on.close) {
@@ -20,7 +23,7 @@ pub view AddNeighborhood(id: Text, town: Town, on.close) {
   <dialog.Dialog aria-label="New neighborhood" on.close={on.close()}>
     <h2>"New neighborhood"</h2>
     <form
-      id="neighborhood"
+      id={form_id}
       edits={edit @draft}
       key={id}
       on.submit={
@@ -28,7 +31,7 @@ pub view AddNeighborhood(id: Text, town: Town, on.close) {
         await Server.setup.add(id, form)
         @last_added = @draft.name.text()
         form.reset()
-        Window.focus("neighborhood-name")
+        Window.focus(name_field_id)
       }
     >
       <EntryFields entry={edit @draft} saved={none} box={@box}/>
@@ -51,7 +54,7 @@ pub view EditNeighborhood(id: Text, town: Town, entry: Entry, on.close) {
   <dialog.Dialog aria-label="Edit neighborhood" on.close={on.close()}>
     <h2>{entry.name}</h2>
     <form
-      id="neighborhood"
+      id={form_id}
       edits={edit @draft}
       key={entry.name}
       on.submit={
@@ -134,9 +137,9 @@ view EntryFields(edit entry: Draft<Entry>, saved: read Entry?, box: borders_box)
   <div class="pair">
     <Field
       label="Name"
-      id="neighborhood-name"
+      id={name_field_id}
       value={edit @entry.name}
-      form-value={unquoted_if(saved is some(was) and @entry.name.value() == was.name)}
+      form-value={if saved is some(was) { unquoted_if_saved(@entry.name.value(), was.name) }}
       required
       autofocus
       autocomplete="off"
@@ -145,13 +148,15 @@ view EntryFields(edit entry: Draft<Entry>, saved: read Entry?, box: borders_box)
       label="Population"
       inputmode="numeric"
       value={edit @entry.population}
-      form-value={unquoted_if(saved is some(was) and @entry.population.value() == was.population)}
+      form-value={
+        if saved is some(was) { unquoted_if_saved(@entry.population.value(), was.population) }
+      }
       required
     />
   </div>
   <div class="stack tight borders" form-part={edit @entry.borders}>
     <label for="borders">"Borders"</label>
-    // UnsavedBorders answers for a whole name, which isn't lost when it leaves the box for a chip.
+    // AlsoQuoted answers for a whole name, which isn't lost when it leaves the box for a chip.
     <combobox.MultiSelect
       id="borders"
       placeholder="Type a neighbor's name"
@@ -163,20 +168,7 @@ view EntryFields(edit entry: Draft<Entry>, saved: read Entry?, box: borders_box)
       on.change={@entry.borders.set(each_once(value.map(option => option.label)))}
     />
   </div>
-  <UnsavedBorders names={@unsaved}/>
-}
-
-// When a form is taken away, Stet quotes the text in its fields, but knows nothing of its chips. So
-// these names are also entered in a field that nobody sees.
-view UnsavedBorders(names: [Text]) {
-  task enter_names {
-    restart on names
-
-    await form_state.enter("neighborhood", "unsaved_borders", names.join(", "))
-  }
-
-  // allow(a11y): it's never shown.
-  <input name="unsaved_borders" hidden/>
+  <AlsoQuoted form_id={form_id} name="unsaved_borders" text={@unsaved.join(", ")}/>
 }
 
 fn each_once(names: [Text]) -> List<Text> {

@@ -9,6 +9,7 @@ import ./correction_parts { CorrectionList }
 import ./exercise_parts { district_count }
 import ./heading_notice { HeadingNotice }
 import ./layout { Field }
+import ./lost_text { restore_caret }
 
 // The children are the buttons that add neighborhoods.
 pub view SetupPanel(exercise: Exercise, children: view()) {
@@ -34,20 +35,13 @@ view LimitsForm(exercise: Exercise) {
   var draft = Draft.of(exercise.town.limits)
   live is_as_saved = @draft.value() == exercise.town.limits
 
-  // The form's reset would send the caret to the end.
-  fn keep_caret(id: Str, text: Str, selection: (Int, Int)?) {
-    if @is_as_saved and selection is some((_, caret)) {
-      Window.place_caret(id, text.first_bytes(caret))
-    }
-  }
-
   <form
     id="limits"
     class="card"
     edits={edit @draft}
     key={exercise.id}
     on.input={
-      // Until the form is reset, Stet takes even a limit that was typed back for unsaved text.
+      // This stops limits that were typed back from being quoted, as lost_text.stet explains.
       if @is_as_saved {
         as_typed = copy @draft
         form.reset()
@@ -64,7 +58,7 @@ view LimitsForm(exercise: Exercise) {
         inputmode="numeric"
         value={edit @draft.smallest}
         required
-        on.input={keep_caret("smallest", value, event.selection)}
+        on.input={if @is_as_saved { restore_caret("smallest", value, event.selection) }}
       />
       <Field
         label="Largest"
@@ -72,7 +66,7 @@ view LimitsForm(exercise: Exercise) {
         inputmode="numeric"
         value={edit @draft.largest}
         required
-        on.input={keep_caret("largest", value, event.selection)}
+        on.input={if @is_as_saved { restore_caret("largest", value, event.selection) }}
       />
     </div>
     <button>"Save limits"</button>
