@@ -1,7 +1,6 @@
 // What a commissioner can do to an exercise from any of its screens.
 import calls { Seen }
 import editing { Draft }
-import form_state
 import icons { Icon }
 import router
 import widgets/dialog
@@ -10,12 +9,13 @@ import ../../share/readiness
 import ../../src/exercises { Exercise }
 import ./exercise_parts { limits_text }
 import ./layout { Field }
+import ./limits_form
 import ./lost_text { unquoted_if_saved }
 
 pub view ManageButtons(exercise: Exercise) {
   live decision = calls.deciding_on(exercise.town)
   live is_ready = readiness.obstacles(exercise.town).is_empty()
-  live has_unsaved_limits = form_state.is_dirty("limits")  // That form is in setup_panel.stet.
+  live has_unsaved_limits = limits_form.has_unsaved_limits()
   var is_editing = false
 
   fn open() {

@@ -1,15 +1,12 @@
 // A town's limits, and whether it's ready for residents.
-import editing { Draft }
 import ../../share/readiness
 import ../../share/search
 import ../../share/town { Town }
 import ../../src/exercises { Exercise }
-import ../../src/setup
 import ./correction_parts { CorrectionList }
 import ./exercise_parts { district_count }
 import ./heading_notice { HeadingNotice }
-import ./layout { Field }
-import ./lost_text { restore_caret }
+import ./limits_form { LimitsForm }
 
 // The children are the buttons that add neighborhoods.
 pub view SetupPanel(exercise: Exercise, children: view()) {
@@ -29,48 +26,6 @@ pub view SetupPanel(exercise: Exercise, children: view()) {
       <CorrectionList exercise={exercise}/>
     }
   </aside>
-}
-
-view LimitsForm(exercise: Exercise) {
-  var draft = Draft.of(exercise.town.limits)
-  live is_as_saved = @draft.value() == exercise.town.limits
-
-  <form
-    id="limits"
-    class="card"
-    edits={edit @draft}
-    key={exercise.id}
-    on.input={
-      // This stops limits that were typed back from being quoted, as lost_text.stet explains.
-      if @is_as_saved {
-        as_typed = copy @draft
-        form.reset()
-        @draft = as_typed
-      }
-    }
-    on.submit={await Server.setup.set_limits(exercise.id, form)}
-  >
-    <h2>"People in a district"</h2>
-    <div class="pair">
-      <Field
-        label="Smallest"
-        id="smallest"
-        inputmode="numeric"
-        value={edit @draft.smallest}
-        required
-        on.input={if @is_as_saved { restore_caret("smallest", value, event.selection) }}
-      />
-      <Field
-        label="Largest"
-        id="largest"
-        inputmode="numeric"
-        value={edit @draft.largest}
-        required
-        on.input={if @is_as_saved { restore_caret("largest", value, event.selection) }}
-      />
-    </div>
-    <button>"Save limits"</button>
-  </form>
 }
 
 view Readiness(town: Town) {
