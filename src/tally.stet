@@ -46,7 +46,22 @@ pub fn times_together(size: Size, plans: [Plan]) -> List<List<Int>> {
     }
   }
 
-  List.filled_by(size, place => times_with(size, plans, place))
+  List.filled_by(size, place => row_of_times_together(size, plans, place))
+}
+
+fn row_of_times_together(size: Size, plans: [Plan], place: Place) -> List<Int> {
+  claim result.size == size and every other in 0..size {
+    result[other] == plans.count(plan => keeps_together(plan, place, other))
+  }
+
+  var counts = List.filled(size, 0)
+  for plan in plans {
+    if plan.filled_in.has(place) { continue }
+    is_mate = without_filled_in(plan, district_mates(size, plan, place))
+    counts = List.filled_by(size, other => counts[other] + if is_mate[other] { 1 } else { 0 })
+  }
+
+  counts
 }
 
 pub fn times_with_a_say(size: Size, plans: [Plan]) -> List<List<Int>> {
@@ -55,10 +70,12 @@ pub fn times_with_a_say(size: Size, plans: [Plan]) -> List<List<Int>> {
       and every b in 0..size { result[a][b] == plans.count(plan => has_a_say(plan, a, b)) }
   }
 
-  List.filled_by(size, place => says_on(size, plans, place))
+  List.filled_by(size, place => row_of_times_with_a_say(size, plans, place))
 }
 
-fn says_on(size: Size, plans: [Plan], place: Place) -> List<Int> {
+// A plan that didn't fill in `place` has a say on the whole row. So this counts those with no say
+// and subtracts, which lets it skip most plans.
+fn row_of_times_with_a_say(size: Size, plans: [Plan], place: Place) -> List<Int> {
   claim result.size == size and every other in 0..size {
     result[other] == plans.count(plan => has_a_say(plan, place, other))
   }
@@ -84,21 +101,6 @@ fn without_filled_in(plan: Plan, take is_included: List<Bool>) -> List<Bool> {
 
   for place in plan.filled_in { is_included[place] = false }
   is_included
-}
-
-fn times_with(size: Size, plans: [Plan], place: Place) -> List<Int> {
-  claim result.size == size and every other in 0..size {
-    result[other] == plans.count(plan => keeps_together(plan, place, other))
-  }
-
-  var counts = List.filled(size, 0)
-  for plan in plans {
-    if plan.filled_in.has(place) { continue }
-    is_mate = without_filled_in(plan, district_mates(size, plan, place))
-    counts = List.filled_by(size, other => counts[other] + if is_mate[other] { 1 } else { 0 })
-  }
-
-  counts
 }
 
 fn district_mates(size: Size, plan: Plan, place: Place) -> List<Bool> {

@@ -26,8 +26,8 @@ pub view PairTable(town: Town, tallies: Tallies) {
     first: town.name(pair.first),
     second: town.name(pair.second),
     border: if town.touches(pair.first, pair.second) { "Yes" } else { "No" },
-    residents: pair.count,
-    with_a_say: tallies.with_a_say[pair.first][pair.second],
+    residents: pair.together,
+    with_a_say: pair.with_a_say,
     share: pair.share,
   })
 

@@ -61,7 +61,7 @@ view Overview(town: Town, tallies: Tallies) {
         }
       </select>
       if @focus is some(place) {
-        <Partners town={town} tallies={tallies} place={place}/>
+        <PartnerList town={town} tallies={tallies} place={place}/>
       } else {
         <label>
           "Groups in which every pair is kept together by at least {@least_percent}%"
@@ -98,37 +98,31 @@ view Groups(town: Town, tallies: Tallies, groups: List<List<Place>>) {
   </ul>
 }
 
-view Partners(town: Town, tallies: Tallies, place: Place) {
-  live others = town.places().filter(it => it != place)
-  live partners = @others
-    .filter(it => tallies.together[place][it] > 0)
-    .filter_map(it => togetherness.share(tallies, place, it).map(share => (it, share)))
-    .sorted_by(((partner, share)) => (-share, -tallies.together[place][partner]))
-  live unheard = @others.filter(it => togetherness.share(tallies, place, it) is none)
-  live is_all_chosen = town.places().all(it => tallies.with_a_say[it][it] == tallies.residents)
+view PartnerList(town: Town, tallies: Tallies, place: Place) {
+  live partners = togetherness.partners(tallies, place)
 
   <p class="muted">
-    if @partners.is_empty() and @is_all_chosen {
+    if @partners.kept_with.is_empty() and togetherness.is_nothing_filled_in(tallies) {
       "Everyone gives {town.name(place)} a district of its own."
-    } else if @partners.is_empty() {
+    } else if @partners.kept_with.is_empty() {
       "Nobody has chosen to keep {town.name(place)} with another neighborhood."
     } else {
       "How often each shares a district with {town.name(place)}"
     }
   </p>
   <ul class="list">
-    for (partner, share) in @partners key partner {
+    for pair in @partners.kept_with key pair.second {
       <li>
-        <div>"{town.name(partner)} "</div>
-        <ShareBar share={share}/>
-        <span class="number muted out-of">
-          " {tallies.together[place][partner]} of {tallies.with_a_say[place][partner]}"
-        </span>
+        <div>"{town.name(pair.second)} "</div>
+        <ShareBar share={pair.share}/>
+        <span class="number muted out-of">" {pair.together} of {pair.with_a_say}"</span>
       </li>
     }
   </ul>
-  if not @unheard.is_empty() {
-    <p class="muted">"It has no share with {town.names(@unheard)}, since nobody has a say."</p>
+  if not @partners.with_no_say.is_empty() {
+    <p class="muted">
+      "It has no share with {town.names(@partners.with_no_say)}, since nobody has a say."
+    </p>
   }
 }
 
@@ -145,11 +139,11 @@ fn group_paints(town: Town, groups: [List<Place>]) -> List<Paint> {
 
 fn partner_paints(tallies: Tallies, focus: Place) -> List<Paint> {
   var paints = List.filled_by(tallies.together.size, place => {
-    share = togetherness.share(tallies, focus, place) else return Paint { note: "No share" }
-    if tallies.together[focus][place] == 0 {
+    pair = togetherness.pair(tallies, focus, place) else return Paint { note: "No share" }
+    if pair.together == 0 {
       Paint {}
     } else {
-      Paint { note: "{share}%", hue: hue(0), strength: F64(share) / 100.0 }
+      Paint { note: "{pair.share}%", hue: hue(0), strength: F64(pair.share) / 100.0 }
     }
   })
 
