@@ -6,7 +6,7 @@ import ../../share/town { Place, Town }
 import ./drawing { Drawing }
 import ./finishing { Outlook }
 import ./outlook_parts { OutlookLine }
-import ./town_map { Paint, TownMap, district_paints }
+import ./town_map { Note, Paint, TownMap, district_paints }
 import ./warning_parts { WarningLine }
 import ./warnings { Warning }
 
@@ -60,8 +60,7 @@ fn paints(town: Town, work: Drawing, warned: [Warning]) -> List<Paint> {
     all[place].mark = :offered
     if not work.members().is_empty() {
       all[place] = Paint {
-        note: "+ {all[place].note}",
-        brief_note: "+",
+        note: Note { full: "+ {all[place].note.full}", brief: "+" },
         hue: town_map.hue(work.current),
         strength: 0.15,
         mark: :offered,

@@ -7,7 +7,7 @@ import ../../src/results { Tallies }
 import ./exercise_layout { ExerciseLayout }
 import ./pair_table { PairTable, ShareBar }
 import ./togetherness
-import ./town_map { Paint, TownMap, hue }
+import ./town_map { Note, Paint, TownMap, hue }
 
 view ResultsScreen(id: Text) at "/exercises/{id}/results" in ExerciseLayout {
   live exercise = await Server.exercises.get(id)
@@ -130,7 +130,7 @@ fn group_paints(town: Town, groups: [List<Place>]) -> List<Paint> {
   var paints = List.filled(town.size(), Paint {})
   for number, group in groups {
     for place in group {
-      paints[place] = Paint { note: "Group {number + 1}", hue: hue(number) }
+      paints[place] = Paint { note: Note("Group {number + 1}"), hue: hue(number) }
     }
   }
 
@@ -139,11 +139,11 @@ fn group_paints(town: Town, groups: [List<Place>]) -> List<Paint> {
 
 fn partner_paints(tallies: Tallies, focus: Place) -> List<Paint> {
   var paints = List.filled_by(tallies.together.size, place => {
-    pair = togetherness.pair(tallies, focus, place) else return Paint { note: "No share" }
+    pair = togetherness.pair(tallies, focus, place) else return Paint { note: Note("No share") }
     if pair.together == 0 {
       Paint {}
     } else {
-      Paint { note: "{pair.share}%", hue: hue(0), strength: F64(pair.share) / 100.0 }
+      Paint { note: Note("{pair.share}%"), hue: hue(0), strength: F64(pair.share) / 100.0 }
     }
   })
 

@@ -8,10 +8,15 @@ import ./shapes { Shapes }
 
 pub type Mark = ordinary | chosen | offered | stranded
 
+// What's written under a name. `brief` has no population, and is for where the name needs the room.
+pub data Note { full: Text = "", brief: Text = "" }
+
+// A note that's the same on any screen.
+pub fn Note.new(text: Str) -> Note { Note { full: text, brief: text } }
+
 // How one neighborhood is drawn. With no hue it's bare land, and `strength` runs from 0 to 1.
 pub data Paint {
-  note: Text = "",
-  brief_note: Text? = none,  // The note without its population, for where the name needs the room.
+  note: Note = Note {},
   hue: Int? = none,
   strength: F64 = 0.6,
   mark: Mark = :ordinary,
@@ -24,7 +29,7 @@ const hues: [Int] = [270, 150, 75, 340, 195, 115, 40, 305, 240, 10]
 pub fn hue(number: Int) -> Int { hues[number.floor_mod(hues.size)] }
 
 pub fn bare_land(town: Town) -> List<Paint> {
-  town.neighborhoods.map(it => Paint { note: it.population.with_commas(), brief_note: "" })
+  town.neighborhoods.map(it => Paint { note: Note { full: it.population.with_commas() } })
 }
 
 // The notes give each district's number, since not everyone can tell the colors apart.
@@ -34,8 +39,7 @@ pub fn district_paints(town: Town, plan: Plan) -> List<Paint> {
     for place in places {
       number = "D{district + 1}"
       paints[place] = Paint {
-        note: "{number} · {paints[place].note}",
-        brief_note: number,
+        note: Note { full: "{number} · {paints[place].note.full}", brief: number },
         hue: hue(district),
       }
     }
@@ -100,33 +104,50 @@ const largest_phone_size = 26.0
 
 const widest_phone = 640
 
+// How far each line of a name is below the last, and then its note.
+table Style | line_step: Literal | note_step: Literal {
+  usual     | "1.1em"            | "1.3em"
+  enlarged  | "1em"              | "1.15em"
+}
+
+// `rows` is how many the name and the note are given, by which the label is centered.
+data Lettering { lines: List<Text>, note: Text, size: F64, rows: Int }
+
+fn Lettering.new(style: Style, name: Str, note: Note, usual_size: F64) -> Lettering {
+  match style {
+    :usual => {
+      lines = label_lines(name)
+      Lettering { lines, note: note.full, size: usual_size, rows: lines.size + 1 }
+    }
+    :enlarged => {
+      (lines, size) = enlarged(name, usual_size)
+      rows = lines.size + if note.brief.is_empty() { 0 } else { 1 }
+      Lettering { lines, note: note.brief, size, rows }
+    }
+  }
+}
+
 view Label(name: Text, paint: Paint, at: Point, spacing: F64) {
   live usual_size = min(spacing / 8.2, largest_usual_size)
-  live is_enlarged = viewport.width <= widest_phone and @usual_size < largest_usual_size
-
-  (lines, size) = if @is_enlarged {
-    enlarged(name, @usual_size)
+  live style: Style = if viewport.width <= widest_phone and @usual_size < largest_usual_size {
+    :enlarged
   } else {
-    (label_lines(name), @usual_size)
+    :usual
   }
 
-  note = if @is_enlarged { paint.brief_note else paint.note } else { paint.note }
-  rows = lines.size + [not (@is_enlarged and note.is_empty()), paint.is_filled_in].count(it => it)
+  lettering = Lettering(@style, name, paint.note, @usual_size)
+  rows = lettering.rows + if paint.is_filled_in { 1 } else { 0 }
 
   <text
     class="{paint.mark.name}"
-    class.enlarged={@is_enlarged}
-    y={at.y - size * F64(rows) * 0.55}
-    font-size={size}
+    class.enlarged={@style == :enlarged}
+    y={at.y - lettering.size * F64(rows) * 0.55}
+    font-size={lettering.size}
   >
-    for i, line in lines key i {
-      <tspan x={at.x} dy={if @is_enlarged { "1em" } else { "1.1em" }}>
-        "{line} "
-      </tspan>
+    for i, line in lettering.lines key i {
+      <tspan x={at.x} dy={@style.line_step}>"{line} "</tspan>
     }
-    <tspan x={at.x} dy={if @is_enlarged { "1.15em" } else { "1.3em" }} class="note">
-      {note}
-    </tspan>
+    <tspan x={at.x} dy={@style.note_step} class="note">{lettering.note}</tspan>
     if paint.is_filled_in {
       <tspan x={at.x} dy="1.1em" class="filled-in">" filled in"</tspan>
     }
