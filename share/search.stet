@@ -1,5 +1,9 @@
-// Looks for one valid plan, so that a commissioner needn't open a map that nobody could finish. The
-// search is random and may miss one, but whatever it gives has passed the real check.
+// Looks for one valid plan of a whole town, so that a commissioner is warned before opening a map,
+// or correcting a population, if nobody might then be able to finish. It tries random cuts, so it
+// may miss a plan, but whatever it gives has passed the real check.
+//
+// The search in site/src/finishing.stet is for a resident's outlook. It keeps what she has drawn
+// and goes through the possibilities in turn, so it can also tell that there's no plan at all.
 import random
 import ./pieces
 import ./plan { Plan }

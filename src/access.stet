@@ -42,9 +42,19 @@ pub fn exercise_to_set_up(db: State, staff: Staff, id: Str) -> Exercise {
   saved
 }
 
+fn check_opened(saved: Exercise) {
+  if saved.stage == :setup { fail calls.invalid("This exercise hasn't been opened yet.") }
+}
+
+pub fn exercise_to_close(db: State, staff: Staff, id: Str) -> Exercise {
+  saved = exercise_to_manage(db, staff, id)
+  check_opened(saved)
+  saved
+}
+
 pub fn exercise_to_correct(db: State, staff: Staff, id: Str, now: Moment) -> Exercise {
   saved = exercise_to_manage(db, staff, id)
-  if saved.stage == :setup { fail calls.invalid("This exercise hasn't been opened yet.") }
+  check_opened(saved)
   if not saved.takes_proposals(now) {
     fail calls.invalid("This exercise has closed, so it can't be corrected until it's reopened.")
   }
@@ -54,7 +64,7 @@ pub fn exercise_to_correct(db: State, staff: Staff, id: Str, now: Moment) -> Exe
 
 pub fn exercise_to_draw(db: State, user: User, id: Str) -> Exercise {
   saved = exercise(db, user, id)
-  if saved.stage == :setup { fail calls.invalid("This exercise hasn't been opened yet.") }
+  check_opened(saved)
   saved
 }
 

@@ -125,8 +125,7 @@ export mutation open(staff: Staff, edit db: State, edit tx: Tx, id: Text, seen: 
 }
 
 export mutation close(staff: Staff, edit db: State, id: Text) {
-  var exercise = access.exercise_to_manage(db, staff, id)
-  if exercise.stage == :setup { fail calls.invalid("This exercise hasn't been opened yet.") }
+  var exercise = access.exercise_to_close(db, staff, id)
   exercise.stage = :closed
   db.exercises.put(id, exercise)
 }

@@ -37,14 +37,14 @@ claim never uses members.withdraw_invitation except [people.withdraw]
 claim never uses members.remove_account
 claim never uses members.delete_account
 
-// Nobody joins by themselves, or is mailed a code to, at an address with a plus sign before its @.
+// An address with a plus sign before its @ can't make its own account, and is mailed no code.
 claim before backend.sign_up_with_code(email: address) {
   every at, byte in address.bytes {
     if byte == '@' { not address.bytes[..at].has('+') }
   }
 }
 
-// Nor at one with a character outside ASCII, which may be another spelling of someone's mailbox.
+// The same goes for one with a character outside ASCII, which may respell someone's mailbox.
 claim before backend.sign_up_with_code(email: address) {
   every byte in address.bytes { byte < 128 }
 }

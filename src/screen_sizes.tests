@@ -90,7 +90,7 @@ test "on a phone, the sample's names are large enough to read, and clear of each
     phone.tap(css("[data-name='Quarry Hill']"))
     expect phone.texts(css(".map text"))[..3] == ["Quarry Hill D1", "Northgate +", "College Park"]
 
-    // They were 5.5 pixels.
+    // A font's size is in the map's units, of which the picture is 1,000 wide.
     scale = phone.bounding_box(css(".map")).width / 1000.0
     for nth in 1..=24 {
       size = phone.attribute(css(".map text:nth-of-type({nth})"), "font-size")?.to_float()
