@@ -1,5 +1,5 @@
 import test_tabs { BrowserTab, css, open_tab }
-import server/scenarios { TestClient, becomes_true, wait }
+import server/scenarios { becomes_true, wait }
 import ../share/entries { Entry }
 import ../share/town { six_blocks, the_row }
 import ./account { join_by_form, joined, signed_in }

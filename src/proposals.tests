@@ -1,5 +1,5 @@
-import test_tabs { BrowserTab, css }
-import server/scenarios { TestClient, wait }
+import test_tabs { css }
+import server/scenarios { wait }
 import ../share/plan { by_columns, in_threes, in_twos }
 import ../share/town { the_row }
 import ./account { joined, signed_in }
